@@ -1,0 +1,105 @@
+// Where every book is at one moment, and the one way to change that.
+import json { Json }
+import ./books { Book, Shelf, Width }
+
+// Place 0 is the basket, so the shelves have the numbers that people give them: 1, 2, 3.
+pub const basket = 0
+
+// `index` is how many other books stand to the left.
+pub data Spot { place: Size, index: Size }
+pub data Move { from: Spot, to: Spot }
+
+pub Spot is Json
+pub Move is Json
+
+pub type Bookcase { pub readonly places: List<Shelf>, pub readonly catalog: List<Book> }
+  claim @places.size > basket
+  // No shelf is overfilled, and nor is the basket.
+  claim every place in @places { place.books.sum(book => book.thickness) <= place.width }
+  // Every book that was entered is in exactly one place, and no other book is anywhere.
+  claim every book: Book {
+    sightings(@places, book) == if @catalog.has(book) { 1 } else { 0 }
+  }
+
+spec fn sightings(places: [Shelf], book: Book) -> Int {
+  places.sum(place => place.books.count_of(book))
+}
+
+// Starts with an empty basket. It's none if a shelf is overfilled or a book is listed twice.
+pub fn Bookcase.of(shelves: [Shelf], basket_width: Width) -> Bookcase? {
+  claim if result is some(bookcase) {
+    bookcase.places == [Shelf { width: basket_width }] + shelves
+      and bookcase.catalog == shelves.flat_map(shelf => shelf.books)
+  }
+
+  if shelves.any(shelf => shelf.room() < 0) { return none }
+  catalog = shelves.flat_map(shelf => shelf.books)
+  if has_repeats(catalog) { return none }
+  var places: List<Shelf> = [Shelf { width: basket_width }]
+  places.extend(shelves)
+  prove every book: Book { sightings(places, book) == catalog.count_of(book) } by {
+    count_shelf_by_shelf(shelves, book)
+  }
+
+  Bookcase { places, catalog }
+}
+
+proof fn count_shelf_by_shelf(shelves: [Shelf], book: Book) {
+  claim shelves.flat_map(shelf => shelf.books).count_of(book) == sightings(shelves, book)
+
+  if shelves.size > 0 { count_shelf_by_shelf(shelves[..shelves.size - 1], book) }
+}
+
+fn has_repeats(catalog: [Book]) -> Bool {
+  claim if not result {
+    every book: Book { catalog.count_of(book) <= 1 }
+  }
+
+  var seen = Set<Int>()
+  for book in catalog {
+    if seen.has(book.id) { return true }
+    seen.add(book.id)
+  }
+
+  false
+}
+
+pub fn Bookcase.shelves(self) -> [Shelf] { @places[basket + 1..] }
+
+// The shelved books as one would read them: left to right, from the top shelf down.
+pub fn Bookcase.shelved(self) -> List<Book> { @shelves().flat_map(shelf => shelf.books) }
+
+pub fn Bookcase.in_basket(self) -> [Book] { @places[basket].books }
+
+pub fn Bookcase.book_at(self, spot: Spot) -> read Book? {
+  (try @places.get(spot.place)).books.get(spot.index)
+}
+
+// A book that stays on its shelf needs no room, since it's in the hand while the others slide.
+pub fn Bookcase.allows(self, move: Move) -> Bool {
+  book = @book_at(move.from) else return false
+  target = @places.get(move.to.place) else return false
+  if move.to.place == move.from.place { return move.to.index < target.books.size }
+  move.to.index <= target.books.size and book.thickness <= target.room()
+}
+
+pub fn Bookcase.make(edit self, move: Move) {
+  proved require @allows(move)
+  claim @catalog == old @catalog and @places.size == old @places.size
+  claim @book_at(move.to) == (old self).book_at(move.from)
+
+  // The other books keep their places and their order, and no shelf changes its width.
+  claim every place in 0..@places.size {
+    @places[place].width == old @places[place].width
+      and others(self, place, move.to) == others(old self, place, move.from)
+  }
+
+  book = @places[move.from.place].books.remove(move.from.index)
+  @places[move.to.place].books.insert(move.to.index, book)
+}
+
+// The books in a place, leaving out the one at `spot`.
+pub spec fn others(bookcase: Bookcase, place: Size, spot: Spot) -> [Book] {
+  row = bookcase.places[place].books
+  if place == spot.place { row[..spot.index] + row[spot.index + 1..] } else { row }
+}
