@@ -98,6 +98,14 @@ pub fn Bookcase.make(edit self, move: Move) {
   @places[move.to.place].books.insert(move.to.index, book)
 }
 
+pub fn Bookcase.after(self, move: Move) -> Bookcase {
+  proved require @allows(move)
+
+  var next = copy self
+  next.make(move)
+  next
+}
+
 // The books in a place, leaving out the one at `spot`.
 pub spec fn others(bookcase: Bookcase, place: Size, spot: Spot) -> [Book] {
   row = bookcase.places[place].books
