@@ -1,0 +1,130 @@
+// An alphabet as someone entered it, and the order that it gives to words.
+import unicode
+
+// A letter may be several characters long, as the Czech "ch" is. Letters that file as one, which
+// are entered as "a=ä", share a rank.
+pub data Letter { spelling: Text, rank: Size }
+
+pub type Alphabet { pub readonly letters: List<Letter>, has_dotless_i: Bool }
+
+// A text is spelled as a list of symbols. A number's rank is how many digits it has, so that 9
+// comes before 10.
+pub data Symbol { tier: Int, rank: Int = 0, text: Text = "" }
+
+pub Symbol is Ordered
+
+// The gap between words files first, then numbers, then the alphabet's own letters, and last any
+// letters that it lacks.
+const gap_tier = 0
+const number_tier = 1
+const letter_tier = 2
+const stray_tier = 3
+
+// Letters are separated by spaces or commas. Without any, each character is a letter.
+pub fn Alphabet.read(entered: Str) -> Alphabet {
+  has_dotless_i = entered.contains("ı") or entered.contains("İ")
+  text = fold_case(entered, has_dotless_i).replace(",", " ")
+  var groups = unicode.words(text)
+  if groups is [only] and not only.contains("=") { groups = unicode.graphemes(only).list() }
+
+  var letters = List<Letter>()
+  for rank, group in groups {
+    for spelling in group.split('=') {
+      if not spelling.is_empty() { letters.push(Letter { spelling, rank }) }
+    }
+  }
+
+  Alphabet { letters, has_dotless_i }
+}
+
+// Turkish pairs I with ı and İ with i, unlike every other language.
+fn fold_case(text: Str, has_dotless_i: Bool) -> Text {
+  composed = unicode.nfc(text)
+  if has_dotless_i {
+    return unicode.fold_simple(composed.replace("I", "ı").replace("İ", "i"))
+  }
+
+  unicode.fold_simple(composed)
+}
+
+// The first letter that was entered twice, which leaves its place in doubt.
+pub fn Alphabet.repeated(self) -> Text? {
+  for at, letter in @letters {
+    if @letters[..at].any(earlier => earlier.spelling == letter.spelling) { return letter.spelling }
+  }
+
+  none
+}
+
+// The longest letter that the text begins with, so that "ch" is never read as "c" and "h".
+fn Alphabet.first_letter(self, text: Str) -> Letter? {
+  claim if result is some(found) { @letters.has(found) and text.starts_with(found.spelling) }
+  claim every letter in @letters {
+    if text.starts_with(letter.spelling) {
+      result is some(found) and found.spelling.size >= letter.spelling.size
+    }
+  }
+
+  var longest: Letter? = none
+  for letter in @letters {
+    if not text.starts_with(letter.spelling) { continue }
+    if longest is some(found) and found.spelling.size >= letter.spelling.size { continue }
+    longest = letter
+  }
+
+  longest
+}
+
+// Texts file in the order of their spellings, word by word. Case and punctuation don't count.
+pub fn Alphabet.spell(self, text: Str) -> List<Symbol> {
+  folded = fold_case(text, @has_dotless_i)
+  var symbols = List<Symbol>(), rest: Str = folded
+  while not rest.is_empty() { rest = rest[@read_symbol(rest, edit symbols)..] }
+  if symbols.last()?.tier == gap_tier { _ = symbols.pop() }
+  symbols
+}
+
+// Adds whatever the text begins with, and returns how many bytes that took.
+fn Alphabet.read_symbol(self, text: Str, edit symbols: List<Symbol>) -> Size {
+  if @first_letter(text) is some(letter) {
+    symbols.push(Symbol { tier: letter_tier, rank: letter.rank })
+    return letter.spelling.size
+  }
+
+  (digits, _) = unicode.split_prefix_where(text, char => char.is_digit())
+  if not digits.is_empty() {
+    (_, significant) = unicode.split_prefix_where(digits, char => char == '0')
+    symbols.push(Symbol { tier: number_tier, rank: significant.size, text: significant })
+    return digits.size
+  }
+
+  char = text.chars.first() else panic("the text is empty")
+  if unicode.is_letter(char) {
+    symbols.extend(@without_accent(char) else [Symbol { tier: stray_tier, text: "{char}" }])
+  } else if separates_words(char) and symbols.last() is some(last) and last.tier != gap_tier {
+    symbols.push(Symbol { tier: gap_tier })
+  }
+
+  "{char}".size
+}
+
+fn separates_words(char: Char) -> Bool {
+  char is '-' | '–' | '—' | '/' | ',' or unicode.trim("{char}").is_empty()
+}
+
+// An "é" that the alphabet doesn't list files as "e", and a "ß" as "ss".
+fn Alphabet.without_accent(self, char: Char) -> List<Symbol>? {
+  var symbols = List<Symbol>()
+  for part in unicode.nfkd(unicode.fold_full("{char}")).chars {
+    if not unicode.is_letter(part) { continue }
+    letter = try @first_letter("{part}")
+    symbols.push(Symbol { tier: letter_tier, rank: letter.rank })
+  }
+
+  symbols
+}
+
+// The letters in a text that this alphabet has no place for.
+pub fn Alphabet.strays(self, text: Str) -> List<Text> {
+  @spell(text).filter(symbol => symbol.tier == stray_tier).map(symbol => symbol.text)
+}
