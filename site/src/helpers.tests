@@ -1,5 +1,6 @@
 import ./bookcase { Bookcase, Move, Spot }
 import ./books { Book, Shelf, Thickness, Width }
+import ./filing { Filing, Language }
 
 // Draws a bookcase from text. Each shelf is its width and its books, and "c3" is a book with the
 // title "c" that's 3 mm thick.
@@ -26,4 +27,8 @@ pub fn picture(bookcase: Bookcase) -> Text {
 
 pub fn move(from: (Size, Size), to: (Size, Size)) -> Move {
   Move { from: Spot { place: from.0, index: from.1 }, to: Spot { place: to.0, index: to.1 } }
+}
+
+pub fn a_to_z() -> Filing {
+  Filing.of([Language { id: 0, name: "English", alphabet: "abcdefghijklmnopqrstuvwxyz" }])
 }

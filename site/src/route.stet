@@ -1,0 +1,113 @@
+// The checks that stand between the planner and the volunteer. The planner may propose anything,
+// but the page only ever leads her along a Route, and only starts her on a Plan.
+import ./bookcase { Bookcase, Move }
+import ./directions { Directions }
+import ./filing { Filing, in_order }
+
+// Moves that can all be made, one after another, and that leave the basket empty.
+pub type Route { pub readonly start: Bookcase, pub readonly moves: List<Move> }
+  claim outcome(@start, @moves) is some(end) and end.in_basket().is_empty()
+
+// It's none if any of the moves isn't allowed when its turn comes.
+pub spec fn outcome(start: Bookcase, moves: [Move]) -> Bookcase? {
+  claim if result is some(end) { end.catalog == start.catalog }
+
+  last = moves.last() else return start
+  before = try outcome(start, moves[..moves.size - 1])
+  if before.allows(last) { before.after(last) } else { none }
+}
+
+proof fn can_stop_anywhere(start: Bookcase, moves: [Move], count: Size) {
+  require count <= moves.size
+  claim if outcome(start, moves) is not none { outcome(start, moves[..count]) is not none }
+
+  if count < moves.size { can_stop_anywhere(start, moves[..moves.size - 1], count) }
+}
+
+fn replay(start: Bookcase, moves: [Move]) -> Bookcase? {
+  claim result == outcome(start, moves)
+
+  var bookcase = copy start
+  for at, move in moves {
+    invariant outcome(start, moves[..at]) == bookcase
+
+    if not bookcase.allows(move) {
+      proof can_stop_anywhere(start, moves, at + 1)
+      return none
+    }
+
+    bookcase.make(move)
+  }
+
+  bookcase
+}
+
+pub fn Route.of(start: Bookcase, moves: [Move]) -> Route? {
+  claim (result is not none) == (outcome(start, moves) is some(end) and end.in_basket().is_empty())
+  claim if result is some(route) { route.start == start and route.moves == moves }
+
+  end = try replay(start, moves)
+  if end.in_basket().is_empty() { Route { start, moves } } else { none }
+}
+
+// Where the books are once this many moves have been made.
+pub fn Route.after(self, count: Size) -> Bookcase {
+  require count <= @moves.size
+  claim outcome(@start, @moves[..count]) == result
+  claim result.catalog == @start.catalog
+
+  proof can_stop_anywhere(@start, @moves, count)
+  replay(@start, @moves[..count]) else never
+}
+
+pub fn Route.end(self) -> Bookcase {
+  claim outcome(@start, @moves) == result and result.in_basket().is_empty()
+
+  @after(@moves.size)
+}
+
+// What to do next, once this many moves have been made. It's none when there's nothing left.
+pub fn Route.directions(self, count: Size) -> Directions? {
+  claim (result is none) == (count >= @moves.size)
+  claim if result is some(directions) {
+    outcome(@start, @moves[..count]) is some(now)
+      and now.allows(@moves[count])
+      and directions == Directions.of(now, @moves[count])
+  }
+
+  if count >= @moves.size { return none }
+  proof can_stop_anywhere(@start, @moves, count + 1)
+  Directions.of(@after(count), @moves[count])
+}
+
+// The directions for every move, in order.
+pub fn Route.itinerary(self) -> List<Directions> {
+  var bookcase = copy @start, steps = List<Directions>()
+  for move in @moves {
+    if not bookcase.allows(move) { panic("a route's moves are all allowed") }
+    steps.push(Directions.of(bookcase, move))
+    bookcase.make(move)
+  }
+
+  steps
+}
+
+// The ids of the books that are picked up at least once.
+pub fn Route.touched(self) -> Set<Int> { Set.of(@itinerary().map(step => step.book.id)) }
+
+// A route that ends with all the books in order.
+pub type Plan { pub readonly route: Route, pub readonly filing: Filing }
+  claim outcome(@route.start, @route.moves) is some(end) and in_order(@filing, end.shelved())
+
+pub fn Plan.of(start: Bookcase, moves: [Move], filing: Filing) -> Plan? {
+  claim (result is not none)
+    == (outcome(start, moves) is some(end)
+      and end.in_basket().is_empty()
+      and in_order(filing, end.shelved()))
+  claim if result is some(plan) {
+    plan.route.start == start and plan.route.moves == moves and plan.filing == filing
+  }
+
+  route = try Route.of(start, moves)
+  if filing.is_in_order(route.end().shelved()) { Plan { route, filing } } else { none }
+}
