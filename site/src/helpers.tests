@@ -32,3 +32,19 @@ pub fn move(from: (Size, Size), to: (Size, Size)) -> Move {
 pub fn a_to_z() -> Filing {
   Filing.of([Language { id: 0, name: "English", alphabet: "abcdefghijklmnopqrstuvwxyz" }])
 }
+
+// With four titles and three thicknesses, copies and tight fits are both common.
+pub data SmallBook { title: u8, thickness: u8, shelf: u8 }
+
+// Up to `limit` books on three shelves, each of which has from 0 to 2 mm to spare.
+pub fn small_bookcase(books: [SmallBook], spare: [u8; 3], basket: Width, limit: Size) -> Bookcase {
+  var rows: List<(Int, Text)> = spare.map(room => (Int(room) % 3, ""))
+  for book in books[..min(books.size, limit)] {
+    thickness = Int(book.thickness) % 3 + 1
+    edit row = rows[Int(book.shelf) % 3]
+    row.0 += thickness
+    row.1 += " {Char(book.title % 4 + 'a')}{thickness}"
+  }
+
+  bookcase_of(basket, rows.map(row => (Width(row.0), row.1[..])))
+}
