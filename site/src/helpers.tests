@@ -1,6 +1,9 @@
+import random
 import ./bookcase { Bookcase, Move, Spot }
 import ./books { Book, Shelf, Thickness, Width }
 import ./filing { Filing, Language }
+import ./planner
+import ./route { Plan }
 
 // Draws a bookcase from text. Each shelf is its width and its books, and "c3" is a book with the
 // title "c" that's 3 mm thick.
@@ -47,4 +50,37 @@ pub fn small_bookcase(books: [SmallBook], spare: [u8; 3], basket: Width, limit: 
   }
 
   bookcase_of(basket, rows.map(row => (Width(row.0), row.1[..])))
+}
+
+// A library of real size, whose books are 1 to 5 cm thick and would fit in order with `spare` mm
+// left on each shelf. Then `swaps` times, two books change places if they can.
+pub fn jumbled(seed: Int, shelves: Size, spare: Int, basket: Width, swaps: Int) -> Bookcase {
+  var rng = random.new(u64(seed)), rows = List<Shelf>(), id = 0
+  for _ in 0..shelves {
+    var books = List<Book>()
+    for _ in 0..20 {
+      thickness = Thickness([10, 15, 20, 20, 25, 25, 30, 35, 40, 50][rng.below(10)])
+      books.push(Book { id, author: "", title: "{id}", language: 0, thickness })
+      id += 1
+    }
+
+    rows.push(Shelf { width: Width(books.sum(book => book.thickness) + spare), books })
+  }
+
+  for _ in 0..swaps {
+    (one, other) = (rng.below(shelves), rng.below(shelves))
+    (here, there) = (rng.below(20), rng.below(20))
+    (first, second) = (copy rows[one].books[here], copy rows[other].books[there])
+    growth = second.thickness - first.thickness
+    if one != other and (growth > rows[one].room() or -growth > rows[other].room()) { continue }
+    rows[one].books[here] = second
+    rows[other].books[there] = first
+  }
+
+  Bookcase.of(rows, basket) else panic("a shelf is overfilled")
+}
+
+pub fn planned(bookcase: Bookcase) -> Plan {
+  :ready(found, _) = planner.plan(bookcase, a_to_z()) else panic("no plan was found")
+  found
 }

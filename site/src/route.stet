@@ -1,6 +1,7 @@
 // The checks that stand between the planner and the volunteer. The planner may propose anything,
 // but the page only ever leads her along a Route, and only starts her on a Plan.
 import ./bookcase { Bookcase, Move }
+import ./books { Book }
 import ./directions { Directions }
 import ./filing { Filing, in_order }
 
@@ -80,20 +81,20 @@ pub fn Route.directions(self, count: Size) -> Directions? {
   Directions.of(@after(count), @moves[count])
 }
 
-// The directions for every move, in order.
-pub fn Route.itinerary(self) -> List<Directions> {
-  var bookcase = copy @start, steps = List<Directions>()
+// The book that each move carries.
+pub fn Route.carried(self) -> List<Book> {
+  var bookcase = copy @start, books = List<Book>()
   for move in @moves {
     if not bookcase.allows(move) { panic("a route's moves are all allowed") }
-    steps.push(Directions.of(bookcase, move))
+    books.push(bookcase.places[move.from.place].books[move.from.index])
     bookcase.make(move)
   }
 
-  steps
+  books
 }
 
 // The ids of the books that are picked up at least once.
-pub fn Route.touched(self) -> Set<Int> { Set.of(@itinerary().map(step => step.book.id)) }
+pub fn Route.touched(self) -> Set<Int> { Set.of(@carried().map(book => book.id)) }
 
 // A route that ends with all the books in order.
 pub type Plan { pub readonly route: Route, pub readonly filing: Filing }

@@ -11,7 +11,7 @@ test "a route can be read at any point" {
   expect [0, 1, 2, 3].map(count => picture(route.after(Size(count))))
     == ["|ac|bd", "c|a|bd", "c|ab|d", "|ab|cd"]
   expect route.directions(1)?.book.title == "b" and route.directions(3) is none
-  expect route.itinerary().map(step => step.book.title) == ["c", "b", "c"]
+  expect route.carried().map(book => book.title) == ["c", "b", "c"]
   expect route.touched() == Set.of([1, 2])
 }
 

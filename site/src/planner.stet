@@ -1,0 +1,122 @@
+// Works out the moves. Nothing here is trusted, since `Plan.of` checks whatever it comes up with.
+import ./bookcase { Bookcase, Move, basket }
+import ./books { Width, max_thickness }
+import ./filing { Filing }
+import ./floor { Floor, Transfer }
+import ./layout { Layout, best_layouts }
+import ./placing { Placer }
+import ./route { Plan }
+import ./search { Budget, search_gently }
+
+// `extra` counts the books that are only touched because the basket is tight. A jam comes with a
+// width of basket that's known to be enough.
+pub type Outcome = ready(plan: Plan, extra: Int) | too_little_shelf | jammed(enough: Width?)
+
+const layouts_to_try = 8
+const positions_per_layout = 120_000
+
+pub fn plan(bookcase: Bookcase, filing: Filing) -> Outcome {
+  claim if result is :ready(found, _) { found.route.start == bookcase and found.filing == filing }
+
+  layouts = best_layouts(bookcase, filing, layouts_to_try)
+  ideal = layouts.first() else return :too_little_shelf
+  moves = best_moves(bookcase, layouts) else return :jammed(enough_basket(bookcase, ideal))
+  checked = Plan.of(bookcase, moves, filing) else panic("the planner's moves break a rule")
+  untouched = bookcase.catalog.size - checked.route.touched().size
+  :ready(checked, ideal.staying() - untouched)
+}
+
+// Nearly always the first layout works. With a tight basket, a later one may do better.
+fn best_moves(bookcase: Bookcase, layouts: [Layout]) -> List<Move>? {
+  var best: List<Move>? = none, most_spared = -1
+  for layout in layouts {
+    if layout.staying() <= most_spared { break }
+    (transfers, spared) = bring_home(Floor.of(bookcase, layout)) else continue
+    if spared <= most_spared { continue }
+
+    var placer = Placer(bookcase, layout)
+    for transfer in transfers { placer.carry(transfer) }
+    placer.settle_the_rest()
+    best = placer.moves
+    most_spared = spared
+  }
+
+  best
+}
+
+// Gets every book onto its own shelf, and counts those that were spared. A transfer can always be
+// taken back, so no choice made here can spoil a later one. Each round lowers the unrest.
+fn bring_home(take floor: Floor) -> (List<Transfer>, Int)? {
+  var transfers = List<Transfer>(), budget = Budget { positions: positions_per_layout }
+  while floor.unrest > 0 {
+    round: List<Transfer> = match easy_transfer(floor) {
+      some(transfer) => [transfer]
+      none => try make_room(floor, edit budget)
+    }
+
+    for transfer in round { floor.transfer(transfer) }
+    transfers.extend(round)
+  }
+
+  (transfers, floor.items.count(item => item.is_spared))
+}
+
+// A book that fits on its own shelf right away. To keep the basket light, its books go first, and
+// then those that are in their way.
+fn easy_transfer(floor: Floor) -> Transfer? {
+  awaited = Set.of(floor.items.filter(item => item.place == basket).map(item => item.home))
+  var best: (Int, Size)? = none
+  for book, item in floor.items {
+    if not item.is_astray() or floor.shortfall(item) > 0 { continue }
+    urgency = if item.place == basket { 2 } else if awaited.has(item.place) { 1 } else { 0 }
+    if urgency > (best?.0 else -1) { best = (urgency, book) }
+  }
+
+  (_, book) = try best
+  Transfer { book, to: floor.items[book].home }
+}
+
+// No book fits on its own shelf, so some have to step aside.
+fn make_room(start: Floor, edit budget: Budget) -> List<Transfer>? {
+  waiting = thinnest_waiting(start)
+  search_gently(start, edit budget, floor => distance_to_progress(floor, start.unrest, waiting))
+}
+
+// The least room that's missing for a waiting book whose arrival would bring the unrest below what
+// it was. It's 0 once that has happened.
+fn distance_to_progress(floor: Floor, unrest_before: Int, waiting: [Size]) -> Int {
+  if floor.unrest < unrest_before { return 0 }
+  var nearest = max_thickness
+  for book in waiting {
+    item = floor.items[book]
+    if item.is_astray() and floor.unrest - item.unrest() < unrest_before {
+      nearest = min(nearest, floor.shortfall(item))
+    }
+  }
+
+  1 + nearest
+}
+
+// For each shelf, the thinnest book that's waiting to go there.
+fn thinnest_waiting(floor: Floor) -> List<Size> {
+  var by_home = Map<Size, Size>()
+  for book, item in floor.items {
+    if not item.is_astray() { continue }
+    edit thinnest = by_home.get_or_insert(item.home, book)
+    if item.thickness < floor.items[thinnest].thickness { thinnest = book }
+  }
+
+  by_home.values()
+}
+
+// Tries baskets that are wider by 1 cm, 2 cm, 4 cm and so on.
+fn enough_basket(bookcase: Bookcase, layout: Layout) -> Width? {
+  var more = 10
+  while Width.of(bookcase.places[basket].width + more) is some(width) {
+    roomier = Bookcase.of(bookcase.shelves(), width) else panic("the shelves haven't changed")
+    if bring_home(Floor.of(roomier, layout)) is not none { return width }
+    more *= 2
+  }
+
+  none
+}

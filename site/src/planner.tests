@@ -1,0 +1,137 @@
+import random
+import ./books { Book }
+import ./helpers { SmallBook, a_to_z, bookcase_of, jumbled, picture, planned, small_bookcase }
+
+// The bookcase after each move.
+fn story(basket_width: Width, shelves: [(Width, Str)]) -> List<Text> {
+  route = planned(bookcase_of(basket_width, shelves)).route
+  List.filled_by(route.moves.size, at => picture(route.after(at + 1)))
+}
+
+expect story(0, [(9, "a1 b1"), (9, "c1")]) == []
+expect story(0, [(3, "c1 a1 b1")]) == ["|abc"]
+expect story(0, [(3, "a1 c1 d1"), (3, "b1 e1")]) == ["|ac|dbe", "|abc|de"]
+
+test "two full shelves trade books by way of the basket" {
+  expect story(2, [(4, "a2 c2"), (4, "b2 d2")]) == ["b|ac|d", "b|a|cd", "|ab|cd"]
+}
+
+test "a book too thick for the basket waits on a shelf with room" {
+  expect story(1, [(4, "a2 c2"), (5, "b2 d3"), (3, "e1")]) == ["|ac|d|eb", "|a|cd|eb", "|ab|cd|e"]
+}
+
+test "a book that's in order steps aside only when the basket leaves no choice" {
+  shelves: List<(Width, Str)> = [(4, "a1 d3"), (6, "b3 e1")]
+  expect plan(bookcase_of(3, shelves), a_to_z()) is :ready(_, 0)
+  expect plan(bookcase_of(1, shelves), a_to_z()) is :ready(_, 1)
+}
+
+test "many pamphlets make way for one thick book" {
+  pamphlets = "y1 ".repeat(30)
+  route = planned(bookcase_of(29, [(31, "a1 {pamphlets}"), (32, "b30 z1")])).route
+  expect route.touched().size == 31
+}
+
+test "a jam comes with a basket that would do" {
+  expect plan(bookcase_of(5, [(40, "a20 c20"), (40, "b20 d20")]), a_to_z()) is :jammed(some(25))
+}
+
+expect plan(bookcase_of(9, [(3, "a2 c1"), (3, "b2 d1")]), a_to_z()) is :too_little_shelf
+
+test "real libraries need no extra books moved, and few moves twice" (seed: u8) {
+  spare = [0, 3, 10, 40][seed % 4]
+  :ready(found, extra) =
+    plan(jumbled(seed, 4, spare, 100, 5 + Int(seed)), a_to_z()) else panic("no plan")
+  expect extra == 0
+  expect found.route.moves.size <= found.route.touched().size * 3 / 2 + 2
+}
+
+test "400 books on full shelves are sorted with a basket that just holds the thickest" {
+  expect plan(jumbled(1, 20, 0, 50, 3000), a_to_z()) is :ready(_, 0)
+}
+
+// This tries every set of books, and every way to carry those about.
+fn fewest_touched(start: Bookcase) -> Int? {
+  var fewest: Int? = none
+  for bits in 0..(1 << start.catalog.size) {
+    may_touch = List.filled_by(start.catalog.size, at => (bits >> at) % 2 == 1)
+    count = may_touch.count(may => may)
+    if count < (fewest else 99) and can_sort(start, may_touch) { fewest = count }
+  }
+
+  fewest
+}
+
+fn can_sort(start: Bookcase, may_touch: [Bool]) -> Bool {
+  books = start.catalog
+  var origin = List<Size>(), kept = List<Book>()
+  for place, shelf in start.places { origin.grow_by(shelf.books.size, place) }
+  for at, book in books {
+    if not may_touch[at] { kept.push(book) }
+  }
+
+  if any at in 1..kept.size { is_after(kept[at - 1], kept[at]) } { return false }
+
+  var seen = Set.of([origin]), pending: List<List<Size>> = [origin]
+  while pending.pop() is some(places) {
+    if are_on_the_right_shelves(books, places) { return true }
+    for next in one_move_from(start, places, may_touch) {
+      if not seen.has(next) { pending.push(next) }
+      seen.add(next)
+    }
+  }
+
+  false
+}
+
+fn one_move_from(start: Bookcase, places: [Size], may_touch: [Bool]) -> List<List<Size>> {
+  var room: List<Int> = start.places.map(place => Int(place.width)), found = List<List<Size>>()
+  for at, book in start.catalog { room[places[at]] -= book.thickness }
+  for at, book in start.catalog {
+    for to in 0..room.size {
+      if not may_touch[at] or book.thickness > room[to] { continue }
+      var next: List<Size> = places
+      next[at] = to
+      found.push(next)
+    }
+  }
+
+  found
+}
+
+fn are_on_the_right_shelves(books: [Book], places: [Size]) -> Bool {
+  not places.has(basket) and every a in 0..books.size {
+    every b in 0..books.size { places[a] >= places[b] or not is_after(books[a], books[b]) }
+  }
+}
+
+fn is_after(a: Book, b: Book) -> Bool { (a.title[..], a.thickness) > (b.title[..], b.thickness) }
+
+test "with a roomy basket, no way touches fewer books" (books: List<SmallBook>, spare: [u8; 3]) {
+  bookcase = small_bookcase(books, spare, 15, 5)
+  match plan(bookcase, a_to_z()) {
+    :ready(found, extra) =>
+      expect extra == 0 and fewest_touched(bookcase) == found.route.touched().size
+    :too_little_shelf => expect fewest_touched(bookcase) is none
+    :jammed(_) => expect false
+  }
+}
+
+test "with a tight basket, a way is found if there is one, and is best unless it says not" {
+  var rng = random.new(1)
+  for _ in 0..200 {
+    books = List.filled_by(6, _ => {
+      SmallBook { title: u8(rng.below(4)), thickness: u8(rng.below(3)), shelf: u8(rng.below(3)) }
+    })
+
+    spare = [u8(rng.below(3)), u8(rng.below(3)), u8(rng.below(3))]
+    bookcase = small_bookcase(books, spare, Width(rng.below(4)), 6)
+    match plan(bookcase, a_to_z()) {
+      :ready(found, extra) => {
+        touched = found.route.touched().size
+        expect fewest_touched(bookcase) is some(fewest) and touched - extra <= fewest <= touched
+      }
+      else => expect fewest_touched(bookcase) is none
+    }
+  }
+}
