@@ -81,6 +81,29 @@ pub fn Route.directions(self, count: Size) -> Directions? {
   Directions.of(@after(count), @moves[count])
 }
 
+// The next moves after `done`, up to the first moment when the basket is empty.
+pub fn Route.until_basket_is_empty(self, done: Size) -> Route {
+  require done <= @moves.size
+  claim outcome(@start, @moves[..done]) == result.start
+  claim result.moves.size <= @moves.size - done
+  claim if result.start.in_basket().is_empty() { result.moves.is_empty() }
+
+  start = @after(done)
+  var bookcase = copy start, end = done
+  while not bookcase.in_basket().is_empty() {
+    invariant done <= end <= @moves.size
+    invariant outcome(@start, @moves[..end]) == bookcase
+    invariant outcome(start, @moves[done..end]) == bookcase
+    invariant if start.in_basket().is_empty() { end == done }
+
+    proof if end < @moves.size { can_stop_anywhere(@start, @moves, end + 1) }
+    bookcase.make(@moves[end])
+    end += 1
+  }
+
+  Route { start, moves: @moves[done..end] }
+}
+
 // The book that each move carries.
 pub fn Route.carried(self) -> List<Book> {
   var bookcase = copy @start, books = List<Book>()
