@@ -22,3 +22,6 @@ pub fn Library.language_name(self, id: Int) -> Text {
 pub fn Library.language_named(self, name: Str) -> Int? {
   @languages.first_where(language => unicode.name_key(language.name) == unicode.name_key(name))?.id
 }
+
+// The basket, which is empty, and then the shelves.
+pub fn Library.places(self) -> List<Shelf> { [Shelf { width: @basket }] + @shelves }
