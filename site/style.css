@@ -57,6 +57,66 @@
   width: min(100%, max(36rem, (100dvh - 5.5rem) * 1.13));
 }
 
+.panel {
+  grid-area: panel;
+  position: sticky;
+  top: 1.25rem;
+  z-index: 1;
+  align-self: start;
+  display: grid;
+  grid-template-columns: minmax(0, 1fr);
+  gap: 1rem;
+  padding: 1.25rem 1.5rem 1.5rem;
+  border-radius: 18px;
+  background: var(--paper);
+  box-shadow: 0 10px 40px #0003;
+
+  h2, h3, p { margin: 0 }
+}
+
+button.large { min-height: 3.25rem; font-size: 1.1rem }
+
+.verdict {
+  display: grid;
+  gap: 0.5rem;
+
+  h2 { font-size: 1.75rem; line-height: 1.15 }
+  p { color: var(--muted-foreground) }
+}
+
+.figures {
+  display: grid;
+  grid-template-columns: repeat(3, 1fr);
+  gap: 0.5rem;
+  margin: 0;
+
+  div { display: grid; padding: 0.6rem 0.7rem; border-radius: var(--radius); background: var(--muted) }
+  dt { order: 1; color: var(--muted-foreground); font-size: 0.8rem; font-weight: 400 }
+  dd { margin: 0; font: 700 1.5rem var(--font-heading); white-space: nowrap }
+}
+
+.errands {
+  display: grid;
+  gap: 0.4rem;
+  margin: 0;
+  padding: 0;
+  list-style: none;
+
+  li {
+    display: flex;
+    align-items: baseline;
+    justify-content: space-between;
+    gap: 0.75rem;
+    margin: 0;
+    padding-inline-start: 0.6rem;
+    border-inline-start: 5px solid var(--cover);
+    border-radius: 3px;
+    overflow-wrap: anywhere;
+  }
+
+  small { flex: none; color: var(--muted-foreground) }
+}
+
 @media (width < 60rem) {
   .beach {
     grid-template: "header" auto "view" auto "panel" 1fr / minmax(0, 1fr);
@@ -66,5 +126,6 @@
 
   .beach > header h1 { font-size: 1.5rem }
   .beach > header p { font-size: 1rem }
+  .panel { position: relative; top: 0; justify-self: center; width: min(100%, 36rem); padding: 1rem }
   .view { position: static; width: min(100%, 44rem) }
 }

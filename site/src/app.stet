@@ -1,7 +1,11 @@
-import ./example
+import ./desk
 import ./scene { Scene }
+import ./tonight { Tonight }
 
-live library = example.library()
+live flagged = match desk.prospect {
+  :ready(forecast) => Set.of(forecast.movers.map(mover => mover.book.id))
+  else => Set<Int>()
+}
 
 view Page() {
   <main class="beach">
@@ -9,6 +13,9 @@ view Page() {
       <h1>"Beach Library"</h1>
       <p>"The evening reshelving guide"</p>
     </header>
-    <div class="view"><Scene places={@library.places()} languages={@library.languages}/></div>
+    <div class="view">
+      <Scene places={desk.library.places()} languages={desk.library.languages} flagged={@flagged}/>
+    </div>
+    <section class="panel"><Tonight/></section>
   </main>
 }

@@ -28,6 +28,7 @@
 .cover { fill: var(--cover); stroke: #0005 }
 .shade-1 .cover { fill: color-mix(in oklab, var(--cover), black 7%) }
 .shade-2 .cover { fill: color-mix(in oklab, var(--cover), black 14%) }
+.flag { fill: light-dark(#ee5332, #ff8a6b) }
 .bands { stroke: #f6dfa577; stroke-width: 2 }
 
 .wicker { fill: #c8964f }

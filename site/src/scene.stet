@@ -6,7 +6,8 @@ import ./filing { Language }
 import ./geometry { Ledge, Picture, Spine, case_left, case_top, longest_shelf, picture_width }
 import ./wording { full_name, heading, shortened }
 
-pub view Scene(places: List<Shelf>, languages: List<Language>) {
+// The books whose ids are in `flagged` have yet to be moved.
+pub view Scene(places: List<Shelf>, languages: List<Language>, flagged: Set<Int>) {
   live picture = Picture.of(places)
 
   <svg
@@ -22,7 +23,11 @@ pub view Scene(places: List<Shelf>, languages: List<Language>) {
     }
     <BasketBack ledge={@picture.ledges[basket]}/>
     for spine in @picture.spines key spine.book.id {
-      <BookSpine spine={spine} hue={hue_of(spine.book.language, languages)}/>
+      <BookSpine
+        spine={spine}
+        hue={hue_of(spine.book.language, languages)}
+        is_flagged={flagged.has(spine.book.id)}
+      />
     }
     <BasketFront contents={places[basket]} ledge={@picture.ledges[basket]}/>
   </svg>
@@ -89,7 +94,7 @@ view Board(number: Int, shelf: Shelf, ledge: Ledge) {
   </g>
 }
 
-view BookSpine(spine: Spine, hue: Int) {
+view BookSpine(spine: Spine, hue: Int, is_flagged: Bool) {
   book = spine.book
   size = min(15.0, spine.width * 0.62)
   has_title = spine.width >= 32.0 and not book.author.is_empty()
@@ -101,6 +106,9 @@ view BookSpine(spine: Spine, hue: Int) {
     style.transform="translate({spine.left}px, {spine.floor - spine.height}px)"
   >
     <title>{full_name(book)}</title>
+    if is_flagged {
+      <path class="flag" d="M{spine.width / 2.0 - 6.0} 2v-18l6 5 6-5v18z"/>
+    }
     <rect class="cover" width={spine.width} height={spine.height} rx="3"/>
     <path class="bands" d="M0 7h{spine.width}M0 {spine.height - 7.0}h{spine.width}"/>
     if size >= 6.0 {

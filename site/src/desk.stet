@@ -1,0 +1,36 @@
+// The page's state, which is saved in the browser and is the same in every tab.
+import storage
+import ./evening { Evening }
+import ./example
+import ./prospect { Prospect }
+
+live store = storage.slot("evening", Evening { library: example.library() })
+
+pub live library = @store.value.library
+pub live walk = @store.value.walk()
+pub live prospect = Prospect.of(@library)
+
+// A change is dropped if another tab got in first, since it was meant for what this one showed.
+fn change(make_change: fn(edit Evening)) {
+  seen = copy @store.value
+  var next = copy seen
+  make_change(edit next)
+  @store.change(saved => if saved == seen { saved = copy next })
+}
+
+pub fn begin() {
+  :ready(forecast) = copy @prospect else return
+  change(evening => evening.begin(forecast.plan))
+}
+
+// Nobody moves a book in a third of a second, so a double tap counts once and doesn't skip a move.
+pub action advance() {
+  skip if running
+
+  change(evening => evening.advance())
+  await sleep(350ms)
+}
+
+pub fn go_back() { change(evening => evening.go_back()) }
+
+pub fn close() { change(evening => evening.close()) }

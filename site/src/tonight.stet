@@ -1,0 +1,77 @@
+// Says what tonight's reshelving will take, or what stands in its way.
+import icons { Icon }
+import ./desk
+import ./entry { centimeters }
+import ./prospect { Forecast }
+import ./scene { hue_of }
+import ./wording { full_name, room_left }
+
+pub view Tonight() {
+  match desk.prospect {
+    :ready(forecast) => <Ready forecast={forecast}/>
+    :in_order => <Verdict title="Everything is in order">"No book needs to move."</Verdict>
+    :no_books => <Verdict title="The shelves are empty">
+      "Enter the books under Shelves, in the order that they stand now."
+    </Verdict>
+    :overfilled(numbers) => <Verdict title="The measurements don't add up">
+      for number in numbers {
+        "Shelf {number} holds {room_left(desk.library.places()[number])}. "
+      }
+      "Correct its width, or some of the thicknesses, under Shelves."
+    </Verdict>
+    :too_little_shelf => <Verdict title="In order, the books wouldn't fit">
+      "A book can't be split between two shelves, so sorting them wastes some room. "
+      "Add a shelf, or take a book or two out of the library."
+    </Verdict>
+    :jammed(enough) => <Verdict title="The basket is too small">
+      "No way was found to get the books past each other. "
+      match enough {
+        some(width) => "A basket that holds {centimeters(width)} cm of books would be enough."
+        none => "Try adding a shelf."
+      }
+    </Verdict>
+  }
+}
+
+view Verdict(title: Str, children: view()) {
+  <div class="verdict">
+    <h2>{title}</h2>
+    <p>children()</p>
+  </div>
+}
+
+view Ready(forecast: Forecast) {
+  total = forecast.plan.route.start.catalog.size
+
+  <div class="verdict">
+    <h2>"{forecast.staying} of {total} books can stay put"</h2>
+    <p>"That much is already in order. The guide leads you through moving the books with flags."</p>
+  </div>
+  <dl class="figures">
+    <div><dt>"Books to move"</dt><dd>{forecast.movers.size}</dd></div>
+    <div><dt>"Moves"</dt><dd>{forecast.plan.route.moves.size}</dd></div>
+    <div><dt>"Most in basket"</dt><dd>"{centimeters(forecast.fullest_basket)} cm"</dd></div>
+  </dl>
+  if forecast.extra > 0 {
+    <p class="alert warning">
+      "The basket is tight. A larger one would leave {forecast.extra.with_noun("more book", "more books")} untouched."
+    </p>
+  }
+  <button class="primary large" on.click={desk.begin()}>
+    "Start reshelving" <Icon name={icons.arrow_right}/>
+  </button>
+  <ul class="errands" aria-label="Books to move">
+    for mover in forecast.movers key mover.book.id {
+      <li class="language-{hue_of(mover.book.language, desk.library.languages)}">
+        <span>{full_name(mover.book)}</span>
+        <small>
+          if mover.from == mover.to {
+            "along shelf {mover.to}"
+          } else {
+            "shelf {mover.from} → {mover.to}"
+          }
+        </small>
+      </li>
+    }
+  </ul>
+}

@@ -1,0 +1,43 @@
+import test_tabs { css, open_tab }
+import ./pages { open_small }
+
+with test_tabs
+
+test "the example's ten misplaced books are counted, listed and flagged" {
+  tab = open_tab("/")
+  expect tab.is_visible("30 of 40 books can stay put")
+  expect tab.texts(css(".figures dd")) == ["10", "12", "5 cm"]
+  expect tab.texts(css(".book:has(.flag) .author")).sorted() == [
+    "Chalupecký", "Christie", "Hrabal", "Mann",
+    "Багряна", "Булгаков", "Далчев", "Достоевский", "Чехов", "Яворов",
+  ]
+}
+
+test "each book to move is listed once, with where it starts and ends" {
+  tab = open_small(2, "4: a2 c2 8: b2 f2 d2 e2")
+  expect tab.texts(css(".errands span")) == ["B", "C", "F"]
+  expect tab.texts(css(".errands small")) == ["shelf 2 → 1", "shelf 1 → 2", "along shelf 2"]
+  expect tab.texts(css(".figures dd")) == ["3", "4", "2 cm"]
+  expect not tab.is_visible(css(".alert"))
+}
+
+test "it owns up when a tight basket means touching more books" {
+  tab = open_small(1, "4: a1 d3 6: b3 e1")
+  expect tab.texts(css(".alert"))
+    == ["The basket is tight. A larger one would leave 1 more book untouched."]
+}
+
+test "when there's nothing to start, it says why" {
+  for (basket, shelves, words) in [
+    (5, "4:", "The shelves are empty"),
+    (5, "4: a1 b1", "Everything is in order"),
+    (5, "4: a1 3: c2 b1.5", "Shelf 2 holds 0.5 cm too much."),
+    (5, "3: a2 c1 3: b2 d1", "In order, the books wouldn't fit"),
+    (0, "4: a2 c2 4: b2 d2", "A basket that holds 2 cm of books would be enough."),
+  ] {
+    tab = open_small(basket, shelves)
+    expect tab.has_text(css(".verdict"), words)
+    expect not tab.is_visible("Start reshelving")
+    tab.close()
+  }
+}
