@@ -4,6 +4,7 @@
 
 :root {
   --font-heading: "Iowan Old Style", "Palatino Linotype", Georgia, "Liberation Serif", serif;
+  --font-size: 15px;
   --radius: 10px;
   --sky-high: light-dark(#bfe0ea, #141c38);
   --sky-low: light-dark(#ffdcb4, #6b4560);
@@ -72,6 +73,7 @@
   box-shadow: 0 10px 40px #0003;
 
   h2, h3, p { margin: 0 }
+  h2 { font-family: var(--font-heading) }
 }
 
 button.large { min-height: 3.25rem; font-size: 1.1rem }
@@ -124,6 +126,9 @@ button.large { min-height: 3.25rem; font-size: 1.1rem }
     padding: 0.75rem;
   }
 
+  /* While she's moving books, the directions matter more than the picture. */
+  .beach.walking { grid-template-areas: "header" "panel" "view"; grid-template-rows: auto auto 1fr }
+  .beach.walking > header p { display: none }
   .beach > header h1 { font-size: 1.5rem }
   .beach > header p { font-size: 1rem }
   .panel { position: relative; top: 0; justify-self: center; width: min(100%, 36rem); padding: 1rem }

@@ -1,21 +1,60 @@
+import widgets/shortcuts { Command }
 import ./desk
+import ./evening { Walk }
+import ./guide { Guide }
 import ./scene { Scene }
 import ./tonight { Tonight }
 
-live flagged = match desk.prospect {
-  :ready(forecast) => Set.of(forecast.movers.map(mover => mover.book.id))
-  else => Set<Int>()
-}
+const commands: List<Command<desk.Button>> = [
+  Command { id: :done, label: "Done", keys: "right" },
+  Command { id: :back, label: "Back", keys: "left" },
+]
 
 view Page() {
-  <main class="beach">
+  var listener = shortcuts.Listener()
+
+  <main
+    class="beach"
+    class.walking={desk.walk is not none}
+    on.keydown={
+      if desk.walk is none or event.repeat { return }
+      if @listener.press(event, commands) is some(button) { desk.press(button) }
+    }
+  >
     <header>
       <h1>"Beach Library"</h1>
       <p>"The evening reshelving guide"</p>
     </header>
-    <div class="view">
-      <Scene places={desk.library.places()} languages={desk.library.languages} flagged={@flagged}/>
-    </div>
-    <section class="panel"><Tonight/></section>
+    match desk.walk {
+      some(walk) => <Reshelving walk={walk}/>
+      none => <Preparing/>
+    }
   </main>
+}
+
+view Preparing() {
+  live flagged = match desk.prospect {
+    :ready(forecast) => Set.of(forecast.movers.map(mover => mover.book.id))
+    else => Set<Int>()
+  }
+
+  <div class="view">
+    <Scene places={desk.library.places()} languages={desk.library.languages} flagged={@flagged}/>
+  </div>
+  <section class="panel"><Tonight/></section>
+}
+
+view Reshelving(walk: Walk) {
+  live carried = walk.route.carried().map(book => book.id)
+
+  <div class="view">
+    <Scene
+      places={walk.now().places}
+      languages={desk.library.languages}
+      flagged={Set.of(@carried[walk.done..])}
+      next={walk.route.directions(walk.done)}
+      on_top={@carried[..min(walk.done + 1, @carried.size)]}
+    />
+  </div>
+  <section class="panel"><Guide walk={walk}/></section>
 }

@@ -18,19 +18,23 @@ fn change(make_change: fn(edit Evening)) {
   @store.change(saved => if saved == seen { saved = copy next })
 }
 
-pub fn begin() {
-  :ready(forecast) = copy @prospect else return
-  change(evening => evening.begin(forecast.plan))
-}
+pub type Button = start | done | back
 
 // Nobody moves a book in a third of a second, so a double tap counts once and doesn't skip a move.
-pub action advance() {
+pub action press(button: Button) {
   skip if running
 
-  change(evening => evening.advance())
+  match button {
+    :start => begin()
+    :done if @walk is some(walking) and walking.is_over() => change(evening => evening.close())
+    :done => change(evening => evening.advance())
+    :back => change(evening => evening.go_back())
+  }
+
   await sleep(350ms)
 }
 
-pub fn go_back() { change(evening => evening.go_back()) }
-
-pub fn close() { change(evening => evening.close()) }
+fn begin() {
+  :ready(forecast) = copy @prospect else return
+  change(evening => evening.begin(forecast.plan))
+}

@@ -28,7 +28,31 @@ pub fn open_small(basket_cm: Int, shelves: Str) -> BrowserTab {
   open_with(Width(basket_cm * 10), lines.join("\n"))
 }
 
-// The names on the spines in one place of the picture, from left to right.
+// The names on the spines in one place of the picture, by how far from the left each is drawn.
 pub fn drawn_in(tab: BrowserTab, place: Int) -> List<Text> {
-  tab.texts(css(".book[data-place='{place}'] .author"))
+  selector = ".book[data-place='{place}']"
+  var spines = List<(Int, Text)>(), id = 0
+  while spines.size < tab.count(css(selector)) {
+    book = "{selector}[data-book='{id}']"
+    if tab.texts(css("{book} .author")) is [name] {
+      style = tab.attribute(css(book), "style") else ""
+      left = (style.cut('(').1 else "").cut('p').0.to_float() else panic("no position")
+      spines.push((left.to_int_clamped(0, 9999), name))
+    }
+
+    id += 1
+  }
+
+  spines.sorted().map(spine => spine.1)
+}
+
+// The basket and the first two shelves, as in "B|AC|D".
+pub fn drawn(tab: BrowserTab) -> Text {
+  [0, 1, 2].map(place => drawn_in(tab, place).join("")).join("|")
+}
+
+// Presses one of the guide's buttons at a human pace.
+pub fn tap(tab: BrowserTab, label: Str) {
+  tab.click(label)
+  test_tabs.wait(1s)
 }

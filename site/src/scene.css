@@ -31,10 +31,21 @@
 .flag { fill: light-dark(#ee5332, #ff8a6b) }
 .bands { stroke: #f6dfa577; stroke-width: 2 }
 
+.guiding .book:not(.next) .cover { fill: color-mix(in oklab, var(--cover), var(--sand) 22%) }
+.next .cover { stroke: #ffd84d; stroke-width: 6 }
+
+.arrow { fill: none; stroke: #e0401f; stroke-width: 5; stroke-linecap: round; pointer-events: none }
+.halo { stroke: white; stroke-width: 10 }
+.arc { stroke-dasharray: 10 10; animation: flow 0.8s linear infinite }
+.head { fill: #e0401f; stroke: white; stroke-width: 2.5; stroke-linejoin: round }
+
+@keyframes flow { to { stroke-dashoffset: -20 } }
+
 .wicker { fill: #c8964f }
 .weave { stroke: #94662b; stroke-width: 4; stroke-dasharray: 12 8 }
 .rim, .handle { fill: none; stroke: #a87533; stroke-width: 8; stroke-linecap: round }
 
 @media (prefers-reduced-motion: reduce) {
   .book { transition: none }
+  .arc { animation: none }
 }

@@ -1,17 +1,31 @@
 // The picture of the bookcase on the beach.
 import ./bookcase { basket }
 import ./books { Shelf }
+import ./directions { Directions }
 import ./entry { centimeters }
 import ./filing { Language }
-import ./geometry { Ledge, Picture, Spine, case_left, case_top, longest_shelf, picture_width }
+import ./geometry {
+  Ledge, Picture, Point, Spine, case_left, case_top, longest_shelf, picture_width,
+}
 import ./wording { full_name, heading, shortened }
 
-// The books whose ids are in `flagged` have yet to be moved.
-pub view Scene(places: List<Shelf>, languages: List<Language>, flagged: Set<Int>) {
+// The books whose ids are in `flagged` have yet to be moved. Those in `on_top` are drawn last, in
+// that order, so that a book slides in front of the others as it moves.
+pub view Scene(
+  places: List<Shelf>,
+  languages: List<Language>,
+  flagged: Set<Int>,
+  next: Directions? = none,
+  on_top: List<Int> = [],
+) {
   live picture = Picture.of(places)
+  live spines = @picture.spines.sorted_by(spine => {
+    (on_top.find_last_where(id => id == spine.book.id) else -1, spine.book.id)
+  })
 
   <svg
     class="scene"
+    class.guiding={next is not none}
     viewBox="0 0 {picture_width} {@picture.height()}"
     role="img"
     aria-label="The shelves and the basket, drawn to scale"
@@ -22,14 +36,18 @@ pub view Scene(places: List<Shelf>, languages: List<Language>, flagged: Set<Int>
       <Board number={place} shelf={places[place]} ledge={@picture.ledges[place]}/>
     }
     <BasketBack ledge={@picture.ledges[basket]}/>
-    for spine in @picture.spines key spine.book.id {
+    for spine in @spines key spine.book.id {
       <BookSpine
         spine={spine}
         hue={hue_of(spine.book.language, languages)}
         is_flagged={flagged.has(spine.book.id)}
+        is_next={next?.book.id == spine.book.id}
       />
     }
     <BasketFront contents={places[basket]} ledge={@picture.ledges[basket]}/>
+    if next is some(directions) {
+      <Arrow from={@picture.spine_of(directions.book)} to={@picture.point_of(directions.to)}/>
+    }
   </svg>
 }
 
@@ -41,7 +59,7 @@ pub fn hue_of(language: Int, languages: [Language]) -> Int {
 // The sea and the sand run far past the picture's edges, to fill the page.
 view Beach(shore: F64) {
   <g transform="translate(0 {shore})">
-    <circle class="sun" cx="900" cy="-290" r="84"/>
+    <circle class="sun" cx="0" cy="-290" r="84"/>
     <rect class="sea" x="-4000" y="-250" width="9000" height="260"/>
     <path class="ripples" d="M-4000 -205h9000M-3950 -150h9000M-4070 -85h9000"/>
     <rect class="sand" x="-4000" y="-16" width="9000" height="90000"/>
@@ -94,7 +112,7 @@ view Board(number: Int, shelf: Shelf, ledge: Ledge) {
   </g>
 }
 
-view BookSpine(spine: Spine, hue: Int, is_flagged: Bool) {
+view BookSpine(spine: Spine, hue: Int, is_flagged: Bool, is_next: Bool) {
   book = spine.book
   size = min(15.0, spine.width * 0.62)
   has_title = spine.width >= 32.0 and not book.author.is_empty()
@@ -102,6 +120,8 @@ view BookSpine(spine: Spine, hue: Int, is_flagged: Bool) {
 
   <g
     class="book language-{hue} shade-{geometry.quirk(book) % 3}"
+    class.next={is_next}
+    data-book={book.id}
     data-place={spine.place}
     style.transform="translate({spine.left}px, {spine.floor - spine.height}px)"
   >
@@ -121,6 +141,20 @@ view BookSpine(spine: Spine, hue: Int, is_flagged: Bool) {
         }
       </g>
     }
+  </g>
+}
+
+// An arc from the top of a book to the crack that it goes into.
+view Arrow(from: Spine, to: Point) {
+  (x, y) = (from.left + from.width / 2.0, from.floor - from.height - 4.0)
+  tip = to.y - 132.0
+  arc = "M{x} {y}C{x} {y - 60.0} {to.x} {tip - 90.0} {to.x} {tip - 14.0}"
+
+  <g class="arrow">
+    <path class="halo" d="{arc}M{to.x} {tip}V{to.y}"/>
+    <path class="arc" d={arc}/>
+    <path class="crack" d="M{to.x} {tip}V{to.y}"/>
+    <path class="head" d="M{to.x} {tip + 4.0}l-12-22h24z"/>
   </g>
 }
 

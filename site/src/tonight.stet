@@ -57,7 +57,7 @@ view Ready(forecast: Forecast) {
       "The basket is tight. A larger one would leave {forecast.extra.with_noun("more book", "more books")} untouched."
     </p>
   }
-  <button class="primary large" on.click={desk.begin()}>
+  <button class="primary large" on.click={desk.press(:start)}>
     "Start reshelving" <Icon name={icons.arrow_right}/>
   </button>
   <ul class="errands" aria-label="Books to move">

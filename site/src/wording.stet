@@ -1,6 +1,8 @@
 // How books and places are named on the page.
 import unicode
+import ./bookcase { basket }
 import ./books { Book, Shelf }
+import ./directions { Directions, Gap }
 import ./entry { centimeters }
 
 // What a book files under: its author's surname, or its title if it has no author.
@@ -22,3 +24,41 @@ pub fn room_left(shelf: Shelf) -> Text {
   if room == 0 { return "full" }
   "{centimeters(room.abs())} cm {if room > 0 { "free" } else { "too much" }}"
 }
+
+pub fn take_from(place: Size) -> Text {
+  if place == basket { "Take it out of the basket" } else { "Take it from shelf {place}" }
+}
+
+pub fn put_in(directions: Directions) -> Text {
+  place = directions.to.spot.place
+  if place == basket { return "Put it in the basket" }
+  if place == directions.from.spot.place { return "Put it back on shelf {place}" }
+  "Put it on shelf {place}"
+}
+
+// The count tells copies of one title apart.
+pub fn position(gap: Gap) -> Text {
+  match (gap.left, gap.right) {
+    (some(left), some(right)) => {
+      "{ordinal(gap.spot.index + 1)} from the left, between {full_name(left)} and {full_name(right)}."
+    }
+    (none, some(right)) => "At the far left, before {full_name(right)}."
+    (some(left), none) => "Last in the row, after {full_name(left)}."
+    (none, none) => "On its own, as the only book there."
+  }
+}
+
+fn ordinal(number: Int) -> Text {
+  ending = match number % 10 {
+    _ if number % 100 is 11..=13 => "th"
+    1 => "st"
+    2 => "nd"
+    3 => "rd"
+    else => "th"
+  }
+
+  "{number}{ending}"
+}
+
+expect [1, 2, 3, 4, 11, 12, 13, 21, 112].map(ordinal).join(" ")
+  == "1st 2nd 3rd 4th 11th 12th 13th 21st 112th"

@@ -1,0 +1,94 @@
+// Leads the volunteer through a route, one move at a time.
+import icons { Icon }
+import ./bookcase { basket }
+import ./books { Book }
+import ./desk
+import ./directions { Directions, Gap }
+import ./entry { centimeters }
+import ./evening { Walk }
+import ./scene { hue_of }
+import ./wording { heading }
+
+pub view Guide(walk: Walk) {
+  live next = walk.route.directions(walk.done)
+  live total = walk.route.moves.size
+
+  <header class="progress">
+    <span>
+      if @next is none { "All done" } else { "Move {walk.done + 1} of {@total}" }
+    </span>
+    <progress aria-label="Moves made" value={walk.done} max={max(@total, 1)}></progress>
+  </header>
+  <div class="step" aria-live="polite">
+    match @next {
+      some(directions) => <Step directions={directions} walk={walk}/>
+      none => <Ending walk={walk}/>
+    }
+  </div>
+  <footer class="controls">
+    <button class="large" on.click={desk.press(:back)}>
+      <Icon name={icons.arrow_left}/>"Back"
+    </button>
+    <button class="primary large" autofocus on.click={desk.press(:done)}>
+      <Icon name={icons.check}/>
+      if @next is none { "Close up for the night" } else { "Done" }
+    </button>
+  </footer>
+}
+
+view Step(directions: Directions, walk: Walk) {
+  book = directions.book
+  moves_again = walk.ahead()[1..].has(book)
+
+  <div class="in-hand language-{hue(book)}">
+    <h2>{book.title}</h2>
+    if not book.author.is_empty() { <p>{book.author}</p> }
+    <small>
+      "{desk.library.language_name(book.language)}, {centimeters(book.thickness)} cm thick"
+    </small>
+  </div>
+  <section class="take">
+    <h3>{wording.take_from(directions.from.spot.place)}</h3>
+    <Neighbors book={book} gap={directions.from}/>
+  </section>
+  <section class="put">
+    <h3>{wording.put_in(directions)}</h3>
+    <Neighbors book={book} gap={directions.to}/>
+    if moves_again {
+      <p class="aside">"It waits there to make room, and will move again."</p>
+    }
+  </section>
+}
+
+// Books lie loose in the basket, so none is named as a neighbor there.
+view Neighbors(book: Book, gap: Gap) {
+  if gap.spot.place == basket { return }
+  <p class="position">{wording.position(gap)}</p>
+  <div class="close-up" aria-hidden="true">
+    <Tile book={gap.left} otherwise="left end"/>
+    <Tile book={book} otherwise=""/>
+    <Tile book={gap.right} otherwise="no book"/>
+  </div>
+}
+
+view Tile(book: Book?, otherwise: Str) {
+  match book {
+    some(there) => <div class="tile language-{hue(there)}">
+      <b>{heading(there)}</b>
+      if not there.author.is_empty() { <i>{there.title}</i> }
+    </div>
+    none => <div class="tile vacant">{otherwise}</div>
+  }
+}
+
+fn hue(book: Book) -> Int { hue_of(book.language, desk.library.languages) }
+
+view Ending(walk: Walk) {
+  moved = walk.route.touched().size
+  untouched = walk.route.start.catalog.size - moved
+
+  <div class="verdict">
+    <h2>"Every book is in its place"</h2>
+    <p>"You moved {moved.with_noun("book", "books")} and left {untouched} untouched. Лека нощ!"</p>
+  </div>
+}

@@ -1,0 +1,115 @@
+import test_tabs { BrowserTab, css, open_tab, wait }
+import ./pages { drawn, drawn_in, open_small, tap }
+
+with test_tabs
+
+fn start_swap() -> BrowserTab {
+  tab = open_small(2, "4: a2 c2 4: b2 d2")
+  tap(tab, "Start reshelving")
+  tab
+}
+
+fn told(tab: BrowserTab) -> List<Text> { tab.texts(css(".step h2, .step h3, .step section p")) }
+
+test "two books trade shelves by way of the basket" {
+  tab = start_swap()
+  expect tab.is_visible("Move 1 of 3") and drawn(tab) == "|AC|BD"
+  expect told(tab) == [
+    "B",
+    "Take it from shelf 2",
+    "At the far left, before D.",
+    "Put it in the basket",
+    "It waits there to make room, and will move again.",
+  ]
+
+  // B belongs before C, but it isn't there, so it isn't named.
+  tap(tab, "Done")
+  expect drawn(tab) == "B|AC|D"
+  expect tab.texts(css(".scene .room")) == ["full", "2 cm free", "Basket: 2 of 2 cm used"]
+  expect told(tab) == [
+    "C",
+    "Take it from shelf 1",
+    "Last in the row, after A.",
+    "Put it on shelf 2",
+    "At the far left, before D.",
+  ]
+  expect tab.texts(css(".tile")) == ["A", "C", "no book", "left end", "C", "D"]
+
+  tap(tab, "Done")
+  expect told(tab)
+    == ["B", "Take it out of the basket", "Put it on shelf 1", "Last in the row, after A."]
+  expect tab.texts(css(".book.next .author")) == ["B"]
+  expect tab.texts(css(".book:has(.flag) .author")) == ["B"]
+
+  tap(tab, "Done")
+  expect drawn(tab) == "|AB|CD" and not tab.is_visible(css(".arrow"))
+  expect tab.is_visible("You moved 2 books and left 2 untouched. Лека нощ!")
+
+  tap(tab, "Close up for the night")
+  expect tab.is_visible("Everything is in order") and drawn(tab) == "|AB|CD"
+}
+
+test "a move along a shelf is counted and pointed to as the shelf will be" {
+  tab = open_small(2, "10: c1 a1 b1 d1")
+  tap(tab, "Start reshelving")
+  expect told(tab)[3..] == ["Put it back on shelf 1", "3rd from the left, between B and D."]
+
+  // Each book is 30 wide in the picture, which begins at 50.
+  expect tab.attribute(css(".arrow .crack"), "d") == "M140 116V248"
+}
+
+test "the example ends in the order of its five alphabets" {
+  tab = open_tab("/")
+  tap(tab, "Start reshelving")
+  for _ in 0..12 { tap(tab, "Done") }
+  expect [1, 2, 3].map(shelf => drawn_in(tab, shelf).join(" ")) == [
+    "Багряна Ботев Вазов Господинов Далчев Димов Елин Пелин Йовков Константинов Радичков Талев Хайтов Яворов Булгаков",
+    "Гоголь Грин Достоевский Пушкин Толстой Чехов Austen Christie Defoe Hemingway Jansson Melville Stevenson",
+    "Woolf Böll Ende Hesse Kästner Mann Süskind Zweig Čapek Hašek Hrabal Chalupecký Kundera",
+  ]
+}
+
+test "a double tap doesn't skip a move" {
+  tab = start_swap()
+  tab.double_click("Done")
+  wait(1s)
+  expect tab.is_visible("Move 2 of 3")
+}
+
+test "Back takes a move back, and from the first move it puts the guide away" {
+  tab = start_swap()
+  tap(tab, "Done")
+  tap(tab, "Back")
+  expect tab.is_visible("Move 1 of 3") and drawn(tab) == "|AC|BD"
+  tap(tab, "Back")
+  expect tab.is_visible("Start reshelving")
+}
+
+test "the arrow keys do the same as the buttons" {
+  tab = start_swap()
+  for (key, shown) in [
+    ("right", "Move 2 of 3"), ("right", "Move 3 of 3"), ("left", "Move 2 of 3"),
+  ] {
+    tab.press(key)
+    wait(1s)
+    expect tab.is_visible(shown)
+  }
+}
+
+test "her place is kept through a reload, and shared with another tab" {
+  tab = start_swap()
+  tap(tab, "Done")
+  tab.reload()
+  expect tab.is_visible("Move 2 of 3") and drawn(tab) == "B|AC|D"
+
+  other = open_tab("/")
+  tap(other, "Done")
+  expect tab.is_visible("Move 3 of 3")
+}
+
+test "saved moves that would overfill the basket aren't followed" {
+  tab = start_swap()
+  saved = tab.stored(:local, "evening") else panic("nothing was saved")
+  tab.store(:local, "evening", saved.replace(`"basket":20`, `"basket":19`))
+  expect tab.is_visible("The basket is too small")
+}
