@@ -18,7 +18,7 @@ fn change(make_change: fn(edit Evening)) {
   @store.change(saved => if saved == seen { saved = copy next })
 }
 
-pub type Button = start | done | back
+pub type Button = start | done | back | stop
 
 // Nobody moves a book in a third of a second, so a double tap counts once and doesn't skip a move.
 pub action press(button: Button) {
@@ -28,6 +28,7 @@ pub action press(button: Button) {
     :start => begin()
     :done if @walk is some(walking) and walking.is_over() => change(evening => evening.close())
     :done => change(evening => evening.advance())
+    :stop => change(evening => evening.stop_early())
     :back => change(evening => evening.go_back())
   }
 

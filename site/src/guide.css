@@ -1,9 +1,17 @@
-.progress { display: flex; align-items: center; gap: 0.75rem; font-weight: 600; white-space: nowrap }
+.progress { display: flex; align-items: center; gap: 0.75rem; min-height: 2rem; font-weight: 600; white-space: nowrap }
 .progress progress { flex: 1; min-width: 2rem }
 
 /* The buttons stay in one place from move to move, so that they can be pressed without looking. */
 .step { display: grid; grid-template-columns: minmax(0, 1fr); align-content: start; gap: 1rem; min-height: 31rem }
 .controls { position: sticky; bottom: 0.5rem; display: grid; grid-template-columns: auto 1fr; gap: 0.5rem }
+
+.routine { padding: 0.6rem 0.9rem; border-radius: var(--radius); background: var(--muted) }
+.routine ol { margin: 0.2rem 0 0; padding-inline-start: 1.4rem; overflow-wrap: anywhere }
+.routine li { margin: 0 }
+.made { color: var(--muted-foreground); text-decoration: line-through }
+
+.ending { justify-items: center; padding-top: 6rem; text-align: center }
+.ending :global(svg) { width: 5rem; height: 5rem; color: var(--coral); stroke-width: 1.5 }
 
 .in-hand {
   padding: 0.8rem 1rem 0.8rem 1.6rem;

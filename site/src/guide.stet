@@ -18,22 +18,46 @@ pub view Guide(walk: Walk) {
       if @next is none { "All done" } else { "Move {walk.done + 1} of {@total}" }
     </span>
     <progress aria-label="Moves made" value={walk.done} max={max(@total, 1)}></progress>
+    if @next is not none and not walk.is_stopping {
+      <button class="small" on.click={desk.press(:stop)}>
+        <Icon name={icons.moon}/>"Stop early"
+      </button>
+    }
   </header>
   <div class="step" aria-live="polite">
     match @next {
-      some(directions) => <Step directions={directions} walk={walk}/>
-      none => <Ending walk={walk}/>
+      some(directions) => {
+        if walk.is_stopping { <Routine walk={walk}/> }
+        <Step directions={directions} walk={walk}/>
+      }
+      none => if walk.is_stopping { <EarlyEnding/> } else { <Ending walk={walk}/> }
     }
   </div>
   <footer class="controls">
     <button class="large" on.click={desk.press(:back)}>
-      <Icon name={icons.arrow_left}/>"Back"
+      <Icon name={icons.arrow_left}/>
+      if walk.is_stopping and walk.done == 0 { "Carry on" } else { "Back" }
     </button>
     <button class="primary large" autofocus on.click={desk.press(:done)}>
       <Icon name={icons.check}/>
-      if @next is none { "Close up for the night" } else { "Done" }
+      if @next is none { "Close up" } else { "Done" }
     </button>
   </footer>
+}
+
+// The whole routine at a glance. It names no neighbors, since those may not be there yet.
+view Routine(walk: Walk) {
+  <div class="routine">
+    <strong>"Before you go, empty the basket"</strong>
+    <ol>
+      for at, book in walk.route.carried() key at {
+        place = walk.route.moves[at].to.place
+        <li class.made={at < walk.done}>
+          "{wording.full_name(book)} → {if place == basket { "basket" } else { "shelf {place}" }}"
+        </li>
+      }
+    </ol>
+  </div>
 }
 
 view Step(directions: Directions, walk: Walk) {
@@ -87,8 +111,17 @@ view Ending(walk: Walk) {
   moved = walk.route.touched().size
   untouched = walk.route.start.catalog.size - moved
 
-  <div class="verdict">
+  <div class="verdict ending">
+    <Icon name={icons.sunset}/>
     <h2>"Every book is in its place"</h2>
     <p>"You moved {moved.with_noun("book", "books")} and left {untouched} untouched. Лека нощ!"</p>
+  </div>
+}
+
+view EarlyEnding() {
+  <div class="verdict ending">
+    <Icon name={icons.moon_star}/>
+    <h2>"The basket is empty"</h2>
+    <p>"Every book is on a shelf, so it's safe to stop. Next time, the guide starts from here."</p>
   </div>
 }

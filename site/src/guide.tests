@@ -45,7 +45,7 @@ test "two books trade shelves by way of the basket" {
   expect drawn(tab) == "|AB|CD" and not tab.is_visible(css(".arrow"))
   expect tab.is_visible("You moved 2 books and left 2 untouched. Лека нощ!")
 
-  tap(tab, "Close up for the night")
+  tap(tab, "Close up")
   expect tab.is_visible("Everything is in order") and drawn(tab) == "|AB|CD"
 }
 
@@ -112,4 +112,46 @@ test "saved moves that would overfill the basket aren't followed" {
   saved = tab.stored(:local, "evening") else panic("nothing was saved")
   tab.store(:local, "evening", saved.replace(`"basket":20`, `"basket":19`))
   expect tab.is_visible("The basket is too small")
+}
+
+test "stopping early empties the basket, and next time starts from there" {
+  tab = start_swap()
+  tap(tab, "Done")
+  tap(tab, "Stop early")
+  expect tab.texts(css(".routine li")) == ["B → shelf 2"]
+  expect told(tab)
+    == ["B", "Take it out of the basket", "Put it on shelf 2", "Last in the row, after D."]
+  expect not tab.is_visible("Close up") and not tab.is_visible("Stop early")
+
+  tab.reload()
+  tap(tab, "Done")
+  expect tab.is_visible("The basket is empty")
+  tap(tab, "Close up")
+  expect drawn(tab) == "|AC|DB" and tab.is_visible("Start reshelving")
+}
+
+test "with two books in the basket, the routine crosses off each as it goes" {
+  tab = open_tab("/")
+  tap(tab, "Start reshelving")
+  for _ in 0..7 { tap(tab, "Done") }
+  tap(tab, "Stop early")
+  tap(tab, "Done")
+  expect tab.texts(css(".routine li"))
+    == ["Прозорец (Далчев) → shelf 1", "Мастер и Маргарита (Булгаков) → shelf 1"]
+  expect tab.texts(css(".routine .made")) == ["Прозорец (Далчев) → shelf 1"]
+  expect drawn_in(tab, 0) == ["Булгаков"]
+}
+
+test "she can stop at once if the basket is empty" {
+  tab = start_swap()
+  tap(tab, "Stop early")
+  expect tab.is_visible("The basket is empty")
+  tap(tab, "Close up")
+  expect drawn(tab) == "|AC|BD"
+}
+
+test "she can change her mind about stopping, once the routine's moves are taken back" {
+  tab = start_swap()
+  for label in ["Done", "Stop early", "Done", "Back", "Carry on"] { tap(tab, label) }
+  expect tab.is_visible("Move 2 of 3") and drawn(tab) == "B|AC|D"
 }
