@@ -76,6 +76,30 @@
   h2 { font-family: var(--font-heading) }
 }
 
+/* The tabs stay in sight while a long list scrolls under them. */
+.panel.preparing { grid-template-rows: auto minmax(0, 1fr); gap: 0; max-height: calc(100dvh - 2.5rem); padding: 0 }
+
+.toolbar {
+  display: flex;
+  align-items: center;
+  padding: 0.6rem 1rem 0 1.5rem;
+
+  [role=tablist] { flex: 1; min-width: 0 }
+}
+
+.sheet {
+  display: grid;
+  grid-template-columns: minmax(0, 1fr);
+  grid-auto-rows: max-content;
+  gap: 1rem;
+  margin: 0;
+  padding: 1.25rem 1.5rem 1.5rem;
+  overflow-y: auto;
+}
+
+.pair { display: grid; grid-template-columns: 1fr 1fr; gap: 0.75rem }
+dialog [role=status]:empty { display: none }
+
 button.large { min-height: 3.25rem; font-size: 1.1rem }
 
 .verdict {
@@ -132,5 +156,8 @@ button.large { min-height: 3.25rem; font-size: 1.1rem }
   .beach > header h1 { font-size: 1.5rem }
   .beach > header p { font-size: 1rem }
   .panel { position: relative; top: 0; justify-self: center; width: min(100%, 36rem); padding: 1rem }
+  .panel.preparing { max-height: none }
+  .toolbar { padding: 0.5rem 0.5rem 0 1rem }
+  .sheet { padding: 1rem; overflow: visible }
   .view { position: static; width: min(100%, 44rem) }
 }

@@ -1,9 +1,10 @@
 import widgets/shortcuts { Command }
+import widgets/toasts
 import ./desk
 import ./evening { Walk }
 import ./guide { Guide }
+import ./preparing { Preparing }
 import ./scene { Scene }
-import ./tonight { Tonight }
 
 const commands: List<Command<desk.Button>> = [
   Command { id: :done, label: "Done", keys: "right" },
@@ -29,19 +30,8 @@ view Page() {
       some(walk) => <Reshelving walk={walk}/>
       none => <Preparing/>
     }
+    <toasts.ToastList/>
   </main>
-}
-
-view Preparing() {
-  live flagged = match desk.prospect {
-    :ready(forecast) => Set.of(forecast.movers.map(mover => mover.book.id))
-    else => Set<Int>()
-  }
-
-  <div class="view">
-    <Scene places={desk.library.places()} languages={desk.library.languages} flagged={@flagged}/>
-  </div>
-  <section class="panel"><Tonight/></section>
 }
 
 view Reshelving(walk: Walk) {

@@ -1,14 +1,31 @@
 // The page's state, which is saved in the browser and is the same in every tab.
 import storage
+import extra/undo
 import ./evening { Evening }
 import ./example
+import ./library { Library }
 import ./prospect { Prospect }
 
-live store = storage.slot("evening", Evening { library: example.library() })
+// The library's earlier versions. They're forgotten whenever it changes by any other way than an
+// edit here, so that Undo can't wipe out an evening's work or another tab's.
+var history = undo.History<Library>.new(max_steps: 100)
+
+// A dialog closes when this goes up, since what it was opened on may have gone.
+pub var outside_changes = 0
+
+live store =
+  storage.slot("evening", Evening { library: example.library() }, on.outside_change: forget_edits())
 
 pub live library = @store.value.library
 pub live walk = @store.value.walk()
 pub live prospect = Prospect.of(@library)
+pub live can_undo = @history.can_undo()
+pub live can_redo = @history.can_redo()
+
+fn forget_edits() {
+  @history.clear()
+  @outside_changes += 1
+}
 
 // A change is dropped if another tab got in first, since it was meant for what this one showed.
 fn change(make_change: fn(edit Evening)) {
@@ -18,6 +35,24 @@ fn change(make_change: fn(edit Evening)) {
   @store.change(saved => if saved == seen { saved = copy next })
 }
 
+pub fn edit_library(make_change: fn(edit Library)) {
+  var edited = copy @library
+  @history.change(edit edited, it => make_change(edit it))
+  keep(edited)
+}
+
+pub fn undo_edit() {
+  var earlier = copy @library
+  if @history.undo(edit earlier) { keep(earlier) }
+}
+
+pub fn redo_edit() {
+  var later = copy @library
+  if @history.redo(edit later) { keep(later) }
+}
+
+fn keep(edited: Library) { change(evening => evening = Evening { library: edited }) }
+
 pub type Button = start | done | back | stop
 
 // Nobody moves a book in a third of a second, so a double tap counts once and doesn't skip a move.
@@ -26,7 +61,7 @@ pub action press(button: Button) {
 
   match button {
     :start => begin()
-    :done if @walk is some(walking) and walking.is_over() => change(evening => evening.close())
+    :done if @walk is some(walking) and walking.is_over() => close_up()
     :done => change(evening => evening.advance())
     :stop => change(evening => evening.stop_early())
     :back => change(evening => evening.go_back())
@@ -38,4 +73,9 @@ pub action press(button: Button) {
 fn begin() {
   :ready(forecast) = copy @prospect else return
   change(evening => evening.begin(forecast.plan))
+}
+
+fn close_up() {
+  change(evening => evening.close())
+  @history.clear()
 }

@@ -22,6 +22,8 @@
 .overfilled text { fill: white }
 
 .book { transition: transform 0.6s cubic-bezier(0.5, 0, 0.2, 1) }
+:global(.editable) .book { cursor: pointer }
+:global(.editable) .book:hover .cover { filter: brightness(1.2) }
 .book text { fill: white; dominant-baseline: central }
 .author { font-weight: 700 }
 .title { font: italic 13px var(--font-heading) }

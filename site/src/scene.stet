@@ -1,6 +1,6 @@
 // The picture of the bookcase on the beach.
 import ./bookcase { basket }
-import ./books { Shelf }
+import ./books { Book, Shelf }
 import ./directions { Directions }
 import ./entry { centimeters }
 import ./filing { Language }
@@ -17,6 +17,7 @@ pub view Scene(
   flagged: Set<Int>,
   next: Directions? = none,
   on_top: List<Int> = [],
+  on.pick: Book,
 ) {
   live picture = Picture.of(places)
   live spines = @picture.spines.sorted_by(spine => {
@@ -42,6 +43,7 @@ pub view Scene(
         hue={hue_of(spine.book.language, languages)}
         is_flagged={flagged.has(spine.book.id)}
         is_next={next?.book.id == spine.book.id}
+        on.click={on.pick(spine.book)}
       />
     }
     <BasketFront contents={places[basket]} ledge={@picture.ledges[basket]}/>
@@ -112,7 +114,7 @@ view Board(number: Int, shelf: Shelf, ledge: Ledge) {
   </g>
 }
 
-view BookSpine(spine: Spine, hue: Int, is_flagged: Bool, is_next: Bool) {
+view BookSpine(spine: Spine, hue: Int, is_flagged: Bool, is_next: Bool, on.click) {
   book = spine.book
   size = min(15.0, spine.width * 0.62)
   has_title = spine.width >= 32.0 and not book.author.is_empty()
@@ -121,6 +123,8 @@ view BookSpine(spine: Spine, hue: Int, is_flagged: Bool, is_next: Bool) {
   <g
     class="book language-{hue} shade-{geometry.quirk(book) % 3}"
     class.next={is_next}
+    role="presentation"
+    on.click={on.click()}
     data-book={book.id}
     data-place={spine.place}
     style.transform="translate({spine.left}px, {spine.floor - spine.height}px)"

@@ -1,0 +1,68 @@
+// The screen for entering the library and seeing what tonight will take.
+import icons { Icon }
+import widgets/tabs
+import ./book_form { BookDialog }
+import ./desk
+import ./scene { Scene }
+import ./shelves { Shelves }
+import ./tonight { Tonight }
+
+table Tab | label: Str {
+  tonight | "Tonight"
+  shelves | "Shelves"
+}
+
+pub view Preparing() {
+  var tab = Tab.tonight
+  live flagged = match desk.prospect {
+    :ready(forecast) => Set.of(forecast.movers.map(mover => mover.book.id))
+    else => Set<Int>()
+  }
+
+  <div class="view editable">
+    <Scene
+      places={desk.library.places()}
+      languages={desk.library.languages}
+      flagged={@flagged}
+      on.pick={book_form.open(:existing(value))}
+    />
+  </div>
+  <section class="panel preparing">
+    <div class="toolbar">
+      <tabs.Tabs
+        id="parts"
+        aria-label="Library"
+        items={Tab.all}
+        selected={@tab}
+        on.select={@tab = value}
+      >
+        view label(part) { {part.label} }
+      </tabs.Tabs>
+      <button
+        class="ghost icon"
+        aria-label="Undo"
+        title="Undo"
+        disabled={not desk.can_undo}
+        on.click={desk.undo_edit()}
+      >
+        <Icon name={icons.undo_2}/>
+      </button>
+      <button
+        class="ghost icon"
+        aria-label="Redo"
+        title="Redo"
+        disabled={not desk.can_redo}
+        on.click={desk.redo_edit()}
+      >
+        <Icon name={icons.redo_2}/>
+      </button>
+    </div>
+    <tabs.Panel id="parts" class="sheet" key={@tab}>
+      match @tab {
+        :tonight => <Tonight/>
+        :shelves => <Shelves/>
+      }
+    </tabs.Panel>
+  </section>
+  <BookDialog/>
+}

@@ -1,0 +1,98 @@
+// Where the volunteer enters the shelves, and the books on them as they stand now.
+import icons { Icon }
+import extra/sortable
+import widgets/toasts
+import ./book_form
+import ./books { Book, Shelf, Width }
+import ./desk
+import ./entry { centimeters }
+import ./scene { hue_of }
+import ./wording { full_name }
+
+fn move_book(move: sortable.Move<Int>) {
+  desk.edit_library(library => library.move_book(move.id, move.to.list, move.to.index))
+}
+
+pub view Shelves() {
+  live rows = desk.library.shelves.map(shelf => shelf.books)
+  live board =
+    sortable.board(@rows, book => book.id, book => full_name(book), on.move: move_book(value))
+
+  <p class="muted">
+    "List each shelf as it stands now, from left to right. Drag a book to move it."
+  </p>
+  <div class="heading">
+    <h3>"Basket"</h3>
+    <WidthField
+      label="Basket width"
+      width={desk.library.basket}
+      on.change={desk.edit_library(library => library.basket = value)}
+    />
+    <small>"of books, side by side"</small>
+  </div>
+  for at, shelf in desk.library.shelves key at {
+    <section class="shelf">
+      <ShelfHeading at={at} shelf={shelf}/>
+      <sortable.Column board={@board} index={at} label="Shelf {at + 1}">
+        view row(book) { <BookRow book={book}/> }
+      </sortable.Column>
+      <button class="ghost" on.click={book_form.open(:new_on(at))}>
+        <Icon name={icons.plus}/>"Add books to shelf {at + 1}"
+      </button>
+    </section>
+  }
+  <button on.click={desk.edit_library(library => library.add_shelf())}>"Add a shelf"</button>
+}
+
+view ShelfHeading(at: Size, shelf: Shelf) {
+  fn remove() { desk.edit_library(library => _ = library.shelves.remove(at)) }
+
+  <div class="heading">
+    <h3>"Shelf {at + 1}"</h3>
+    <WidthField
+      label="Width of shelf {at + 1}"
+      width={shelf.width}
+      on.change={desk.edit_library(library => library.shelves[at].width = value)}
+    />
+    <small class="room" class.danger={shelf.room() < 0}>{wording.room_left(shelf)}</small>
+    if shelf.books.is_empty() {
+      <button class="ghost icon" aria-label="Remove shelf {at + 1}" on.click={remove()}>
+        <Icon name={icons.trash}/>
+      </button>
+    }
+  </div>
+}
+
+// A width that can't be read is turned down, and the field goes back to what it was.
+view WidthField(label: Str, width: Width, on.change: Width) {
+  fn enter(text: Str) {
+    match entry.read_width(text) {
+      some(entered) => on.change(entered)
+      none => toasts.show(entry.width_rule, kind: :error)
+    }
+  }
+
+  <span class="input">
+    <input
+      aria-label={label}
+      inputmode="decimal"
+      value={centimeters(width)}
+      on.change={enter(value)}
+    />
+    <span>"cm"</span>
+  </span>
+}
+
+view BookRow(book: Book) {
+  <div class="entry language-{hue_of(book.language, desk.library.languages)}">
+    <span><b>{book.title}</b> <small>{book.author}</small></span>
+    <small>"{centimeters(book.thickness)} cm"</small>
+    <button
+      class="ghost icon small"
+      aria-label="Change {book.title}"
+      on.click={book_form.open(:existing(book))}
+    >
+      <Icon name={icons.pencil}/>
+    </button>
+  </div>
+}

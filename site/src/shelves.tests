@@ -1,0 +1,129 @@
+import test_tabs { BrowserTab, css, open_tab, role }
+import ./pages { drawn, open_small, tap }
+
+with test_tabs
+
+fn open_shelves(shelves: Str) -> BrowserTab {
+  tab = open_small(5, shelves)
+  tab.click(role(:tab, "Shelves"))
+  tab
+}
+
+fn enter(tab: BrowserTab, field: Str, text: Str) {
+  tab.type(field, text)
+  tab.press("enter")
+}
+
+test "books are added one after another, keeping their language and thickness" {
+  tab = open_shelves("10: a1 10:")
+  tab.click("Add books to shelf 2")
+  tab.type("Author", " Вазов,  Иван ")
+  tab.type("Thickness in cm", "3,5")
+  tab.type("Language", "Russian")
+  enter(tab, "Title", "Под игото")
+  expect tab.is_visible("Added Под игото (Вазов).") and tab.is_focused("Author")
+  enter(tab, "Title", "Z")
+  tab.click("Close")
+
+  expect tab.texts(css(".entry")) == ["A 1 cm", "Под игото Вазов, Иван 3.5 cm", "Z 3.5 cm"]
+  expect tab.count(css(".entry.language-1")) == 2
+  expect tab.texts(css(".heading .room")) == ["9 cm free", "3 cm free"]
+  tab.reload()
+  expect drawn(tab) == "|A|ВазовZ"
+}
+
+test "a book needs a title and a thickness, and a half-filled form changes nothing" {
+  tab = open_shelves("10: a1")
+  tab.click("Add books to shelf 1")
+  enter(tab, "Title", "  ")
+  expect tab.is_visible("The book needs a title.")
+  tab.type("Title", "B")
+  enter(tab, "Thickness in cm", "0")
+  expect tab.is_visible("A thickness is a number of centimeters, from 0.1 to 30.")
+  tab.press("escape")
+  expect drawn(tab) == "|A|"
+  tab.click("Add books to shelf 1")
+  expect tab.value("Title") == ""
+}
+
+test "a book is changed or removed from the list or from the picture" {
+  tab = open_shelves("10: a1 b1 c1")
+  tab.click("Change B")
+  tab.type("Thickness in cm", "9")
+  enter(tab, "Title", "Q")
+  expect drawn(tab) == "|AQC|" and tab.texts(css(".heading .room")) == ["1 cm too much"]
+
+  tab.click(css(".book[data-book='3']"))
+  expect tab.value("Title") == "C"
+  tab.click("Remove")
+  expect drawn(tab) == "|AQ|"
+}
+
+test "a book is carried along its shelf or to the next by its handle" {
+  tab = open_shelves("10: a1 b1 c1 10: d1")
+  handle = css("li:has([aria-label='Change A']) button:not([aria-label='Change A'])")
+  for (keys, expected) in [(["down"], "|BAC|D"), (["right"], "|BC|DA")] {
+    tab.press_in(handle, "space")
+    for key in keys { tab.press(key) }
+    tab.press("space")
+    expect drawn(tab) == expected
+  }
+}
+
+test "widths are kept, and one that can't be read is turned down" {
+  tab = open_shelves("10: a1")
+  enter(tab, "Width of shelf 1", "12,5")
+  enter(tab, "Basket width", "7")
+  enter(tab, "Width of shelf 1", "wide")
+  expect tab.is_visible("A width is a number of centimeters, up to 1000.")
+  expect tab.value("Width of shelf 1") == "12.5"
+  expect tab.texts(css(".scene .room")) == ["11.5 cm free", "Basket: 0 of 7 cm used"]
+}
+
+test "shelves are added, and only an empty one can be removed" {
+  tab = open_shelves("7: 10: a1")
+  tab.click("Add a shelf")
+  expect tab.value("Width of shelf 3") == "10" and not tab.is_visible("Remove shelf 2")
+  tab.click("Remove shelf 1")
+  expect tab.texts(css(".heading .room")) == ["9 cm free", "10 cm free"]
+}
+
+fn remove(tab: BrowserTab, title: Str) {
+  tab.click("Change {title}")
+  tab.click("Remove")
+}
+
+test "edits can be undone and redone" {
+  tab = open_shelves("10: a1 b1")
+  expect tab.is_disabled("Undo")
+  remove(tab, "A")
+  tab.click("Undo")
+  expect drawn(tab) == "|AB|"
+  tab.click("Redo")
+  expect drawn(tab) == "|B|"
+}
+
+test "Undo can't take back a finished evening, or another tab's edit" {
+  tab = open_shelves("10: c1 b1 a1 d1 e1")
+  remove(tab, "C")
+  tab.click(role(:tab, "Tonight"))
+  for label in ["Start reshelving", "Done", "Close up"] { tap(tab, label) }
+  expect tab.is_disabled("Undo")
+
+  tab.click(role(:tab, "Shelves"))
+  remove(tab, "D")
+  other = open_tab("/")
+  other.click(role(:tab, "Shelves"))
+  remove(other, "E")
+  expect tab.is_disabled("Undo") and drawn(tab) == "|AB|"
+}
+
+test "a form closes if another tab changes the library under it" {
+  tab = open_shelves("10: a1 10:")
+  tab.click("Add books to shelf 2")
+  expect tab.is_visible("Add book")
+  other = open_tab("/")
+  other.click(role(:tab, "Shelves"))
+  other.click("Remove shelf 2")
+  expect not tab.is_visible("Add book")
+}
