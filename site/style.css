@@ -97,6 +97,36 @@
   overflow-y: auto;
 }
 
+.entry {
+  display: flex;
+  flex: 1;
+  align-items: center;
+  gap: 0.5rem;
+  min-width: 0;
+  padding-inline-start: 0.6rem;
+  border-inline-start: 5px solid var(--cover);
+  border-radius: 3px;
+}
+
+.entry > span { display: grid; flex: 1; line-height: 1.25; overflow-wrap: anywhere }
+.entry > small { flex: none }
+.entry b { font-weight: 600 }
+
+.letters { display: flex; flex-wrap: wrap; gap: 2px; margin-block: 0.25rem }
+.letters:empty { display: none }
+
+.letters span {
+  min-width: 1.3rem;
+  padding: 0.05rem 0.25rem;
+  border-radius: 4px;
+  background: var(--muted);
+  font-size: 0.85rem;
+  text-align: center;
+}
+
+.strays { padding: 0.2rem 0.9rem; border: 0; border-radius: var(--radius); background: light-dark(#fdf0cf, #453716) }
+.strays ul { margin-block: 0.5rem; padding-inline-start: 1.2rem }
+
 .pair { display: grid; grid-template-columns: 1fr 1fr; gap: 0.75rem }
 dialog [role=status]:empty { display: none }
 

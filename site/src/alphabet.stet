@@ -47,6 +47,13 @@ fn fold_case(text: Str, has_dotless_i: Bool) -> Text {
   unicode.fold_simple(composed)
 }
 
+// The spellings that share each rank, in order.
+pub fn Alphabet.groups(self) -> List<List<Text>> {
+  var by_rank = Map<Size, List<Text>>()
+  for letter in @letters { by_rank.get_or_insert(letter.rank, []).push(letter.spelling) }
+  by_rank.values()
+}
+
 // The first letter that was entered twice, which leaves its place in doubt.
 pub fn Alphabet.repeated(self) -> Text? {
   for at, letter in @letters {

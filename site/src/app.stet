@@ -40,7 +40,6 @@ view Reshelving(walk: Walk) {
   <div class="view">
     <Scene
       places={walk.now().places}
-      languages={desk.library.languages}
       flagged={Set.of(@carried[walk.done..])}
       next={walk.route.directions(walk.done)}
       on_top={@carried[..min(walk.done + 1, @carried.size)]}

@@ -64,7 +64,7 @@ view Step(directions: Directions, walk: Walk) {
   book = directions.book
   moves_again = walk.ahead()[1..].has(book)
 
-  <div class="in-hand language-{hue(book)}">
+  <div class="in-hand language-{hue_of(book.language)}">
     <h2>{book.title}</h2>
     if not book.author.is_empty() { <p>{book.author}</p> }
     <small>
@@ -97,15 +97,13 @@ view Neighbors(book: Book, gap: Gap) {
 
 view Tile(book: Book?, otherwise: Str) {
   match book {
-    some(there) => <div class="tile language-{hue(there)}">
+    some(there) => <div class="tile language-{hue_of(there.language)}">
       <b>{heading(there)}</b>
       if not there.author.is_empty() { <i>{there.title}</i> }
     </div>
     none => <div class="tile vacant">{otherwise}</div>
   }
 }
-
-fn hue(book: Book) -> Int { hue_of(book.language, desk.library.languages) }
 
 view Ending(walk: Walk) {
   moved = walk.route.touched().size

@@ -1,6 +1,7 @@
 // What the volunteer has entered. Unlike a Bookcase, it may be half finished or not add up.
 import json { Json }
 import unicode
+import ./alphabet { Alphabet }
 import ./bookcase { Bookcase }
 import ./books { Book, Shelf, Width }
 import ./filing { Filing, Language }
@@ -54,4 +55,47 @@ pub fn Library.move_book(edit self, id: Int, shelf: Size, index: Size) {
 // A new shelf is most likely as wide as the one above it.
 pub fn Library.add_shelf(edit self) {
   @shelves.push(Shelf { width: @shelves.last()?.width else 600 })
+}
+
+pub fn Library.books_in(self, language: Int) -> Int {
+  @books().count(book => book.language == language)
+}
+
+pub fn Library.unused_language_id(self) -> Int {
+  (@languages.map(language => language.id).max() else 0) + 1
+}
+
+// A language whose id is new goes last.
+pub fn Library.put_language(edit self, language: Language) {
+  match @languages.find_where(other => other.id == language.id) {
+    some(at) => @languages[at] = language
+    none => @languages.push(language)
+  }
+}
+
+// Every book needs its language, and a new book needs one to choose.
+pub fn Library.can_remove_language(self, id: Int) -> Bool {
+  @books_in(id) == 0 and @languages.size > 1
+}
+
+// Why this language can't be saved, if it can't.
+pub fn Library.objection_to(self, language: Language) -> Text? {
+  if language.name.is_empty() { return "The language needs a name." }
+  if @language_named(language.name) is some(id) and id != language.id {
+    return "{@language_name(id)} is already listed."
+  }
+
+  alphabet = Alphabet.read(language.alphabet)
+  if alphabet.letters.is_empty() { return "Enter the alphabet's letters, in order." }
+  alphabet.repeated().map(letter => "“{letter}” is in the alphabet twice.")
+}
+
+// The books that use a letter which their language's alphabet lacks, each with the first such
+// letter. That's often a Latin letter typed for the Cyrillic one that looks the same.
+pub fn Library.misspelled(self) -> List<(Book, Text)> {
+  alphabets = Map.of(@languages, language => (language.id, Alphabet.read(language.alphabet)))
+  @books().filter_map(book => {
+    strays = (try alphabets.get(book.language)).strays("{book.author} {book.title}")
+    (book, try strays.first())
+  })
 }

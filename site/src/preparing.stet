@@ -1,15 +1,17 @@
 // The screen for entering the library and seeing what tonight will take.
 import icons { Icon }
 import widgets/tabs
+import ./alphabets { Alphabets }
 import ./book_form { BookDialog }
 import ./desk
 import ./scene { Scene }
 import ./shelves { Shelves }
 import ./tonight { Tonight }
 
-table Tab | label: Str {
-  tonight | "Tonight"
-  shelves | "Shelves"
+table Tab   | label: Str {
+  tonight   | "Tonight"
+  shelves   | "Shelves"
+  alphabets | "Alphabets"
 }
 
 pub view Preparing() {
@@ -22,7 +24,6 @@ pub view Preparing() {
   <div class="view editable">
     <Scene
       places={desk.library.places()}
-      languages={desk.library.languages}
       flagged={@flagged}
       on.pick={book_form.open(:existing(value))}
     />
@@ -61,6 +62,7 @@ pub view Preparing() {
       match @tab {
         :tonight => <Tonight/>
         :shelves => <Shelves/>
+        :alphabets => <Alphabets/>
       }
     </tabs.Panel>
   </section>

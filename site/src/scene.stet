@@ -3,7 +3,6 @@ import ./bookcase { basket }
 import ./books { Book, Shelf }
 import ./directions { Directions }
 import ./entry { centimeters }
-import ./filing { Language }
 import ./geometry {
   Ledge, Picture, Point, Spine, case_left, case_top, longest_shelf, picture_width,
 }
@@ -13,7 +12,6 @@ import ./wording { full_name, heading, shortened }
 // that order, so that a book slides in front of the others as it moves.
 pub view Scene(
   places: List<Shelf>,
-  languages: List<Language>,
   flagged: Set<Int>,
   next: Directions? = none,
   on_top: List<Int> = [],
@@ -40,7 +38,6 @@ pub view Scene(
     for spine in @spines key spine.book.id {
       <BookSpine
         spine={spine}
-        hue={hue_of(spine.book.language, languages)}
         is_flagged={flagged.has(spine.book.id)}
         is_next={next?.book.id == spine.book.id}
         on.click={on.pick(spine.book)}
@@ -53,10 +50,8 @@ pub view Scene(
   </svg>
 }
 
-// Languages take their colors in turn from the eight in style.css.
-pub fn hue_of(language: Int, languages: [Language]) -> Int {
-  (languages.find_where(other => other.id == language) else 0) % 8
-}
+// There are eight colors in style.css. Going by its id, a language keeps its color for good.
+pub fn hue_of(language: Int) -> Int { language.floor_mod(8) }
 
 // The sea and the sand run far past the picture's edges, to fill the page.
 view Beach(shore: F64) {
@@ -114,14 +109,14 @@ view Board(number: Int, shelf: Shelf, ledge: Ledge) {
   </g>
 }
 
-view BookSpine(spine: Spine, hue: Int, is_flagged: Bool, is_next: Bool, on.click) {
+view BookSpine(spine: Spine, is_flagged: Bool, is_next: Bool, on.click) {
   book = spine.book
   size = min(15.0, spine.width * 0.62)
   has_title = spine.width >= 32.0 and not book.author.is_empty()
   letters = ((spine.height - 22.0) / 7.6).to_int_clamped(1, 99)
 
   <g
-    class="book language-{hue} shade-{geometry.quirk(book) % 3}"
+    class="book language-{hue_of(book.language)} shade-{geometry.quirk(book) % 3}"
     class.next={is_next}
     role="presentation"
     on.click={on.click()}

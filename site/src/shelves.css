@@ -6,18 +6,3 @@
 .heading small { flex: 1 }
 .heading .input { flex: none; width: 6.5rem }
 .room.danger { color: var(--destructive); font-weight: 600 }
-
-.entry {
-  display: flex;
-  flex: 1;
-  align-items: center;
-  gap: 0.5rem;
-  min-width: 0;
-  padding-inline-start: 0.6rem;
-  border-inline-start: 5px solid var(--cover);
-  border-radius: 3px;
-}
-
-.entry > span { display: grid; flex: 1; line-height: 1.25; overflow-wrap: anywhere }
-.entry > small { flex: none }
-.entry b { font-weight: 600 }

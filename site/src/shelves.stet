@@ -84,7 +84,7 @@ view WidthField(label: Str, width: Width, on.change: Width) {
 }
 
 view BookRow(book: Book) {
-  <div class="entry language-{hue_of(book.language, desk.library.languages)}">
+  <div class="entry language-{hue_of(book.language)}">
     <span><b>{book.title}</b> <small>{book.author}</small></span>
     <small>"{centimeters(book.thickness)} cm"</small>
     <button

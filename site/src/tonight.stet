@@ -1,5 +1,6 @@
 // Says what tonight's reshelving will take, or what stands in its way.
 import icons { Icon }
+import ./alphabets { Strays }
 import ./desk
 import ./entry { centimeters }
 import ./prospect { Forecast }
@@ -7,6 +8,7 @@ import ./scene { hue_of }
 import ./wording { full_name, room_left }
 
 pub view Tonight() {
+  <Strays/>
   match desk.prospect {
     :ready(forecast) => <Ready forecast={forecast}/>
     :in_order => <Verdict title="Everything is in order">"No book needs to move."</Verdict>
@@ -62,7 +64,7 @@ view Ready(forecast: Forecast) {
   </button>
   <ul class="errands" aria-label="Books to move">
     for mover in forecast.movers key mover.book.id {
-      <li class="language-{hue_of(mover.book.language, desk.library.languages)}">
+      <li class="language-{hue_of(mover.book.language)}">
         <span>{full_name(mover.book)}</span>
         <small>
           if mover.from == mover.to {

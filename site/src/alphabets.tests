@@ -1,0 +1,85 @@
+import test_tabs { BrowserTab, css, open_tab, role }
+import ./pages { drawn, open_small, open_with, tap }
+
+with test_tabs
+
+fn reshelve_one_book(tab: BrowserTab) {
+  tab.click(role(:tab, "Tonight"))
+  for label in ["Start reshelving", "Done", "Close up"] { tap(tab, label) }
+}
+
+test "the books end in the order of the alphabet that she enters" {
+  tab = open_small(5, "10: a1 b1 c1")
+  tab.click(role(:tab, "Alphabets"))
+  tab.click("Change English")
+  tab.type("Alphabet", "C, a=ä, b")
+  expect tab.texts(css("dialog .letters span")) == ["c", "a ä", "b"]
+  tab.click("Save")
+  reshelve_one_book(tab)
+  expect drawn(tab) == "|CAB|"
+}
+
+test "the languages are shelved in the order that she puts them" {
+  tab = open_with(50, "Shelf 10\n|Я|Bulgarian|1\n|Б|Russian|1\n|В|Russian|1")
+  tab.click(role(:tab, "Alphabets"))
+  expect tab.texts(css(".entry small"))[..3] == ["· 1 book", "· 2 books", "· 0 books"]
+  tab.press_in(css("li:first-child button:not([aria-label^=Change])"), "space")
+  tab.press("down")
+  tab.press("space")
+  reshelve_one_book(tab)
+  expect drawn(tab) == "|БВЯ|"
+}
+
+test "a known language brings its alphabet, whether it's picked or typed" {
+  tab = open_tab("/")
+  tab.click(role(:tab, "Alphabets"))
+  tab.click("Add a language")
+  tab.type("Name", "swe")
+  tab.click(role(:option, "Swedish"))
+  expect tab.value("Alphabet").ends_with("z å ä ö")
+  tab.click("Save")
+
+  tab.click("Add a language")
+  tab.type("Name", "Polish")
+  tab.focus("Alphabet")
+  tab.click("Save")
+  expect tab.texts(css(".entry b"))[4..] == ["Czech", "Swedish", "Polish"]
+}
+
+test "a language needs a name of its own, and each letter once" {
+  tab = open_tab("/")
+  tab.click(role(:tab, "Alphabets"))
+  tab.click("Add a language")
+  for (name, letters, complaint) in [
+    (" ", "a b", "The language needs a name."),
+    ("ENGLISH", "a b", "English is already listed."),
+    ("Elvish", " ", "Enter the alphabet's letters, in order."),
+    ("Elvish", "a b A", "“a” is in the alphabet twice."),
+  ] {
+    tab.type("Name", name)
+    tab.type("Alphabet", letters)
+    tab.click("Save")
+    expect tab.texts(css("dialog .alert")) == [complaint]
+  }
+}
+
+test "only a language with no books can be removed" {
+  tab = open_small(5, "10: a1")
+  tab.click(role(:tab, "Alphabets"))
+  tab.click("Change English")
+  expect not tab.is_visible("Remove")
+  tab.click("Close")
+  tab.click("Change Russian")
+  tab.click("Remove")
+  expect tab.texts(css(".entry b")) == ["Bulgarian", "English", "German", "Czech"]
+}
+
+test "a Latin letter in a Bulgarian title is pointed out, until it's corrected" {
+  tab = open_with(50, "Shelf 10\n|Мope|Bulgarian|1\n|Café|English|1")
+  tab.click("1 book has a letter from outside the alphabet")
+  expect tab.texts(css(".strays li")) == ["Мope: “o” isn't in the Bulgarian alphabet."]
+  tab.click(css(".strays button"))
+  tab.type("Title", "Море")
+  tab.click("Save")
+  expect not tab.is_visible(css(".strays"))
+}
