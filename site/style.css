@@ -127,6 +127,7 @@
 .strays { padding: 0.2rem 0.9rem; border: 0; border-radius: var(--radius); background: light-dark(#fdf0cf, #453716) }
 .strays ul { margin-block: 0.5rem; padding-inline-start: 1.2rem }
 
+dialog.listing { width: min(52rem, 100vw - 1.5rem); max-width: none; --code-min-height: 12rem; --code-max-height: 48dvh }
 .pair { display: grid; grid-template-columns: 1fr 1fr; gap: 0.75rem }
 dialog [role=status]:empty { display: none }
 

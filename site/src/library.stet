@@ -57,6 +57,10 @@ pub fn Library.add_shelf(edit self) {
   @shelves.push(Shelf { width: @shelves.last()?.width else 600 })
 }
 
+pub fn Library.clear_shelves(edit self) {
+  for edit shelf in @shelves { shelf.books.clear() }
+}
+
 pub fn Library.books_in(self, language: Int) -> Int {
   @books().count(book => book.language == language)
 }

@@ -1,9 +1,11 @@
 // The screen for entering the library and seeing what tonight will take.
 import icons { Icon }
+import widgets/dialog
 import widgets/tabs
 import ./alphabets { Alphabets }
 import ./book_form { BookDialog }
 import ./desk
+import ./example
 import ./scene { Scene }
 import ./shelves { Shelves }
 import ./tonight { Tonight }
@@ -19,6 +21,11 @@ pub view Preparing() {
   live flagged = match desk.prospect {
     :ready(forecast) => Set.of(forecast.movers.map(mover => mover.book.id))
     else => Set<Int>()
+  }
+
+  fn enter_own_books() {
+    desk.edit_library(library => library.clear_shelves())
+    @tab = :shelves
   }
 
   <div class="view editable">
@@ -60,11 +67,23 @@ pub view Preparing() {
     </div>
     <tabs.Panel id="parts" class="sheet" key={@tab}>
       match @tab {
-        :tonight => <Tonight/>
+        :tonight => {
+          if desk.library == example.library() { <ExampleNotice on.leave={enter_own_books()}/> }
+          <Tonight/>
+        }
         :shelves => <Shelves/>
         :alphabets => <Alphabets/>
       }
     </tabs.Panel>
   </section>
   <BookDialog/>
+  <dialog.ConfirmDialog/>
+}
+
+view ExampleNotice(on.leave) {
+  <p class="muted">
+    "This is an example library. Try it out, or "
+    <button class="link" on.click={on.leave()}>"enter your own books"</button>
+    "."
+  </p>
 }

@@ -1,11 +1,14 @@
 // Where the volunteer enters the shelves, and the books on them as they stand now.
 import icons { Icon }
 import extra/sortable
+import widgets/dialog
 import widgets/toasts
 import ./book_form
 import ./books { Book, Shelf, Width }
 import ./desk
 import ./entry { centimeters }
+import ./example
+import ./listing_form { ListingDialog }
 import ./scene { hue_of }
 import ./wording { full_name }
 
@@ -21,6 +24,7 @@ pub view Shelves() {
   <p class="muted">
     "List each shelf as it stands now, from left to right. Drag a book to move it."
   </p>
+  <Tools/>
   <div class="heading">
     <h3>"Basket"</h3>
     <WidthField
@@ -42,6 +46,53 @@ pub view Shelves() {
     </section>
   }
   <button on.click={desk.edit_library(library => library.add_shelf())}>"Add a shelf"</button>
+}
+
+view Tools() {
+  var is_listing = false
+
+  task close_when_stale {
+    restart on desk.outside_changes
+
+    @is_listing = false
+  }
+
+  <div class="row tools">
+    <button class="small" on.click={@is_listing = true}>
+      <Icon name={icons.list}/>"Edit as a list"
+    </button>
+    <button class="ghost small" on.click={clear()}>"Clear shelves"</button>
+    <button class="ghost small" on.click={load_example()}>"Load example"</button>
+  </div>
+  if @is_listing { <ListingDialog on.close={@is_listing = false}/> }
+}
+
+action clear() {
+  skip if running
+
+  detail = "Every book is removed. The widths and the alphabets are kept."
+  if await dialog.confirm(
+    "Clear the shelves?",
+    detail: detail,
+    accept: "Clear",
+    is_destructive: true,
+  ) {
+    desk.edit_library(library => library.clear_shelves())
+  }
+}
+
+action load_example() {
+  skip if running
+
+  detail = "It replaces your shelves, books and alphabets."
+  if await dialog.confirm(
+    "Load the example?",
+    detail: detail,
+    accept: "Replace",
+    is_destructive: true,
+  ) {
+    desk.edit_library(library => library = example.library())
+  }
 }
 
 view ShelfHeading(at: Size, shelf: Shelf) {

@@ -127,3 +127,40 @@ test "a form closes if another tab changes the library under it" {
   other.click("Remove shelf 2")
   expect not tab.is_visible("Add book")
 }
+
+test "a list replaces the shelves, once its mistakes are mended" {
+  tab = open_shelves("10: a1.5")
+  tab.click("Edit as a list")
+  expect tab.value("List of books") == "Shelf 10 cm\n | A | English | 1.5"
+  tab.type("List of books", "Shelf 8\n|C|English|1\nShelf 9\n|B|English|thin")
+  tab.click("Use this list")
+  expect tab.is_visible("Line 4: A thickness is a number of centimeters, from 0.1 to 30.")
+  expect drawn(tab) == "|A|"
+
+  tab.type("List of books", "Shelf 8\n|C|English|1\nShelf 9\n|B|English|3")
+  tab.click("Use this list")
+  expect drawn(tab) == "|C|B" and tab.texts(css(".heading .room")) == ["7 cm free", "6 cm free"]
+}
+
+test "clearing the shelves and loading the example both ask first" {
+  tab = open_shelves("10: a1")
+  tab.click("Clear shelves")
+  tab.press("escape")
+  expect drawn(tab) == "|A|"
+  tab.click("Clear shelves")
+  tab.click("Clear")
+  expect drawn(tab) == "||" and tab.value("Width of shelf 1") == "10"
+
+  tab.click("Load example")
+  expect drawn(tab) == "||"
+  tab.click("Replace")
+  expect tab.count(css(".book")) == 40
+}
+
+test "a newcomer goes from the example to empty shelves of her own" {
+  tab = open_tab("/")
+  tab.click("enter your own books")
+  expect tab.count(css(".book")) == 0 and tab.is_visible("Add books to shelf 3")
+  tab.click(role(:tab, "Tonight"))
+  expect tab.is_visible("The shelves are empty") and not tab.is_visible("enter your own books")
+}
