@@ -55,8 +55,10 @@
   align-self: start;
   justify-self: center;
   /* Three shelves and the basket just fit the window's height. */
-  width: min(100%, max(36rem, (100dvh - 5.5rem) * 1.13));
+  width: min(100%, max(36rem, (100dvh - 6.5rem) * 1.1));
 }
+
+.hint { position: relative; margin: 0; color: var(--ink); font-size: 0.9rem; text-align: center }
 
 .panel {
   grid-area: panel;

@@ -51,7 +51,11 @@ pub fn redo_edit() {
   if @history.redo(edit later) { keep(later) }
 }
 
-fn keep(edited: Library) { change(evening => evening = Evening { library: edited }) }
+// The library is never replaced under a guide that's in use, when there may be books in the basket.
+fn keep(edited: Library) {
+  if @walk is not none { return }
+  change(evening => evening = Evening { library: edited })
+}
 
 pub type Button = start | done | back | stop
 

@@ -1,5 +1,5 @@
 // Where things go in the picture of the bookcase. Widths are drawn to one scale.
-import ./bookcase { basket }
+import ./bookcase { Spot, basket }
 import ./books { Book, Shelf }
 import ./directions { Gap }
 
@@ -73,4 +73,18 @@ pub fn Picture.point_of(self, gap: Gap) -> Point {
   neighbor = gap.left else return Point { x: ledge.left, y: ledge.floor }
   spine = @spine_of(neighbor)
   Point { x: spine.left + spine.width, y: ledge.floor }
+}
+
+// Where a book that's dragged to this point would go. It's none anywhere but over a shelf.
+pub fn Picture.spot_at(self, point: Point, held: Int) -> Spot? {
+  if not (0.0 <= point.x <= picture_width) { return none }
+  row = try ((point.y - case_top) / shelf_height).floor().to_int()
+  place = try Size.of(basket + 1 + row)
+  if place == basket or place >= @ledges.size { return none }
+
+  index = @spines.count(spine => {
+    spine.place == place and spine.book.id != held and spine.left + spine.width / 2.0 < point.x
+  })
+
+  Spot { place, index }
 }

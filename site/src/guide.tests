@@ -38,7 +38,7 @@ test "two books trade shelves by way of the basket" {
   tap(tab, "Done")
   expect told(tab)
     == ["B", "Take it out of the basket", "Put it on shelf 1", "Last in the row, after A."]
-  expect tab.texts(css(".book.next .author")) == ["B"]
+  expect tab.texts(css(".book.lit .author")) == ["B"]
   expect tab.texts(css(".book:has(.flag) .author")) == ["B"]
 
   tap(tab, "Done")

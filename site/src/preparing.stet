@@ -3,10 +3,10 @@ import icons { Icon }
 import widgets/dialog
 import widgets/tabs
 import ./alphabets { Alphabets }
+import ./arranging { Arranging }
 import ./book_form { BookDialog }
 import ./desk
 import ./example
-import ./scene { Scene }
 import ./shelves { Shelves }
 import ./tonight { Tonight }
 
@@ -18,23 +18,13 @@ table Tab   | label: Str {
 
 pub view Preparing() {
   var tab = Tab.tonight
-  live flagged = match desk.prospect {
-    :ready(forecast) => Set.of(forecast.movers.map(mover => mover.book.id))
-    else => Set<Int>()
-  }
 
   fn enter_own_books() {
     desk.edit_library(library => library.clear_shelves())
     @tab = :shelves
   }
 
-  <div class="view editable">
-    <Scene
-      places={desk.library.places()}
-      flagged={@flagged}
-      on.pick={book_form.open(:existing(value))}
-    />
-  </div>
+  <Arranging/>
   <section class="panel preparing">
     <div class="toolbar">
       <tabs.Tabs

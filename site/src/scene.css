@@ -1,4 +1,4 @@
-.scene { display: block; width: 100%; overflow: visible }
+.scene { display: block; width: 100%; overflow: visible; user-select: none; -webkit-user-select: none }
 
 .sun { fill: light-dark(#ffb45e, #f08a5a); pointer-events: none }
 .sea { fill: light-dark(#4aa6b8, #1c4560) }
@@ -22,7 +22,7 @@
 .overfilled text { fill: white }
 
 .book { transition: transform 0.6s cubic-bezier(0.5, 0, 0.2, 1) }
-:global(.editable) .book { cursor: pointer }
+:global(.editable) .book { cursor: grab; transition-duration: 0.2s }
 :global(.editable) .book:hover .cover { filter: brightness(1.2) }
 .book text { fill: white; dominant-baseline: central }
 .author { font-weight: 700 }
@@ -33,8 +33,8 @@
 .flag { fill: light-dark(#ee5332, #ff8a6b) }
 .bands { stroke: #f6dfa577; stroke-width: 2 }
 
-.guiding .book:not(.next) .cover { fill: color-mix(in oklab, var(--cover), var(--sand) 22%) }
-.next .cover { stroke: #ffd84d; stroke-width: 6 }
+.guiding .book:not(.lit) .cover { fill: color-mix(in oklab, var(--cover), var(--sand) 22%) }
+.lit .cover { stroke: #ffd84d; stroke-width: 6 }
 
 .arrow { fill: none; stroke: #e0401f; stroke-width: 5; stroke-linecap: round; pointer-events: none }
 .halo { stroke: white; stroke-width: 10 }
@@ -48,6 +48,6 @@
 .rim, .handle { fill: none; stroke: #a87533; stroke-width: 8; stroke-linecap: round }
 
 @media (prefers-reduced-motion: reduce) {
-  .book { transition: none }
+  .book, :global(.editable) .book { transition: none }
   .arc { animation: none }
 }

@@ -15,6 +15,8 @@ pub view Scene(
   flagged: Set<Int>,
   next: Directions? = none,
   on_top: List<Int> = [],
+  held: Int? = none,
+  on.grab: (Int, EventHandle),
   on.pick: Book,
 ) {
   live picture = Picture.of(places)
@@ -39,7 +41,9 @@ pub view Scene(
       <BookSpine
         spine={spine}
         is_flagged={flagged.has(spine.book.id)}
-        is_next={next?.book.id == spine.book.id}
+        is_lit={next?.book.id == spine.book.id or held == spine.book.id}
+        on.pointerdown={on.grab((spine.book.id, event.handle))}
+        role="presentation"
         on.click={on.pick(spine.book)}
       />
     }
@@ -109,7 +113,7 @@ view Board(number: Int, shelf: Shelf, ledge: Ledge) {
   </g>
 }
 
-view BookSpine(spine: Spine, is_flagged: Bool, is_next: Bool, on.click) {
+view BookSpine(spine: Spine, is_flagged: Bool, is_lit: Bool, ...g) {
   book = spine.book
   size = min(15.0, spine.width * 0.62)
   has_title = spine.width >= 32.0 and not book.author.is_empty()
@@ -117,9 +121,8 @@ view BookSpine(spine: Spine, is_flagged: Bool, is_next: Bool, on.click) {
 
   <g
     class="book language-{hue_of(book.language)} shade-{geometry.quirk(book) % 3}"
-    class.next={is_next}
-    role="presentation"
-    on.click={on.click()}
+    class.lit={is_lit}
+    ...
     data-book={book.id}
     data-place={spine.place}
     style.transform="translate({spine.left}px, {spine.floor - spine.height}px)"

@@ -1,0 +1,44 @@
+import test_tabs { BrowserTab, css }
+import ./pages { drawn, open_small }
+
+with test_tabs
+
+// Picks up A, and carries it to the right-hand side of another book.
+fn carry_past(book: Int) -> BrowserTab {
+  tab = open_small(5, "20: a4 b4 c4 20: d4 e4")
+  tab.point_at(css("[data-book='1'] .cover"), 20.0, 40.0)
+  tab.pointer_down()
+  target = css("[data-book='{book}'] .cover")
+  tab.point_at(target, 15.0, 40.0)
+  tab.point_at(target, tab.bounding_box(target).width - 5.0, 40.0)
+  tab
+}
+
+test "a book is dragged to another shelf, and the plan follows" {
+  tab = carry_past(4)
+  tab.pointer_up()
+  expect drawn(tab) == "|BC|DAE" and tab.is_visible("4 of 5 books can stay put")
+  expect not tab.is_visible("Change this book")
+  tab.click("Undo")
+  expect drawn(tab) == "|ABC|DE"
+}
+
+test "a book is dragged along its own shelf" {
+  tab = carry_past(3)
+  tab.pointer_up()
+  expect drawn(tab) == "|BCA|DE"
+}
+
+test "a drag that's escaped, or let go off the shelves, changes nothing" {
+  tab = carry_past(4)
+  expect drawn(tab) == "|BC|DAE"
+  tab.press("escape")
+  tab.pointer_up()
+  expect drawn(tab) == "|ABC|DE" and tab.is_disabled("Undo")
+  tab.close()
+
+  again = carry_past(4)
+  again.point_at(css(".wicker"), 20.0, 10.0)
+  again.pointer_up()
+  expect drawn(again) == "|ABC|DE" and again.is_disabled("Undo")
+}
