@@ -11,6 +11,8 @@
   --sand: light-dark(#f3e0b8, #41382f);
   --ink: light-dark(#33302b, #f1e9dc);
   --paper: light-dark(#fffdf8, #211f1d);
+  --timber: light-dark(#fffdf8, #6b6157);
+  --timber-edge: light-dark(#cfc1a6, #25211d);
   --coral: light-dark(#cf3f24, #ff8a6b);
 }
 
@@ -58,7 +60,7 @@
   width: min(100%, max(36rem, (100dvh - 6.5rem) * 1.1));
 }
 
-.hint { position: relative; margin: 0; color: var(--ink); font-size: 0.9rem; text-align: center }
+.hint { position: relative; margin: 0; color: var(--ink); font-size: 0.85rem; text-align: center; text-wrap: balance }
 
 .panel {
   grid-area: panel;
@@ -149,7 +151,7 @@ button.large { min-height: 3.25rem; font-size: 1.1rem }
   gap: 0.5rem;
   margin: 0;
 
-  div { display: grid; padding: 0.6rem 0.7rem; border-radius: var(--radius); background: var(--muted) }
+  div { display: grid; align-content: start; padding: 0.6rem 0.7rem; border-radius: var(--radius); background: var(--muted) }
   dt { order: 1; color: var(--muted-foreground); font-size: 0.8rem; font-weight: 400 }
   dd { margin: 0; font: 700 1.5rem var(--font-heading); white-space: nowrap }
 }

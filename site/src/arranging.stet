@@ -73,6 +73,6 @@ pub view Arranging() {
       on.grab={@drag.begin(value.0, value.1)}
       on.pick={book_form.open(:existing(value))}
     />
-    <p class="hint">"Drag a book to where it really stands, or tap it to change it."</p>
+    <p class="hint">"Drag a book to where it stands, or tap to change it."</p>
   </div>
 }

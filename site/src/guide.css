@@ -8,6 +8,7 @@
 .routine { padding: 0.6rem 0.9rem; border-radius: var(--radius); background: var(--muted) }
 .routine ol { margin: 0.2rem 0 0; padding-inline-start: 1.4rem; overflow-wrap: anywhere }
 .routine li { margin: 0 }
+.routine span { white-space: nowrap }
 .made { color: var(--muted-foreground); text-decoration: line-through }
 
 .ending { justify-items: center; padding-top: 6rem; text-align: center }

@@ -53,7 +53,10 @@ view Routine(walk: Walk) {
       for at, book in walk.route.carried() key at {
         place = walk.route.moves[at].to.place
         <li class.made={at < walk.done}>
-          "{wording.full_name(book)} → {if place == basket { "basket" } else { "shelf {place}" }}"
+          "{wording.full_name(book)} "
+          <span>
+            if place == basket { "→ basket" } else { "→ shelf {place}" }
+          </span>
         </li>
       }
     </ol>

@@ -2,10 +2,8 @@
 import ./bookcase { basket }
 import ./books { Book, Shelf }
 import ./directions { Directions }
-import ./entry { centimeters }
-import ./geometry {
-  Ledge, Picture, Point, Spine, case_left, case_top, longest_shelf, picture_width,
-}
+import ./geometry { Ledge, Picture, Point, Spine, longest_shelf, picture_width }
+import ./scenery { BasketBack, BasketFront, Beach, Frame }
 import ./wording { full_name, heading, shortened }
 
 // The books whose ids are in `flagged` have yet to be moved. Those in `on_top` are drawn last, in
@@ -49,50 +47,17 @@ pub view Scene(
     }
     <BasketFront contents={places[basket]} ledge={@picture.ledges[basket]}/>
     if next is some(directions) {
-      <Arrow from={@picture.spine_of(directions.book)} to={@picture.point_of(directions.to)}/>
+      <Arrow
+        key={on_top.size}
+        from={@picture.spine_of(directions.book)}
+        to={@picture.point_of(directions.to)}
+      />
     }
   </svg>
 }
 
 // There are eight colors in style.css. Going by its id, a language keeps its color for good.
 pub fn hue_of(language: Int) -> Int { language.floor_mod(8) }
-
-// The sea and the sand run far past the picture's edges, to fill the page.
-view Beach(shore: F64) {
-  <g transform="translate(0 {shore})">
-    <circle class="sun" cx="0" cy="-290" r="84"/>
-    <rect class="sea" x="-4000" y="-250" width="9000" height="260"/>
-    <path class="ripples" d="M-4000 -205h9000M-3950 -150h9000M-4070 -85h9000"/>
-    <rect class="sand" x="-4000" y="-16" width="9000" height="90000"/>
-    <path class="foam" d="M-4000 -16q50 12 100 0{"t100 0".repeat(90)}"/>
-    <ellipse class="shadow" cx="450" cy="30" rx="450" ry="13"/>
-    <path
-      class="starfish"
-      transform="translate(130 110) rotate(14)"
-      d="M0-20 5-7 19-6 8 3 12 16 0 8-12 16-8 3-19-6-5-7z"
-    />
-  </g>
-}
-
-view Frame(bottom: F64) {
-  <rect
-    class="back"
-    x={case_left}
-    y={case_top - 20.0}
-    width={longest_shelf}
-    height={bottom - case_top + 20.0}
-  />
-  for x in [36, 850] {
-    <rect class="post" x={x} y="40" width="14" height={bottom - 10.0} rx="3"/>
-  }
-  for stripe in 0..16 {
-    <path
-      class="awning"
-      class.pale={stripe % 2 == 1}
-      d="M{50 + stripe * 50} 8h50L{73 + stripe * 54} 58a27 22 0 0 1-54 0z"
-    />
-  }
-}
 
 view Board(number: Int, shelf: Shelf, ledge: Ledge) {
   top = ledge.floor - geometry.shelf_height + 22.0
@@ -157,26 +122,5 @@ view Arrow(from: Spine, to: Point) {
     <path class="arc" d={arc}/>
     <path class="crack" d="M{to.x} {tip}V{to.y}"/>
     <path class="head" d="M{to.x} {tip + 4.0}l-12-22h24z"/>
-  </g>
-}
-
-view BasketBack(ledge: Ledge) {
-  <path
-    class="handle"
-    d="M{ledge.left - 6.0} {ledge.floor - 30.0}c0-110 {ledge.width + 12.0}-110 {ledge.width + 12.0} 0"
-  />
-}
-
-view BasketFront(contents: Shelf, ledge: Ledge) {
-  <g class="basket" transform="translate({ledge.left} {ledge.floor})">
-    <path class="wicker" d="M-12-30H{ledge.width + 12.0}l-8 36H-4z"/>
-    <path
-      class="weave"
-      d="M-8-18H{ledge.width + 8.0}M2-9H{ledge.width + 6.0}M-4 0H{ledge.width + 4.0}"
-    />
-    <path class="rim" d="M-12-30H{ledge.width + 12.0}"/>
-    <text class="room" x={ledge.width + 6.0} y="28">
-      "Basket: {centimeters(contents.load())} of {centimeters(contents.width)} cm used"
-    </text>
   </g>
 }

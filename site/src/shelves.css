@@ -7,7 +7,5 @@
 .heading .input { flex: none; width: 6.5rem }
 .room.danger { color: var(--destructive); font-weight: 600 }
 
-.tools { gap: 0.25rem }
-
 .shelf :global(ul:not(:has(li))) { display: grid; place-items: center; border: 1px dashed var(--border); border-radius: var(--radius) }
 .shelf :global(ul:not(:has(li)))::before { content: "No books yet"; color: var(--muted-foreground) }

@@ -2,6 +2,7 @@
 import icons { Icon }
 import extra/sortable
 import widgets/dialog
+import widgets/menus
 import widgets/toasts
 import ./book_form
 import ./books { Book, Shelf, Width }
@@ -57,12 +58,15 @@ view Tools() {
     @is_listing = false
   }
 
-  <div class="row tools">
+  <div class="row">
     <button class="small" on.click={@is_listing = true}>
       <Icon name={icons.list}/>"Edit as a list"
     </button>
-    <button class="ghost small" on.click={clear()}>"Clear shelves"</button>
-    <button class="ghost small" on.click={load_example()}>"Load example"</button>
+    <menus.Menu class="ghost small">
+      view label() { "Start over" <Icon name={icons.chevron_down}/> }
+      <menus.MenuItem on.click={clear()}>"Clear shelves"</menus.MenuItem>
+      <menus.MenuItem on.click={load_example()}>"Load example"</menus.MenuItem>
+    </menus.Menu>
   </div>
   if @is_listing { <ListingDialog on.close={@is_listing = false}/> }
 }

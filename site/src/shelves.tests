@@ -144,13 +144,16 @@ test "a list replaces the shelves, once its mistakes are mended" {
 
 test "clearing the shelves and loading the example both ask first" {
   tab = open_shelves("10: a1")
+  tab.click("Start over")
   tab.click("Clear shelves")
   tab.press("escape")
   expect drawn(tab) == "|A|"
+  tab.click("Start over")
   tab.click("Clear shelves")
   tab.click("Clear")
   expect drawn(tab) == "||" and tab.value("Width of shelf 1") == "10"
 
+  tab.click("Start over")
   tab.click("Load example")
   expect drawn(tab) == "||"
   tab.click("Replace")

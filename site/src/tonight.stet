@@ -50,7 +50,7 @@ view Ready(forecast: Forecast) {
     <p>"That much is already in order. The guide leads you through moving the books with flags."</p>
   </div>
   <dl class="figures">
-    <div><dt>"Books to move"</dt><dd>{forecast.movers.size}</dd></div>
+    <div><dt>"To move"</dt><dd>{forecast.movers.size}</dd></div>
     <div><dt>"Moves"</dt><dd>{forecast.plan.route.moves.size}</dd></div>
     <div><dt>"Most in basket"</dt><dd>"{centimeters(forecast.fullest_basket)} cm"</dd></div>
   </dl>
