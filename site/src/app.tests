@@ -1,5 +1,5 @@
 import test_tabs { css, open_tab }
-import ./pages { tap }
+import ./pages { open_small, tap }
 
 with test_tabs
 
@@ -19,4 +19,32 @@ test "every screen fits a small phone" {
     expect panel.x >= 0.0 and panel.x + panel.width <= 340.0
     expect not tab.overflows_horizontally(css(".panel"))
   }
+}
+
+test "she's told if the saved library can't be read" {
+  tab = open_tab("/")
+  expect not tab.is_visible(css(".sheet .alert"))
+  tab.store(:local, "evening", "\{")
+  expect tab.texts(css(".sheet .alert")) == ["The library that was saved here couldn't be read."]
+}
+
+test "the guide carries on when the browser can't save" {
+  tab = open_tab("/")
+  tab.set_storage_full(true)
+  for label in ["Start reshelving", "Done", "Done"] { tap(tab, label) }
+  expect tab.is_visible("Move 3 of 12")
+}
+
+test "a library with no shelves at all can be built up again" {
+  tab = open_small(0, "")
+  expect tab.is_visible("The shelves are empty")
+  for label in ["Shelves", "Add a shelf"] { tap(tab, label) }
+  expect tab.texts(css(".scene .room")) == ["60 cm free", "Basket: 0 of 0 cm used"]
+}
+
+test "random clicking and typing never breaks the page" {
+  set_time_limit(120s)
+  tab = open_small(2, "4: a2 c2 8: b2 f2 d2 e2")
+  tap(tab, each("Shelves", "Alphabets", "Start reshelving"))
+  tab.run_random_steps(60)
 }

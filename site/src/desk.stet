@@ -19,6 +19,7 @@ live store =
 pub live library = @store.value.library
 pub live walk = @store.value.walk()
 pub live prospect = Prospect.of(@library)
+pub live is_unreadable = @store.is_unreadable
 pub live can_undo = @history.can_undo()
 pub live can_redo = @history.can_redo()
 

@@ -25,7 +25,13 @@ pub view ListingDialog(on.close) {
       <p class="muted">
         "Begin each shelf with its width, as in “Shelf 60 cm”. Then give each book a line: author | title | language | thickness in cm. Rows pasted from a spreadsheet work too."
       </p>
-      <code_view.CodeField aria-label="List of books" value={edit @text}/>
+      // Escape and then Tab is how the keyboard leaves this field, so Escape can't close the
+      // dialog.
+      <code_view.CodeField
+        aria-label="List of books"
+        value={edit @text}
+        on.keydown.escape.prevent={}
+      />
       if @problem is some(message) { <p class="alert danger" role="alert">{message}</p> }
       <footer>
         <button type="button" on.click={on.close()}>"Close"</button>

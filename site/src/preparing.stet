@@ -58,6 +58,11 @@ pub view Preparing() {
     <tabs.Panel id="parts" class="sheet" key={@tab}>
       match @tab {
         :tonight => {
+          if desk.is_unreadable {
+            <p class="alert danger" role="alert">
+              "The library that was saved here couldn't be read."
+            </p>
+          }
           if desk.library == example.library() { <ExampleNotice on.leave={enter_own_books()}/> }
           <Tonight/>
         }

@@ -167,3 +167,12 @@ test "a newcomer goes from the example to empty shelves of her own" {
   tab.click(role(:tab, "Tonight"))
   expect tab.is_visible("The shelves are empty") and not tab.is_visible("enter your own books")
 }
+
+test "Escape lets the keyboard out of the list, and doesn't throw it away" {
+  tab = open_shelves("10: a1")
+  tab.click("Edit as a list")
+  tab.type("List of books", "Shelf 8")
+  tab.press("escape")
+  tab.press("tab")
+  expect tab.value("List of books") == "Shelf 8" and tab.is_focused("Close")
+}
