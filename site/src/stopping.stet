@@ -38,22 +38,29 @@ fn layout_ahead(route: Route, done: Size) -> Layout {
   Layout { berths }
 }
 
+// The first search finds the shortest routines. The second is hastier, which copes better when the
+// shelves are packed and their spare room is in crumbs.
 fn shortcut(now: Bookcase, layout: Layout) -> List<Move>? {
-  basket_width = now.places[basket].width
+  (start, width) = (Floor.of(now, layout), now.places[basket].width)
   var budget = Budget { positions: positions_to_try }
-  transfers = try search_gently(Floor.of(now, layout), edit budget, floor => {
-    distance_to_empty(floor, basket_width)
-  })
+  careful = search_gently(start, edit budget, it => distance(it, width, largest_gap(it)))
+  transfers = careful
+    else try search_gently(start, edit budget, it => 4 * distance(it, width, merged_gap(it)))
 
   var placer = Placer(now, layout)
   for transfer in transfers { placer.carry(transfer) }
   placer.moves
 }
 
-// A step for each book in the basket, and one for each 5 mm of them that the roomiest shelf can't
-// take. The second part gathers scattered gaps into one that's of use.
-fn distance_to_empty(floor: Floor, basket_width: Int) -> Int {
+// A step for each book in the basket, and one for each 5 mm of them that the gap can't take.
+fn distance(floor: Floor, basket_width: Int, gap: Int) -> Int {
   load = basket_width - floor.room[basket]
-  most_room = floor.room[basket + 1..].max() else 0
-  floor.in_basket + max(load - most_room, 0) / 5
+  floor.in_basket + max(load - gap, 0) / 5
+}
+
+fn largest_gap(floor: Floor) -> Int { floor.room[basket + 1..].max() else 0 }
+
+// This grows whenever any two gaps are gathered into one.
+fn merged_gap(floor: Floor) -> Int {
+  F64(floor.room[basket + 1..].sum(room => room * room)).sqrt().to_int_clamped(0, Int.max_value())
 }

@@ -51,3 +51,10 @@ test "on full shelves, a routine takes at most three moves more than the basket 
     }
   }
 }
+
+test "on ten shelves with no room to spare, the routine is still far shorter than carrying on" {
+  set_time_limit(120s)
+  route = planned(jumbled(1, 10, 0, 100, 2000)).route
+  expect route.until_basket_is_empty(105).moves.size > 60
+  expect routine(route, 105).moves.size <= 12
+}
