@@ -67,14 +67,17 @@ fn has_repeats(catalog: [Book]) -> Bool {
 pub fn Bookcase.shelves(self) -> [Shelf] { @places[basket + 1..] }
 
 // The shelved books as one would read them: left to right, from the top shelf down.
-pub fn Bookcase.shelved(self) -> List<Book> { @shelves().flat_map(shelf => shelf.books) }
+pub fn Bookcase.shelved(self) -> List<Book> {
+  claim result == @places[1..].flat_map(shelf => shelf.books)
+
+  @shelves().flat_map(shelf => shelf.books)
+}
 
 pub proof fn all_are_shelved(bookcase: Bookcase, book: Book) {
   require bookcase.in_basket().is_empty()
   claim bookcase.shelves().flat_map(shelf => shelf.books).has(book) == bookcase.catalog.has(book)
 
   count_shelf_by_shelf(bookcase.shelves(), book)
-  prove sightings(bookcase.places, book) == sightings(bookcase.shelves(), book)
 }
 
 pub fn Bookcase.in_basket(self) -> [Book] { @places[basket].books }

@@ -57,7 +57,6 @@ pub fn Route.after(self, count: Size) -> Bookcase {
   claim outcome(@start, @moves[..count]) == result
   claim result.catalog == @start.catalog
 
-  proof can_stop_anywhere(@start, @moves, count)
   replay(@start, @moves[..count]) else never
 }
 
@@ -91,10 +90,8 @@ pub fn Route.until_basket_is_empty(self, done: Size) -> Route {
   start = @after(done)
   var bookcase = copy start, end = done
   while not bookcase.in_basket().is_empty() {
-    invariant done <= end <= @moves.size
     invariant outcome(@start, @moves[..end]) == bookcase
     invariant outcome(start, @moves[done..end]) == bookcase
-    invariant if start.in_basket().is_empty() { end == done }
 
     proof if end < @moves.size { can_stop_anywhere(@start, @moves, end + 1) }
     bookcase.make(@moves[end])
