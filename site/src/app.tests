@@ -48,3 +48,14 @@ test "random clicking and typing never breaks the page" {
   tap(tab, each("Shelves", "Alphabets", "Start reshelving"))
   tab.run_random_steps(60)
 }
+
+test "books are colored by their language" {
+  tab = open_tab("/")
+  expect [0, 1, 2, 3, 4].map(hue => tab.count(css(".book.language-{hue}"))) == [13, 7, 8, 7, 5]
+}
+
+test "a narrow shelf is drawn ending early, and only an overfilled one is marked" {
+  tab = open_small(5, "40: a20 b20 10: c11")
+  expect tab.texts(css(".overfilled .name")) == ["Shelf 2"]
+  expect tab.attribute(css(".overfilled .blocked"), "x") == "250"
+}

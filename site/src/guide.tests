@@ -62,6 +62,7 @@ test "the example ends in the order of its five alphabets" {
   tab = open_tab("/")
   tap(tab, "Start reshelving")
   for _ in 0..12 { tap(tab, "Done") }
+  expect tab.is_visible("You moved 10 books and left 30 untouched. Лека нощ!")
   expect [1, 2, 3].map(shelf => drawn_in(tab, shelf).join(" ")) == [
     "Багряна Ботев Вазов Господинов Далчев Димов Елин Пелин Йовков Константинов Радичков Талев Хайтов Яворов Булгаков",
     "Гоголь Грин Достоевский Пушкин Толстой Чехов Austen Christie Defoe Hemingway Jansson Melville Stevenson",
@@ -154,4 +155,15 @@ test "she can change her mind about stopping, once the routine's moves are taken
   tab = start_swap()
   for label in ["Done", "Stop early", "Done", "Back", "Carry on"] { tap(tab, label) }
   expect tab.is_visible("Move 2 of 3") and drawn(tab) == "B|AC|D"
+}
+
+test "the card, the progress bar and the arrow all describe the book in hand" {
+  tab = open_tab("/")
+  for label in ["Start reshelving", "Done"] { tap(tab, label) }
+  expect tab.texts(css(".in-hand > *"))
+    == ["Evil Under the Sun", "Christie, Agatha", "English, 2 cm thick"]
+  expect tab.is_visible(css("progress[value='1'][max='12']"))
+
+  // The book's middle is 6 cm along a shelf of 36, which is drawn 800 wide and begins at 50.
+  expect (tab.attribute(css(".arrow .arc"), "d") else "").starts_with("M183.33")
 }

@@ -41,3 +41,8 @@ test "when there's nothing to start, it says why" {
     tab.close()
   }
 }
+
+test "the basket's figure is the most that it holds at one time" {
+  tab = open_small(9, "4: a2 c2 4: b2 d2 6: e3 g3 6: f3 h3")
+  expect tab.texts(css(".figures dd")) == ["4", "6", "3 cm"]
+}
