@@ -20,6 +20,10 @@ pub type Bookcase { pub readonly places: List<Shelf>, pub readonly catalog: List
   claim every book: Book {
     sightings(@places, book) == if @catalog.has(book) { 1 } else { 0 }
   }
+  // The planner and the page tell books apart by their ids.
+  claim have_own_ids(@catalog)
+
+pub spec fn have_own_ids(books: [Book]) -> Bool { books.all_distinct(book => book.id) }
 
 spec fn sightings(places: [Shelf], book: Book) -> Int {
   places.sum(place => place.books.count_of(book))
@@ -27,6 +31,9 @@ spec fn sightings(places: [Shelf], book: Book) -> Int {
 
 // Starts with an empty basket. It's none if a shelf is overfilled or a book is listed twice.
 pub fn Bookcase.of(shelves: [Shelf], basket_width: Width) -> Bookcase? {
+  claim (result is not none)
+    == (shelves.all(shelf => shelf.books.sum(book => book.thickness) <= shelf.width)
+      and have_own_ids(shelves.flat_map(shelf => shelf.books)))
   claim if result is some(bookcase) {
     bookcase.places == [Shelf { width: basket_width }] + shelves
       and bookcase.catalog == shelves.flat_map(shelf => shelf.books)
@@ -51,12 +58,17 @@ proof fn count_shelf_by_shelf(shelves: [Shelf], book: Book) {
 }
 
 fn has_repeats(catalog: [Book]) -> Bool {
+  claim result == not have_own_ids(catalog)
   claim if not result {
     every book: Book { catalog.count_of(book) <= 1 }
   }
 
   var seen = Set<Int>()
-  for book in catalog {
+  for at, book in catalog {
+    invariant every id: Int {
+      seen.has(id) == any earlier in 0..at { catalog[earlier].id == id }
+    }
+
     if seen.has(book.id) { return true }
     seen.add(book.id)
   }
@@ -80,18 +92,36 @@ pub proof fn all_are_shelved(bookcase: Bookcase, book: Book) {
   count_shelf_by_shelf(bookcase.shelves(), book)
 }
 
-pub fn Bookcase.in_basket(self) -> [Book] { @places[basket].books }
+pub fn Bookcase.in_basket(self) -> [Book] {
+  claim result == @places[0].books
+
+  @places[basket].books
+}
 
 pub fn Bookcase.book_at(self, spot: Spot) -> read Book? {
+  claim (result is none)
+    == (spot.place >= @places.size or spot.index >= @places[spot.place].books.size)
+  claim if result is some(book) { book == @places[spot.place].books[spot.index] }
+
   (try @places.get(spot.place)).books.get(spot.index)
 }
 
 // A book that stays on its shelf needs no room, since it's in the hand while the others slide.
 pub fn Bookcase.allows(self, move: Move) -> Bool {
+  // Every move is allowed that takes a book which is there to a gap that it fits.
+  claim result
+    == (@book_at(move.from) is some(book)
+      and move.to.place < @places.size
+      and fits(book, others(self, move.to.place, move.from), move.to, @places[move.to.place].width))
+
   book = @book_at(move.from) else return false
   target = @places.get(move.to.place) else return false
   if move.to.place == move.from.place { return move.to.index < target.books.size }
   move.to.index <= target.books.size and book.thickness <= target.room()
+}
+
+spec fn fits(book: Book, row: [Book], spot: Spot, width: Int) -> Bool {
+  spot.index <= row.size and row.sum(other => other.thickness) + book.thickness <= width
 }
 
 pub fn Bookcase.make(edit self, move: Move) {
@@ -111,6 +141,12 @@ pub fn Bookcase.make(edit self, move: Move) {
 
 pub fn Bookcase.after(self, move: Move) -> Bookcase {
   proved require @allows(move)
+  claim result.catalog == @catalog and result.places.size == @places.size
+  claim result.book_at(move.to) == @book_at(move.from)
+  claim every place in 0..@places.size {
+    result.places[place].width == @places[place].width
+      and others(result, place, move.to) == others(self, place, move.from)
+  }
 
   var next = copy self
   next.make(move)

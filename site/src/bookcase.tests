@@ -35,3 +35,8 @@ test "a bookcase can't start overfilled, or with a book in two places" {
   expect Bookcase.of([Shelf { ..shelf, width: 4 }], 0) is none
   expect Bookcase.of([shelf, shelf], 0) is none
 }
+
+test "two different books can't share an id" {
+  book = Book { id: 1, author: "", title: "a", language: 0, thickness: 5 }
+  expect Bookcase.of([Shelf { width: 10, books: [book, Book { ..book, title: "b" }] }], 0) is none
+}
