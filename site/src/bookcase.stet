@@ -79,17 +79,33 @@ fn has_repeats(catalog: [Book]) -> Bool {
 pub fn Bookcase.shelves(self) -> [Shelf] { @places[basket + 1..] }
 
 // The shelved books as one would read them: left to right, from the top shelf down.
+pub spec fn as_read(bookcase: Bookcase) -> [Book] {
+  bookcase.places[1..].flat_map(shelf => shelf.books)
+}
+
 pub fn Bookcase.shelved(self) -> List<Book> {
-  claim result == @places[1..].flat_map(shelf => shelf.books)
+  claim result == as_read(self)
+  claim every book in result { @catalog.has(book) } by { count_shelf_by_shelf(@shelves(), book) }
 
   @shelves().flat_map(shelf => shelf.books)
 }
 
-pub proof fn all_are_shelved(bookcase: Bookcase, book: Book) {
+pub proof fn all_are_shelved(bookcase: Bookcase) {
   require bookcase.in_basket().is_empty()
-  claim bookcase.shelves().flat_map(shelf => shelf.books).has(book) == bookcase.catalog.has(book)
+  claim is_permutation(as_read(bookcase), bookcase.catalog)
+  claim as_read(bookcase).size == bookcase.catalog.size
 
-  count_shelf_by_shelf(bookcase.shelves(), book)
+  prove every book: Book {
+    as_read(bookcase).count_of(book) == bookcase.catalog.count_of(book)
+  } by {
+    count_shelf_by_shelf(bookcase.places[1..], book)
+    listed_once(bookcase.catalog, book)
+  }
+}
+
+proof fn listed_once(catalog: [Book], book: Book) {
+  require have_own_ids(catalog)
+  claim catalog.count_of(book) <= 1
 }
 
 pub fn Bookcase.in_basket(self) -> [Book] {

@@ -1,6 +1,6 @@
 // Everything that's saved: the library as it was entered, and how far the volunteer has got.
 import json { Json }
-import ./bookcase { Bookcase, Move }
+import ./bookcase { Bookcase, Move, as_read }
 import ./books { Book }
 import ./filing { in_order }
 import ./library { Library }
@@ -27,7 +27,7 @@ pub fn Evening.walk(self) -> Walk? {
   claim if result is some(walk) and not walk.is_stopping {
     @library.bookcase() == walk.route.start
       and outcome(walk.route.start, walk.route.moves) is some(end)
-      and in_order(@library.filing(), end.shelved())
+      and in_order(@library.filing(), as_read(end))
   }
 
   leg = try @tidying
@@ -73,10 +73,7 @@ pub fn Evening.close(edit self) {
   if not walk.is_over() { return }
   end = walk.route.end()
   @library.shelves = end.shelves()
-  prove every book: Book { @library.books().has(book) == end.catalog.has(book) } by {
-    bookcase.all_are_shelved(end, book)
-  }
-
+  proof bookcase.all_are_shelved(end)
   @tidying = none
   @emptying = none
 }

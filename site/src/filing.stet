@@ -36,9 +36,36 @@ pub fn Filing.call_number(self, book: Book) -> CallNumber {
   }
 }
 
+// The proofs about order compare call numbers without looking at how they're made.
+pub spec fn filed_as(filing: Filing, book: Book) -> CallNumber {
+  opaque
+
+  filing.call_number(book)
+}
+
 pub spec fn in_order(filing: Filing, books: [Book]) -> Bool {
   every at in 1..books.size {
-    filing.call_number(books[at - 1]) <= filing.call_number(books[at])
+    filed_as(filing, books[at - 1]) <= filed_as(filing, books[at])
+  }
+}
+
+// In books that are in order, no book files later than any to its right, however far.
+pub proof fn order_carries(filing: Filing, books: [Book], earlier: Size, later: Size) {
+  require in_order(filing, books) and earlier <= later < books.size
+  claim filed_as(filing, books[earlier]) <= filed_as(filing, books[later])
+
+  if earlier < later { order_carries(filing, books, earlier, later - 1) }
+}
+
+pub proof fn any_part_is_in_order(filing: Filing, books: [Book], keep: fn(Book) -> Bool) {
+  require in_order(filing, books)
+  claim in_order(filing, books.filter(keep))
+
+  last = books.last() else return
+  rest = books[..books.size - 1]
+  any_part_is_in_order(filing, rest, keep)
+  prove every at, book in rest { filed_as(filing, book) <= filed_as(filing, last) } by {
+    order_carries(filing, books, at, books.size - 1)
   }
 }
 

@@ -110,7 +110,7 @@ view Tile(book: Book?, otherwise: Str) {
 
 view Ending(walk: Walk) {
   moved = walk.route.touched().size
-  untouched = walk.route.start.catalog.size - moved
+  untouched = walk.route.untouched().size
 
   <div class="verdict ending">
     <Icon name={icons.sunset}/>

@@ -1,7 +1,7 @@
 // The checks that stand between the planner and the volunteer. The planner may propose anything,
 // but the page only ever leads her along a Route, and only starts her on a Plan.
-import ./bookcase { Bookcase, Move }
-import ./books { Book }
+import ./bookcase { Bookcase, Move, Spot, as_read, others }
+import ./books { Book, Shelf }
 import ./directions { Directions }
 import ./filing { Filing, in_order }
 
@@ -11,7 +11,9 @@ pub type Route { pub readonly start: Bookcase, pub readonly moves: List<Move> }
 
 // It's none if any of the moves isn't allowed when its turn comes.
 pub spec fn outcome(start: Bookcase, moves: [Move]) -> Bookcase? {
-  claim if result is some(end) { end.catalog == start.catalog }
+  claim if result is some(end) {
+    end.catalog == start.catalog and end.places.size == start.places.size
+  }
 
   last = moves.last() else return start
   before = try outcome(start, moves[..moves.size - 1])
@@ -101,11 +103,35 @@ pub fn Route.until_basket_is_empty(self, done: Size) -> Route {
   Route { start, moves: @moves[done..end] }
 }
 
+// The move with this index takes this book from where it then stands.
+pub spec fn picks_up(route: Route, at: Int, book: Book) -> Bool {
+  require 0 <= at < route.moves.size
+
+  outcome(route.start, route.moves[..at]) is some(now) and now.book_at(route.moves[at].from) == book
+}
+
+pub spec fn is_touched(route: Route, book: Book) -> Bool {
+  any at in 0..route.moves.size { picks_up(route, at, book) }
+}
+
+// Those of the books that no move picks up.
+pub spec fn left_alone(route: Route, books: [Book]) -> [Book] {
+  books.filter(book => not is_touched(route, book))
+}
+
 // The book that each move carries.
 pub fn Route.carried(self) -> List<Book> {
+  claim result.size == @moves.size
+  claim every at, book in result { picks_up(self, at, book) and @start.catalog.has(book) }
+
   var bookcase = copy @start, books = List<Book>()
-  for move in @moves {
-    if not bookcase.allows(move) { panic("a route's moves are all allowed") }
+  for at, move in @moves {
+    invariant outcome(@start, @moves[..at]) == bookcase and books.size == at
+    invariant every earlier, book in books {
+      picks_up(self, earlier, book) and @start.catalog.has(book)
+    }
+
+    proof can_stop_anywhere(@start, @moves, at + 1)
     books.push(bookcase.places[move.from.place].books[move.from.index])
     bookcase.make(move)
   }
@@ -114,21 +140,105 @@ pub fn Route.carried(self) -> List<Book> {
 }
 
 // The ids of the books that are picked up at least once.
-pub fn Route.touched(self) -> Set<Int> { Set.of(@carried().map(book => book.id)) }
+pub fn Route.touched(self) -> Set<Int> {
+  claim every book in @start.catalog { result.has(book.id) == is_touched(self, book) }
+
+  Set.of(@carried().map(book => book.id))
+}
+
+// The shelved books that stay put, as they stand at the start.
+pub fn Route.untouched(self) -> List<Book> {
+  claim result == left_alone(self, as_read(@start))
+
+  touched = @touched()
+  proof filter_same(
+    @start.shelved(),
+    book => not touched.has(book.id),
+    book => not is_touched(self, book),
+  )
+  @start.shelved().filter(book => not touched.has(book.id))
+}
+
+// At every point of a route, the books that it doesn't pick up are on the shelves where they began,
+// in the same order.
+pub proof fn untouched_books_stay(route: Route, count: Size, place: Size) {
+  require count <= route.moves.size and place < route.start.places.size
+  claim outcome(route.start, route.moves[..count]) is some(now)
+    and left_alone(route, now.places[place].books)
+      == left_alone(route, route.start.places[place].books)
+
+  can_stop_anywhere(route.start, route.moves, count)
+  if count == 0 { return }
+  untouched_books_stay(route, count - 1, place)
+  can_stop_anywhere(route.start, route.moves, count - 1)
+  before = outcome(route.start, route.moves[..count - 1]) else return
+  now = outcome(route.start, route.moves[..count]) else return
+  move = route.moves[count - 1]
+  prove before.allows(move) and now == before.after(move)
+  book = before.book_at(move.from) else return
+  prove picks_up(route, count - 1, book)
+  prove is_touched(route, book)
+  leave_out(route, before, place, move.from)
+  leave_out(route, now, place, move.to)
+}
+
+proof fn leave_out(route: Route, bookcase: Bookcase, place: Size, spot: Spot) {
+  require place < bookcase.places.size
+  require bookcase.book_at(spot) is some(book) and is_touched(route, book)
+  claim left_alone(route, others(bookcase, place, spot))
+    == left_alone(route, bookcase.places[place].books)
+
+  row = bookcase.places[place].books
+  if place == spot.place {
+    prove row == row[..spot.index] + [row[spot.index]] + row[spot.index + 1..]
+  }
+}
+
+proof fn shelf_by_shelf(route: Route, some_shelves: [Shelf], other_shelves: [Shelf]) {
+  require some_shelves.size == other_shelves.size
+  require every at, shelf in some_shelves {
+    left_alone(route, shelf.books) == left_alone(route, other_shelves[at].books)
+  }
+
+  claim left_alone(route, some_shelves.flat_map(shelf => shelf.books))
+    == left_alone(route, other_shelves.flat_map(shelf => shelf.books))
+
+  last = some_shelves.size - 1
+  if last >= 0 {
+    shelf_by_shelf(route, some_shelves[..last], other_shelves[..last])
+  }
+}
 
 // A route that ends with all the books in order.
 pub type Plan { pub readonly route: Route, pub readonly filing: Filing }
-  claim outcome(@route.start, @route.moves) is some(end) and in_order(@filing, end.shelved())
+  claim outcome(@route.start, @route.moves) is some(end) and in_order(@filing, as_read(end))
 
 pub fn Plan.of(start: Bookcase, moves: [Move], filing: Filing) -> Plan? {
   claim (result is not none)
     == (outcome(start, moves) is some(end)
       and end.in_basket().is_empty()
-      and in_order(filing, end.shelved()))
+      and in_order(filing, as_read(end)))
   claim if result is some(plan) {
     plan.route.start == start and plan.route.moves == moves and plan.filing == filing
   }
 
   route = try Route.of(start, moves)
   if filing.is_in_order(route.end().shelved()) { Plan { route, filing } } else { none }
+}
+
+// The books that a plan leaves untouched are a run that's already in order.
+pub proof fn untouched_books_are_in_order(plan: Plan) {
+  claim in_order(plan.filing, left_alone(plan.route, as_read(plan.route.start)))
+
+  route = plan.route
+  end = outcome(route.start, route.moves) else return
+  prove every place in 0..end.places.size {
+    left_alone(route, end.places[place].books) == left_alone(route, route.start.places[place].books)
+  } by {
+    untouched_books_stay(route, route.moves.size, place)
+  }
+
+  shelf_by_shelf(route, end.places[1..], route.start.places[1..])
+  bookcase.all_are_shelved(end)
+  filing.any_part_is_in_order(plan.filing, as_read(end), book => not is_touched(route, book))
 }

@@ -13,6 +13,7 @@ test "a route can be read at any point" {
   expect route.directions(1)?.book.title == "b" and route.directions(3) is none
   expect route.carried().map(book => book.title) == ["c", "b", "c"]
   expect route.touched() == Set.of([1, 2])
+  expect route.untouched().map(book => book.title) == ["a", "d"]
 }
 
 test "a route can't overfill a shelf on the way, or leave a book in the basket" {
