@@ -174,3 +174,24 @@ pub spec fn others(bookcase: Bookcase, place: Size, spot: Spot) -> [Book] {
   row = bookcase.places[place].books
   if place == spot.place { row[..spot.index] + row[spot.index + 1..] } else { row }
 }
+
+pub spec fn holds(bookcase: Bookcase, place: Int, book: Book) -> Bool {
+  0 <= place < bookcase.places.size and bookcase.places[place].books.has(book)
+}
+
+// A move takes one book from one place to another, and no other book changes places.
+pub proof fn only_one_moves(before: Bookcase, move: Move, after: Bookcase, carried: Book) {
+  require before.allows(move)
+    and after == before.after(move)
+    and before.book_at(move.from) == carried
+  claim holds(before, move.from.place, carried) and holds(after, move.to.place, carried)
+  claim after.places[basket].books.sum(book => book.thickness)
+    == before.places[basket].books.sum(book => book.thickness)
+      - (if move.from.place == basket { carried.thickness } else { 0 })
+      + (if move.to.place == basket { carried.thickness } else { 0 })
+  claim every place in 0..before.places.size {
+    every book: Book {
+      book == carried or holds(after, place, book) == holds(before, place, book)
+    }
+  }
+}

@@ -1,9 +1,9 @@
 // What can be done tonight with the library as it was entered.
-import ./bookcase { basket }
+import ./bookcase { as_read, basket, holds }
 import ./books { Book, Width }
 import ./library { Library }
 import ./planner
-import ./route { Plan }
+import ./route { Plan, Route, is_touched, left_alone, one_step, reached }
 
 pub type Prospect =
   | no_books
@@ -14,7 +14,16 @@ pub type Prospect =
   | ready(Forecast)
 
 // `extra` counts the movers that a larger basket would have spared.
-pub data Forecast { plan: Plan, movers: List<Mover>, staying: Int, fullest_basket: Int, extra: Int }
+pub type Forecast {
+  pub readonly plan: Plan,
+  pub readonly movers: List<Mover>,
+  pub readonly staying: Int,
+  pub readonly fullest_basket: Int,
+  pub readonly extra: Int,
+}
+  claim are_movers(@plan.route, @movers)
+  claim @staying == left_alone(@plan.route, as_read(@plan.route.start)).size
+  claim is_fullest(@plan.route, @fullest_basket)
 
 pub data Mover { book: Book, from: Size, to: Size }
 
@@ -38,18 +47,90 @@ fn overfilled_shelves(library: Library) -> List<Size> {
   numbers
 }
 
-// The movers are listed in the order that they're first picked up.
 fn forecast(plan: Plan, extra: Int) -> Forecast {
-  var movers = Map<Int, Mover>(), in_basket = 0, fullest_basket = 0
-  for at, book in plan.route.carried() {
-    move = plan.route.moves[at]
-    edit mover = movers.get_or_insert(book.id, Mover { book, from: move.from.place, to: basket })
+  claim result.plan == plan and result.extra == extra
+
+  Forecast {
+    plan,
+    movers: movers(plan.route),
+    staying: plan.route.untouched().size,
+    fullest_basket: fullest_basket(plan.route),
+    extra,
+  }
+}
+
+// Every book that's picked up is listed once, with where it starts and ends, and no other is.
+spec fn are_movers(route: Route, listed: [Mover]) -> Bool {
+  listed.all_distinct(mover => mover.book.id)
+    and (every mover in listed {
+      is_touched(route, mover.book)
+        and holds(route.start, mover.from, mover.book)
+        and holds(reached(route, route.moves.size), mover.to, mover.book)
+    })
+    and every book in route.start.catalog {
+      if is_touched(route, book) {
+        any mover in listed { mover.book == book }
+      }
+    }
+}
+
+// The movers are listed in the order that they're first picked up.
+fn movers(route: Route) -> List<Mover> {
+  claim are_movers(route, result)
+
+  var found = Map<Int, Mover>()
+  carried = route.carried()
+  for at, book in carried {
+    invariant every id, mover in found { mover.book.id == id and carried.has(mover.book) }
+    invariant every earlier in 0..at { found.has(carried[earlier].id) }
+    invariant every _, mover in found {
+      holds(route.start, mover.from, mover.book) and holds(reached(route, at), mover.to, mover.book)
+    }
+
+    invariant every place in 0..route.start.places.size {
+      every other: Book {
+        found.has(other.id)
+          or holds(reached(route, at), place, other) == holds(route.start, place, other)
+      }
+    }
+
+    proof one_step(route, at)
+    proof bookcase.only_one_moves(reached(route, at), route.moves[at], reached(route, at + 1), book)
+    move = route.moves[at]
+    edit mover = found.get_or_insert(book.id, Mover { book, from: move.from.place, to: basket })
     mover.to = move.to.place
-    if move.from.place == basket { in_basket -= book.thickness }
-    if move.to.place == basket { in_basket += book.thickness }
-    fullest_basket = max(fullest_basket, in_basket)
   }
 
-  staying = plan.route.start.catalog.size - movers.size
-  Forecast { plan, movers: movers.values(), staying, fullest_basket, extra }
+  found.values()
+}
+
+spec fn basket_load(route: Route, count: Int) -> Int {
+  require 0 <= count <= route.moves.size
+
+  reached(route, count).places[basket].books.sum(book => book.thickness)
+}
+
+spec fn is_fullest(route: Route, load: Int) -> Bool {
+  (every count in 0..=route.moves.size { basket_load(route, count) <= load })
+    and any count in 0..=route.moves.size { basket_load(route, count) == load }
+}
+
+fn fullest_basket(route: Route) -> Int {
+  claim is_fullest(route, result)
+
+  var in_basket = route.start.places[basket].load(), fullest = in_basket
+  for at, book in route.carried() {
+    invariant in_basket == basket_load(route, at)
+    invariant every count in 0..=at { basket_load(route, count) <= fullest }
+    invariant any count in 0..=at { basket_load(route, count) == fullest }
+
+    proof one_step(route, at)
+    proof bookcase.only_one_moves(reached(route, at), route.moves[at], reached(route, at + 1), book)
+    move = route.moves[at]
+    if move.from.place == basket { in_basket -= book.thickness }
+    if move.to.place == basket { in_basket += book.thickness }
+    fullest = max(fullest, in_basket)
+  }
+
+  fullest
 }

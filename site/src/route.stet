@@ -103,11 +103,29 @@ pub fn Route.until_basket_is_empty(self, done: Size) -> Route {
   Route { start, moves: @moves[done..end] }
 }
 
+// Where the books are after this many of a route's moves.
+pub spec fn reached(route: Route, count: Int) -> Bookcase {
+  require 0 <= count <= route.moves.size
+  claim outcome(route.start, route.moves[..count]) == result
+
+  can_stop_anywhere(route.start, route.moves, Size(count))
+  outcome(route.start, route.moves[..count]) else route.start
+}
+
+pub proof fn one_step(route: Route, at: Size) {
+  require at < route.moves.size
+  claim reached(route, at).allows(route.moves[at])
+  claim reached(route, at + 1) == reached(route, at).after(route.moves[at])
+
+  prove outcome(route.start, route.moves[..at + 1]) == reached(route, at + 1)
+  prove route.moves[..at + 1][..at] == route.moves[..at]
+}
+
 // The move with this index takes this book from where it then stands.
 pub spec fn picks_up(route: Route, at: Int, book: Book) -> Bool {
   require 0 <= at < route.moves.size
 
-  outcome(route.start, route.moves[..at]) is some(now) and now.book_at(route.moves[at].from) == book
+  reached(route, at).book_at(route.moves[at].from) == book
 }
 
 pub spec fn is_touched(route: Route, book: Book) -> Bool {
@@ -126,12 +144,12 @@ pub fn Route.carried(self) -> List<Book> {
 
   var bookcase = copy @start, books = List<Book>()
   for at, move in @moves {
-    invariant outcome(@start, @moves[..at]) == bookcase and books.size == at
+    invariant reached(self, at) == bookcase and books.size == at
     invariant every earlier, book in books {
       picks_up(self, earlier, book) and @start.catalog.has(book)
     }
 
-    proof can_stop_anywhere(@start, @moves, at + 1)
+    proof one_step(self, at)
     books.push(bookcase.places[move.from.place].books[move.from.index])
     bookcase.make(move)
   }
@@ -163,23 +181,18 @@ pub fn Route.untouched(self) -> List<Book> {
 // in the same order.
 pub proof fn untouched_books_stay(route: Route, count: Size, place: Size) {
   require count <= route.moves.size and place < route.start.places.size
-  claim outcome(route.start, route.moves[..count]) is some(now)
-    and left_alone(route, now.places[place].books)
-      == left_alone(route, route.start.places[place].books)
+  claim left_alone(route, reached(route, count).places[place].books)
+    == left_alone(route, route.start.places[place].books)
 
-  can_stop_anywhere(route.start, route.moves, count)
   if count == 0 { return }
   untouched_books_stay(route, count - 1, place)
-  can_stop_anywhere(route.start, route.moves, count - 1)
-  before = outcome(route.start, route.moves[..count - 1]) else return
-  now = outcome(route.start, route.moves[..count]) else return
+  one_step(route, count - 1)
   move = route.moves[count - 1]
-  prove before.allows(move) and now == before.after(move)
-  book = before.book_at(move.from) else return
+  book = reached(route, count - 1).book_at(move.from) else return
   prove picks_up(route, count - 1, book)
   prove is_touched(route, book)
-  leave_out(route, before, place, move.from)
-  leave_out(route, now, place, move.to)
+  leave_out(route, reached(route, count - 1), place, move.from)
+  leave_out(route, reached(route, count), place, move.to)
 }
 
 proof fn leave_out(route: Route, bookcase: Bookcase, place: Size, spot: Spot) {
@@ -231,7 +244,7 @@ pub proof fn untouched_books_are_in_order(plan: Plan) {
   claim in_order(plan.filing, left_alone(plan.route, as_read(plan.route.start)))
 
   route = plan.route
-  end = outcome(route.start, route.moves) else return
+  end = reached(route, route.moves.size)
   prove every place in 0..end.places.size {
     left_alone(route, end.places[place].books) == left_alone(route, route.start.places[place].books)
   } by {
