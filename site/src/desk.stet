@@ -52,11 +52,7 @@ pub fn redo_edit() {
   if @history.redo(edit later) { keep(later) }
 }
 
-// The library is never replaced under a guide that's in use, when there may be books in the basket.
-fn keep(edited: Library) {
-  if @walk is not none { return }
-  change(evening => evening = Evening { library: edited })
-}
+fn keep(edited: Library) { change(evening => evening.revise(edited)) }
 
 pub type Button = start | done | back | stop
 

@@ -1,10 +1,10 @@
 // Everything that's saved: the library as it was entered, and how far the volunteer has got.
 import json { Json }
 import ./bookcase { Bookcase, Move, as_read }
-import ./books { Book }
-import ./filing { in_order }
+import ./books { Book, Shelf }
+import ./filing { Filing, in_order }
 import ./library { Library }
-import ./route { Plan, Route, outcome }
+import ./route { Plan, Route, outcome, picks_up, reached }
 import ./stopping
 
 pub data Leg { moves: List<Move>, done: Size = 0 }
@@ -19,15 +19,57 @@ pub Evening is Json
 // The route that she's following, and where she is on it.
 pub data Walk { route: Route, done: Size, is_stopping: Bool } where done <= route.moves.size
 
+// Where the books stand: on a walk, as its moves so far have left them, and otherwise as entered.
+spec fn standing(evening: Evening) -> [Shelf] {
+  walk =
+    evening.walk() else return [Shelf { width: evening.library.basket }] + evening.library.shelves
+  reached(walk.route, walk.done).places
+}
+
+// The saved moves take the books as they were entered to filing order. Any routine for stopping
+// begins where the moves that were made have left them. Both end with an empty basket.
+spec fn is_sound(evening: Evening) -> Bool {
+  start = evening.library.bookcase() else return false
+  leg = evening.tidying else return false
+  end = outcome(start, leg.moves) else return false
+  leg.done <= leg.moves.size
+    and end.in_basket().is_empty()
+    and in_order(evening.library.filing(), as_read(end))
+    and if evening.emptying is some(routine) {
+      routine.done <= routine.moves.size
+        and outcome(start, leg.moves[..leg.done]) is some(stop)
+        and outcome(stop, routine.moves) is some(emptied)
+        and emptied.in_basket().is_empty()
+    } else {
+      true
+    }
+}
+
+spec fn follows(walk: Walk, start: Bookcase, leg: Leg) -> Bool {
+  walk.route.start == start and walk.route.moves == leg.moves and walk.done == leg.done
+}
+
 // Saved moves are checked again each time, so damaged ones are never followed.
 pub fn Evening.walk(self) -> Walk? {
-  claim if result is some(walk) { walk.route.start.catalog == @library.books() }
+  claim (result is not none) == is_sound(self)
+  claim if result is some(walk) {
+    walk.route.start.catalog == @library.books() and walk.is_stopping == (@emptying is not none)
+  }
 
   // Unless she stops early, she ends with the books in order.
   claim if result is some(walk) and not walk.is_stopping {
-    @library.bookcase() == walk.route.start
-      and outcome(walk.route.start, walk.route.moves) is some(end)
-      and in_order(@library.filing(), as_read(end))
+    Bookcase.of(@library.shelves, @library.basket) is some(start)
+      and @tidying is some(leg)
+      and follows(walk, start, leg)
+      and in_order(Filing.of(@library.languages), as_read(reached(walk.route, leg.moves.size)))
+  }
+
+  // A routine for stopping starts from where the books were when she stopped.
+  claim if result is some(walk) and @emptying is some(routine) {
+    @library.bookcase() is some(start)
+      and @tidying is some(leg)
+      and outcome(start, leg.moves[..leg.done]) is some(stop)
+      and follows(walk, stop, routine)
   }
 
   leg = try @tidying
@@ -40,30 +82,92 @@ pub fn Evening.walk(self) -> Walk? {
   Walk { route, done: routine.done, is_stopping: true }
 }
 
+// The library is never replaced under a guide that's in use, when there may be books in the basket.
+pub fn Evening.revise(edit self, library: Library) {
+  claim self == if (old self).walk() is none { Evening { library } } else { old self }
+
+  if @walk() is none { self = Evening { library } }
+}
+
 pub fn Evening.begin(edit self, plan: Plan) {
+  claim @library == old @library
+  claim if @library.bookcase() == plan.route.start and @library.filing() == plan.filing {
+    @walk() == Walk { route: plan.route, done: 0, is_stopping: false }
+  }
+
   @tidying = Leg { moves: plan.route.moves }
   @emptying = none
 }
 
+spec fn can_stop(walk: Walk) -> Bool { not walk.is_stopping and walk.done < walk.route.moves.size }
+
+// Choosing to stop moves no book, and the routine is never longer than the rest of the plan.
 pub fn Evening.stop_early(edit self) {
+  claim @library == old @library and @tidying == old @tidying
+  claim standing(self) == standing(old self)
+  claim if (old self).walk() is some(before) and can_stop(before) {
+    @walk() is some(routine)
+      and routine.is_stopping
+      and routine.done == 0
+      and routine.route.start == reached(before.route, before.done)
+      and routine.route.moves.size <= before.route.moves.size - before.done
+      and (routine.route.moves.is_empty() or not routine.route.start.in_basket().is_empty())
+  } else {
+    self == old self
+  }
+
   walk = @walk() else return
   if walk.is_stopping or walk.is_over() { return }
   @emptying = Leg { moves: stopping.routine(walk.route, walk.done).moves }
 }
 
 pub fn Evening.advance(edit self) {
+  claim @library == old @library
+  claim if (old self).walk() is some(before) {
+    @walk() == Walk { ..before, done: min(before.done + 1, before.route.moves.size) }
+  }
+
+  // The record changes by just the move that she was shown.
+  claim if (old self).walk() is some(before)
+      and before.route.directions(before.done) is some(told) {
+    shown = Move { from: told.from.spot, to: told.to.spot }
+    before.now().allows(shown) and standing(self) == before.now().after(shown).places
+  }
+
   edit current = if @emptying is none { @tidying } else { @emptying }
   if edit current is some(leg) and leg.done < leg.moves.size { leg.done += 1 }
 }
 
-// Going back from a leg's first move leaves that leg.
+// Going back from a leg's first move leaves that leg, and moves no book.
 pub fn Evening.go_back(edit self) {
+  claim @library == old @library
+  claim if (old self).walk() is some(before) {
+    if before.done > 0 {
+      @walk() == Walk { ..before, done: before.done - 1 }
+    } else if before.is_stopping {
+      standing(self) == standing(old self)
+        and @walk() is some(resumed)
+        and not resumed.is_stopping
+        and @tidying == old @tidying
+    } else {
+      standing(self) == standing(old self) and @walk() is none
+    }
+  }
+
   edit current = if @emptying is none { @tidying } else { @emptying }
   if edit current is some(leg) and leg.done > 0 { leg.done -= 1 } else { current = none }
 }
 
 // Keeps the shelves as they now stand, for tomorrow. It does nothing until the last move is made.
 pub fn Evening.close(edit self) {
+  claim standing(self) == standing(old self)
+  claim if (old self).walk() is some(walk) and walk.done == walk.route.moves.size {
+    saved = reached(walk.route, walk.done).places[1..]
+    self == Evening { library: Library { ..old @library, shelves: saved } }
+  } else {
+    self == old self
+  }
+
   // No book is left behind in the basket, or lost from the record.
   claim every book: Book {
     @library.books().has(book) == (old self).library.books().has(book)
@@ -78,9 +182,22 @@ pub fn Evening.close(edit self) {
   @emptying = none
 }
 
-pub fn Walk.now(self) -> Bookcase { @route.after(@done) }
+pub fn Walk.now(self) -> Bookcase {
+  claim result == reached(@route, @done)
 
-pub fn Walk.is_over(self) -> Bool { @done == @route.moves.size }
+  @route.after(@done)
+}
+
+pub fn Walk.is_over(self) -> Bool {
+  claim result == (@route.directions(@done) is none)
+
+  @done == @route.moves.size
+}
 
 // The book for each move that's yet to be made.
-pub fn Walk.ahead(self) -> List<Book> { @route.carried()[@done..] }
+pub fn Walk.ahead(self) -> List<Book> {
+  claim result.size == @route.moves.size - @done
+  claim every at, book in result { picks_up(@route, @done + at, book) }
+
+  @route.carried()[@done..]
+}

@@ -1,5 +1,5 @@
 import ./filing { Language }
-import ./helpers { jumbled, planned }
+import ./helpers { bookcase_of, jumbled, planned }
 
 type Step = advance | go_back | stop_early | close | begin
 
@@ -38,4 +38,19 @@ test "whatever she presses, at most one book moves at a time" (seed: u8, steps: 
 
 fn without(places: [List<Int>], id: Int) -> List<List<Int>> {
   places.map(ids => ids.filter(other => other != id))
+}
+
+test "the library can't be replaced while there are books in the basket" {
+  languages: List<Language> = [Language { id: 0, name: "English", alphabet: "abcd" }]
+  shelves = bookcase_of(2, [(4, "a2 c2"), (4, "b2 d2")]).shelves()
+  var evening = Evening { library: Library { languages, shelves, basket: 2 } }
+  for step in [Step.begin, :advance] { take_step(edit evening, step) }
+
+  emptied = Library { languages, shelves: [], basket: 2 }
+  evening.revise(emptied)
+  expect shown(evening) == [[2], [0, 1], [3]]
+
+  for step in [Step.go_back, :go_back] { take_step(edit evening, step) }
+  evening.revise(emptied)
+  expect evening == Evening { library: emptied }
 }

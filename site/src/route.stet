@@ -12,7 +12,11 @@ pub type Route { pub readonly start: Bookcase, pub readonly moves: List<Move> }
 // It's none if any of the moves isn't allowed when its turn comes.
 pub spec fn outcome(start: Bookcase, moves: [Move]) -> Bookcase? {
   claim if result is some(end) {
-    end.catalog == start.catalog and end.places.size == start.places.size
+    end.catalog == start.catalog
+      and end.places.size == start.places.size
+      and every place in 0..start.places.size {
+        end.places[place].width == start.places[place].width
+      }
   }
 
   last = moves.last() else return start
@@ -59,6 +63,7 @@ pub fn Route.after(self, count: Size) -> Bookcase {
   claim outcome(@start, @moves[..count]) == result
   claim result.catalog == @start.catalog
 
+  proof can_stop_anywhere(@start, @moves, count)
   replay(@start, @moves[..count]) else never
 }
 
