@@ -6,6 +6,7 @@ import unicode
 pub data Letter { spelling: Text, rank: Size }
 
 pub type Alphabet { pub readonly letters: List<Letter>, has_dotless_i: Bool }
+  claim every letter in @letters { not letter.spelling.is_empty() }
 
 // A text is spelled as a list of symbols. A number's rank is how many digits it has, so that 9
 // comes before 10.
@@ -20,21 +21,60 @@ const number_tier = 1
 const letter_tier = 2
 const stray_tier = 3
 
+// The alphabet has each spelling in each of the groups, ranked by the group's position, and no
+// other.
+spec fn lists(letters: [Letter], groups: [Str]) -> Bool {
+  every letter: Letter { letters.has(letter) == is_listed(letter, groups) }
+}
+
+spec fn is_listed(letter: Letter, groups: [Str]) -> Bool {
+  letter.rank < groups.size
+    and not letter.spelling.is_empty()
+    and groups[letter.rank].parts('=').has(letter.spelling)
+}
+
 // Letters are separated by spaces or commas. Without any, each character is a letter.
 pub fn Alphabet.read(entered: Str) -> Alphabet {
+  spec words = unicode.words(fold_case(entered, result.has_dotless_i).replace(",", " "))
+  claim result.has_dotless_i == (entered.contains("ı") or entered.contains("İ"))
+  claim if words.size == 1 and not words[0].contains("=") {
+    lists(result.letters, characters(words[0]))
+  } else {
+    lists(result.letters, words)
+  }
+
   has_dotless_i = entered.contains("ı") or entered.contains("İ")
   text = fold_case(entered, has_dotless_i).replace(",", " ")
   var groups = unicode.words(text)
-  if groups is [only] and not only.contains("=") { groups = unicode.graphemes(only).list() }
+  if groups is [only] and not only.contains("=") { groups = characters(only) }
+  Alphabet { letters: ranked(groups), has_dotless_i }
+}
+
+fn characters(text: Str) -> List<Str> { unicode.graphemes(text).list() }
+
+fn ranked(groups: [Str]) -> List<Letter> {
+  claim lists(result, groups)
+  claim every letter in result { not letter.spelling.is_empty() }
 
   var letters = List<Letter>()
   for rank, group in groups {
-    for spelling in group.split('=') {
+    invariant lists(letters, groups[..rank])
+
+    spellings = group.split('=').list()
+    for at, spelling in spellings {
+      invariant every letter: Letter {
+        letters.has(letter)
+          == (is_listed(letter, groups[..rank])
+            or (letter.rank == rank
+              and not letter.spelling.is_empty()
+              and spellings[..at].has(letter.spelling)))
+      }
+
       if not spelling.is_empty() { letters.push(Letter { spelling, rank }) }
     }
   }
 
-  Alphabet { letters, has_dotless_i }
+  letters
 }
 
 // Turkish pairs I with ı and İ with i, unlike every other language.
@@ -56,6 +96,8 @@ pub fn Alphabet.groups(self) -> List<List<Text>> {
 
 // The first letter that was entered twice, which leaves its place in doubt.
 pub fn Alphabet.repeated(self) -> Text? {
+  claim (result is none) == @letters.all_distinct(letter => letter.spelling)
+
   for at, letter in @letters {
     if @letters[..at].any(earlier => earlier.spelling == letter.spelling) { return letter.spelling }
   }
@@ -82,27 +124,43 @@ fn Alphabet.first_letter(self, text: Str) -> Letter? {
   longest
 }
 
+const digits = ascii_set("0123456789")
+const zero = ascii_set("0")
+
 // Texts file in the order of their spellings, word by word. Case and punctuation don't count.
 pub fn Alphabet.spell(self, text: Str) -> List<Symbol> {
+  spec whole = spelling(self, fold_case(text, @has_dotless_i), false)
+  claim result == if ends_in_word(whole, true) { whole } else { whole[..whole.size - 1] }
+
   folded = fold_case(text, @has_dotless_i)
   var symbols = List<Symbol>(), rest: Str = folded
-  while not rest.is_empty() { rest = rest[@read_symbol(rest, edit symbols)..] }
+  while not rest.is_empty() {
+    invariant symbols + spelling(self, rest, ends_in_word(symbols, false))
+      == spelling(self, folded, false)
+
+    rest = rest[@read_symbol(rest, edit symbols)..]
+  }
+
   if symbols.last()?.tier == gap_tier { _ = symbols.pop() }
   symbols
 }
 
 // Adds whatever the text begins with, and returns how many bytes that took.
 fn Alphabet.read_symbol(self, text: Str, edit symbols: List<Symbol>) -> Size {
+  require not text.is_empty()
+  spec expected = beginning(self, text, ends_in_word(old symbols, false))
+  claim symbols == old symbols + expected.0 and result == expected.1
+
   if @first_letter(text) is some(letter) {
     symbols.push(Symbol { tier: letter_tier, rank: letter.rank })
     return letter.spelling.size
   }
 
-  (digits, _) = unicode.split_prefix_where(text, char => char.is_digit())
-  if not digits.is_empty() {
-    (_, significant) = unicode.split_prefix_where(digits, char => char == '0')
+  end = text.bytes.skip(0, digits)
+  if end > 0 {
+    significant = text[text.bytes.skip(0, zero)..end]
     symbols.push(Symbol { tier: number_tier, rank: significant.size, text: significant })
-    return digits.size
+    return end
   }
 
   char = text.chars.first() else panic("the text is empty")
@@ -121,17 +179,133 @@ fn separates_words(char: Char) -> Bool {
 
 // An "é" that the alphabet doesn't list files as "e", and a "ß" as "ss".
 fn Alphabet.without_accent(self, char: Char) -> List<Symbol>? {
+  spec parts = plain_letters(char)
+  claim (result is not none) == every part in parts { @first_letter(part) is not none }
+  claim if result is some(found) {
+    found.size == parts.size and every at, part in parts {
+      @first_letter(part) is some(letter)
+        and found[at] == Symbol { tier: letter_tier, rank: letter.rank }
+    }
+  }
+
   var symbols = List<Symbol>()
-  for part in unicode.nfkd(unicode.fold_full("{char}")).chars {
-    if not unicode.is_letter(part) { continue }
-    letter = try @first_letter("{part}")
+  for part in plain_letters(char) {
+    letter = try @first_letter(part)
     symbols.push(Symbol { tier: letter_tier, rank: letter.rank })
   }
 
   symbols
 }
 
+fn plain_letters(char: Char) -> List<Text> {
+  unicode.nfkd(unicode.fold_full("{char}")).chars.filter(unicode.is_letter).map(part => "{part}")
+}
+
 // The letters in a text that this alphabet has no place for.
 pub fn Alphabet.strays(self, text: Str) -> List<Text> {
   @spell(text).filter(symbol => symbol.tier == stray_tier).map(symbol => symbol.text)
+}
+
+// The rules that `spell` is held to, for a text in lower case. `in_word` says that something has
+// been spelled since the last gap.
+spec fn spelling(alphabet: Alphabet, text: Str, in_word: Bool) -> [Symbol] {
+  decreases text.size
+
+  if text.is_empty() { return [] }
+  (symbols, size) = beginning(alphabet, text, in_word)
+  prove is_utf8(text[size..])
+  symbols + spelling(alphabet, text[size..], ends_in_word(symbols, in_word))
+}
+
+spec fn ends_in_word(symbols: [Symbol], otherwise: Bool) -> Bool {
+  last = symbols.last() else return otherwise
+  last.tier != gap_tier
+}
+
+// What the text begins with, and how many bytes that takes.
+spec fn beginning(alphabet: Alphabet, text: Str, in_word: Bool) -> ([Symbol], Int) {
+  require not text.is_empty()
+  claim 0 < result.1 <= text.size
+  claim is_utf8(text[result.1..])
+
+  if alphabet.first_letter(text) is some(letter) {
+    return ([Symbol { tier: letter_tier, rank: letter.rank }], letter.spelling.size)
+  }
+
+  end = text.skip(0, digits)
+  if end > 0 {
+    number = text[text.skip(0, zero)..end]
+    return ([Symbol { tier: number_tier, rank: number.size, text: number }], end)
+  }
+
+  char = text.chars.first() else never
+  size = "{char}".size
+  if unicode.is_letter(char) {
+    if alphabet.without_accent(char) is some(plain) { return (plain, size) }
+    return ([Symbol { tier: stray_tier, text: "{char}" }], size)
+  }
+
+  if separates_words(char) and in_word { ([Symbol { tier: gap_tier }], size) } else { ([], size) }
+}
+
+// The text is these letters and nothing else.
+spec fn is_written_in(alphabet: Alphabet, text: Str, word: [Letter]) -> Bool {
+  decreases word.size
+
+  first = word.first() else return text.is_empty()
+  rest = text.strip_prefix(first.spelling) else return false
+  alphabet.first_letter(text) == first
+    and is_utf8(rest)
+    and is_written_in(alphabet, rest, word[1..])
+}
+
+// Two words file as their letters were entered, going by the first that differ.
+pub proof fn words_file_by_rank(
+  alphabet: Alphabet,
+  one: Str,
+  other: Str,
+  ones: [Letter],
+  others: [Letter],
+) {
+  require is_written_in(alphabet, fold_case(one, alphabet.has_dotless_i), ones)
+  require is_written_in(alphabet, fold_case(other, alphabet.has_dotless_i), others)
+  claim (alphabet.spell(one) < alphabet.spell(other)) == (ranks(ones) < ranks(others))
+
+  spelled_by_rank(alphabet, fold_case(one, alphabet.has_dotless_i), ones, false)
+  spelled_by_rank(alphabet, fold_case(other, alphabet.has_dotless_i), others, false)
+  compare_by_rank(ones, others)
+}
+
+spec fn ranks(word: [Letter]) -> [Size] { word.map(letter => letter.rank) }
+
+spec fn symbols_of(word: [Letter]) -> [Symbol] {
+  word.map(letter => Symbol { tier: letter_tier, rank: letter.rank })
+}
+
+proof fn spelled_by_rank(alphabet: Alphabet, text: Str, word: [Letter], in_word: Bool) {
+  require is_written_in(alphabet, text, word)
+  decreases word.size
+  claim spelling(alphabet, text, in_word) == symbols_of(word)
+
+  if word.is_empty() { return }
+  size = beginning(alphabet, text, true).1
+  prove is_utf8(text[size..])
+  spelled_by_rank(alphabet, text[size..], word[1..], true)
+}
+
+proof fn compare_by_rank(ones: [Letter], others: [Letter]) {
+  claim (symbols_of(ones) < symbols_of(others)) == (ranks(ones) < ranks(others))
+
+  if ones.size > 0 and others.size > 0 { compare_by_rank(ones[1..], others[1..]) }
+}
+
+// The end of a word files first, then numbers, then the alphabet's letters, and then any others.
+// Of two numbers, the one with fewer digits is first.
+pub proof fn kinds_file_in_turn(number: Text, longer: Text, rank: Size, stray: Text) {
+  require number.size < longer.size
+  claim Symbol { tier: gap_tier }
+    < Symbol { tier: number_tier, rank: number.size, text: number }
+    < Symbol { tier: number_tier, rank: longer.size, text: longer }
+    < Symbol { tier: letter_tier, rank }
+    < Symbol { tier: stray_tier, text: stray }
 }

@@ -1,4 +1,5 @@
 import random
+import ./presets { Preset }
 
 const english = "abcdefghijklmnopqrstuvwxyz"
 
@@ -64,4 +65,66 @@ test "words file as their letters' positions do" (seed: u8, a: List<u8>, b: List
   first_word = first.map(at => letters[at]).join("")
   second_word = unicode.upper(second.map(at => letters[at]).join(""))
   expect (alphabet.spell(first_word) < alphabet.spell(second_word)) == (first < second)
+}
+
+test "each preset's letters file in its order, in capitals too" {
+  for preset in Preset.all {
+    alphabet = Alphabet.read(preset.letters)
+    expect alphabet.repeated() is none
+    for rank, group in preset.letters.words().list() {
+      for letter in group.split('=') {
+        capital = if preset is :turkish and letter == "i" { "İ" } else { unicode.upper(letter) }
+        expect alphabet.spell(letter) == [Symbol { tier: letter_tier, rank }]
+        expect alphabet.spell(capital) == alphabet.spell(letter)
+      }
+    }
+  }
+}
+
+test "a space, a dash, a slash or a comma ends a word, and other marks don't" {
+  for gap in [" ", "\t", "\u{a0}", "-", "–", "—", "/", ",", " - "] {
+    expect files_alike(english, "a{gap}b", "a b") and not files_alike(english, "a{gap}b", "ab")
+  }
+
+  for mark in [".", "'", "’", "!", "(", "&", "\u{300}"] {
+    expect files_alike(english, "x{mark}b", "xb")
+  }
+}
+
+// What's typed, and where it files in the alphabet "я b=ä ch c e". The last two aren't in it.
+table Typed | text: Str  | place: Int {
+  ya        | "Я"        | 0
+  b         | "b"        | 1
+  a_umlaut  | "a\u{308}" | 1
+  ch        | "Ch"       | 2
+  c         | "c"        | 3
+  c_cedilla | "Ç"        | 3
+  e_acute   | "é."       | 4
+  q         | "Q"        | 5
+  zhe       | "ж"        | 6
+}
+
+type Word = number(value: u8, zeros: Bool) | letters(first: Typed, rest: List<Typed>)
+
+fn written(word: Word) -> Text {
+  match word {
+    :number(value, zeros) => if zeros { "00{value}" } else { "{value}" }
+    :letters(first, rest) => "{first.text}{rest.map(letter => letter.text).join("")}"
+  }
+}
+
+fn places(word: Word) -> List<Int> {
+  match word {
+    :number(value, _) => [-1, Int(value)]
+    :letters(first, rest) => [first.place] + rest.map(letter => letter.place)
+  }
+}
+
+test "names file word by word" (shared: List<Word>, a: List<Word>, b: List<Word>) {
+  alphabet = Alphabet.read("Я, b=ä ch c e")
+  (first, second) = (shared + a, shared + b)
+  one = alphabet.spell(" {first.map(written).join(", ")}")
+  other = alphabet.spell("“{second.map(written).join("-")}” ")
+  expect (one < other) == (first.map(places) < second.map(places))
+  expect (one == other) == (first.map(places) == second.map(places))
 }
