@@ -18,12 +18,25 @@ pub CallNumber is Ordered
 pub data Filing { sections: List<(Int, Alphabet)> }
 
 pub fn Filing.of(languages: [Language]) -> Filing {
+  claim result.sections.size == languages.size
+  claim every at, language in languages {
+    result.sections[at].0 == language.id
+      and result.sections[at].1 == Alphabet.read(language.alphabet)
+  }
+
   Filing { sections: languages.map(language => (language.id, Alphabet.read(language.alphabet))) }
 }
 
 // A book with no author files under its title. The page never lets a book's language go missing,
 // but a book from damaged storage would file last.
 pub fn Filing.call_number(self, book: Book) -> CallNumber {
+  claim result.thickness == book.thickness
+  claim result.section
+    == (@sections.find_where(section => section.0 == book.language) else @sections.size)
+  claim if @sections.get(result.section) is some((_, alphabet)) {
+    result.title == alphabet.spell(book.title) and result.author == heading(alphabet, book)
+  }
+
   section = @sections.find_where(((id, _)) => id == book.language) else @sections.size
   alphabet = @sections.get(section)?.1 else Alphabet.read("")
   title = alphabet.spell(book.title)
@@ -34,6 +47,42 @@ pub fn Filing.call_number(self, book: Book) -> CallNumber {
     title,
     thickness: book.thickness,
   }
+}
+
+spec fn heading(alphabet: Alphabet, book: Book) -> [Symbol] {
+  alphabet.spell(if alphabet.spell(book.author).is_empty() { book.title } else { book.author })
+}
+
+// The order within one language, said without call numbers.
+spec fn may_precede(alphabet: Alphabet, one: Book, other: Book) -> Bool {
+  if heading(alphabet, one) != heading(alphabet, other) {
+    return heading(alphabet, one) < heading(alphabet, other)
+  }
+
+  if alphabet.spell(one.title) != alphabet.spell(other.title) {
+    return alphabet.spell(one.title) < alphabet.spell(other.title)
+  }
+
+  one.thickness <= other.thickness
+}
+
+// Call numbers put the languages in the order that she listed them, and each language's books in
+// the order of the alphabet that she entered for it.
+pub proof fn books_file_as_entered(
+  languages: [Language],
+  one: Book,
+  other: Book,
+  first: Size,
+  second: Size,
+) {
+  require languages.find_where(language => language.id == one.language) == first
+  require languages.find_where(language => language.id == other.language) == second
+  claim (Filing.of(languages).call_number(one) <= Filing.of(languages).call_number(other))
+    == if first == second {
+      may_precede(Alphabet.read(languages[first].alphabet), one, other)
+    } else {
+      first < second
+    }
 }
 
 // The proofs about order compare call numbers without looking at how they're made.
