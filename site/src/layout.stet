@@ -1,9 +1,9 @@
 // Decides where every book ends up. The order is fixed, so the only choice is where one shelf ends
 // and the next begins. A book is left untouched if it's in its shelf's longest run.
 import ./bookcase { Bookcase, basket }
-import ./books { Book }
+import ./books { Book, Shelf }
 import ./filing { CallNumber, Filing }
-import ./run { Run }
+import ./run { Run, longest_run, stays_longest }
 
 // `home` is the shelf that the book ends on.
 pub data Berth { book: Book, home: Size, stays: Bool }
@@ -14,25 +14,68 @@ pub data Layout { berths: List<Berth> }
 pub fn Layout.staying(self) -> Size { @berths.count(berth => berth.stays) }
 
 // The final order. Slots with the same `edition` hold copies that can stand in for each other.
-data Slot { edition: Size, thickness: Int }
+data Slot { edition: Size, thickness: Size }
 
-// A shelf, with the positions of each edition's copies on it.
-data Row { width: Int, books: List<Book>, positions: Map<Size, List<Size>> }
+// A shelf, with the edition of each book, and the positions of each edition's copies.
+type Row { width: Int, books: List<Book>, editions: List<Size>, positions: Map<Size, List<Size>> }
+  claim every at, edition in @editions { @positions.get(edition) is some(found) and found.has(at) }
+
+fn Row.of(shelf: Shelf, edition_of: Map<Int, Size>) -> Row {
+  claim result.width == shelf.width and result.editions.size == shelf.books.size
+  claim every at, book in shelf.books { edition_of.get(book.id) == result.editions[at] }
+
+  editions = shelf.books.map(book => edition_of[book.id])
+  var positions = Map<Size, List<Size>>()
+  for at, edition in editions {
+    invariant every earlier in 0..at {
+      positions.get(editions[earlier]) is some(found) and found.has(earlier)
+    }
+
+    positions.get_or_insert(edition, []).push(at)
+  }
+
+  Row { width: shelf.width, books: shelf.books, editions, positions }
+}
 
 // A way to fill the first few shelves, by the slot at which each one ends.
 data Division { ends: List<Size> = [], staying: Int = 0, unevenness: Int = 0 }
+
+// The best few divisions of some number of books.
+type Shortlist { divisions: List<Division> = [] }
+  claim every division in @divisions { division.staying <= @divisions[0].staying }
+
+// The first division lets at least this many books stay.
+spec fn Shortlist.keeps(self, staying: Int) -> Bool {
+  @divisions.size > 0 and @divisions[0].staying >= staying
+}
+
+spec fn editions_in(slots: [Slot]) -> [Size] { slots.map(slot => slot.edition) }
+
+spec fn fits(slots: [Slot], row: Row) -> Bool { slots.sum(slot => slot.thickness) <= row.width }
+
+// There's a way to share the slots out among the rows, in order, that fits them and lets at least
+// this many books stay.
+spec fn can_keep(rows: [Row], slots: [Slot], staying: Int) -> Bool {
+  decreases rows.size
+
+  row = rows.last() else return slots.is_empty() and staying == 0
+  any start in 0..=slots.size {
+    fits(slots[start..], row)
+      and can_keep(
+        rows[..rows.size - 1],
+        slots[..start],
+        max(staying - longest_run(row.editions, editions_in(slots[start..])), 0),
+      )
+  }
+}
 
 // Up to `count` layouts, beginning with one that leaves the most books untouched. There are none if
 // the books, once they're in order, don't fit the shelves.
 pub fn best_layouts(bookcase: Bookcase, filing: Filing, count: Size) -> List<Layout> {
   (slots, edition_of) = final_order(bookcase.shelved(), filing)
-  rows = bookcase.shelves().map(shelf => {
-    var positions = Map<Size, List<Size>>()
-    for at, book in shelf.books { positions.get_or_insert(edition_of[book.id], []).push(at) }
-    Row { width: shelf.width, books: shelf.books, positions }
-  })
-
-  best_divisions(rows, slots, count).map(division => lay_out(rows, slots, edition_of, division))
+  rows = bookcase.shelves().map(shelf => Row.of(shelf, edition_of))
+  best_divisions(rows, slots, count).divisions
+    .map(division => lay_out(rows, slots, edition_of, division))
 }
 
 // Returns the slots, and each book's edition by its id.
@@ -42,7 +85,7 @@ fn final_order(books: [Book], filing: Filing) -> (List<Slot>, Map<Int, Size>) {
   for at, (call_number, id) in sorted {
     is_copy = at > 0 and sorted[at - 1].0 == call_number
     edition = if is_copy { slots[at - 1].edition } else { at }
-    slots.push(Slot { edition, thickness: call_number.thickness })
+    slots.push(Slot { edition, thickness: Size(call_number.thickness) })
     edition_of[id] = edition
   }
 
@@ -50,19 +93,83 @@ fn final_order(books: [Book], filing: Filing) -> (List<Slot>, Map<Int, Size>) {
 }
 
 // Works down the shelves. `best[n]` has the best ways to put the first n books on those so far.
-fn best_divisions(rows: [Row], slots: [Slot], count: Size) -> List<Division> {
-  var best = List.filled(slots.size + 1, List<Division>())
-  best[0].push(Division {})
-  for row in rows {
-    var next = List.filled(slots.size + 1, List<Division>())
-    for start, divisions in best {
-      if not divisions.is_empty() { fill_row(row, slots, start, divisions, count, edit next) }
-    }
+fn best_divisions(rows: [Row], slots: [Slot], count: Size) -> Shortlist {
+  require count > 0
+  claim every staying: Size {
+    if can_keep(rows, slots, staying) { result.keeps(staying) }
+  }
 
+  var best = List.filled(slots.size + 1, Shortlist {})
+  best[0] = Shortlist { divisions: [Division {}] }
+  for at, row in rows {
+    invariant are_best(best, rows[..at], slots)
+
+    next = add_row(best, row, slots, count)
+    proof stay_best(best, next, rows[..at + 1], slots)
     best = next
   }
 
   best[slots.size]
+}
+
+spec fn are_best(best: [Shortlist], rows: [Row], slots: [Slot]) -> Bool {
+  best.size == slots.size + 1 and every end in 0..=slots.size {
+    every staying: Size {
+      if can_keep(rows, slots[..end], staying) { best[end].keeps(staying) }
+    }
+  }
+}
+
+proof fn stay_best(best: [Shortlist], next: [Shortlist], rows: [Row], slots: [Slot]) {
+  require rows.size > 0 and are_best(best, rows[..rows.size - 1], slots) and next.size == best.size
+  require every start in 0..=slots.size {
+    is_carried_on(best[start], rows[rows.size - 1], slots, start, next)
+  }
+
+  claim are_best(next, rows, slots)
+}
+
+// Wherever the row could end if it began at `start`, the best division so far has been tried.
+spec fn is_carried_on(
+  before: Shortlist,
+  row: Row,
+  slots: [Slot],
+  start: Int,
+  next: [Shortlist],
+) -> Bool {
+  require 0 <= start and next.size == slots.size + 1
+
+  every end in start..=slots.size { was_tried(before, row, slots[start..end], next[end]) }
+}
+
+spec fn was_tried(before: Shortlist, row: Row, wanted: [Slot], next: Shortlist) -> Bool {
+  if before.divisions.size > 0 and fits(wanted, row) {
+    next.keeps(before.divisions[0].staying + longest_run(row.editions, editions_in(wanted)))
+  } else {
+    true
+  }
+}
+
+spec fn is_no_worse(after: Shortlist, before: Shortlist) -> Bool {
+  before.divisions.is_empty() or after.keeps(before.divisions[0].staying)
+}
+
+fn add_row(best: [Shortlist], row: Row, slots: [Slot], count: Size) -> List<Shortlist> {
+  require count > 0 and best.size == slots.size + 1
+  claim result.size == best.size
+    and every start in 0..=slots.size { is_carried_on(best[start], row, slots, start, result) }
+
+  var next = List.filled(slots.size + 1, Shortlist {})
+  for start, shortlist in best {
+    invariant next.size == best.size
+      and every earlier in 0..start { is_carried_on(best[earlier], row, slots, earlier, next) }
+
+    if not shortlist.divisions.is_empty() {
+      fill_row(row, slots, start, shortlist, count, edit next)
+    }
+  }
+
+  next
 }
 
 // Carries each division on by one shelf, with every number of books that fits there.
@@ -70,38 +177,96 @@ fn fill_row(
   row: Row,
   slots: [Slot],
   start: Size,
-  divisions: [Division],
+  before: Shortlist,
   count: Size,
-  edit next: List<List<Division>>,
+  edit next: List<Shortlist>,
 ) {
+  require count > 0 and start <= slots.size and next.size == slots.size + 1
+  claim next.size == old next.size
+    and every end in 0..next.size { is_no_worse(next[end], (old next)[end]) }
+  claim is_carried_on(before, row, slots, start, next)
+
   var run = Run(), room = row.width
   for end in start..=slots.size {
-    for division in divisions {
-      consider(edit next[end], division, end, run.length(), room, count)
+    invariant next.size == old next.size
+      and every other in 0..next.size { is_no_worse(next[other], (old next)[other]) }
+    invariant every earlier in start..end {
+      was_tried(before, row, slots[start..earlier], next[earlier])
     }
 
+    invariant room == row.width - slots[start..end].sum(slot => slot.thickness)
+    invariant run.is_longest(row.editions, editions_in(slots[start..end]))
+
+    next[end].consider_all(before, end, run.length(), room, count)
     slot = slots.get(end) else break
     room -= slot.thickness
-    if room < 0 { break }
+    if room < 0 {
+      prove every later in end + 1..=slots.size { not fits(slots[start..later], row) }
+      break
+    }
+
+    spec shorter = run
     if row.positions.get(slot.edition) is some(positions) { run.offer(end, positions) }
+    prove editions_in(slots[start..end + 1]) == editions_in(slots[start..end]) + [slot.edition]
+    prove every upto in 0..=row.editions.size {
+      run.reaches(
+        longest_run(row.editions[..upto], editions_in(slots[start..end]) + [slot.edition]),
+        upto,
+      )
+    } by {
+      stays_longest(
+        shorter,
+        run,
+        row.positions.get(slot.edition) else [],
+        row.editions,
+        editions_in(slots[start..end]),
+        slot.edition,
+        upto,
+      )
+    }
+  }
+}
+
+fn Shortlist.consider_all(
+  edit self,
+  before: Shortlist,
+  end: Size,
+  run_length: Size,
+  room: Int,
+  count: Size,
+) {
+  require count > 0
+  claim is_no_worse(self, old self)
+  claim if before.divisions.size > 0 { @keeps(before.divisions[0].staying + run_length) }
+
+  for at, division in before.divisions {
+    invariant is_no_worse(self, old self)
+      and (at == 0 or @keeps(before.divisions[0].staying + run_length))
+
+    @consider(division, end, run_length, room, count)
   }
 }
 
 // Between divisions that touch as few books, the one that spreads the spare room evenly wins. It
 // looks tidier, and leaves room to work on every shelf.
-fn consider(
-  edit best: List<Division>,
+fn Shortlist.consider(
+  edit self,
   before: Division,
   end: Size,
   run_length: Size,
   room: Int,
   count: Size,
 ) {
+  require count > 0
+  claim is_no_worse(self, old self) and @keeps(before.staying + run_length)
+
   (staying, unevenness) = (before.staying + run_length, before.unevenness + room * room)
-  rank = best.partition_point(other => (-other.staying, other.unevenness) <= (-staying, unevenness))
+  rank = @divisions.partition_point(
+    other => (-other.staying, other.unevenness) <= (-staying, unevenness)
+  )
   if rank >= count { return }
-  best.insert(rank, Division { ends: before.ends + [end], staying, unevenness })
-  best.truncate(count)
+  @divisions.insert(rank, Division { ends: before.ends + [end], staying, unevenness })
+  @divisions.truncate(count)
 }
 
 fn lay_out(rows: [Row], slots: [Slot], edition_of: Map<Int, Size>, division: Division) -> Layout {

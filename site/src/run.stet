@@ -8,20 +8,100 @@ data Link { pair: Match, previous: Size? }
 
 // Of all the runs with n + 1 books, `ends[n]` is the last link of the one that ends furthest left.
 pub type Run { links: List<Link> = [], ends: List<Size> = [] }
+  claim every end in @ends { end < @links.size }
+  claim every longer in 0..@ends.size {
+    every shorter in 0..longer {
+      @links[@ends[shorter]].pair.position < @links[@ends[longer]].pair.position
+    }
+  }
+
+// A run of this many books has been found to the left of this position.
+pub spec fn Run.reaches(self, length: Int, position: Int) -> Bool {
+  length <= 0 or (length <= @ends.size and @links[@ends[length - 1]].pair.position < position)
+}
+
+// No run that's in both the shelf and the wanted order is longer than the one that was found.
+pub spec fn Run.is_longest(self, shelf: [Size], wanted: [Size]) -> Bool {
+  every count in 0..=shelf.size { @reaches(longest_run(shelf[..count], wanted), count) }
+}
+
+// The most items that two rows have in the same order, found by trying every way to pick them.
+pub spec fn longest_run<T: Exact>(one: [T], other: [T]) -> Int {
+  decreases one.size + other.size
+  claim 0 <= result <= one.size
+
+  if one.is_empty() or other.is_empty() { return 0 }
+  (ones, others) = (one[..one.size - 1], other[..other.size - 1])
+  skipping = max(longest_run(ones, other), longest_run(one, others))
+  if not identical(one[one.size - 1], other[other.size - 1]) { return skipping }
+  max(skipping, longest_run(ones, others) + 1)
+}
 
 pub fn Run.new() -> Run { Run {} }
 
-pub fn Run.length(self) -> Size { @ends.size }
+pub fn Run.length(self) -> Size {
+  claim every length: Size, position: Size {
+    if @reaches(length, position) { length <= result }
+  }
+
+  @ends.size
+}
+
+// `after` has every run that `before` has, and each of them carried on by any of these positions.
+pub spec fn carries_on(before: Run, after: Run, positions: [Size]) -> Bool {
+  (every length: Size, position: Size {
+    if before.reaches(length, position) { after.reaches(length, position) }
+  })
+    and every position in positions {
+      every length: Size {
+        if before.reaches(length, position) { after.reaches(length + 1, position + 1) }
+      }
+    }
+}
 
 // Slots are offered in order, each with the positions of the shelf's copies of its book. Going
 // through those from the right stops two copies from filling one slot.
 pub fn Run.offer(edit self, slot: Size, positions: [Size]) {
-  for position in reverse positions {
-    length = @ends.partition_point(end => @links[end].pair.position < position)
-    previous: Size? = if length > 0 { @ends[length - 1] } else { none }
-    if length == @ends.size { @ends.push(@links.size) } else { @ends[length] = @links.size }
-    @links.push(Link { pair: Match { position, slot }, previous })
+  claim carries_on(old self, self, positions)
+
+  for at, position in reverse positions {
+    invariant carries_on(old self, self, positions[at..])
+
+    @add(Match { position, slot })
   }
+}
+
+fn Run.add(edit self, pair: Match) {
+  claim carries_on(old self, self, [pair.position])
+
+  length = @ends.partition_point(end => @links[end].pair.position < pair.position)
+  previous: Size? = if length > 0 { @ends[length - 1] } else { none }
+  if length == @ends.size { @ends.push(@links.size) } else { @ends[length] = @links.size }
+  @links.push(Link { pair, previous })
+}
+
+// Offering a slot with the positions of all its copies keeps the run the longest.
+pub proof fn stays_longest(
+  before: Run,
+  after: Run,
+  positions: [Size],
+  shelf: [Size],
+  wanted: [Size],
+  next: Size,
+  count: Size,
+) {
+  require before.is_longest(shelf, wanted)
+    and carries_on(before, after, positions)
+    and count <= shelf.size
+  require every at, edition in shelf { edition != next or positions.has(at) }
+  claim after.reaches(longest_run(shelf[..count], wanted + [next]), count)
+
+  if count == 0 { return }
+  stays_longest(before, after, positions, shelf, wanted, next, count - 1)
+  prove shelf[..count][..count - 1] == shelf[..count - 1]
+  prove (wanted + [next])[..wanted.size] == wanted
+  prove before.reaches(longest_run(shelf[..count], wanted), count)
+  prove before.reaches(longest_run(shelf[..count - 1], wanted), count - 1)
 }
 
 pub fn Run.matches(self) -> List<Match> {
