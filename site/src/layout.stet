@@ -1,8 +1,8 @@
 // Decides where every book ends up. The order is fixed, so the only choice is where one shelf ends
 // and the next begins. A book is left untouched if it's in its shelf's longest run.
-import ./bookcase { Bookcase, basket }
+import ./bookcase { Bookcase, all_are_shelved, as_read, basket, have_own_ids }
 import ./books { Book, Shelf }
-import ./filing { CallNumber, Filing }
+import ./filing { CallNumber, Filing, filed_as, in_order }
 import ./run { Run, longest_run, stays_longest }
 
 // `home` is the shelf that the book ends on.
@@ -21,8 +21,7 @@ type Row { width: Int, books: List<Book>, editions: List<Size>, positions: Map<S
   claim every at, edition in @editions { @positions.get(edition) is some(found) and found.has(at) }
 
 fn Row.of(shelf: Shelf, edition_of: Map<Int, Size>) -> Row {
-  claim result.width == shelf.width and result.editions.size == shelf.books.size
-  claim every at, book in shelf.books { edition_of.get(book.id) == result.editions[at] }
+  claim describes(result, shelf, edition_of)
 
   editions = shelf.books.map(book => edition_of[book.id])
   var positions = Map<Size, List<Size>>()
@@ -69,20 +68,241 @@ spec fn can_keep(rows: [Row], slots: [Slot], staying: Int) -> Bool {
   }
 }
 
-// Up to `count` layouts, beginning with one that leaves the most books untouched. There are none if
-// the books, once they're in order, don't fit the shelves.
-pub fn best_layouts(bookcase: Bookcase, filing: Filing, count: Size) -> List<Layout> {
+// `tidy` has the same books on the same shelves, all in order. Its basket may be of any width.
+pub spec fn is_tidied(bookcase: Bookcase, filing: Filing, tidy: Bookcase) -> Bool {
+  tidy.catalog == bookcase.catalog
+    and tidy.places.size == bookcase.places.size
+    and (every place in 1..tidy.places.size {
+      tidy.places[place].width == bookcase.places[place].width
+    })
+    and tidy.in_basket().is_empty()
+    and in_order(filing, as_read(tidy))
+}
+
+// The most books that could stay put in getting from one arrangement to the other.
+pub spec fn in_common(shelves: [Shelf], tidy: [Shelf]) -> Int {
+  claim result >= 0
+
+  if shelves.is_empty() or tidy.is_empty() { return 0 }
+  in_common(shelves[..shelves.size - 1], tidy[..tidy.size - 1])
+    + longest_run(shelves[shelves.size - 1].books, tidy[tidy.size - 1].books)
+}
+
+// Up to `count` layouts, beginning with one that leaves the most books untouched, and how many that
+// is. It's none if the books, once they're in order, don't fit the shelves.
+pub fn best_layouts(bookcase: Bookcase, filing: Filing, count: Size) -> (List<Layout>, Int)? {
+  require count > 0 and bookcase.in_basket().is_empty()
+  claim every tidy: Bookcase {
+    if is_tidied(bookcase, filing, tidy) {
+      result is some((_, most)) and in_common(bookcase.places[1..], tidy.places[1..]) <= most
+    }
+  }
+
+  proof all_are_shelved(bookcase)
   (slots, edition_of) = final_order(bookcase.shelved(), filing)
   rows = bookcase.shelves().map(shelf => Row.of(shelf, edition_of))
-  best_divisions(rows, slots, count).divisions
-    .map(division => lay_out(rows, slots, edition_of, division))
+  best = best_divisions(rows, slots, count)
+  prove every tidy: Bookcase {
+    if is_tidied(bookcase, filing, tidy) {
+      best.keeps(in_common(bookcase.places[1..], tidy.places[1..]))
+    }
+  } by {
+    all_are_shelved(tidy)
+    prove is_permutation(as_read(tidy), as_read(bookcase))
+    prove fills(as_read(tidy), slots, edition_of)
+    prove every at, shelf in tidy.places[1..] {
+      describes(rows[at], bookcase.places[1..][at], edition_of)
+        and shelf.books.sum(book => book.thickness) <= rows[at].width
+    }
+
+    is_a_division(
+      rows,
+      slots,
+      edition_of,
+      bookcase.places[1..],
+      tidy.places[1..],
+      in_common(bookcase.places[1..], tidy.places[1..]),
+    )
+    common_is_bounded(bookcase.places[1..], tidy.places[1..])
+  }
+
+  most = (try best.divisions.first()).staying
+  (best.divisions.map(division => lay_out(rows, slots, edition_of, division)), most)
+}
+
+spec fn describes(row: Row, shelf: Shelf, edition_of: Map<Int, Size>) -> Bool {
+  row.width == shelf.width
+    and row.editions.size == shelf.books.size
+    and every at, book in shelf.books { edition_of.get(book.id) == row.editions[at] }
+}
+
+// Each of the books can serve as the slot at its position.
+spec fn fills(books: [Book], slots: [Slot], edition_of: Map<Int, Size>) -> Bool {
+  books.size == slots.size and every at, book in books {
+    edition_of.get(book.id) == slots[at].edition and book.thickness == slots[at].thickness
+  }
+}
+
+proof fn common_is_bounded(shelves: [Shelf], tidy: [Shelf]) {
+  claim in_common(shelves, tidy) <= shelves.flat_map(shelf => shelf.books).size
+
+  if shelves.size > 0 and tidy.size > 0 {
+    common_is_bounded(shelves[..shelves.size - 1], tidy[..tidy.size - 1])
+  }
+}
+
+// Any tidy arrangement is one of the divisions that were weighed.
+proof fn is_a_division(
+  rows: [Row],
+  slots: [Slot],
+  edition_of: Map<Int, Size>,
+  shelves: [Shelf],
+  tidy: [Shelf],
+  staying: Int,
+) {
+  require rows.size == shelves.size
+    and rows.size == tidy.size
+    and 0 <= staying <= in_common(shelves, tidy)
+  require fills(tidy.flat_map(shelf => shelf.books), slots, edition_of)
+  require every at, shelf in tidy {
+    describes(rows[at], shelves[at], edition_of)
+      and shelf.books.sum(book => book.thickness) <= rows[at].width
+  }
+
+  decreases rows.size
+  claim can_keep(rows, slots, staying)
+
+  if rows.is_empty() { return }
+  last = rows.size - 1
+  above = tidy[..last].flat_map(shelf => shelf.books)
+  prove tidy.flat_map(shelf => shelf.books) == above + tidy[last].books
+  start = above.size
+  prove fills(above, slots[..start], edition_of)
+  prove fills(tidy[last].books, slots[start..], edition_of)
+  same_load(tidy[last].books, slots[start..], edition_of)
+  prove fits(slots[start..], rows[last])
+  copies_only_help(
+    shelves[last].books,
+    tidy[last].books,
+    rows[last].editions,
+    editions_in(slots[start..]),
+    edition_of,
+  )
+  rest = max(staying - longest_run(rows[last].editions, editions_in(slots[start..])), 0)
+  is_a_division(rows[..last], slots[..start], edition_of, shelves[..last], tidy[..last], rest)
+}
+
+proof fn same_load(books: [Book], slots: [Slot], edition_of: Map<Int, Size>) {
+  require fills(books, slots, edition_of)
+  claim slots.sum(slot => slot.thickness) == books.sum(book => book.thickness)
+
+  if books.size > 0 {
+    same_load(books[..books.size - 1], slots[..books.size - 1], edition_of)
+  }
+}
+
+proof fn copies_only_help(
+  one: [Book],
+  other: [Book],
+  ones: [Size],
+  others: [Size],
+  edition_of: Map<Int, Size>,
+) {
+  require one.size == ones.size and every at, book in one { edition_of.get(book.id) == ones[at] }
+  require other.size == others.size
+    and every at, book in other { edition_of.get(book.id) == others[at] }
+  decreases one.size + other.size
+  claim longest_run(one, other) <= longest_run(ones, others)
+
+  if one.is_empty() or other.is_empty() { return }
+  (left, right) = (one.size - 1, other.size - 1)
+  copies_only_help(one[..left], other, ones[..left], others, edition_of)
+  copies_only_help(one, other[..right], ones, others[..right], edition_of)
+  copies_only_help(one[..left], other[..right], ones[..left], others[..right], edition_of)
 }
 
 // Returns the slots, and each book's edition by its id.
 fn final_order(books: [Book], filing: Filing) -> (List<Slot>, Map<Int, Size>) {
-  sorted = books.map(book => (filing.call_number(book), book.id)).sorted()
+  proved require have_own_ids(books)
+  claim every tidy: List<Book> {
+    if is_permutation(tidy, books) and in_order(filing, tidy) { fills(tidy, result.0, result.1) }
+  }
+
+  var sorted = books.map(book => (filing.call_number(book), book.id))
+  spec labels = sorted
+  sort_labels(edit sorted)
+  prove every at, book in books {
+    labels[at].0 == filed_as(filing, book)
+      and labels[at].1 == book.id
+      and labels[at].0.thickness == book.thickness
+  }
+
+  proof permutation_distinct(sorted, labels, label => label.1)
+  (slots, edition_of) = number_editions(sorted)
+  prove every tidy: List<Book> {
+    if is_permutation(tidy, books) and in_order(filing, tidy) { fills(tidy, slots, edition_of) }
+  } by {
+    one_order(books, filing, labels, sorted, tidy)
+    prove every at, book in tidy {
+      edition_of.get(book.id) == slots[at].edition and book.thickness == slots[at].thickness
+    } by {
+      prove books.has(book)
+      source = books.find(book) else never
+      prove sorted.has(labels[source])
+      twin = sorted.find(labels[source]) else never
+      prove sorted[twin].0 == sorted[at].0
+    }
+  }
+
+  (slots, edition_of)
+}
+
+// Apart from copies, books can only be in order in one way.
+proof fn one_order(
+  books: [Book],
+  filing: Filing,
+  labels: [(CallNumber, Int)],
+  sorted: [(CallNumber, Int)],
+  tidy: [Book],
+) {
+  require labels.size == books.size
+    and every at, book in books { labels[at].0 == filed_as(filing, book) }
+  require is_permutation(sorted, labels) and is_ascending(sorted)
+  require is_permutation(tidy, books) and in_order(filing, tidy)
+  claim tidy.size == sorted.size
+    and every at, book in tidy { filed_as(filing, book) == sorted[at].0 }
+
+  permutation_map(sorted, labels, label => label.0)
+  permutation_map(tidy, books, book => filed_as(filing, book))
+  prove labels.map(label => label.0) == books.map(book => filed_as(filing, book))
+  permutation_sorted(
+    sorted.map(label => label.0),
+    tidy.map(book => filed_as(filing, book)),
+    (a, b) => a < b,
+  )
+}
+
+spec fn is_ascending(sorted: [(CallNumber, Int)]) -> Bool {
+  every later in 0..sorted.size {
+    every earlier in 0..later { sorted[earlier].0 <= sorted[later].0 }
+  }
+}
+
+fn sort_labels(edit labels: List<(CallNumber, Int)>) {
+  claim is_ascending(labels) and is_permutation(labels, old labels)
+
+  labels.sort_with((a, b) => a.0 < b.0)
+}
+
+// Copies stand together, and their edition is the position of the first.
+fn number_editions(sorted: [(CallNumber, Int)]) -> (List<Slot>, Map<Int, Size>) {
+  proved require is_ascending(sorted) and sorted.all_distinct(label => label.1)
+  claim are_numbered(sorted, result.0, result.1)
+
   var slots = List<Slot>(), edition_of = Map<Int, Size>()
   for at, (call_number, id) in sorted {
+    invariant are_numbered(sorted[..at], slots, edition_of)
+
     is_copy = at > 0 and sorted[at - 1].0 == call_number
     edition = if is_copy { slots[at - 1].edition } else { at }
     slots.push(Slot { edition, thickness: Size(call_number.thickness) })
@@ -90,6 +310,22 @@ fn final_order(books: [Book], filing: Filing) -> (List<Slot>, Map<Int, Size>) {
   }
 
   (slots, edition_of)
+}
+
+spec fn are_numbered(
+  sorted: [(CallNumber, Int)],
+  slots: [Slot],
+  edition_of: Map<Int, Size>,
+) -> Bool {
+  slots.size == sorted.size
+    and (every at, slot in slots {
+      slot.thickness == sorted[at].0.thickness and edition_of.get(sorted[at].1) == slot.edition
+    })
+    and every later in 0..slots.size {
+      every earlier in 0..later {
+        sorted[earlier].0 != sorted[later].0 or slots[earlier].edition == slots[later].edition
+      }
+    }
 }
 
 // Works down the shelves. `best[n]` has the best ways to put the first n books on those so far.

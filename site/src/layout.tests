@@ -3,8 +3,8 @@ import ./helpers { SmallBook, a_to_z, bookcase_of, small_bookcase }
 
 // The best layout shelf by shelf, with the books that stay in capitals.
 fn best(shelves: [(Width, Str)]) -> Text? {
-  layouts = best_layouts(bookcase_of(0, shelves), a_to_z(), 1)
-  layout = try layouts.first()
+  (layouts, _) = try best_layouts(bookcase_of(0, shelves), a_to_z(), 1)
+  layout = layouts[0]
   var rows: List<Text> = List.filled(shelves.size, "")
   for berth in layout.berths {
     title = berth.book.title
@@ -58,7 +58,9 @@ test "the layouts are the best of all that fit" (books: List<SmallBook>, spare: 
   var expected = every_division(bookcase.shelves(), sorted).sorted().reversed()
   expected.truncate(3)
 
-  layouts = best_layouts(bookcase, a_to_z(), 3)
+  found = best_layouts(bookcase, a_to_z(), 3)
+  expect found?.1 == expected.first()
+  layouts: List<Layout> = found?.0 else []
   expect layouts.map(layout => Int(layout.staying())) == expected
   for layout in layouts {
     laid_out = layout.berths.map(berth => berth.book)

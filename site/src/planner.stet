@@ -1,11 +1,13 @@
-// Works out the moves. Nothing here is trusted, since `Plan.of` checks whatever it comes up with.
-import ./bookcase { Bookcase, Move, basket }
-import ./books { Width, max_thickness }
+// Works out the moves. They aren't trusted, since `Plan.of` checks whatever the search comes up
+// with.
+import ./bookcase { Bookcase, Move, as_read, basket }
+import ./books { Shelf, Width, max_thickness }
 import ./filing { Filing }
 import ./floor { Floor, Transfer }
-import ./layout { Layout, best_layouts }
+import ./layout { Layout, best_layouts, in_common, is_tidied }
 import ./placing { Placer }
-import ./route { Plan }
+import ./route { Plan, Route, is_touched, left_alone, reached, untouched_books_stay }
+import ./run { what_is_left_is_a_run }
 import ./search { Budget, search_gently }
 
 // `extra` counts the books that are only touched because the basket is tight. A jam comes with a
@@ -15,15 +17,78 @@ pub type Outcome = ready(plan: Plan, extra: Int) | too_little_shelf | jammed(eno
 const layouts_to_try = 8
 const positions_per_layout = 120_000
 
-pub fn plan(bookcase: Bookcase, filing: Filing) -> Outcome {
-  claim if result is :ready(found, _) { found.route.start == bookcase and found.filing == filing }
+// The plan puts these very shelves in order, with a basket of any width.
+pub spec fn sorts(plan: Plan, bookcase: Bookcase, filing: Filing) -> Bool {
+  plan.filing == filing
+    and plan.route.start.catalog == bookcase.catalog
+    and plan.route.start.places[1..] == bookcase.places[1..]
+}
 
-  layouts = best_layouts(bookcase, filing, layouts_to_try)
-  ideal = layouts.first() else return :too_little_shelf
-  moves = best_moves(bookcase, layouts) else return :jammed(enough_basket(bookcase, ideal))
+pub spec fn staying(plan: Plan) -> Int { left_alone(plan.route, as_read(plan.route.start)).size }
+
+// No plan at all leaves more than `extra` more books untouched than this one does.
+pub spec fn is_within(extra: Int, plan: Plan) -> Bool {
+  every rival: Plan {
+    if sorts(rival, plan.route.start, plan.filing) { staying(rival) <= staying(plan) + extra }
+  }
+}
+
+pub fn plan(bookcase: Bookcase, filing: Filing) -> Outcome {
+  require bookcase.in_basket().is_empty()
+  claim if result is :ready(found, extra) {
+    found.route.start == bookcase and found.filing == filing and is_within(extra, found)
+  }
+
+  // She's only told that the books wouldn't fit if there's no plan at all.
+  claim if result is :too_little_shelf {
+    every rival: Plan { not sorts(rival, bookcase, filing) }
+  }
+
+  proof every_plan_is_weighed(bookcase, filing)
+  (layouts, most) = best_layouts(bookcase, filing, layouts_to_try) else return :too_little_shelf
+  moves = best_moves(bookcase, layouts) else return :jammed(enough_basket(bookcase, layouts[0]))
   checked = Plan.of(bookcase, moves, filing) else panic("the planner's moves break a rule")
-  untouched = bookcase.catalog.size - checked.route.touched().size
-  :ready(checked, ideal.staying() - untouched)
+  :ready(checked, most - checked.route.untouched().size)
+}
+
+proof fn every_plan_is_weighed(bookcase: Bookcase, filing: Filing) {
+  claim every rival: Plan {
+    if sorts(rival, bookcase, filing) {
+      end = reached(rival.route, rival.route.moves.size)
+      is_tidied(bookcase, filing, end)
+        and staying(rival) <= in_common(bookcase.places[1..], end.places[1..])
+    }
+  } by {
+    leaves_a_run(rival)
+  }
+}
+
+proof fn leaves_a_run(plan: Plan) {
+  spec end = reached(plan.route, plan.route.moves.size)
+  claim staying(plan) <= in_common(plan.route.start.places[1..], end.places[1..])
+
+  route = plan.route
+  prove every place in 0..end.places.size {
+    left_alone(route, end.places[place].books) == left_alone(route, route.start.places[place].books)
+  } by {
+    untouched_books_stay(route, route.moves.size, place)
+  }
+
+  shelf_by_shelf(route, route.start.places[1..], end.places[1..])
+}
+
+proof fn shelf_by_shelf(route: Route, shelves: [Shelf], tidy: [Shelf]) {
+  require shelves.size == tidy.size
+  require every at, shelf in shelves {
+    left_alone(route, shelf.books) == left_alone(route, tidy[at].books)
+  }
+
+  claim left_alone(route, shelves.flat_map(shelf => shelf.books)).size <= in_common(shelves, tidy)
+
+  last = shelves.size - 1
+  if last < 0 { return }
+  shelf_by_shelf(route, shelves[..last], tidy[..last])
+  what_is_left_is_a_run(shelves[last].books, tidy[last].books, book => not is_touched(route, book))
 }
 
 // Nearly always the first layout works. With a tight basket, a later one may do better.

@@ -1,8 +1,9 @@
 // What can be done tonight with the library as it was entered.
-import ./bookcase { as_read, basket, holds }
+import ./bookcase { Bookcase, as_read, basket, holds }
 import ./books { Book, Width }
+import ./filing { Filing, in_order }
 import ./library { Library }
-import ./planner
+import ./planner { is_within, sorts }
 import ./route { Plan, Route, is_touched, left_alone, one_step, reached }
 
 pub type Prospect =
@@ -24,10 +25,30 @@ pub type Forecast {
   claim are_movers(@plan.route, @movers)
   claim @staying == left_alone(@plan.route, as_read(@plan.route.start)).size
   claim is_fullest(@plan.route, @fullest_basket)
+  claim is_within(@extra, @plan)
 
 pub data Mover { book: Book, from: Size, to: Size }
 
 pub fn Prospect.of(library: Library) -> Prospect {
+  spec entered = Bookcase.of(library.shelves, library.basket)
+  spec filing = Filing.of(library.languages)
+  claim (result is :no_books) == library.shelves.all(shelf => shelf.books.is_empty())
+  claim if result is :overfilled(numbers) {
+    entered is none and every number: Size {
+      numbers.has(number)
+        == (1 <= number <= library.shelves.size and library.shelves[number - 1].room() < 0)
+    }
+  }
+
+  claim if result is :too_little_shelf {
+    entered is some(start) and every rival: Plan { not sorts(rival, start, filing) }
+  }
+
+  claim if result is :in_order { entered is some(start) and in_order(filing, as_read(start)) }
+  claim if result is :ready(found) {
+    entered == found.plan.route.start and found.plan.filing == filing
+  }
+
   if library.books().is_empty() { return :no_books }
   bookcase = library.bookcase() else return :overfilled(overfilled_shelves(library))
   match planner.plan(bookcase, library.filing()) {
@@ -48,6 +69,7 @@ fn overfilled_shelves(library: Library) -> List<Size> {
 }
 
 fn forecast(plan: Plan, extra: Int) -> Forecast {
+  proved require is_within(extra, plan)
   claim result.plan == plan and result.extra == extra
 
   Forecast {

@@ -37,6 +37,25 @@ pub spec fn longest_run<T: Exact>(one: [T], other: [T]) -> Int {
   max(skipping, longest_run(ones, others) + 1)
 }
 
+// Whatever two rows have left in common, once some items are taken out, is such a run.
+pub proof fn what_is_left_is_a_run<T: Exact>(one: [T], other: [T], keep: fn(T) -> Bool) {
+  require identical(one.filter(keep), other.filter(keep))
+  decreases one.size + other.size
+  claim one.filter(keep).size <= longest_run(one, other)
+
+  if one.is_empty() or other.is_empty() { return }
+  (ones, others) = (one[..one.size - 1], other[..other.size - 1])
+  if not keep(one[one.size - 1]) {
+    what_is_left_is_a_run(ones, other, keep)
+  } else if not keep(other[other.size - 1]) {
+    what_is_left_is_a_run(one, others, keep)
+  } else {
+    prove identical(one.filter(keep), ones.filter(keep) + [one[one.size - 1]])
+    prove identical(other.filter(keep), others.filter(keep) + [other[other.size - 1]])
+    what_is_left_is_a_run(ones, others, keep)
+  }
+}
+
 pub fn Run.new() -> Run { Run {} }
 
 pub fn Run.length(self) -> Size {
