@@ -58,8 +58,6 @@ fn ranked(groups: [Str]) -> List<Letter> {
 
   var letters = List<Letter>()
   for rank, group in groups {
-    invariant lists(letters, groups[..rank])
-
     spellings = group.split('=').list()
     for at, spelling in spellings {
       invariant every letter: Letter {
@@ -289,7 +287,6 @@ proof fn spelled_by_rank(alphabet: Alphabet, text: Str, word: [Letter], in_word:
 
   if word.is_empty() { return }
   size = beginning(alphabet, text, true).1
-  prove is_utf8(text[size..])
   spelled_by_rank(alphabet, text[size..], word[1..], true)
 }
 

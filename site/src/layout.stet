@@ -3,7 +3,7 @@
 import ./bookcase { Bookcase, all_are_shelved, as_read, basket, have_own_ids }
 import ./books { Book, Shelf }
 import ./filing { CallNumber, Filing, filed_as, in_order }
-import ./run { Run, longest_run, stays_longest }
+import ./run { Run, longest_run }
 
 // `home` is the shelf that the book ends on.
 pub data Berth { book: Book, home: Size, stays: Bool }
@@ -108,12 +108,6 @@ pub fn best_layouts(bookcase: Bookcase, filing: Filing, count: Size) -> (List<La
     }
   } by {
     all_are_shelved(tidy)
-    prove is_permutation(as_read(tidy), as_read(bookcase))
-    prove fills(as_read(tidy), slots, edition_of)
-    prove every at, shelf in tidy.places[1..] {
-      describes(rows[at], bookcase.places[1..][at], edition_of)
-        and shelf.books.sum(book => book.thickness) <= rows[at].width
-    }
 
     is_a_division(
       rows,
@@ -175,12 +169,7 @@ proof fn is_a_division(
   if rows.is_empty() { return }
   last = rows.size - 1
   above = tidy[..last].flat_map(shelf => shelf.books)
-  prove tidy.flat_map(shelf => shelf.books) == above + tidy[last].books
   start = above.size
-  prove fills(above, slots[..start], edition_of)
-  prove fills(tidy[last].books, slots[start..], edition_of)
-  same_load(tidy[last].books, slots[start..], edition_of)
-  prove fits(slots[start..], rows[last])
   copies_only_help(
     shelves[last].books,
     tidy[last].books,
@@ -190,15 +179,6 @@ proof fn is_a_division(
   )
   rest = max(staying - longest_run(rows[last].editions, editions_in(slots[start..])), 0)
   is_a_division(rows[..last], slots[..start], edition_of, shelves[..last], tidy[..last], rest)
-}
-
-proof fn same_load(books: [Book], slots: [Slot], edition_of: Map<Int, Size>) {
-  require fills(books, slots, edition_of)
-  claim slots.sum(slot => slot.thickness) == books.sum(book => book.thickness)
-
-  if books.size > 0 {
-    same_load(books[..books.size - 1], slots[..books.size - 1], edition_of)
-  }
 }
 
 proof fn copies_only_help(
@@ -231,27 +211,12 @@ fn final_order(books: [Book], filing: Filing) -> (List<Slot>, Map<Int, Size>) {
   var sorted = books.map(book => (filing.call_number(book), book.id))
   spec labels = sorted
   sort_labels(edit sorted)
-  prove every at, book in books {
-    labels[at].0 == filed_as(filing, book)
-      and labels[at].1 == book.id
-      and labels[at].0.thickness == book.thickness
-  }
 
-  proof permutation_distinct(sorted, labels, label => label.1)
   (slots, edition_of) = number_editions(sorted)
   prove every tidy: List<Book> {
     if is_permutation(tidy, books) and in_order(filing, tidy) { fills(tidy, slots, edition_of) }
   } by {
     one_order(books, filing, labels, sorted, tidy)
-    prove every at, book in tidy {
-      edition_of.get(book.id) == slots[at].edition and book.thickness == slots[at].thickness
-    } by {
-      prove books.has(book)
-      source = books.find(book) else never
-      prove sorted.has(labels[source])
-      twin = sorted.find(labels[source]) else never
-      prove sorted[twin].0 == sorted[at].0
-    }
   }
 
   (slots, edition_of)
@@ -338,6 +303,7 @@ fn best_divisions(rows: [Row], slots: [Slot], count: Size) -> Shortlist {
   var best = List.filled(slots.size + 1, Shortlist {})
   best[0] = Shortlist { divisions: [Division {}] }
   for at, row in rows {
+    // No way to fill the shelves so far keeps more books than the first on its shortlist.
     invariant are_best(best, rows[..at], slots)
 
     next = add_row(best, row, slots, count)
@@ -397,9 +363,6 @@ fn add_row(best: [Shortlist], row: Row, slots: [Slot], count: Size) -> List<Shor
 
   var next = List.filled(slots.size + 1, Shortlist {})
   for start, shortlist in best {
-    invariant next.size == best.size
-      and every earlier in 0..start { is_carried_on(best[earlier], row, slots, earlier, next) }
-
     if not shortlist.divisions.is_empty() {
       fill_row(row, slots, start, shortlist, count, edit next)
     }
@@ -441,25 +404,7 @@ fn fill_row(
       break
     }
 
-    spec shorter = run
     if row.positions.get(slot.edition) is some(positions) { run.offer(end, positions) }
-    prove editions_in(slots[start..end + 1]) == editions_in(slots[start..end]) + [slot.edition]
-    prove every upto in 0..=row.editions.size {
-      run.reaches(
-        longest_run(row.editions[..upto], editions_in(slots[start..end]) + [slot.edition]),
-        upto,
-      )
-    } by {
-      stays_longest(
-        shorter,
-        run,
-        row.positions.get(slot.edition) else [],
-        row.editions,
-        editions_in(slots[start..end]),
-        slot.edition,
-        upto,
-      )
-    }
   }
 }
 
@@ -475,12 +420,7 @@ fn Shortlist.consider_all(
   claim is_no_worse(self, old self)
   claim if before.divisions.size > 0 { @keeps(before.divisions[0].staying + run_length) }
 
-  for at, division in before.divisions {
-    invariant is_no_worse(self, old self)
-      and (at == 0 or @keeps(before.divisions[0].staying + run_length))
-
-    @consider(division, end, run_length, room, count)
-  }
+  for division in before.divisions { @consider(division, end, run_length, room, count) }
 }
 
 // Between divisions that touch as few books, the one that spreads the spare room evenly wins. It

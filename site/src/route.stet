@@ -123,7 +123,6 @@ pub proof fn one_step(route: Route, at: Size) {
   claim reached(route, at + 1) == reached(route, at).after(route.moves[at])
 
   prove outcome(route.start, route.moves[..at + 1]) == reached(route, at + 1)
-  prove route.moves[..at + 1][..at] == route.moves[..at]
 }
 
 // The move with this index takes this book from where it then stands.

@@ -50,8 +50,6 @@ pub proof fn what_is_left_is_a_run<T: Exact>(one: [T], other: [T], keep: fn(T) -
   } else if not keep(other[other.size - 1]) {
     what_is_left_is_a_run(one, others, keep)
   } else {
-    prove identical(one.filter(keep), ones.filter(keep) + [one[one.size - 1]])
-    prove identical(other.filter(keep), others.filter(keep) + [other[other.size - 1]])
     what_is_left_is_a_run(ones, others, keep)
   }
 }
@@ -83,11 +81,7 @@ pub spec fn carries_on(before: Run, after: Run, positions: [Size]) -> Bool {
 pub fn Run.offer(edit self, slot: Size, positions: [Size]) {
   claim carries_on(old self, self, positions)
 
-  for at, position in reverse positions {
-    invariant carries_on(old self, self, positions[at..])
-
-    @add(Match { position, slot })
-  }
+  for position in reverse positions { @add(Match { position, slot }) }
 }
 
 fn Run.add(edit self, pair: Match) {
@@ -97,30 +91,6 @@ fn Run.add(edit self, pair: Match) {
   previous: Size? = if length > 0 { @ends[length - 1] } else { none }
   if length == @ends.size { @ends.push(@links.size) } else { @ends[length] = @links.size }
   @links.push(Link { pair, previous })
-}
-
-// Offering a slot with the positions of all its copies keeps the run the longest.
-pub proof fn stays_longest(
-  before: Run,
-  after: Run,
-  positions: [Size],
-  shelf: [Size],
-  wanted: [Size],
-  next: Size,
-  count: Size,
-) {
-  require before.is_longest(shelf, wanted)
-    and carries_on(before, after, positions)
-    and count <= shelf.size
-  require every at, edition in shelf { edition != next or positions.has(at) }
-  claim after.reaches(longest_run(shelf[..count], wanted + [next]), count)
-
-  if count == 0 { return }
-  stays_longest(before, after, positions, shelf, wanted, next, count - 1)
-  prove shelf[..count][..count - 1] == shelf[..count - 1]
-  prove (wanted + [next])[..wanted.size] == wanted
-  prove before.reaches(longest_run(shelf[..count], wanted), count)
-  prove before.reaches(longest_run(shelf[..count - 1], wanted), count - 1)
 }
 
 pub fn Run.matches(self) -> List<Match> {
