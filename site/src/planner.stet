@@ -10,6 +10,8 @@ import ./route { Plan, Route, is_touched, left_alone, reached, untouched_books_s
 import ./run { what_is_left_is_a_run }
 import ./search { Budget, search_gently }
 
+part lemmas/planner
+
 // `extra` counts the books that are only touched because the basket is tight. A jam comes with a
 // width of basket that's known to be enough.
 pub type Outcome = ready(plan: Plan, extra: Int) | too_little_shelf | jammed(enough: Width?)
@@ -49,46 +51,6 @@ pub fn plan(bookcase: Bookcase, filing: Filing) -> Outcome {
   moves = best_moves(bookcase, layouts) else return :jammed(enough_basket(bookcase, layouts[0]))
   checked = Plan.of(bookcase, moves, filing) else panic("the planner's moves break a rule")
   :ready(checked, most - checked.route.untouched().size)
-}
-
-proof fn every_plan_is_weighed(bookcase: Bookcase, filing: Filing) {
-  claim every rival: Plan {
-    if sorts(rival, bookcase, filing) {
-      end = reached(rival.route, rival.route.moves.size)
-      is_tidied(bookcase, filing, end)
-        and staying(rival) <= in_common(bookcase.places[1..], end.places[1..])
-    }
-  } by {
-    leaves_a_run(rival)
-  }
-}
-
-proof fn leaves_a_run(plan: Plan) {
-  spec end = reached(plan.route, plan.route.moves.size)
-  claim staying(plan) <= in_common(plan.route.start.places[1..], end.places[1..])
-
-  route = plan.route
-  prove every place in 0..end.places.size {
-    left_alone(route, end.places[place].books) == left_alone(route, route.start.places[place].books)
-  } by {
-    untouched_books_stay(route, route.moves.size, place)
-  }
-
-  shelf_by_shelf(route, route.start.places[1..], end.places[1..])
-}
-
-proof fn shelf_by_shelf(route: Route, shelves: [Shelf], tidy: [Shelf]) {
-  require shelves.size == tidy.size
-  require every at, shelf in shelves {
-    left_alone(route, shelf.books) == left_alone(route, tidy[at].books)
-  }
-
-  claim left_alone(route, shelves.flat_map(shelf => shelf.books)).size <= in_common(shelves, tidy)
-
-  last = shelves.size - 1
-  if last < 0 { return }
-  shelf_by_shelf(route, shelves[..last], tidy[..last])
-  what_is_left_is_a_run(shelves[last].books, tidy[last].books, book => not is_touched(route, book))
 }
 
 // Nearly always the first layout works. With a tight basket, a later one may do better.
