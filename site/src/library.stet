@@ -27,26 +27,64 @@ pub fn Library.language_named(self, name: Str) -> Int? {
 // The basket, which is empty, and then the shelves.
 pub fn Library.places(self) -> List<Shelf> { [Shelf { width: @basket }] + @shelves }
 
+spec fn changes_only_books(before: Library, after: Library) -> Bool {
+  after.languages == before.languages
+    and after.basket == before.basket
+    and after.shelves.size == before.shelves.size
+    and every at, shelf in before.shelves { after.shelves[at].width == shelf.width }
+}
+
 // Gives the book an id of its own, and stands it at the right end of the shelf.
 pub fn Library.add_book(edit self, shelf: Size, book: Book) {
+  require shelf < @shelves.size
+  claim changes_only_books(old self, self)
+  claim @shelves[shelf].books.last() is some(added)
+    and added == Book { ..book, id: added.id }
+    and (every other in (old self).books() { other.id != added.id })
+    and every at, row in old @shelves {
+      @shelves[at].books == if at == shelf { row.books + [added] } else { row.books }
+    }
+
   id = (@books().map(other => other.id).max() else 0) + 1
   @shelves[shelf].books.push(Book { ..book, id })
 }
 
 pub fn Library.update_book(edit self, book: Book) {
-  for edit shelf in @shelves {
-    for edit other in shelf.books {
-      if other.id == book.id { other = book }
+  claim changes_only_books(old self, self) and every at, shelf in old @shelves {
+    @shelves[at].books.size == shelf.books.size and every index, other in shelf.books {
+      @shelves[at].books[index] == if other.id == book.id { book } else { other }
     }
+  }
+
+  for edit shelf in @shelves {
+    shelf.books = shelf.books.map(other => if other.id == book.id { book } else { other })
   }
 }
 
 pub fn Library.remove_book(edit self, id: Int) {
+  claim changes_only_books(old self, self) and every at, shelf in old @shelves {
+    @shelves[at].books == shelf.books.filter(book => book.id != id)
+  }
+
   for edit shelf in @shelves { shelf.books.retain(book => book.id != id) }
 }
 
 // This corrects the record of where a book stands now, so it needn't fit.
 pub fn Library.move_book(edit self, id: Int, shelf: Size, index: Size) {
+  // Dragging a book neither loses nor doubles it, and leaves the others as they were.
+  claim if (old self).books().first_where(other => other.id == id) is some(moved) {
+    changes_only_books(old self, self) and every at, row in old @shelves {
+      rest = row.books.filter(other => other.id != id)
+      if at == shelf {
+        index <= rest.size and @shelves[at].books == rest[..index] + [moved] + rest[index..]
+      } else {
+        @shelves[at].books == rest
+      }
+    }
+  } else {
+    self == old self
+  }
+
   book = copy (@books().first_where(other => other.id == id) else return)
   @remove_book(id)
   @shelves[shelf].books.insert(index, book)
@@ -66,6 +104,8 @@ pub fn Library.books_in(self, language: Int) -> Int {
 }
 
 pub fn Library.unused_language_id(self) -> Int {
+  claim every language in @languages { language.id != result }
+
   (@languages.map(language => language.id).max() else 0) + 1
 }
 
@@ -79,11 +119,19 @@ pub fn Library.put_language(edit self, language: Language) {
 
 // Every book needs its language, and a new book needs one to choose.
 pub fn Library.can_remove_language(self, id: Int) -> Bool {
+  claim result == (@languages.size > 1 and every book in @books() { book.language != id })
+
   @books_in(id) == 0 and @languages.size > 1
 }
 
 // Why this language can't be saved, if it can't.
 pub fn Library.objection_to(self, language: Language) -> Text? {
+  // An alphabet that's accepted gives each of its letters one place.
+  claim if result is none {
+    letters = Alphabet.read(language.alphabet).letters
+    letters.size > 0 and letters.all_distinct(letter => letter.spelling)
+  }
+
   if language.name.is_empty() { return "The language needs a name." }
   if @language_named(language.name) is some(id) and id != language.id {
     return "{@language_name(id)} is already listed."
