@@ -1,4 +1,7 @@
+import json
+import random
 import test_tabs { BrowserTab, css, open_tab, wait }
+import ./evening { Evening }
 import ./pages { drawn, drawn_in, open_small, tap }
 
 with test_tabs
@@ -166,4 +169,127 @@ test "the card, the progress bar and the arrow all describe the book in hand" {
 
   // The book's middle is 6 cm along a shelf of 36, which is drawn 800 wide and begins at 50.
   expect (tab.attribute(css(".arrow .arc"), "d") else "").starts_with("M183.33")
+}
+
+// The real shelves of a volunteer who knows only what the page's words tell her. Each book is its
+// title, and row 0 is the basket.
+type Rows = List<List<Text>>
+
+const widths = [3, 7, 8, 9]
+
+fn thickness_of(title: Str) -> Int { Int(title[0] - 'A') % 3 + 1 }
+
+fn is_within_widths(rows: Rows) -> Bool {
+  every place, row in rows { row.sum(title => thickness_of(title)) <= widths[place] }
+}
+
+fn in_order() -> Rows {
+  ["", "A B C D", "E F G H", "I J K L"].map(row => row.words().map(title => "{title}"))
+}
+
+// The shelves are full, so books can only trade shelves by way of the basket.
+fn jumbled_rows(seed: Int) -> Rows {
+  var rng = random.new(u64(seed)), rows = in_order()
+  for _ in 0..20 {
+    (one, here, other, there) = (1 + rng.below(3), rng.below(4), 1 + rng.below(3), rng.below(4))
+    var swapped = copy rows
+    swapped[one][here] = rows[other][there]
+    swapped[other][there] = rows[one][here]
+    if is_within_widths(swapped) { rows = swapped }
+  }
+
+  rows
+}
+
+// What she'd say of the book at this index, if she looked at the row.
+fn seen_at(row: [Text], at: Int) -> Text {
+  if row.size == 1 { return "On its own, as the only book there." }
+  if at == 0 { return "At the far left, before {row[1]}." }
+  if at == row.size - 1 { return "Last in the row, after {row[at - 1]}." }
+  nth = ["2nd", "3rd", "4th", "5th", "6th"][at - 1]
+  "{nth} from the left, between {row[at - 1]} and {row[at + 1]}."
+}
+
+fn place_named(tab: BrowserTab, heading: Str) -> Int {
+  words = tab.texts(css(heading))[0]
+  if words.ends_with("the basket") { return 0 }
+  (words.cut_text("shelf ").1 else "").to_int() else panic("no place is named")
+}
+
+fn do_as_told(tab: BrowserTab, edit rows: Rows) {
+  title = tab.texts(css(".in-hand h2"))[0]
+  (from, to) = (place_named(tab, ".take h3"), place_named(tab, ".put h3"))
+  at = rows[from].find(title) else panic("the book isn't there")
+  if from != 0 {
+    expect tab.texts(css(".take .position")) == [seen_at(rows[from], at)]
+  }
+
+  _ = rows[from].remove(at)
+
+  for gap in 0..=rows[to].size {
+    row = rows[to][..gap] + [title] + rows[to][gap..]
+    if to == 0 or tab.texts(css(".put .position")) == [seen_at(row, gap)] {
+      rows[to] = row
+      expect is_within_widths(rows)
+      return
+    }
+  }
+
+  panic("no gap has those neighbors")
+}
+
+fn saved_rows(tab: BrowserTab) -> Rows {
+  evening = json.decode<Evening>(tab.stored(:local, "evening") else "")
+  evening.library.places().map(place => place.books.map(book => book.title))
+}
+
+test "she can follow the words alone, through slips and early nights, until all is in order" {
+  set_time_limit(120s)
+  seed = each(0..4)
+  var rng = random.new(u64(seed)), rows = jumbled_rows(seed), earlier = List<Rows>()
+  words = List.filled_by(3, shelf => {
+    "{widths[shelf + 1]}: {rows[shelf + 1].map(title => "{title}{thickness_of(title)}").join(" ")}"
+  })
+
+  tab = open_small(widths[0], words.join(" "))
+  for _ in 0..200 {
+    if tab.is_visible("Everything is in order") { break }
+    if tab.is_visible("Start reshelving") {
+      expect saved_rows(tab) == rows
+      earlier.clear()
+      tap(tab, "Start reshelving")
+      continue
+    }
+
+    match rng.below(8) {
+      0 if tab.is_visible("Stop early") => tap(tab, "Stop early")
+      1 if tab.is_visible("Carry on") => tap(tab, "Carry on")
+      1 => {
+        tap(tab, "Back")
+        if earlier.pop() is some(before) { rows = before }
+      }
+      2 => tab.reload()
+      _ if tab.is_visible("Close up") => tap(tab, "Close up")
+      else => {
+        earlier.push(rows)
+        do_as_told(tab, edit rows)
+        tap(tab, "Done")
+      }
+    }
+  }
+
+  expect tab.is_visible("Everything is in order")
+  expect rows == in_order() and saved_rows(tab) == rows
+}
+
+test "a press is dropped if another tab got in first, and this one hasn't heard yet" {
+  tab = start_swap()
+  saved = tab.stored(:local, "evening") else panic("nothing was saved")
+  var theirs = json.decode<Evening>(saved)
+  theirs.advance()
+  tab.store(:local, "evening", json.encode(theirs), is_heard: false)
+  expect tab.is_visible("Move 1 of 3")
+
+  tap(tab, each("Done", "Back", "Stop early"))
+  expect tab.is_visible("Move 2 of 3") and drawn(tab) == "B|AC|D"
 }
