@@ -1,5 +1,5 @@
 import random
-import ./books { Book }
+import ./books { Book, max_width }
 import ./helpers { SmallBook, a_to_z, bookcase_of, jumbled, picture, planned, small_bookcase }
 
 // The bookcase after each move.
@@ -134,4 +134,38 @@ test "with a tight basket, a way is found if there is one, and is best unless it
       else => expect fewest_touched(bookcase) is none
     }
   }
+}
+
+// The page gives both pieces of advice as fact, so this takes them and plans again.
+fn check_advice(bookcase: Bookcase) {
+  match plan(bookcase, a_to_z()) {
+    :ready(found, extra) => {
+      roomy = planned(with_basket(bookcase, max_width))
+      expect roomy.route.untouched().size == found.route.untouched().size + extra
+    }
+    :jammed(enough) => {
+      width = enough else panic("no basket was suggested")
+      expect width > bookcase.places[basket].width
+      expect plan(with_basket(bookcase, width), a_to_z()) is :ready(_, _)
+    }
+    :too_little_shelf => expect fewest_touched(with_basket(bookcase, max_width)) is none
+  }
+}
+
+fn with_basket(bookcase: Bookcase, width: Width) -> Bookcase {
+  Bookcase.of(bookcase.shelves(), width) else panic("a shelf is overfilled")
+}
+
+test "a larger basket does what's promised" (books: List<SmallBook>, spare: [u8; 3], width: u8) {
+  check_advice(small_bookcase(books, spare, Width(width % 3), 5))
+}
+
+test "a larger basket does what's promised on full shelves of real books" {
+  set_time_limit(120s)
+  check_advice(jumbled(each(0..3), 3, 0, Width(each(0, 20, 40)), 30))
+}
+
+test "a basket that holds every book is never too small" (books: List<SmallBook>, spare: [u8; 3]) {
+  outcome = plan(small_bookcase(books, spare, 120, 40), a_to_z())
+  expect outcome is :ready(_, 0) | :too_little_shelf
 }
