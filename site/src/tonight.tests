@@ -25,6 +25,7 @@ test "it owns up when a tight basket means touching more books" {
   tab = open_small(1, "4: a1 d3 6: b3 e1")
   expect tab.texts(css(".alert"))
     == ["The basket is tight. A larger one would leave 1 more book untouched."]
+  expect tab.is_visible("1 of 4 books can stay put")
 }
 
 test "when there's nothing to start, it says why" {
