@@ -89,12 +89,16 @@ pub fn Evening.revise(edit self, library: Library) {
   if @walk() is none { self = Evening { library } }
 }
 
+// Starting again partway would forget the moves that she has made, so then it does nothing.
 pub fn Evening.begin(edit self, plan: Plan) {
   claim @library == old @library
-  claim if @library.bookcase() == plan.route.start and @library.filing() == plan.filing {
+  claim if (old self).walk() is not none {
+    self == old self
+  } else if @library.bookcase() == plan.route.start and @library.filing() == plan.filing {
     @walk() == Walk { route: plan.route, done: 0, is_stopping: false }
   }
 
+  if @walk() is not none { return }
   @tidying = Leg { moves: plan.route.moves }
   @emptying = none
 }

@@ -9,9 +9,7 @@ fn take_step(edit evening: Evening, step: Step) {
     :go_back => evening.go_back()
     :stop_early => evening.stop_early()
     :close => evening.close()
-    :begin => if evening.walk() is none {
-      evening.begin(planned(evening.library.bookcase() else panic("a shelf is overfilled")))
-    }
+    :begin => evening.begin(planned(evening.library.bookcase() else panic("a shelf is overfilled")))
   }
 }
 
