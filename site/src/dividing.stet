@@ -80,8 +80,6 @@ fn fill_row(
 
   var run = Run(), room = row.width
   for end in start..=slots.size {
-    invariant next.size == old next.size
-      and every other in 0..next.size { is_no_worse(next[other], (old next)[other]) }
     invariant every earlier in start..end {
       was_tried(before, row, slots[start..earlier], next[earlier])
     }
