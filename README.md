@@ -22,32 +22,68 @@ The first visit shows an example, which you can reshelve straight away.
 
 ## The rules that it keeps
 
-A planner proposes the moves, and isn't trusted. A small proved check replays them before the first
-is shown, and again whenever they're read from storage.
+**Proved**, by `stet prove`. The proofs go by the entered measurements, and say nothing of a call
+that panics or runs out of memory.
 
-**Proved**, by `stet prove`:
+*The moves*
 
-- No move overfills a shelf or the basket, going by the entered measurements.
-- Every book is always in exactly one place, and a move leaves the others in their order. Closing up
-  loses no book.
+- No move overfills a shelf or the basket, and no move is refused that fits.
+- Every book is always in exactly one place, and a move leaves the others in their order.
 - The neighbors in a move's directions are the very books on either side, where it's taken from and
   where it's put. Turning those directions into words and a picture is only tested.
-- Every route that's offered can be followed to its end, and leaves the basket empty. Unless she
-  stops early, each book then files no later than the next. That's checked on every plan. How a
-  book files, which includes reading its letters by the entered alphabet, is only tested.
+
+*The order*
+
+- Books file by the listed order of the languages, and then by author, title and thickness, with
+  names spelled in the alphabet that was entered for the book's language.
+- An alphabet has just the letters that were entered, ranked in that order. One that has a letter
+  twice can't be saved.
+- A name is spelled by the rules under "What was decided", always taking the longest letter that
+  fits. Two words in an alphabet's own letters file by the ranks of those letters.
+- These proofs stop at the handling of Unicode, which is only tested: ignoring case, splitting the
+  entered alphabet at its spaces or into characters, finding an accented letter's plain one, and
+  which marks end a word.
+
+*The books that stay put*
+
+- The books that are counted as staying put are just those that no move picks up. They stay on
+  their shelves throughout, and are already in order. Every other book is listed once, with the
+  shelves where it starts and ends. The figure for the basket is the most that it ever holds.
+- No other sequence of moves sorts the shelves and leaves more books untouched, with any basket,
+  unless the page warns that the basket is tight. Then none does better by more than the number in
+  the warning. That the warning is only given when it's needed, with the right number, is only tested.
+- She's only told that the books wouldn't fit if no sequence of moves could sort them, and that
+  everything is in order if it is. The shelves that are called overfilled are just those that are.
+
+*The evening*
+
+- Done changes the record of where the books stand by just the move that was shown, and Back takes
+  the last move back. Stop early, Carry on and Close up move no book.
 - A routine for stopping starts from where the books are at that move, and is never longer than the
   rest of the plan. It has no moves if the basket is empty.
+- After the last move, Close up keeps the shelves exactly as that move left them, and loses no book.
+  Before then it does nothing. Nor does Start or an edit, while she's following the guide.
+- Adding, changing, removing or dragging a book leaves the other books as they were, and dragging
+  neither loses nor doubles it.
+- These proofs are about the record. That each button makes the right change to it, and that the
+  browser saves it, is only tested.
+
+**Checked as it runs.** The planner's moves aren't trusted. A small check replays them before the
+first is shown, and again whenever they're read from storage. It's proved to pass just those that can
+all be made, leave the basket empty and, unless she has stopped early, end with the books in order.
+If the planner's own moves failed it, the page would show an error and no guide.
 
 **Only tested:**
 
-- As many books as possible stay untouched. Small libraries are compared with a search of every
-  possible sequence of moves. With a tight basket the planner may touch more books than it had to,
-  and then the page says how many a larger basket would spare.
-- A plan is found. Packing shelves is a hard problem, so with a very tight basket the search may give
-  up where a way exists. The page then suggests a basket that it knows is enough.
+- A plan is found. No proof stops the planner from saying that the basket is too small. Packing
+  shelves is a hard problem, so with a very tight basket the search may give up where a way exists,
+  or touch more books than it had to. Small libraries are compared with a search of every possible
+  sequence of moves. The basket that the page then suggests is tested to be enough.
 - The routine for stopping is short. It's usually a move or two for each book in the basket. The
   longest that was seen was 12 moves, for 200 books on shelves with no room to spare.
-- All that the page shows and does: its figures, picture, forms, dragging, saving and Undo.
+- All that the page shows and does: its words, figures, picture, forms, pasted lists, dragging,
+  saving, other tabs and Undo. In one test, a volunteer who knows only the page's words sorts her own
+  shelves, through slips, reloads and early nights.
 
 ## What was decided where the brief is silent
 
@@ -70,7 +106,8 @@ is shown, and again whenever they're read from storage.
 | | |
 |-|-|
 | The rules | `bookcase`, `directions`, `route`, `filing`, `alphabet`, `evening` |
-| The planner | `run` and `layout` choose what stays. `planner`, `floor`, `search` and `placing` find the moves, and `stopping` the routine |
+| What only proofs use | `spelling` has the rules that `alphabet` is held to. `untouched` and `lemmas/` show that the books which stay are in order, and as many as can be |
+| The planner | `layout`, `editions`, `dividing` and `run` choose what stays. `planner`, `floor`, `search` and `placing` find the moves, and `stopping` the routine |
 | What's entered | `library`, `listing`, `entry`, `presets` |
 | The page | `desk` has the state. `preparing` and `guide` are the two screens, and `scene` is the picture |
 
