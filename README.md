@@ -36,8 +36,8 @@ that panics or runs out of memory.
 
 - Books file by the listed order of the languages, and then by author, title and thickness, with
   names spelled in the alphabet that was entered for the book's language.
-- An alphabet has just the letters that were entered, ranked in that order. One that has a letter
-  twice can't be saved.
+- An alphabet has just the letters that were entered, ranked in that order. The check that the
+  form makes refuses one that has a letter twice.
 - A name is spelled by the rules under "What was decided", always taking the longest letter that
   fits. Two words in an alphabet's own letters file by the ranks of those letters.
 - These proofs stop at the handling of Unicode, which is only tested: ignoring case, splitting the
@@ -64,14 +64,15 @@ that panics or runs out of memory.
 - After the last move, Close up keeps the shelves exactly as that move left them, and loses no book.
   Before then it does nothing. Nor does Start or an edit, while she's following the guide.
 - Adding, changing, removing or dragging a book leaves the other books as they were, and dragging
-  neither loses nor doubles it.
-- These proofs are about the record. That each button makes the right change to it, and that the
-  browser saves it, is only tested.
+  neither loses nor doubles it. That goes by ids. An added book gets a new one, but that a pasted
+  list's books get their own is only tested.
+- These proofs are about the functions that change the record. That each button calls the right
+  one, and that the browser saves the result, is only tested.
 
 **Checked as it runs.** The planner's moves aren't trusted. A small check replays them before the
 first is shown, and again whenever they're read from storage. It's proved to pass just those that can
 all be made, leave the basket empty and, unless she has stopped early, end with the books in order.
-If the planner's own moves failed it, the page would show an error and no guide.
+If the planner's own moves failed it, planning would panic, and none of them would be shown.
 
 **Only tested:**
 
