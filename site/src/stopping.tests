@@ -58,3 +58,11 @@ test "on ten shelves with no room to spare, the routine is still far shorter tha
   expect route.until_basket_is_empty(105).moves.size > 60
   expect routine(route, 105).moves.size <= 12
 }
+
+test "one book finds a place when twenty shelves each have a sliver of room" {
+  set_time_limit(120s)
+  route = planned(jumbled(0, 20, 3, 100, 3000)).route
+  found = routine(route, 20)
+  expect found.start.in_basket().size == 1
+  expect found.moves.size <= 12
+}
