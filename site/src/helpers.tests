@@ -52,14 +52,25 @@ pub fn small_bookcase(books: [SmallBook], spare: [u8; 3], basket: Width, limit: 
   bookcase_of(basket, rows.map(row => (Width(row.0), row.1[..])))
 }
 
-// A library of real size, whose books are 1 to 5 cm thick and would fit in order with `spare` mm
-// left on each shelf. Then `swaps` times, two books change places if they can.
-pub fn jumbled(seed: Int, shelves: Size, spare: Int, basket: Width, swaps: Int) -> Bookcase {
+// Books of 1 to 5 cm, as guessed to the half centimeter or as measured with a ruler.
+pub const guessed: [Thickness] = [10, 15, 20, 20, 25, 25, 30, 35, 40, 50]
+pub const measured: [Thickness] = [11, 13, 15, 17, 20, 22, 25, 27, 31, 36, 42, 48]
+
+// A library of real size, whose books would fit in order with `spare` mm left on each shelf. Then
+// `swaps` times, two books change places if they can.
+pub fn jumbled(
+  seed: Int,
+  shelves: Size,
+  spare: Int,
+  basket: Width,
+  swaps: Int,
+  thicknesses: [Thickness] = guessed,
+) -> Bookcase {
   var rng = random.new(u64(seed)), rows = List<Shelf>(), id = 0
   for _ in 0..shelves {
     var books = List<Book>()
     for _ in 0..20 {
-      thickness = Thickness([10, 15, 20, 20, 25, 25, 30, 35, 40, 50][rng.below(10)])
+      thickness = thicknesses[rng.below(thicknesses.size)]
       books.push(Book { id, author: "", title: "{id}", language: 0, thickness })
       id += 1
     }

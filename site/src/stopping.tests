@@ -1,4 +1,4 @@
-import ./helpers { bookcase_of, jumbled, move, picture, planned }
+import ./helpers { bookcase_of, guessed, jumbled, measured, move, picture, planned }
 
 // The bookcase after each move of the routine.
 fn story(route: Route, done: Size) -> List<Text> {
@@ -65,4 +65,18 @@ test "one book finds a place when twenty shelves each have a sliver of room" {
   found = routine(route, 20)
   expect found.start.in_basket().size == 1
   expect found.moves.size <= 12
+}
+
+// The room for the basket's books may have to be collected from every shelf that has any. So a
+// routine grows with those shelves, but never with how much of the plan is left.
+test "whenever she stops, it takes a move a book, and four for each shelf that has room" {
+  set_time_limit(120s)
+  (seed, spare) = (each(0..2), each(0, 1, 3))
+  thicknesses = if each(true, false) { guessed } else { measured }
+  route = planned(jumbled(seed, each(8, 20), spare, 100, 3000, thicknesses: thicknesses)).route
+  for done in 0..route.moves.size by 31 {
+    found = routine(route, done)
+    with_room = found.start.shelves().count(shelf => shelf.room() > 0)
+    expect found.moves.size <= found.start.in_basket().size + 4 * with_room
+  }
 }
