@@ -80,8 +80,10 @@ If the planner's own moves failed it, planning would panic, and none of them wou
   shelves is a hard problem, so with a very tight basket the search may give up where a way exists,
   or touch more books than it had to. Small libraries are compared with a search of every possible
   sequence of moves. The basket that the page then suggests is tested to be enough.
-- The routine for stopping is short. It's usually a move or two for each book in the basket. The
-  longest that was seen was 12 moves, for 200 books on shelves with no room to spare.
+- The routine for stopping is short. It's usually a move or two for each book in the basket. On
+  packed shelves it has to collect slivers of room, at up to four more moves for each shelf that has
+  one, and twenty such shelves have taken nearly 40 moves. If no shortcut is found, it follows the plan
+  until the basket is empty. That was only seen with 30 full shelves of five books each.
 - All that the page shows and does: its words, figures, picture, forms, pasted lists, dragging,
   saving, other tabs and Undo. In one test, a volunteer who knows only the page's words sorts her own
   shelves, through slips, reloads and early nights.
@@ -108,7 +110,7 @@ If the planner's own moves failed it, planning would panic, and none of them wou
 |-|-|
 | The rules | `bookcase`, `directions`, `route`, `filing`, `alphabet`, `evening` |
 | What only proofs use | `spelling` has the rules that `alphabet` is held to. `untouched` and `lemmas/` show that the books which stay are in order, and as many as can be |
-| The planner | `layout`, `editions`, `dividing` and `run` choose what stays. `planner`, `floor`, `search` and `placing` find the moves, and `stopping` the routine |
+| The planner | `layout`, `editions`, `dividing` and `run` choose what stays. `planner`, `floor`, `search` and `placing` find the moves, and `stopping` and `trading` the routine |
 | What's entered | `library`, `listing`, `entry`, `presets` |
 | The page | `desk` has the state. `preparing` and `guide` are the two screens, and `scene` is the picture |
 

@@ -1,10 +1,11 @@
 // The routine for emptying the basket when the volunteer stops early.
 import ./bookcase { Bookcase, Move, basket }
-import ./floor { Floor }
+import ./floor { Floor, Transfer }
 import ./layout { Berth, Layout }
 import ./placing { Placer }
 import ./route { Route }
 import ./search { Budget, search_gently }
+import ./trading
 
 const positions_to_try = 600_000
 
@@ -38,18 +39,24 @@ fn layout_ahead(route: Route, done: Size) -> Layout {
   Layout { berths }
 }
 
-// The first search finds the shortest routines. The second is hastier, which copes better when the
-// shelves are packed and their spare room is in crumbs.
+// The careful search finds the shortest routines, unless the shelves are packed and their spare
+// room is in crumbs. Then a hasty search may still do well, and trading hardly ever fails.
 fn shortcut(now: Bookcase, layout: Layout) -> List<Move>? {
   (start, width) = (Floor.of(now, layout), now.places[basket].width)
   var budget = Budget { positions: positions_to_try }
   careful = search_gently(start, edit budget, it => distance(it, width, largest_gap(it)))
-  transfers = careful
-    else try search_gently(start, edit budget, it => 4 * distance(it, width, merged_gap(it)))
+  transfers = careful else try shorter(
+    search_gently(start, edit budget, it => 4 * distance(it, width, merged_gap(it))),
+    trading.empty_basket(start),
+  )
 
   var placer = Placer(now, layout)
   for transfer in transfers { placer.carry(transfer) }
   placer.moves
+}
+
+fn shorter(one: List<Transfer>?, other: List<Transfer>?) -> List<Transfer>? {
+  [one, other].filter_map(found => found).min_by(transfers => transfers.size)
 }
 
 // A step for each book in the basket, and one for each 5 mm of them that the gap can't take.
