@@ -72,7 +72,7 @@ that panics or runs out of memory.
 **Checked as it runs.** The planner's moves aren't trusted. A small check replays them before the
 first is shown, and again whenever they're read from storage. It's proved to pass just those that can
 all be made, leave the basket empty and, unless she has stopped early, end with the books in order.
-If the planner's own moves failed it, planning would panic, and none of them would be shown.
+If the planner's own moves failed it, planning or Stop early would panic, and none would be shown.
 
 **Only tested:**
 

@@ -23,7 +23,7 @@ pub fn routine(route: Route, done: Size) -> Route {
 
   moves = shortcut(now, layout_ahead(route, done)) else return carrying_on
   if moves.size >= carrying_on.moves.size { return carrying_on }
-  Route.of(now, moves) else carrying_on
+  Route.of(now, moves) else panic("the shortcut's moves break a rule")
 }
 
 // Where the route would have put each book. Those that it has finished with should stay.
