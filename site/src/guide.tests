@@ -293,3 +293,11 @@ test "a press is dropped if another tab got in first, and this one hasn't heard 
   tap(tab, each("Done", "Back", "Stop early"))
   expect tab.is_visible("Move 2 of 3") and drawn(tab) == "B|AC|D"
 }
+
+// A test can't kill the browser. What's in `:unsent` is all that's sure to be left after that.
+test "each move is saved where it outlasts a browser that's killed" {
+  tab = start_swap()
+  tap(tab, "Done")
+  saved = tab.stored(:unsent, "evening") else ""
+  expect json.try_decode<Evening>(saved)?.walk()?.done == 1
+}
