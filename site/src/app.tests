@@ -24,7 +24,7 @@ test "every screen fits a small phone" {
 test "she's told if the saved library can't be read" {
   tab = open_tab("/")
   expect not tab.is_visible(css(".sheet .alert"))
-  tab.store(:local, "evening", "\{")
+  tab.store(each(:unsent, :local), "evening", "\{")
   expect tab.texts(css(".sheet .alert")) == ["The library that was saved here couldn't be read."]
 }
 

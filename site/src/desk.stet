@@ -13,13 +13,20 @@ var history = undo.History<Library>.new(max_steps: 100)
 // A dialog closes when this goes up, since what it was opened on may have gone.
 pub var outside_changes = 0
 
+// `:unsent` outlasts a browser that's killed, which would otherwise forget her last few moves.
+// Until something is saved there, the page goes by what its earlier versions left in `:local`.
+live earlier_store = storage.slot("evening", Evening { library: example.library() })
+
 live store =
-  storage.slot("evening", Evening { library: example.library() }, on.outside_change: forget_edits())
+  storage.slot("evening", @earlier_store.value, area: :unsent, on.outside_change: forget_edits())
 
 pub live library = @store.value.library
 pub live walk = @store.value.walk()
 pub live prospect = Prospect.of(@library)
-pub live is_unreadable = @store.is_unreadable
+
+pub live is_unreadable =
+  @store.is_unreadable or (@store.found is none and @earlier_store.is_unreadable)
+
 pub live can_undo = @history.can_undo()
 pub live can_redo = @history.can_redo()
 

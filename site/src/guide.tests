@@ -1,6 +1,6 @@
 import json
 import random
-import test_tabs { BrowserTab, css, open_tab, wait }
+import test_tabs { BrowserTab, css, open_blank_tab, open_tab, wait }
 import ./evening { Evening }
 import ./pages { drawn, drawn_in, open_small, tap }
 
@@ -113,8 +113,8 @@ test "her place is kept through a reload, and shared with another tab" {
 
 test "saved moves that would overfill the basket aren't followed" {
   tab = start_swap()
-  saved = tab.stored(:local, "evening") else panic("nothing was saved")
-  tab.store(:local, "evening", saved.replace(`"basket":20`, `"basket":19`))
+  saved = tab.stored(:unsent, "evening") else panic("nothing was saved")
+  tab.store(:unsent, "evening", saved.replace(`"basket":20`, `"basket":19`))
   expect tab.is_visible("The basket is too small")
 }
 
@@ -239,7 +239,7 @@ fn do_as_told(tab: BrowserTab, edit rows: Rows) {
 }
 
 fn saved_rows(tab: BrowserTab) -> Rows {
-  evening = json.decode<Evening>(tab.stored(:local, "evening") else "")
+  evening = json.decode<Evening>(tab.stored(:unsent, "evening") else "")
   evening.library.places().map(place => place.books.map(book => book.title))
 }
 
@@ -284,10 +284,10 @@ test "she can follow the words alone, through slips and early nights, until all 
 
 test "a press is dropped if another tab got in first, and this one hasn't heard yet" {
   tab = start_swap()
-  saved = tab.stored(:local, "evening") else panic("nothing was saved")
+  saved = tab.stored(:unsent, "evening") else panic("nothing was saved")
   var theirs = json.decode<Evening>(saved)
   theirs.advance()
-  tab.store(:local, "evening", json.encode(theirs), is_heard: false)
+  tab.store(:unsent, "evening", json.encode(theirs), is_heard: false)
   expect tab.is_visible("Move 1 of 3")
 
   tap(tab, each("Done", "Back", "Stop early"))
@@ -300,4 +300,17 @@ test "each move is saved where it outlasts a browser that's killed" {
   tap(tab, "Done")
   saved = tab.stored(:unsent, "evening") else ""
   expect json.try_decode<Evening>(saved)?.walk()?.done == 1
+}
+
+test "an evening that an earlier version of the page saved is carried on" {
+  first = start_swap()
+  tap(first, "Done")
+  tab = open_blank_tab(browser: "upgraded")
+  tab.store(:local, "evening", first.stored(:unsent, "evening"))
+  tab.visit("/")
+  expect tab.is_visible("Move 2 of 3") and drawn(tab) == "B|AC|D"
+
+  tap(tab, "Done")
+  tab.reload()
+  expect tab.is_visible("Move 3 of 3")
 }

@@ -13,7 +13,7 @@ pub fn open_with(basket: Width, shelves: Str) -> BrowserTab {
   library.shelves = listing.read(shelves, library) catch _ { panic("the listing has a mistake") }
 
   tab = test_tabs.open_tab("/")
-  tab.store(:local, "evening", json.encode(Evening { library }))
+  tab.store(:unsent, "evening", json.encode(Evening { library }))
   tab
 }
 
