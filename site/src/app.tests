@@ -59,3 +59,19 @@ test "a narrow shelf is drawn ending early, and only an overfilled one is marked
   expect tab.texts(css(".overfilled .name")) == ["Shelf 2"]
   expect tab.attribute(css(".overfilled .blocked"), "x") == "250"
 }
+
+test "a stray click outside a form doesn't throw away what she has typed" {
+  tab = open_small(5, "10: a1")
+  (part, button, field) = each(
+    ("Shelves", "Edit as a list", "List of books"),
+    ("Shelves", "Add books to shelf 1", "Title"),
+    ("Alphabets", "Add a language", "Alphabet"),
+  )
+
+  for label in [part, button] { tap(tab, label) }
+  tab.type(field, "typed")
+  tab.point_at(css("dialog[open]"), -20.0, 20.0)
+  tab.pointer_down()
+  tab.pointer_up()
+  expect tab.is_visible(field) and tab.value(field) == "typed"
+}

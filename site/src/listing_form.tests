@@ -24,3 +24,41 @@ test "a half-typed list is still there after a reload" {
   open_list(tab)
   expect tab.value("List of books") == typed
 }
+
+type Accident = escape | close_button | reload | closed_tab | edit_elsewhere
+
+// Returns the tab that she's left with.
+fn befall(tab: BrowserTab, accident: Accident) -> BrowserTab {
+  match accident {
+    :escape => tab.press_in("Close", "escape")
+    :close_button => tab.click("Close")
+    :reload => tab.reload()
+    :closed_tab => {
+      tab.close()
+      return open_tab("/")
+    }
+    :edit_elsewhere => {
+      other = open_tab("/")
+      for label in ["Shelves", "Add a shelf"] { tap(other, label) }
+    }
+  }
+
+  tab
+}
+
+test "however the dialog goes away, the list that she typed can still be used" {
+  set_time_limit(120s)
+  accident = each(Accident.all)
+  tab = befall(type_list(), accident)
+  expect not tab.is_visible("List of books") and drawn(tab) == "|A|"
+
+  // A list that was begun from other shelves than today's isn't put back unasked.
+  open_list(tab)
+  if accident is :edit_elsewhere {
+    expect tab.value("List of books") == "Shelf 10 cm\n | A | English | 1\n\nShelf 10 cm"
+    tap(tab, "Continue here")
+  }
+
+  tap(tab, "Use this list")
+  expect drawn(tab) == "|CB|"
+}
