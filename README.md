@@ -101,6 +101,9 @@ If the planner's own moves failed it, planning or Stop early would panic, and no
 - The basket is measured like a shelf, in centimeters of spines. The book in her hand needs no room.
   A book may also wait on another shelf.
 - The neighbors named are those there at that moment, even if one of them will move later.
+- A list that's being typed is kept as a draft, even through a closed tab, until it's used or
+  discarded. The short forms for one book or language ignore a click outside. They're dropped by
+  Escape, Close, a reload or another tab's edit.
 - Lengths are kept to the millimeter. A book may be up to 30 cm thick, and a shelf 10 m wide.
 - It suits a few hundred books. With 800, planning takes about a second after each edit.
 
@@ -115,6 +118,6 @@ If the planner's own moves failed it, planning or Stop early would panic, and no
 | The page | `desk` has the state. `preparing` and `guide` are the two screens, and `scene` is the picture |
 
 The page uses Stet's look, icons, tabs, dialogs, menus, toasts, combobox, shortcuts, sortable lists,
-dragging, code field and undo. It leaves extra/data_table, since a shelf's books are kept in an order
+dragging, code field, drafts and undo. It leaves extra/data_table, since a shelf's books are kept in an order
 that's set by dragging, which a table doesn't do. It leaves extra/zoomable, since dragging in the
 picture moves a book, and each move has a close-up of its own.

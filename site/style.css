@@ -132,6 +132,11 @@
 .strays ul { margin-block: 0.5rem; padding-inline-start: 1.2rem }
 
 dialog.listing { width: min(52rem, 100vw - 1.5rem); max-width: none; --code-min-height: 12rem; --code-max-height: 48dvh }
+/* A draft that's waiting is quoted under the field, and may have hundreds of lines. */
+.draft dl { max-height: 6rem; overflow-y: auto }
+.draft dd { margin: 0 }
+.draft button + button { margin-inline-start: 0.5rem }
+
 .pair { display: grid; grid-template-columns: 1fr 1fr; gap: 0.75rem }
 dialog [role=status]:empty { display: none }
 

@@ -1,3 +1,4 @@
+import site
 import widgets/shortcuts { Command }
 import widgets/toasts
 import ./desk
@@ -5,6 +6,9 @@ import ./evening { Walk }
 import ./guide { Guide }
 import ./preparing { Preparing }
 import ./scene { Scene }
+
+// There are no accounts, so without this a draft would go when its tab is closed.
+const config = site.Config { keep_visitors_drafts: true }
 
 const commands: List<Command<desk.Button>> = [
   Command { id: :done, label: "Done", keys: "right" },

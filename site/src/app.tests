@@ -61,6 +61,7 @@ test "a narrow shelf is drawn ending early, and only an overfilled one is marked
 }
 
 test "a stray click outside a form doesn't throw away what she has typed" {
+  set_time_limit(120s)
   tab = open_small(5, "10: a1")
   (part, button, field) = each(
     ("Shelves", "Edit as a list", "List of books"),

@@ -22,9 +22,9 @@ task close_when_stale {
 
 pub view BookDialog() {
   if @subject is some(chosen) {
-    <dialog.Dialog aria-labelledby="book-form-title" on.close={close()}>
+    <dialog.AlertDialog aria-labelledby="book-form-title" on.close={close()}>
       <BookForm about={chosen}/>
-    </dialog.Dialog>
+    </dialog.AlertDialog>
   }
 }
 

@@ -40,7 +40,7 @@ pub view LanguageDialog(language: Language, on.close) {
     on.close()
   }
 
-  <dialog.Dialog aria-labelledby="language-form-title" on.close={on.close()}>
+  <dialog.AlertDialog aria-labelledby="language-form-title" on.close={on.close()}>
     <form on.submit={submit()}>
       <h2 id="language-form-title">
         if @is_new { "Add a language" } else { "Change this language" }
@@ -72,7 +72,7 @@ pub view LanguageDialog(language: Language, on.close) {
         <button class="primary">"Save"</button>
       </footer>
     </form>
-  </dialog.Dialog>
+  </dialog.AlertDialog>
 }
 
 // The alphabet as it was understood, with a box for each place in the order.

@@ -62,3 +62,23 @@ test "however the dialog goes away, the list that she typed can still be used" {
   tap(tab, "Use this list")
   expect drawn(tab) == "|CB|"
 }
+
+test "a list that has been used or discarded doesn't come back" {
+  set_time_limit(120s)
+  tab = type_list()
+  is_used = each(true, false)
+  if not is_used {
+    for label in ["Close", "Edit as a list", "Discard"] { tap(tab, label) }
+  }
+
+  tap(tab, if is_used { "Use this list" } else { "Close" })
+  tab.reload()
+  open_list(tab)
+  expect not tab.is_visible("Discard") and not tab.is_visible("Continue here")
+  expect tab.value("List of books")
+    == if is_used {
+      "Shelf 8 cm\n | C | English | 1\n | B | English | 3"
+    } else {
+      "Shelf 10 cm\n | A | English | 1"
+    }
+}
