@@ -56,3 +56,10 @@ pub fn tap(tab: BrowserTab, label: Str) {
   tab.click(label)
   test_tabs.wait(1s)
 }
+
+// Another tab widens the basket to 9 cm, and this one doesn't hear of it, as if it were frozen.
+pub fn edit_unheard(tab: BrowserTab) {
+  var theirs = json.decode<Evening>(tab.stored(:unsent, "evening") else "")
+  theirs.library.basket = 90
+  tab.store(:unsent, "evening", json.encode(theirs), is_heard: false)
+}

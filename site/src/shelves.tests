@@ -1,5 +1,5 @@
 import test_tabs { BrowserTab, css, open_tab, role }
-import ./pages { drawn, open_small, tap }
+import ./pages { drawn, edit_unheard, open_small, tap }
 
 with test_tabs
 
@@ -175,4 +175,17 @@ test "Escape lets the keyboard out of the list, and doesn't throw it away" {
   tab.press("escape")
   tab.press("tab")
   expect tab.value("List of books") == "Shelf 8" and tab.is_focused("Close")
+}
+
+const not_saved = "That change wasn't saved, because another tab changed the library first."
+
+test "she isn't told that a book was removed when another tab got in first" {
+  tab = open_shelves("10: a1 b1")
+  edit_unheard(tab)
+  remove(tab, "A")
+  expect drawn(tab) == "|AB|"
+  expect not tab.is_visible("Removed A.") and tab.is_visible(not_saved)
+
+  remove(tab, "A")
+  expect drawn(tab) == "|B|" and tab.is_visible("Removed A.")
 }
