@@ -1,6 +1,6 @@
 // What she has typed in a dialog, and not yet saved, outlasts an accident.
 import test_tabs { BrowserTab, css, open_tab, role }
-import ./pages { drawn, open_small, tap }
+import ./pages { drawn, edit_unheard, open_small, tap }
 
 with test_tabs
 
@@ -25,7 +25,7 @@ test "a half-typed list is still there after a reload" {
   expect tab.value("List of books") == typed
 }
 
-type Accident = escape | close_button | reload | closed_tab | edit_elsewhere
+type Accident = escape | close_button | reload | closed_tab | edit_elsewhere | beaten_to_it
 
 // Returns the tab that she's left with.
 fn befall(tab: BrowserTab, accident: Accident) -> BrowserTab {
@@ -40,6 +40,10 @@ fn befall(tab: BrowserTab, accident: Accident) -> BrowserTab {
     :edit_elsewhere => {
       other = open_tab("/")
       for label in ["Shelves", "Add a shelf"] { tap(other, label) }
+    }
+    :beaten_to_it => {
+      edit_unheard(tab)
+      tap(tab, "Use this list")
     }
   }
 

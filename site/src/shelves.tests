@@ -189,3 +189,40 @@ test "she isn't told that a book was removed when another tab got in first" {
   remove(tab, "A")
   expect drawn(tab) == "|B|" and tab.is_visible("Removed A.")
 }
+
+type Edit = add_book | change_book | set_width | add_shelf | undo | add_language | use_list
+
+fn make(tab: BrowserTab, wanted: Edit) {
+  match wanted {
+    :add_book | :change_book => {
+      tab.click(if wanted is :add_book { "Add books to shelf 1" } else { "Change A" })
+      enter(tab, "Title", "Z")
+    }
+    :set_width => enter(tab, "Width of shelf 1", "12")
+    :add_shelf => tab.click("Add a shelf")
+    :undo => tab.click("Undo")
+    :add_language => {
+      for label in ["Alphabets", "Add a language"] { tab.click(label) }
+      tab.type("Name", "Polish")
+      tab.press_in("Save", "enter")
+    }
+    :use_list => {
+      tab.click("Edit as a list")
+      tab.type("List of books", "Shelf 8")
+      tab.click("Use this list")
+    }
+  }
+}
+
+test "every edit is either saved, or she's told that it wasn't" {
+  set_time_limit(120s)
+  tab = open_shelves("10: a1")
+  tab.click("Add a shelf")
+  is_beaten = each(true, false)
+  if is_beaten { edit_unheard(tab) }
+  before = tab.stored(:unsent, "evening")
+
+  make(tab, each(Edit.all))
+  expect (tab.stored(:unsent, "evening") == before) == is_beaten
+  expect tab.is_visible(not_saved) == is_beaten
+}
