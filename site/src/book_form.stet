@@ -65,7 +65,7 @@ view BookForm(about: Subject) {
       return close()
     }
 
-    desk.edit_library(library => library.add_book(shelf, book))
+    if not desk.edit_library(library => library.add_book(shelf, book)) { return }
     (@draft.author, @draft.title, @last_added) = ("", "", full_name(book))
     Window.focus("author")
   }
@@ -108,7 +108,9 @@ view BookForm(about: Subject) {
 }
 
 fn remove(book: Book) {
-  desk.edit_library(library => library.remove_book(book.id))
-  toasts.show("Removed {full_name(book)}.")
+  if desk.edit_library(library => library.remove_book(book.id)) {
+    toasts.show("Removed {full_name(book)}.")
+  }
+
   close()
 }

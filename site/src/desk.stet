@@ -1,6 +1,7 @@
 // The page's state, which is saved in the browser and is the same in every tab.
 import storage
 import extra/undo
+import widgets/toasts
 import ./evening { Evening }
 import ./example
 import ./library { Library }
@@ -36,14 +37,19 @@ fn forget_edits() {
 }
 
 // A change is dropped if another tab got in first, since it was meant for what this one showed.
-fn change(make_change: fn(edit Evening)) {
+fn change(make_change: fn(edit Evening)) -> ignorable Bool {
   seen = copy @store.value
   var next = copy seen
   make_change(edit next)
-  @store.change(saved => if saved == seen { saved = copy next })
+  @store.change(saved => {
+    if saved != seen { return false }
+    saved = copy next
+    true
+  })
 }
 
-pub fn edit_library(make_change: fn(edit Library)) {
+// Returns false if the edit was dropped, which she has then been told.
+pub fn edit_library(make_change: fn(edit Library)) -> ignorable Bool {
   var edited = copy @library
   @history.change(edit edited, it => make_change(edit it))
   keep(edited)
@@ -59,7 +65,14 @@ pub fn redo_edit() {
   if @history.redo(edit later) { keep(later) }
 }
 
-fn keep(edited: Library) { change(evening => evening.revise(edited)) }
+fn keep(edited: Library) -> ignorable Bool {
+  if change(evening => evening.revise(edited)) { return true }
+  toasts.show(
+    "That change wasn't saved, because another tab changed the library first.",
+    kind: :error,
+  )
+  false
+}
 
 pub type Button = start | done | back | stop
 

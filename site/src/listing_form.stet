@@ -18,7 +18,6 @@ pub view ListingDialog(on.close) {
     }
 
     desk.edit_library(library => library.shelves = shelves)
-    true
   }
 
   <dialog.AlertDialog class="listing" aria-labelledby="listing-title" on.close={on.close()}>
