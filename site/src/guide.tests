@@ -314,3 +314,17 @@ test "an evening that an earlier version of the page saved is carried on" {
   tab.reload()
   expect tab.is_visible("Move 3 of 3")
 }
+
+const moves_lost = "The saved moves can't be followed, so the shelves are shown as they were before you started. If you moved any books, empty the basket and correct the order under Shelves."
+
+test "she's warned if her moves are forgotten while a book is in the basket" {
+  tab = start_swap()
+  tap(tab, "Done")
+  saved = tab.stored(:unsent, "evening") else panic("nothing was saved")
+  tab.store(:unsent, "evening", saved.replace(`"done":1`, `"done":9`))
+  expect drawn(tab) == "|AC|BD"
+  expect tab.texts(css(".sheet .alert")) == [moves_lost]
+
+  for label in ["Shelves", "Add a shelf", "Tonight"] { tap(tab, label) }
+  expect not tab.is_visible(css(".sheet .alert"))
+}
