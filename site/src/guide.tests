@@ -1,7 +1,8 @@
 import json
 import random
 import test_tabs { BrowserTab, css, open_blank_tab, open_tab, wait }
-import ./evening { Evening }
+import ./evening { Evening, Leg }
+import ./helpers { move }
 import ./pages { drawn, drawn_in, open_small, tap }
 
 with test_tabs
@@ -327,4 +328,31 @@ test "she's warned if her moves are forgotten while a book is in the basket" {
 
   for label in ["Shelves", "Add a shelf", "Tonight"] { tap(tab, label) }
   expect not tab.is_visible(css(".sheet .alert"))
+}
+
+type Damage = nothing | count | move | order | basket | routine | no_plan
+
+fn damage(edit evening: Evening, kind: Damage) {
+  astray = Leg { moves: [move((7, 0), (1, 0))] }
+  match kind {
+    :nothing => {}
+    :count => evening.tidying = evening.tidying.map(leg => Leg { ..leg, done: 4 })
+    :move => evening.tidying = astray
+    :order => for edit language in evening.library.languages { language.alphabet = "d c b a" }
+    :basket => evening.library.basket = 19
+    :routine => evening.emptying = astray
+    :no_plan => (evening.tidying, evening.emptying) = (none, evening.tidying)
+  }
+}
+
+test "an evening that was begun is either carried on, or she's told that it can't be" {
+  set_time_limit(120s)
+  tab = start_swap()
+  tap(tab, "Done")
+  var evening = json.decode<Evening>(tab.stored(:unsent, "evening") else "")
+  kind = each(Damage.all)
+  damage(edit evening, kind)
+  tab.store(:unsent, "evening", json.encode(evening))
+  expect tab.is_visible("Move 2 of 3") == (kind is :nothing)
+  expect tab.is_visible(moves_lost) == (kind is not :nothing)
 }
