@@ -72,6 +72,7 @@ that panics or runs out of memory.
 **Checked as it runs.** The planner's moves aren't trusted. A small check replays them before the
 first is shown, and again whenever they're read from storage. It's proved to pass just those that can
 all be made, leave the basket empty and, unless she has stopped early, end with the books in order.
+If saved moves fail it, she's told, and shown the shelves as they were before she started.
 If the planner's own moves failed it, planning or Stop early would panic, and none would be shown.
 
 **Only tested:**

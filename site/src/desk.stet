@@ -23,6 +23,7 @@ live store =
 
 pub live library = @store.value.library
 pub live walk = @store.value.walk()
+pub live has_lost_track = @store.value.has_lost_track()
 pub live prospect = Prospect.of(@library)
 
 pub live is_unreadable =

@@ -82,6 +82,13 @@ pub fn Evening.walk(self) -> Walk? {
   Walk { route, done: routine.done, is_stopping: true }
 }
 
+// There are saved moves, but they fail the check. So the books may not be where the library says.
+pub fn Evening.has_lost_track(self) -> Bool {
+  claim result == (self != Evening { library: @library } and not is_sound(self))
+
+  (@tidying is not none or @emptying is not none) and @walk() is none
+}
+
 // The library is never replaced under a guide that's in use, when there may be books in the basket.
 pub fn Evening.revise(edit self, library: Library) {
   claim self == if (old self).walk() is none { Evening { library } } else { old self }

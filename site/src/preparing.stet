@@ -63,6 +63,12 @@ pub view Preparing() {
               "The library that was saved here couldn't be read."
             </p>
           }
+          if desk.has_lost_track {
+            <p class="alert danger" role="alert">
+              "The saved moves can't be followed, so the shelves are shown as they were before you started. "
+              "If you moved any books, empty the basket and correct the order under Shelves."
+            </p>
+          }
           if desk.library == example.library() { <ExampleNotice on.leave={enter_own_books()}/> }
           <Tonight/>
         }
