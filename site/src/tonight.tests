@@ -1,5 +1,5 @@
 import test_tabs { css, open_tab }
-import ./pages { open_small }
+import ./pages { drawn, open_small, tap }
 
 with test_tabs
 
@@ -46,4 +46,14 @@ test "when there's nothing to start, it says why" {
 test "the basket's figure is the most that it holds at one time" {
   tab = open_small(9, "4: a2 c2 4: b2 d2 6: e3 g3 6: f3 h3")
   expect tab.texts(css(".figures dd")) == ["4", "6", "3 cm"]
+}
+
+test "two saved books with one id aren't blamed on the measurements, and can be mended" {
+  tab = open_small(2, "4: a2 c2 4: b2 d2")
+  saved = tab.stored(:unsent, "evening") else panic("nothing was saved")
+  tab.store(:unsent, "evening", saved.replace(`"id":2,"author"`, `"id":1,"author"`))
+  expect tab.texts(css(".verdict h2")) == ["The saved library is damaged"]
+
+  for label in ["Shelves", "Edit as a list", "Use this list", "Tonight"] { tap(tab, label) }
+  expect tab.is_visible("2 of 4 books can stay put") and drawn(tab) == "|AC|BD"
 }
