@@ -33,6 +33,9 @@ pub fn Prospect.of(library: Library) -> Prospect {
   spec entered = Bookcase.of(library.shelves, library.basket)
   spec filing = Filing.of(library.languages)
   claim (result is :no_books) == library.shelves.all(shelf => shelf.books.is_empty())
+
+  // She's sent to measure again just when a shelf is overfilled.
+  claim (result is :overfilled(_)) == library.shelves.any(shelf => shelf.room() < 0)
   claim if result is :overfilled(numbers) {
     entered is none and every number: Size {
       numbers.has(number)
