@@ -53,7 +53,8 @@ that panics or runs out of memory.
   unless the page warns that the basket is tight. Then none does better by more than the number in
   the warning. That the warning is only given when it's needed, with the right number, is only tested.
 - She's only told that the books wouldn't fit if no sequence of moves could sort them, and that
-  everything is in order if it is. The shelves that are called overfilled are just those that are.
+  everything is in order if it is. The measurements are blamed just when a shelf is overfilled, and
+  the shelves that are named are just those.
 
 *The evening*
 

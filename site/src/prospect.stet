@@ -1,5 +1,5 @@
 // What can be done tonight with the library as it was entered.
-import ./bookcase { Bookcase, as_read, basket, holds }
+import ./bookcase { Bookcase, as_read, basket, have_own_ids, holds }
 import ./books { Book, Width }
 import ./filing { Filing, in_order }
 import ./library { Library }
@@ -9,6 +9,7 @@ import ./route { Plan, Route, is_touched, left_alone, one_step, reached }
 pub type Prospect =
   | no_books
   | overfilled(shelves: List<Size>)
+  | repeated_ids
   | too_little_shelf
   | jammed(enough: Width?)
   | in_order
@@ -43,6 +44,7 @@ pub fn Prospect.of(library: Library) -> Prospect {
     }
   }
 
+  claim if result is :repeated_ids { not have_own_ids(library.books()) }
   claim if result is :too_little_shelf {
     entered is some(start) and every rival: Plan { not sorts(rival, start, filing) }
   }
@@ -53,7 +55,8 @@ pub fn Prospect.of(library: Library) -> Prospect {
   }
 
   if library.books().is_empty() { return :no_books }
-  bookcase = library.bookcase() else return :overfilled(overfilled_shelves(library))
+  if library.shelves.any(shelf => shelf.room() < 0) { return :overfilled(overfilled_shelves(library)) }
+  bookcase = library.bookcase() else return :repeated_ids
   match planner.plan(bookcase, library.filing()) {
     :too_little_shelf => :too_little_shelf
     :jammed(enough) => :jammed(enough)

@@ -21,6 +21,10 @@ pub view Tonight() {
       }
       "Correct its width, or some of the thicknesses, under Shelves."
     </Verdict>
+    // Reading a list gives each book an id of its own.
+    :repeated_ids => <Verdict title="The saved library is damaged">
+      "Two of its books have been mixed up. To mend that, go to Shelves, and press “Edit as a list” and then “Use this list”."
+    </Verdict>
     :too_little_shelf => <Verdict title="In order, the books wouldn't fit">
       "A book can't be split between two shelves, so sorting them wastes some room. "
       "Add a shelf, or take a book or two out of the library."
