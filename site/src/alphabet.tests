@@ -128,3 +128,9 @@ test "names file word by word" (shared: List<Word>, a: List<Word>, b: List<Word>
   expect (one < other) == (first.map(places) < second.map(places))
   expect (one == other) == (first.map(places) == second.map(places))
 }
+
+const vietnamese = "a ă â b c d đ e ê g h i k l m n o ô ơ p q r s t u ư v x y"
+
+test "a letter with a tone mark files under the accented letter that the alphabet has" {
+  expect is_ascending(vietnamese, ["Trang", "Trắng", "Trần", "Trinh", "Trúc", "Trường"])
+}
