@@ -134,3 +134,17 @@ const vietnamese = "a ă â b c d đ e ê g h i k l m n o ô ơ p q r s t u ư v
 test "a letter with a tone mark files under the accented letter that the alphabet has" {
   expect is_ascending(vietnamese, ["Trang", "Trắng", "Trần", "Trinh", "Trúc", "Trường"])
 }
+
+test "an accent that the alphabet lacks never changes where a letter files" {
+  entered = each([vietnamese] + Preset.all.map(preset => preset.letters))
+  alphabet = Alphabet.read(entered)
+  listed = unicode.nfd(entered)
+
+  // An accent on the h of "ch" would make it two other letters.
+  for letter in alphabet.letters.filter(letter => letter.spelling.char_count() == 1) {
+    for accent in ["\u{300}", "\u{301}", "\u{303}", "\u{304}", "\u{309}", "\u{323}"] {
+      if listed.contains(accent) { continue }
+      expect alphabet.spell("{letter.spelling}{accent}") == alphabet.spell(letter.spelling)
+    }
+  }
+}
