@@ -41,7 +41,7 @@ that panics or runs out of memory.
 - A name is spelled by the rules under "What was decided", always taking the longest letter that
   fits. Two words in an alphabet's own letters file by the ranks of those letters.
 - These proofs stop at the handling of Unicode, which is only tested: ignoring case, splitting the
-  entered alphabet at its spaces or into characters, finding an accented letter's plain one, and
+  entered alphabet at its spaces or into characters, finding an accented letter's nearest one, and
   which marks end a word.
 
 *The books that stay put*
@@ -96,8 +96,8 @@ If the planner's own moves failed it, planning or Stop early would panic, and no
   with no author files under its title, and of two editions the thinner comes first.
 - Names file word by word, as they're typed, so enter "Surname, first name". Case and punctuation
   don't count, numbers go by size and before letters, and "The" isn't skipped.
-- An accented letter that the alphabet lacks files as its plain letter. Any other letter that it
-  lacks files last, and the page points it out.
+- An accented letter that the alphabet lacks files as the nearest one that it has: `é` as `e`, and
+  `ấ` as `â`, or else as `a`. Any other letter that it lacks files last, and the page points it out.
 - A book is untouched if it's never picked up. It may be slid along its shelf. So the run that stays
   is the longest one that's in order and also lets the sorted books fit the shelves.
 - The basket is measured like a shelf, in centimeters of spines. The book in her hand needs no room.

@@ -165,7 +165,7 @@ fn Alphabet.read_symbol(self, text: Str, edit symbols: List<Symbol>) -> Size {
 
   char = text.chars.first() else panic("the text is empty")
   if unicode.is_letter(char) {
-    symbols.extend(@without_accent(char) else [Symbol { tier: stray_tier, text: "{char}" }])
+    symbols.extend(@without_accent(char, text) else [Symbol { tier: stray_tier, text: "{char}" }])
   } else if separates_words(char) and symbols.last() is some(last) and last.tier != gap_tier {
     symbols.push(Symbol { tier: gap_tier })
   }
@@ -178,8 +178,8 @@ fn separates_words(char: Char) -> Bool {
 }
 
 // An "é" that the alphabet doesn't list files as "e", and a "ß" as "ss".
-fn Alphabet.without_accent(self, char: Char) -> List<Symbol>? {
-  spec parts = plain_letters(char)
+fn Alphabet.without_accent(self, char: Char, text: Str) -> List<Symbol>? {
+  spec parts = @stand_ins(char, text)
   claim (result is not none) == every part in parts { @first_letter(part) is not none }
   claim if result is some(found) {
     found.size == parts.size and every at, part in parts {
@@ -189,12 +189,31 @@ fn Alphabet.without_accent(self, char: Char) -> List<Symbol>? {
   }
 
   var symbols = List<Symbol>()
-  for part in plain_letters(char) {
+  for part in @stand_ins(char, text) {
     letter = try @first_letter(part)
     symbols.push(Symbol { tier: letter_tier, rank: letter.rank })
   }
 
   symbols
+}
+
+// A letter keeps as many of its accents as the alphabet allows, so "ấ" files as "â" if that's
+// listed. The text begins with the letter, and may have more of its accents after it.
+fn Alphabet.stand_ins(self, char: Char, text: Str) -> List<Text> {
+  (plain, accents) = (plain_letters(char), accents_in(unicode.first_graphemes(text, 1)))
+  if accents.size < 2 { return plain }
+  simpler = @letters.filter(letter => {
+    letter.spelling.chars.list() is [only]
+      and plain_letters(only) == plain
+      and accents_in(letter.spelling).all(accent => accents.has(accent))
+  })
+
+  nearest = simpler.max_by(letter => accents_in(letter.spelling).size) else return plain
+  [nearest.spelling]
+}
+
+fn accents_in(text: Str) -> List<Char> {
+  unicode.nfd(text).chars.filter(part => not unicode.is_letter(part))
 }
 
 fn plain_letters(char: Char) -> List<Text> {

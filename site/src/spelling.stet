@@ -37,7 +37,7 @@ spec fn beginning(alphabet: Alphabet, text: Str, in_word: Bool) -> ([Symbol], In
   char = text.chars.first() else never
   size = "{char}".size
   if unicode.is_letter(char) {
-    if alphabet.without_accent(char) is some(plain) { return (plain, size) }
+    if alphabet.without_accent(char, text) is some(plain) { return (plain, size) }
     return ([Symbol { tier: stray_tier, text: "{char}" }], size)
   }
 
