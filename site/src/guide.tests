@@ -356,3 +356,19 @@ test "an evening that was begun is either carried on, or she's told that it can'
   expect tab.is_visible("Move 2 of 3") == (kind is :nothing)
   expect tab.is_visible(moves_lost) == (kind is not :nothing)
 }
+
+test "the directions stay in sight above the buttons, however long the routine is" {
+  set_time_limit(120s)
+  tab = start_swap()
+  tap(tab, "Done")
+  var evening = json.decode<Evening>(tab.stored(:unsent, "evening") else "")
+  shuffles = List.filled(each(1, 12, 40), move((1, 0), (1, 1)))
+  evening.emptying = Leg { moves: shuffles + [move((0, 0), (2, 1))] }
+  tab.store(:unsent, "evening", json.encode(evening))
+
+  for (width, height) in [(1366, 650), (390, 700)] {
+    tab.resize(width, height)
+    words = tab.bounding_box(css(".put .position"))
+    expect words.y + words.height <= tab.bounding_box("Done").y
+  }
+}
