@@ -6,7 +6,7 @@
 .controls { position: sticky; bottom: 0.5rem; display: grid; grid-template-columns: auto 1fr; gap: 0.5rem }
 
 .routine { padding: 0.6rem 0.9rem; border-radius: var(--radius); background: var(--muted) }
-.routine ol { margin: 0.2rem 0 0; padding-inline-start: 1.4rem; overflow-wrap: anywhere }
+ol.routine { margin: 0; padding-inline-start: 2.5rem; overflow-wrap: anywhere }
 .routine li { margin: 0 }
 .routine span { white-space: nowrap }
 .made { color: var(--muted-foreground); text-decoration: line-through }

@@ -27,8 +27,11 @@ pub view Guide(walk: Walk) {
   <div class="step" aria-live="polite">
     match @next {
       some(directions) => {
-        if walk.is_stopping { <Routine walk={walk}/> }
+        if walk.is_stopping {
+          <strong class="routine">"Before you go, empty the basket"</strong>
+        }
         <Step directions={directions} walk={walk}/>
+        if walk.is_stopping { <Routine walk={walk}/> }
       }
       none => if walk.is_stopping { <EarlyEnding/> } else { <Ending walk={walk}/> }
     }
@@ -47,20 +50,17 @@ pub view Guide(walk: Walk) {
 
 // The whole routine at a glance. It names no neighbors, since those may not be there yet.
 view Routine(walk: Walk) {
-  <div class="routine">
-    <strong>"Before you go, empty the basket"</strong>
-    <ol>
-      for at, book in walk.route.carried() key at {
-        place = walk.route.moves[at].to.place
-        <li class.made={at < walk.done}>
-          "{wording.full_name(book)} "
-          <span>
-            if place == basket { "→ basket" } else { "→ shelf {place}" }
-          </span>
-        </li>
-      }
-    </ol>
-  </div>
+  <ol class="routine" aria-label="The whole routine">
+    for at, book in walk.route.carried() key at {
+      place = walk.route.moves[at].to.place
+      <li class.made={at < walk.done}>
+        "{wording.full_name(book)} "
+        <span>
+          if place == basket { "→ basket" } else { "→ shelf {place}" }
+        </span>
+      </li>
+    }
+  </ol>
 }
 
 view Step(directions: Directions, walk: Walk) {
