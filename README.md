@@ -65,8 +65,8 @@ that panics or runs out of memory.
 - After the last move, Close up keeps the shelves exactly as that move left them, and loses no book.
   Before then it does nothing. Nor does Start or an edit, while she's following the guide.
 - Adding, changing, removing or dragging a book leaves the other books as they were, and dragging
-  neither loses nor doubles it. That goes by ids. An added book gets a new one, but that a pasted
-  list's books get their own is only tested.
+  neither loses nor doubles it. That goes by ids. An added book gets a new one, and a pasted
+  list's books each get their own.
 - These proofs are about the functions that change the record. That each button calls the right
   one, and that the browser saves the result, is only tested.
 

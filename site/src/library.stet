@@ -73,7 +73,7 @@ pub fn Library.remove_book(edit self, id: Int) {
 pub fn Library.move_book(edit self, id: Int, shelf: Size, index: Size) {
   // Dragging a book neither loses nor doubles it, and leaves the others as they were.
   claim if (old self).books().first_where(other => other.id == id) is some(moved) {
-    changes_only_books(old self, self) and every at, row in old @shelves {
+    shelf < @shelves.size and changes_only_books(old self, self) and every at, row in old @shelves {
       rest = row.books.filter(other => other.id != id)
       if at == shelf {
         index <= rest.size and @shelves[at].books == rest[..index] + [moved] + rest[index..]

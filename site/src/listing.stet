@@ -3,6 +3,7 @@
 //     Shelf 36 cm
 //     Вазов, Иван | Под игото | Bulgarian | 3.5
 import unicode
+import ./bookcase { have_own_ids }
 import ./books { Book, Shelf }
 import ./entry { centimeters, read_thickness, read_width, thickness_rule, tidy }
 import ./library { Library }
@@ -25,8 +26,13 @@ pub fn write(library: Library) -> Text {
 
 // Languages are looked up in the library by their names.
 pub fn read(text: Str, library: Library) -> List<Shelf> fails Mistake {
+  claim if succeeds { have_own_ids(result.flat_map(shelf => shelf.books)) }
+
   var shelves = List<Shelf>(), id = 0
   for index, typed in text.lines() {
+    invariant id == shelves.flat_map(shelf => shelf.books).size
+    invariant every at, book in shelves.flat_map(shelf => shelf.books) { book.id == at + 1 }
+
     line = index + 1
     if typed.is_blank() { continue }
     cells = typed.replace("\t", "|").split('|').map(cell => tidy(cell))

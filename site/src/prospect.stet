@@ -55,7 +55,10 @@ pub fn Prospect.of(library: Library) -> Prospect {
   }
 
   if library.books().is_empty() { return :no_books }
-  if library.shelves.any(shelf => shelf.room() < 0) { return :overfilled(overfilled_shelves(library)) }
+  if library.shelves.any(shelf => shelf.room() < 0) {
+    return :overfilled(overfilled_shelves(library))
+  }
+
   bookcase = library.bookcase() else return :repeated_ids
   match planner.plan(bookcase, library.filing()) {
     :too_little_shelf => :too_little_shelf
