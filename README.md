@@ -78,10 +78,11 @@ If the planner's own moves failed it, planning or Stop early would panic, and no
 
 **Only tested:**
 
-- A plan is found. No proof stops the planner from saying that the basket is too small. Packing
-  shelves is a hard problem, so with a very tight basket the search may give up where a way exists,
-  or touch more books than it had to. Small libraries are compared with a search of every possible
-  sequence of moves. The basket that the page then suggests is tested to be enough.
+- A plan is found. No proof stops the planner from saying that the basket may be too small. Packing
+  shelves is a hard problem, so the search may give up where a way exists, or touch more books than
+  it had to. That has only been seen with a basket that holds little more than the thickest book, or
+  less. Small libraries are compared with a search of every possible sequence of moves. The basket
+  that the page then suggests is tested to be enough.
 - The routine for stopping is short. It's usually a move or two for each book in the basket. On
   packed shelves it has to collect slivers of room, at up to four more moves for each shelf that has
   one, and twenty such shelves have taken nearly 40 moves. If no shortcut is found, it follows the plan

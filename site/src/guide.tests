@@ -116,7 +116,7 @@ test "saved moves that would overfill the basket aren't followed" {
   tab = start_swap()
   saved = tab.stored(:unsent, "evening") else panic("nothing was saved")
   tab.store(:unsent, "evening", saved.replace(`"basket":20`, `"basket":19`))
-  expect tab.is_visible("The basket is too small")
+  expect tab.is_visible("The basket may be too small")
 }
 
 test "stopping early empties the basket, and next time starts from there" {

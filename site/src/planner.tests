@@ -1,6 +1,8 @@
 import random
 import ./books { Book, max_width }
-import ./helpers { SmallBook, a_to_z, bookcase_of, jumbled, picture, planned, small_bookcase }
+import ./helpers {
+  SmallBook, a_to_z, bookcase_of, jumbled, measured, picture, planned, small_bookcase,
+}
 
 // The bookcase after each move.
 fn story(basket_width: Width, shelves: [(Width, Str)]) -> List<Text> {
@@ -44,6 +46,13 @@ test "real libraries need no extra books moved, and few moves twice" (seed: u8) 
     plan(jumbled(seed, 4, spare, 100, 5 + Int(seed)), a_to_z()) else panic("no plan")
   expect extra == 0
   expect found.route.moves.size <= found.route.touched().size * 3 / 2 + 2
+}
+
+test "books of odd thicknesses are sorted with a basket that holds the thickest twice over" (
+  seed: u8,
+) {
+  bookcase = jumbled(seed, 5, [0, 1, 3, 10][seed % 4], 100, 1000, thicknesses: measured)
+  expect plan(bookcase, a_to_z()) is :ready(_, 0)
 }
 
 test "400 books on full shelves are sorted with a basket that just holds the thickest" {

@@ -29,7 +29,7 @@ pub view Tonight() {
       "A book can't be split between two shelves, so sorting them wastes some room. "
       "Add a shelf, or take a book or two out of the library."
     </Verdict>
-    :jammed(enough) => <Verdict title="The basket is too small">
+    :jammed(enough) => <Verdict title="The basket may be too small">
       "No way was found to get the books past each other. "
       match enough {
         some(width) => "A basket that holds {centimeters(width)} cm of books would be enough."
