@@ -1,11 +1,26 @@
 # Beach Library Reshelving Guide
 
 A web page that leads a volunteer through putting a jumbled outdoor library back in order, one move
-at a time, touching as few books as it can. It has no server, and keeps everything in the browser.
-It's written in Stet, whose pages are experimental. It has only been tried in Chromium.
+at a time, touching as few books as it can. It has no server, and keeps everything in the browser,
+where it outlasts a crash. It's written in Stet, whose pages are experimental. It has only been
+tried in Chromium.
 
     stet run --watch    # serves it at http://127.0.0.1:8080
     stet release        # writes the site to site/dist
+
+## Open questions for the owner
+
+1. **Should thickness decide the order of two copies of one title?** Today the thinner comes first,
+   and all that's proved about order, staying put and fitting goes by that. But thicknesses are
+   rough. Two copies entered as 2.5 and 2 cm get a move that the alphabet doesn't need. And shelves
+   that are already alphabetical can be told that they wouldn't fit: 5 cm with A (2) and B (3), then
+   3 cm with B (2) and C (1). Entering copies with one thickness avoids both. The alternative is to
+   let such copies stand in any order. Finding the best one is a packing problem, so "as many as
+   possible stay put" and "wouldn't fit" would no longer be proved for libraries that have them.
+2. **Should an alphabet that's pasted as `Аа Бб Вв` be understood?** Today each pair is one letter
+   of two characters, like the Danish `aa`. The page then points out that the books' letters aren't
+   in the alphabet, but lets her start, and files them in Unicode's order. The alternative is to read
+   a capital with its own small letter as one letter, when every letter is written that way.
 
 ## Using it
 
@@ -49,12 +64,15 @@ that panics or runs out of memory.
 - The books that are counted as staying put are just those that no move picks up. They stay on
   their shelves throughout, and are already in order. Every other book is listed once, with the
   shelves where it starts and ends. The figure for the basket is the most that it ever holds.
-- No other sequence of moves sorts the shelves and leaves more books untouched, with any basket,
-  unless the page warns that the basket is tight. Then none does better by more than the number in
-  the warning. That the warning is only given when it's needed, with the right number, is only tested.
-- She's only told that the books wouldn't fit if no sequence of moves could sort them, and that
-  everything is in order if it is. The measurements are blamed just when a shelf is overfilled, and
-  the shelves that are named are just those.
+- No other sequence of moves sorts the shelves, with thinner copies first, and leaves more books
+  untouched, with any basket, unless the page warns that the basket is tight. Then none does better
+  by more than the number in the warning. That the warning is only given when it's needed, with the
+  right number, is only tested.
+- These figures are about the whole plan. A routine for stopping may pick up a book that would have
+  stayed put.
+- She's only told that the books wouldn't fit if no sequence of moves could sort them that way,
+  and that everything is in order if it is. The measurements are blamed just when a shelf is
+  overfilled, and the shelves that are named are just those.
 
 *The evening*
 
@@ -85,11 +103,12 @@ If the planner's own moves failed it, planning or Stop early would panic, and no
   that the page then suggests is tested to be enough.
 - The routine for stopping is short. It's usually a move or two for each book in the basket. On
   packed shelves it has to collect slivers of room, at up to four more moves for each shelf that has
-  one, and twenty such shelves have taken nearly 40 moves. If no shortcut is found, it follows the plan
-  until the basket is empty. That was only seen with 30 full shelves of five books each.
+  one, and twenty such shelves have taken nearly 40 moves. If no shortcut is found, it follows the
+  plan until the basket is empty. That was only seen with 30 full shelves of five books each.
 - All that the page shows and does: its words, figures, picture, forms, pasted lists, dragging,
   saving, other tabs and Undo. In one test, a volunteer who knows only the page's words sorts her own
-  shelves, through slips, reloads and early nights.
+  shelves, through slips, reloads and early nights. Outlasting a crash was tried by hand, by killing
+  Chromium. The tests only check where the evening is saved.
 
 ## What was decided where the brief is silent
 
