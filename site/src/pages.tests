@@ -2,6 +2,7 @@
 import json
 import test_tabs { BrowserTab, css }
 import ./books { Width }
+import ./entry { centimeters }
 import ./evening { Evening }
 import ./example
 import ./listing
@@ -26,6 +27,17 @@ pub fn open_small(basket_cm: Int, shelves: Str) -> BrowserTab {
   })
 
   open_with(Width(basket_cm * 10), lines.join("\n"))
+}
+
+// The shelves that are saved, written as `open_small` reads them.
+pub fn saved_shelves(tab: BrowserTab) -> Text {
+  var words = List<Text>()
+  for shelf in json.decode<Evening>(tab.stored(:unsent, "evening") else "").library.shelves {
+    words.push("{centimeters(shelf.width)}:")
+    for book in shelf.books { words.push("{book.title.lower_ascii()}{centimeters(book.thickness)}") }
+  }
+
+  words.join(" ")
 }
 
 // The names on the spines in one place of the picture, by how far from the left each is drawn.

@@ -1,5 +1,5 @@
-import test_tabs { css, open_tab }
-import ./pages { drawn, open_small, tap }
+import test_tabs { BrowserTab, css, open_tab }
+import ./pages { drawn, open_small, saved_shelves, tap }
 
 with test_tabs
 
@@ -56,4 +56,45 @@ test "two saved books with one id aren't blamed on the measurements, and can be 
 
   for label in ["Shelves", "Edit as a list", "Use this list", "Tonight"] { tap(tab, label) }
   expect tab.is_visible("2 of 4 books can stay put") and drawn(tab) == "|AC|BD"
+}
+
+fn verdict(tab: BrowserTab) -> List<Text> { tab.texts(css(".verdict h2")) }
+
+// Follows the guide to its end, and returns the shelves that are kept.
+fn reshelve(tab: BrowserTab) -> Text {
+  tap(tab, "Start reshelving")
+  while tab.is_visible("Done") { tap(tab, "Done") }
+  tap(tab, "Close up")
+  expect verdict(tab) == ["Everything is in order"]
+  saved_shelves(tab)
+}
+
+test "copies are in order whatever their thicknesses, and may run on to the next shelf" {
+  tab = open_small(30, each("10: e2.5 e2 u4", "5: a2 b3 3: b2 c1"))
+  expect verdict(tab) == ["Everything is in order"]
+}
+
+test "copies stay as they stand while another book moves past them" {
+  tab = open_small(30, "20: u4 e3 e2.5 e2 i3")
+  expect verdict(tab) == ["4 of 5 books can stay put"]
+  expect tab.texts(css(".figures dd")) == ["1", "1", "0 cm"]
+  expect reshelve(tab) == "20: e3 e2.5 e2 i3 u4"
+}
+
+test "the thicker copy stays first if only that fits" {
+  tab = open_small(30, "5: b3 a2 3: b2 c1")
+  expect verdict(tab) == ["3 of 4 books can stay put"]
+  expect tab.texts(css(".figures dd")) == ["1", "1", "0 cm"]
+  expect tab.texts(css(".errands small")) == ["along shelf 1"]
+  expect reshelve(tab) == "5: a2 b3 3: b2 c1"
+}
+
+test "the thinner copy goes first if only that fits" {
+  tab = open_small(30, "4: b3 c1 4: a2 b2")
+  expect verdict(tab) == ["0 of 4 books can stay put"]
+  expect reshelve(tab) == "4: a2 b2 4: b3 c1"
+}
+
+test "she's told when no order of the copies fits" {
+  expect verdict(open_small(30, "4: a1 c3 4: b2.5 b1.5")) == ["In order, the books wouldn't fit"]
 }
