@@ -53,17 +53,14 @@ spec fn heading(alphabet: Alphabet, book: Book) -> [Symbol] {
   alphabet.spell(if alphabet.spell(book.author).is_empty() { book.title } else { book.author })
 }
 
-// The order within one language, said without call numbers.
+// The order within one language, said without call numbers. Only the author and the title count,
+// so either of two copies may precede the other.
 spec fn may_precede(alphabet: Alphabet, one: Book, other: Book) -> Bool {
   if heading(alphabet, one) != heading(alphabet, other) {
     return heading(alphabet, one) < heading(alphabet, other)
   }
 
-  if alphabet.spell(one.title) != alphabet.spell(other.title) {
-    return alphabet.spell(one.title) < alphabet.spell(other.title)
-  }
-
-  one.thickness <= other.thickness
+  alphabet.spell(one.title) <= alphabet.spell(other.title)
 }
 
 // Call numbers put the languages in the order that she listed them, and each language's books in

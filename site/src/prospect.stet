@@ -49,7 +49,9 @@ pub fn Prospect.of(library: Library) -> Prospect {
     entered is some(start) and every rival: Plan { not sorts(rival, start, filing) }
   }
 
-  claim if result is :in_order { entered is some(start) and in_order(filing, as_read(start)) }
+  // Shelves that are in order, and aren't overfilled, get no other verdict.
+  claim (result is :in_order)
+    == (result is not :no_books and entered is some(start) and in_order(filing, as_read(start)))
   claim if result is :ready(found) {
     entered == found.plan.route.start and found.plan.filing == filing
   }
