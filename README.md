@@ -10,14 +10,7 @@ tried in Chromium.
 
 ## Open questions for the owner
 
-1. **Should thickness decide the order of two copies of one title?** Today the thinner comes first,
-   and all that's proved about order, staying put and fitting goes by that. But thicknesses are
-   rough. Two copies entered as 2.5 and 2 cm get a move that the alphabet doesn't need. And shelves
-   that are already alphabetical can be told that they wouldn't fit: 5 cm with A (2) and B (3), then
-   3 cm with B (2) and C (1). Entering copies with one thickness avoids both. The alternative is to
-   let such copies stand in any order. Finding the best one is a packing problem, so "as many as
-   possible stay put" and "wouldn't fit" would no longer be proved for libraries that have them.
-2. **Should an alphabet that's pasted as `Аа Бб Вв` be understood?** Today each pair is one letter
+1. **Should an alphabet that's pasted as `Аа Бб Вв` be understood?** Today each pair is one letter
    of two characters, like the Danish `aa`. The page then points out that the books' letters aren't
    in the alphabet, but lets her start, and files them in Unicode's order. The alternative is to read
    a capital with its own small letter as one letter, when every letter is written that way.
@@ -49,8 +42,10 @@ that panics or runs out of memory.
 
 *The order*
 
-- Books file by the listed order of the languages, and then by author, title and thickness, with
-  names spelled in the alphabet that was entered for the book's language.
+- Books file by the listed order of the languages, and then by author and title, with names spelled
+  in the alphabet that was entered for the book's language. Thickness is no part of the order.
+- She's told that everything is in order just when the shelves have books, are in that order and
+  aren't overfilled, unless the saved library is damaged.
 - An alphabet has just the letters that were entered, ranked in that order. The check that the
   form makes refuses one that has a letter twice.
 - A name is spelled by the rules under "What was decided", always taking the longest letter that
@@ -64,15 +59,18 @@ that panics or runs out of memory.
 - The books that are counted as staying put are just those that no move picks up. They stay on
   their shelves throughout, and are already in order. Every other book is listed once, with the
   shelves where it starts and ends. The figure for the basket is the most that it ever holds.
-- No other sequence of moves sorts the shelves, with thinner copies first, and leaves more books
-  untouched, with any basket, unless the page warns that the basket is tight. Then none does better
-  by more than the number in the warning. That the warning is only given when it's needed, with the
-  right number, is only tested.
+- No other sequence of moves sorts the shelves and leaves more books untouched, with any basket,
+  unless the page warns that the basket is tight. Then none does better by more than the number in
+  the warning. That the warning is only given when it's needed, with the right number, is only
+  tested.
+- She's only told that the books wouldn't fit if no sequence of moves could sort them.
+- **Those two have a limit where copies differ in thickness.** Then they cover just the sequences that
+  end with all the copies as they now stand, or with all of them thinner first. Some third order
+  might leave more books untouched, or fit where those don't.
 - These figures are about the whole plan. A routine for stopping may pick up a book that would have
   stayed put.
-- She's only told that the books wouldn't fit if no sequence of moves could sort them that way,
-  and that everything is in order if it is. The measurements are blamed just when a shelf is
-  overfilled, and the shelves that are named are just those.
+- The measurements are blamed just when a shelf is overfilled, and the shelves that are named are
+  just those.
 
 *The evening*
 
@@ -113,7 +111,11 @@ If the planner's own moves failed it, planning or Stop early would panic, and no
 ## What was decided where the brief is silent
 
 - Books file by language, then author, then title, and run on from one shelf to the next. A book
-  with no author files under its title, and of two editions the thinner comes first.
+  with no author files under its title.
+- Copies are books of one language whose authors and titles file alike. They stand together in any
+  order, and may run on to the next shelf. Finding their best order is a packing problem, so two are
+  tried: all as they now stand, and all thinner first. The plan that leaves more books untouched is
+  used, and on a tie it's thinner first.
 - Names file word by word, as they're typed, so enter "Surname, first name". Case and punctuation
   don't count, numbers go by size and before letters, and "The" isn't skipped.
 - An accented letter that the alphabet lacks files as the nearest one that it has: `é` as `e`, and
@@ -127,7 +129,8 @@ If the planner's own moves failed it, planning or Stop early would panic, and no
   discarded. The short forms for one book or language ignore a click outside. They're dropped by
   Escape, Close, a reload or another tab's edit.
 - Lengths are kept to the millimeter. A book may be up to 30 cm thick, and a shelf 10 m wide.
-- It suits a few hundred books. With 800, planning takes about a second after each edit.
+- It suits a few hundred books. With 800, planning takes about a second after each edit, or up to
+  twice that if both orders of the copies have to be tried.
 
 ## The code, in site/src
 

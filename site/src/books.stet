@@ -7,7 +7,7 @@ pub const max_width = 10_000
 pub type Thickness = Int where 1 <= it <= max_thickness
 pub type Width = Int where 0 <= it <= max_width
 
-// Two copies of one title differ only in their ids. `language` is the id of a Language.
+// Two copies of one title may differ only in their ids. `language` is the id of a Language.
 pub data Book { key id: Int, author: Text, title: Text, language: Int, thickness: Thickness }
 
 // The books stand from left to right. The basket is a Shelf too.

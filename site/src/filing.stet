@@ -8,9 +8,8 @@ pub data Language { key id: Int, name: Text, alphabet: Text }
 pub Language is Json
 
 // Books file by language, in the order that those are listed, and then by author and title in that
-// language's alphabet. Of two editions, the thinner comes first. Books with equal call numbers can
-// stand in for each other.
-pub data CallNumber { section: Int, author: List<Symbol>, title: List<Symbol>, thickness: Int }
+// language's alphabet. Books with equal call numbers are copies, and may stand in any order.
+pub data CallNumber { section: Int, author: List<Symbol>, title: List<Symbol> }
 
 pub CallNumber is Ordered
 
@@ -30,7 +29,6 @@ pub fn Filing.of(languages: [Language]) -> Filing {
 // A book with no author files under its title. The page never lets a book's language go missing,
 // but a book from damaged storage would file last.
 pub fn Filing.call_number(self, book: Book) -> CallNumber {
-  claim result.thickness == book.thickness
   claim result.section
     == (@sections.find_where(section => section.0 == book.language) else @sections.size)
   claim if @sections.get(result.section) is some((_, alphabet)) {
@@ -41,12 +39,7 @@ pub fn Filing.call_number(self, book: Book) -> CallNumber {
   alphabet = @sections.get(section)?.1 else Alphabet.read("")
   title = alphabet.spell(book.title)
   author = alphabet.spell(book.author)
-  CallNumber {
-    section,
-    author: if author.is_empty() { title } else { author },
-    title,
-    thickness: book.thickness,
-  }
+  CallNumber { section, author: if author.is_empty() { title } else { author }, title }
 }
 
 spec fn heading(alphabet: Alphabet, book: Book) -> [Symbol] {

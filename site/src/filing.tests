@@ -11,7 +11,7 @@ fn backward_then_forward() -> Filing {
   ])
 }
 
-test "books file by language, author, title and thickness, each language by its own alphabet" {
+test "books file by language, author and title, each language by its own alphabet" {
   filing = backward_then_forward()
   books = [
     book(7, "c", "a"),
@@ -20,11 +20,15 @@ test "books file by language, author, title and thickness, each language by its 
     book(2, "a", "c", thickness: 30),
     book(2, "", "b"),
     book(2, "c", "a"),
-    book(2, "c", "a", thickness: 11),
   ]
 
   expect filing.is_in_order(books)
   for at in 1..books.size { expect not filing.is_in_order([books[at], books[at - 1]]) }
+}
+
+test "copies are in order either way round" (one: Thickness, other: Thickness) {
+  copies = [book(2, "c", "a", thickness: one), book(2, "C.", "Á", thickness: other)]
+  expect backward_then_forward().is_in_order(copies)
 }
 
 expect backward_then_forward().is_in_order([])

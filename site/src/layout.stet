@@ -1,5 +1,5 @@
-// Decides where every book ends up. The order is fixed, so the only choice is where one shelf ends
-// and the next begins. A book is left untouched if it's in its shelf's longest run.
+// Decides where every book ends up. Once the copies' order is chosen, the only choice is where one
+// shelf ends and the next begins. A book is left untouched if it's in its shelf's longest run.
 import ./bookcase { Bookcase, all_are_shelved, as_read, basket, have_own_ids }
 import ./books { Book, Shelf }
 import ./filing { CallNumber, Filing, filed_as, in_order }
@@ -15,7 +15,11 @@ pub data Layout { berths: List<Berth> }
 
 pub fn Layout.staying(self) -> Size { @berths.count(berth => berth.stays) }
 
-// `tidy` has the same books on the same shelves, all in order. Its basket may be of any width.
+// The best layouts for one order of the copies. The first lets `most` books stay.
+pub data Option { layouts: List<Layout>, most: Int }
+
+// `tidy` has the same books on the same shelves, all in order, with the copies in one of the orders
+// that are tried. Its basket may be of any width.
 pub spec fn is_tidied(bookcase: Bookcase, filing: Filing, tidy: Bookcase) -> Bool {
   tidy.catalog == bookcase.catalog
     and tidy.places.size == bookcase.places.size
@@ -24,6 +28,7 @@ pub spec fn is_tidied(bookcase: Bookcase, filing: Filing, tidy: Bookcase) -> Boo
     })
     and tidy.in_basket().is_empty()
     and in_order(filing, as_read(tidy))
+    and is_tried(filing, as_read(bookcase), as_read(tidy))
 }
 
 // The most books that could stay put in getting from one arrangement to the other.
@@ -35,39 +40,53 @@ pub spec fn in_common(shelves: [Shelf], tidy: [Shelf]) -> Int {
     + longest_run(shelves[shelves.size - 1].books, tidy[tidy.size - 1].books)
 }
 
-// Up to `count` layouts, beginning with one that leaves the most books untouched, and how many that
-// is. It's none if the books, once they're in order, don't fit the shelves.
-pub fn best_layouts(bookcase: Bookcase, filing: Filing, count: Size) -> (List<Layout>, Int)? {
+// Up to `count` layouts for each order of the copies in which the books fit the shelves.
+pub fn best_layouts(bookcase: Bookcase, filing: Filing, count: Size) -> List<Option> {
   require count > 0 and bookcase.in_basket().is_empty()
   claim every tidy: Bookcase {
     if is_tidied(bookcase, filing, tidy) {
-      result is some((_, most)) and in_common(bookcase.places[1..], tidy.places[1..]) <= most
+      any option in result {
+        in_common(bookcase.places[1..], tidy.places[1..]) <= option.most
+      }
     }
   }
 
   proof all_are_shelved(bookcase)
-  (slots, edition_of) = final_order(bookcase.shelved(), filing)
-  rows = bookcase.shelves().map(shelf => Row.of(shelf, edition_of))
-  best = best_divisions(rows, slots, count)
+  (orders, edition_of) = final_orders(bookcase.shelved(), filing)
   prove every tidy: Bookcase {
     if is_tidied(bookcase, filing, tidy) {
-      best.keeps(in_common(bookcase.places[1..], tidy.places[1..]))
+      any slots in orders { fills(as_read(tidy), slots, edition_of) }
     }
   } by {
     all_are_shelved(tidy)
-    is_a_division(
-      rows,
-      slots,
-      edition_of,
-      bookcase.places[1..],
-      tidy.places[1..],
-      in_common(bookcase.places[1..], tidy.places[1..]),
-    )
-    common_is_bounded(bookcase.places[1..], tidy.places[1..])
+  }
+
+  orders.filter_map(slots => share_out(bookcase.shelves(), slots, edition_of, count))
+}
+
+// It's none if the books don't fit the shelves in this order.
+fn share_out(shelves: [Shelf], slots: [Slot], edition_of: Map<Int, Size>, count: Size) -> Option? {
+  require count > 0
+  claim every tidy: List<Shelf> {
+    if is_shared_out(shelves, slots, edition_of, tidy) {
+      result is some(option) and in_common(shelves, tidy) <= option.most
+    }
+  }
+
+  rows = shelves.map(shelf => Row.of(shelf, edition_of))
+  best = best_divisions(rows, slots, count)
+  prove every tidy: List<Shelf> {
+    if is_shared_out(shelves, slots, edition_of, tidy) { best.keeps(in_common(shelves, tidy)) }
+  } by {
+    is_a_division(rows, slots, edition_of, shelves, tidy, in_common(shelves, tidy))
+    common_is_bounded(shelves, tidy)
   }
 
   most = (try best.divisions.first()).staying
-  (best.divisions.map(division => lay_out(rows, slots, edition_of, division)), most)
+  Option {
+    layouts: best.divisions.map(division => lay_out(rows, slots, edition_of, division)),
+    most,
+  }
 }
 
 fn lay_out(rows: [Row], slots: [Slot], edition_of: Map<Int, Size>, division: Division) -> Layout {

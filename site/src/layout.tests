@@ -3,8 +3,8 @@ import ./helpers { SmallBook, a_to_z, bookcase_of, small_bookcase }
 
 // The best layout shelf by shelf, with the books that stay in capitals.
 fn best(shelves: [(Width, Str)]) -> Text? {
-  (layouts, _) = try best_layouts(bookcase_of(0, shelves), a_to_z(), 1)
-  layout = layouts[0]
+  options = best_layouts(bookcase_of(0, shelves), a_to_z(), 1)
+  layout = (try options.max_by(option => option.most)).layouts[0]
   var rows: List<Text> = List.filled(shelves.size, "")
   for berth in layout.berths {
     title = berth.book.title
@@ -25,6 +25,10 @@ expect best([(2, "b1 c1"), (3, "d1 e1 a1")]) == "aB|cDE"
 
 // The first copy of b leapfrogs the second, which can then stay.
 expect best([(1, "b1"), (1, "b1"), (1, "a1")]) == "a|B|b"
+
+// Each order of the copies is best in its turn.
+expect best([(9, "b3 b2 b1 a1")]) == "aBBB"
+expect best([(9, "b2 a1 b1 b1 c1"), (9, "b3")]) == "ABBb|Bc"
 
 // There's just enough room in all, but not with the books in order.
 expect best([(3, "a2 c1"), (3, "b2 d1")]) is none
@@ -52,17 +56,26 @@ fn every_division(shelves: [Shelf], sorted: [Book]) -> List<Int> {
   found
 }
 
+// Thinner first, and then as they stand if that's any different. Sorting keeps the order of ties.
+fn both_orders(books: [Book]) -> List<List<Book>> {
+  thinner = books.sorted_by(book => (book.title[..], book.thickness))
+  standing = books.sorted_by(book => book.title)
+  if standing == thinner { [thinner] } else { [thinner, standing] }
+}
+
 test "the layouts are the best of all that fit" (books: List<SmallBook>, spare: [u8; 3]) {
   bookcase = small_bookcase(books, spare, 0, 9)
-  sorted = bookcase.shelved().sorted_by(book => (book.title[..], book.thickness))
-  var expected = every_division(bookcase.shelves(), sorted).sorted().reversed()
-  expected.truncate(3)
+  var expected = List<List<Int>>()
+  for sorted in both_orders(bookcase.shelved()) {
+    var best_three = every_division(bookcase.shelves(), sorted).sorted().reversed()
+    best_three.truncate(3)
+    if not best_three.is_empty() { expected.push(best_three) }
+  }
 
   found = best_layouts(bookcase, a_to_z(), 3)
-  expect found?.1 == expected.first()
-  layouts: List<Layout> = found?.0 else []
-  expect layouts.map(layout => Int(layout.staying())) == expected
-  for layout in layouts {
+  expect found.map(option => option.most) == expected.map(counts => counts[0])
+  expect found.map(option => option.layouts.map(layout => Int(layout.staying()))) == expected
+  for layout in found.flat_map(option => option.layouts) {
     laid_out = layout.berths.map(berth => berth.book)
     expect a_to_z().is_in_order(laid_out)
     expect laid_out.sorted_by(book => book.id) == bookcase.catalog

@@ -34,7 +34,9 @@ pub fn saved_shelves(tab: BrowserTab) -> Text {
   var words = List<Text>()
   for shelf in json.decode<Evening>(tab.stored(:unsent, "evening") else "").library.shelves {
     words.push("{centimeters(shelf.width)}:")
-    for book in shelf.books { words.push("{book.title.lower_ascii()}{centimeters(book.thickness)}") }
+    for book in shelf.books {
+      words.push("{book.title.lower_ascii()}{centimeters(book.thickness)}")
+    }
   }
 
   words.join(" ")

@@ -1,10 +1,10 @@
 // Works out the moves. They aren't trusted, since `Plan.of` checks whatever the search comes up
 // with.
-import ./bookcase { Bookcase, Move, as_read, basket }
+import ./bookcase { Bookcase, Move, all_are_shelved, as_read, basket }
 import ./books { Shelf, Width, max_thickness }
-import ./filing { Filing }
+import ./filing { Filing, filed_as }
 import ./floor { Floor, Transfer }
-import ./layout { Layout, best_layouts, in_common, is_tidied }
+import ./layout { Layout, Option, best_layouts, in_common, is_tidied, is_tried }
 import ./placing { Placer }
 import ./route { Plan, Route, is_touched, left_alone, reached, untouched_books_stay }
 import ./run { what_is_left_is_a_run }
@@ -28,10 +28,33 @@ pub spec fn sorts(plan: Plan, bookcase: Bookcase, filing: Filing) -> Bool {
 
 pub spec fn staying(plan: Plan) -> Int { left_alone(plan.route, as_read(plan.route.start)).size }
 
-// No plan at all leaves more than `extra` more books untouched than this one does.
+// The plan ends with all the copies thinner first, or all in the order in which they began.
+pub spec fn orders_copies_simply(plan: Plan) -> Bool {
+  end = reached(plan.route, plan.route.moves.size)
+  is_tried(plan.filing, as_read(plan.route.start), as_read(end))
+}
+
+// Where copies don't differ in thickness, that's true of every plan. So the claims here then cover
+// every way of sorting the shelves.
+pub proof fn equal_copies_leave_no_choice(plan: Plan) {
+  require every one in plan.route.start.catalog {
+    every other in plan.route.start.catalog {
+      filed_as(plan.filing, one) != filed_as(plan.filing, other) or one.thickness == other.thickness
+    }
+  }
+
+  claim orders_copies_simply(plan)
+
+  all_are_shelved(reached(plan.route, plan.route.moves.size))
+}
+
+// No plan that orders the copies simply leaves more than `extra` more books untouched than this
+// one.
 pub spec fn is_within(extra: Int, plan: Plan) -> Bool {
   every rival: Plan {
-    if sorts(rival, plan.route.start, plan.filing) { staying(rival) <= staying(plan) + extra }
+    if sorts(rival, plan.route.start, plan.filing) and orders_copies_simply(rival) {
+      staying(rival) <= staying(plan) + extra
+    }
   }
 }
 
@@ -41,16 +64,39 @@ pub fn plan(bookcase: Bookcase, filing: Filing) -> Outcome {
     found.route.start == bookcase and found.filing == filing and is_within(extra, found)
   }
 
-  // She's only told that the books wouldn't fit if there's no plan at all.
+  // She's only told that the books wouldn't fit if there's no plan for either order of the copies.
   claim if result is :too_little_shelf {
-    every rival: Plan { not sorts(rival, bookcase, filing) }
+    every rival: Plan {
+      not (sorts(rival, bookcase, filing) and orders_copies_simply(rival))
+    }
   }
 
   proof every_plan_is_weighed(bookcase, filing)
-  (layouts, most) = best_layouts(bookcase, filing, layouts_to_try) else return :too_little_shelf
-  moves = best_moves(bookcase, layouts) else return :jammed(enough_basket(bookcase, layouts[0]))
-  checked = Plan.of(bookcase, moves, filing) else panic("the planner's moves break a rule")
-  :ready(checked, most - checked.route.untouched().size)
+  options = best_layouts(bookcase, filing, layouts_to_try)
+  most = options.map(option => option.most).max() else return :too_little_shelf
+  (found, untouched) = best_plan(bookcase, filing, options)
+    else return :jammed(enough_basket(bookcase, options[0].layouts[0]))
+  :ready(found, most - untouched)
+}
+
+// Each order of the copies gets a search of its own, since with a tight basket the one that
+// promises more may do worse, or jam. The plan comes with how many books it leaves untouched.
+fn best_plan(bookcase: Bookcase, filing: Filing, options: [Option]) -> (Plan, Int)? {
+  claim if result is some((found, untouched)) {
+    found.route.start == bookcase and found.filing == filing and untouched == staying(found)
+  }
+
+  var best: (Plan, Int)? = none
+  for option in options {
+    to_beat = best?.1 else -1
+    if option.most <= to_beat { continue }
+    moves = best_moves(bookcase, option.layouts) else continue
+    checked = Plan.of(bookcase, moves, filing) else panic("the planner's moves break a rule")
+    untouched = checked.route.untouched().size
+    if untouched > to_beat { best = (checked, untouched) }
+  }
+
+  best
 }
 
 // Nearly always the first layout works. With a tight basket, a later one may do better.

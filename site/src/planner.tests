@@ -59,19 +59,26 @@ test "400 books on full shelves are sorted with a basket that just holds the thi
   expect plan(jumbled(1, 20, 0, 50, 3000), a_to_z()) is :ready(_, 0)
 }
 
+type Copies = in_any_order | thinner_first | as_they_stand
+
+// The better of the two orders that a plan has to match.
+fn to_match(start: Bookcase) -> Int? {
+  [Copies.thinner_first, :as_they_stand].filter_map(copies => fewest_touched(start, copies)).min()
+}
+
 // This tries every set of books, and every way to carry those about.
-fn fewest_touched(start: Bookcase) -> Int? {
+fn fewest_touched(start: Bookcase, copies: Copies) -> Int? {
   var fewest: Int? = none
   for bits in 0..(1 << start.catalog.size) {
     may_touch = List.filled_by(start.catalog.size, at => (bits >> at) % 2 == 1)
     count = may_touch.count(may => may)
-    if count < (fewest else 99) and can_sort(start, may_touch) { fewest = count }
+    if count < (fewest else 99) and can_sort(start, may_touch, copies) { fewest = count }
   }
 
   fewest
 }
 
-fn can_sort(start: Bookcase, may_touch: [Bool]) -> Bool {
+fn can_sort(start: Bookcase, may_touch: [Bool], copies: Copies) -> Bool {
   books = start.catalog
   var origin = List<Size>(), kept = List<Book>()
   for place, shelf in start.places { origin.grow_by(shelf.books.size, place) }
@@ -79,11 +86,11 @@ fn can_sort(start: Bookcase, may_touch: [Bool]) -> Bool {
     if not may_touch[at] { kept.push(book) }
   }
 
-  if any at in 1..kept.size { is_after(kept[at - 1], kept[at]) } { return false }
+  if any at in 1..kept.size { is_after(kept[at - 1], kept[at], copies) } { return false }
 
   var seen = Set.of([origin]), pending: List<List<Size>> = [origin]
   while pending.pop() is some(places) {
-    if are_on_the_right_shelves(books, places) { return true }
+    if are_on_the_right_shelves(books, places, copies) { return true }
     for next in one_move_from(start, places, may_touch) {
       if not seen.has(next) { pending.push(next) }
       seen.add(next)
@@ -108,20 +115,36 @@ fn one_move_from(start: Bookcase, places: [Size], may_touch: [Bool]) -> List<Lis
   found
 }
 
-fn are_on_the_right_shelves(books: [Book], places: [Size]) -> Bool {
+fn are_on_the_right_shelves(books: [Book], places: [Size], copies: Copies) -> Bool {
   not places.has(basket) and every a in 0..books.size {
-    every b in 0..books.size { places[a] >= places[b] or not is_after(books[a], books[b]) }
+    every b in 0..books.size {
+      places[a] >= places[b] or not is_after(books[a], books[b], copies)
+    }
   }
 }
 
-fn is_after(a: Book, b: Book) -> Bool { (a.title[..], a.thickness) > (b.title[..], b.thickness) }
+// The ids run in the order that the books stand.
+fn is_after(a: Book, b: Book, copies: Copies) -> Bool {
+  if a.title != b.title { return a.title > b.title }
+  match copies {
+    :in_any_order => false
+    :thinner_first => a.thickness > b.thickness
+    :as_they_stand => a.id > b.id
+  }
+}
 
-test "with a roomy basket, no way touches fewer books" (books: List<SmallBook>, spare: [u8; 3]) {
+test "with a roomy basket, neither order of the copies touches fewer books" (
+  books: List<SmallBook>,
+  spare: [u8; 3],
+) {
   bookcase = small_bookcase(books, spare, 15, 5)
   match plan(bookcase, a_to_z()) {
-    :ready(found, extra) =>
-      expect extra == 0 and fewest_touched(bookcase) == found.route.touched().size
-    :too_little_shelf => expect fewest_touched(bookcase) is none
+    :ready(found, extra) => {
+      touched = found.route.touched().size
+      expect extra == 0 and to_match(bookcase) is some(most) and touched <= most
+      expect fewest_touched(bookcase, :in_any_order) is some(fewest) and fewest <= touched
+    }
+    :too_little_shelf => expect to_match(bookcase) is none
     :jammed(_) => expect false
   }
 }
@@ -138,9 +161,10 @@ test "with a tight basket, a way is found if there is one, and is best unless it
     match plan(bookcase, a_to_z()) {
       :ready(found, extra) => {
         touched = found.route.touched().size
-        expect fewest_touched(bookcase) is some(fewest) and touched - extra <= fewest <= touched
+        expect to_match(bookcase) is some(most) and touched - extra <= most
+        expect fewest_touched(bookcase, :in_any_order) is some(fewest) and fewest <= touched
       }
-      else => expect fewest_touched(bookcase) is none
+      else => expect to_match(bookcase) is none
     }
   }
 }
@@ -157,7 +181,7 @@ fn check_advice(bookcase: Bookcase) {
       expect width > bookcase.places[basket].width
       expect plan(with_basket(bookcase, width), a_to_z()) is :ready(_, _)
     }
-    :too_little_shelf => expect fewest_touched(with_basket(bookcase, max_width)) is none
+    :too_little_shelf => expect to_match(with_basket(bookcase, max_width)) is none
   }
 }
 

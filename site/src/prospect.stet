@@ -3,7 +3,7 @@ import ./bookcase { Bookcase, as_read, basket, have_own_ids, holds }
 import ./books { Book, Width }
 import ./filing { Filing, in_order }
 import ./library { Library }
-import ./planner { is_within, sorts }
+import ./planner { is_within, orders_copies_simply, sorts }
 import ./route { Plan, Route, is_touched, left_alone, one_step, reached }
 
 pub type Prospect =
@@ -46,7 +46,9 @@ pub fn Prospect.of(library: Library) -> Prospect {
 
   claim if result is :repeated_ids { not have_own_ids(library.books()) }
   claim if result is :too_little_shelf {
-    entered is some(start) and every rival: Plan { not sorts(rival, start, filing) }
+    entered is some(start) and every rival: Plan {
+      not (sorts(rival, start, filing) and orders_copies_simply(rival))
+    }
   }
 
   // Shelves that are in order, and aren't overfilled, get no other verdict.
@@ -62,10 +64,10 @@ pub fn Prospect.of(library: Library) -> Prospect {
   }
 
   bookcase = library.bookcase() else return :repeated_ids
+  if library.filing().is_in_order(bookcase.shelved()) { return :in_order }
   match planner.plan(bookcase, library.filing()) {
     :too_little_shelf => :too_little_shelf
     :jammed(enough) => :jammed(enough)
-    :ready(plan, _) if plan.route.moves.is_empty() => :in_order
     :ready(plan, extra) => :ready(forecast(plan, extra))
   }
 }

@@ -28,7 +28,7 @@ pub spec fn Run.is_longest(self, shelf: [Size], wanted: [Size]) -> Bool {
 // The most items that two rows have in the same order, found by trying every way to pick them.
 pub spec fn longest_run<T: Exact>(one: [T], other: [T]) -> Int {
   decreases one.size + other.size
-  claim 0 <= result <= one.size
+  claim 0 <= result <= one.size and result <= other.size
 
   if one.is_empty() or other.is_empty() { return 0 }
   (ones, others) = (one[..one.size - 1], other[..other.size - 1])

@@ -74,6 +74,18 @@ proof fn stay_best(best: [Shortlist], next: [Shortlist], rows: [Row], slots: [Sl
   claim are_best(next, rows, slots)
 }
 
+// `tidy` is these shelves with the slots filled in order, and none overfilled.
+spec fn is_shared_out(
+  shelves: [Shelf],
+  slots: [Slot],
+  edition_of: Map<Int, Size>,
+  tidy: [Shelf],
+) -> Bool {
+  tidy.size == shelves.size
+    and fills(tidy.flat_map(shelf => shelf.books), slots, edition_of)
+    and every at, shelf in tidy { shelf.books.sum(book => book.thickness) <= shelves[at].width }
+}
+
 // Any tidy arrangement is one of the divisions that were weighed.
 proof fn is_a_division(
   rows: [Row],
@@ -131,34 +143,51 @@ proof fn copies_only_help(
 }
 
 proof fn common_is_bounded(shelves: [Shelf], tidy: [Shelf]) {
-  claim in_common(shelves, tidy) <= shelves.flat_map(shelf => shelf.books).size
+  claim in_common(shelves, tidy) <= tidy.flat_map(shelf => shelf.books).size
 
   if shelves.size > 0 and tidy.size > 0 {
     common_is_bounded(shelves[..shelves.size - 1], tidy[..tidy.size - 1])
   }
 }
 
-// Apart from copies, books can only be in order in one way.
-proof fn one_order(
-  books: [Book],
+spec fn label_of(
+  order: CopyOrder,
   filing: Filing,
-  labels: [(CallNumber, Int)],
-  sorted: [(CallNumber, Int)],
+  books: [Book],
+  edition_of: Map<Int, Size>,
+  book: Book,
+) -> Label {
+  Label {
+    place: (filed_as(filing, book), turn(order, books, book)),
+    slot: Slot { edition: edition_of.get(book.id) else 0, thickness: Size(book.thickness) },
+  }
+}
+
+// Once the copies' order is chosen, books can only be in order in one way, apart from editions.
+proof fn one_order(
+  order: CopyOrder,
+  filing: Filing,
+  books: [Book],
+  edition_of: Map<Int, Size>,
+  labels: [Label],
+  sorted: [Label],
   tidy: [Book],
 ) {
-  require labels.size == books.size
-    and every at, book in books { labels[at].0 == filed_as(filing, book) }
-  require is_permutation(sorted, labels) and is_ascending(sorted)
-  require is_permutation(tidy, books) and in_order(filing, tidy)
-  claim tidy.size == sorted.size
-    and every at, book in tidy { filed_as(filing, book) == sorted[at].0 }
+  require are_numbered(books, filing, edition_of)
+  require labels.size == books.size and every at, book in books {
+    labels[at] == label_of(order, filing, books, edition_of, book)
+  }
 
-  permutation_map(sorted, labels, label => label.0)
-  permutation_map(tidy, books, book => filed_as(filing, book))
-  prove labels.map(label => label.0) == books.map(book => filed_as(filing, book))
+  require is_permutation(sorted, labels) and is_ascending(sorted)
+  require is_sorted(order, filing, books, tidy)
+  claim fills(tidy, sorted.map(label => label.slot), edition_of)
+
+  permutation_map(tidy, books, book => label_of(order, filing, books, edition_of, book))
+  prove labels == books.map(book => label_of(order, filing, books, edition_of, book))
+  prove every book in tidy { books.has(book) }
   permutation_sorted(
-    sorted.map(label => label.0),
-    tidy.map(book => filed_as(filing, book)),
-    (a, b) => a < b,
+    sorted,
+    tidy.map(book => label_of(order, filing, books, edition_of, book)),
+    (a, b) => a.place < b.place,
   )
 }
