@@ -149,15 +149,19 @@ test "with a roomy basket, neither order of the copies touches fewer books" (
   }
 }
 
+fn tight_bookcase(edit rng: random.Rng) -> Bookcase {
+  books = List.filled_by(6, _ => {
+    SmallBook { title: u8(rng.below(4)), thickness: u8(rng.below(3)), shelf: u8(rng.below(3)) }
+  })
+
+  spare = [u8(rng.below(3)), u8(rng.below(3)), u8(rng.below(3))]
+  small_bookcase(books, spare, Width(rng.below(4)), 6)
+}
+
 test "with a tight basket, a way is found if there is one, and is best unless it says not" {
   var rng = random.new(1)
   for _ in 0..200 {
-    books = List.filled_by(6, _ => {
-      SmallBook { title: u8(rng.below(4)), thickness: u8(rng.below(3)), shelf: u8(rng.below(3)) }
-    })
-
-    spare = [u8(rng.below(3)), u8(rng.below(3)), u8(rng.below(3))]
-    bookcase = small_bookcase(books, spare, Width(rng.below(4)), 6)
+    bookcase = tight_bookcase(edit rng)
     match plan(bookcase, a_to_z()) {
       :ready(found, extra) => {
         touched = found.route.touched().size
@@ -201,4 +205,48 @@ test "a larger basket does what's promised on full shelves of real books" {
 test "a basket that holds every book is never too small" (books: List<SmallBook>, spare: [u8; 3]) {
   outcome = plan(small_bookcase(books, spare, 120, 40), a_to_z())
   expect outcome is :ready(_, 0) | :too_little_shelf
+}
+
+fn retitled(bookcase: Bookcase, title_of: fn(Book) -> Text) -> Bookcase {
+  shelves = bookcase.shelves().map(shelf => {
+    Shelf { ..shelf, books: shelf.books.map(book => Book { ..book, title: title_of(book) }) }
+  })
+
+  Bookcase.of(shelves, bookcase.places[basket].width) else panic("a shelf is overfilled")
+}
+
+// It's -1 if there's no plan.
+fn untouched_in(bookcase: Bookcase) -> Int {
+  :ready(found, _) = plan(bookcase, a_to_z()) else return -1
+  found.route.untouched().size
+}
+
+// With its thickness in each title, the thinner of two copies has to come first.
+fn check_copies_cost_nothing(bookcase: Bookcase) {
+  thinner_first = retitled(bookcase, book => "{book.title} {book.thickness}")
+  expect untouched_in(bookcase) >= untouched_in(thinner_first)
+}
+
+test "however tight the basket, copies do no worse than if the thinner had to come first" {
+  set_time_limit(120s)
+  var rng = random.new(2)
+  for _ in 0..1000 { check_copies_cost_nothing(tight_bookcase(edit rng)) }
+}
+
+// In every ten books, the second is a copy of the first.
+fn with_copies(bookcase: Bookcase) -> Bookcase {
+  retitled(bookcase, book => "{if book.id % 10 == 1 { book.id - 1 } else { book.id }}")
+}
+
+test "copies do no worse than thinner first in a real library either" {
+  set_time_limit(120s)
+  bookcase = jumbled(each(0..3), 4, each(0, 10), Width(each(20, 100)), 20)
+  check_copies_cost_nothing(with_copies(bookcase))
+}
+
+test "in a library of 180 with copies, one stray book is all that moves" {
+  var shelves: List<Shelf> = copy with_copies(jumbled(each(0..20), 9, 0, 0, 0)).shelves()
+  stray = shelves[4].books.remove(5)
+  shelves[4].books.insert(15, stray)
+  expect untouched_in(Bookcase.of(shelves, 0) else panic("a shelf is overfilled")) == 179
 }
