@@ -83,3 +83,56 @@ test "a Latin letter in a Bulgarian title is pointed out, until it's corrected" 
   tab.click("Save")
   expect not tab.is_visible(css(".strays"))
 }
+
+const printed_polish = "Aa Ąą Bb Cc Ćć Dd Ee Ęę Ff Gg Hh Ii Jj Kk Ll Łł Mm Nn Ńń Oo Óó Pp Qq Rr Ss Śś Tt Uu Vv Ww Xx Yy Zz Źź Żż"
+
+fn enter_language(tab: BrowserTab, name: Str, letters: Str) {
+  tab.click(role(:tab, "Alphabets"))
+  tab.click("Add a language")
+  tab.type("Name", name)
+  tab.type("Alphabet", letters)
+}
+
+const polish_books = """
+  Shelf 20
+  Lem, Stanisław | Solaris | Polski | 2
+  Łysiak, Waldemar | Szachista | Polski | 2
+  Miłosz, Czesław | Dolina Issy | Polski | 2
+  """
+
+test "Polish that's pasted with its capitals files Łysiak between Lem and Miłosz" {
+  set_time_limit(120s)
+  tab = open_small(30, "20:")
+  enter_language(tab, "Polski", printed_polish)
+  for label in ["Save", "Shelves", "Edit as a list"] { tap(tab, label) }
+  tab.type("List of books", polish_books)
+  for label in ["Use this list", "Tonight"] { tap(tab, label) }
+  expect tab.texts(css(".verdict h2")) == ["Everything is in order"]
+  expect not tab.is_visible(css(".strays"))
+}
+
+test "a capital and its small letter share a box, which shows the small one" {
+  set_time_limit(120s)
+  tab = open_small(30, "20:")
+  for at, (letters, boxes) in [
+    ("Аа Бб Вв", "а|б|в"),
+    ("А а, Б б, В в", "а|б|в"),
+    ("АаБбВв", "а|б|в"),
+    ("Щщ Ъъ ь Юю", "щ|ъ|ь|ю"),
+    ("Aa=Ää Hh CHch Ii", "a ä|h|ch|i"),
+    ("A B C Å=Aa", "a|b|c|å aa"),
+  ] {
+    enter_language(tab, "Language {at}", letters)
+    expect tab.texts(css("dialog .letters span")).join("|") == boxes
+    tab.click("Save")
+    expect tab.texts(css(".entry b")).last() == "Language {at}"
+    expect tab.texts(css("li:last-child .letters span")).join("|") == boxes
+  }
+}
+
+test "a pair that's entered twice is refused" {
+  tab = open_small(30, "20:")
+  enter_language(tab, "Elvish", "Аа Бб Аа")
+  tab.click("Save")
+  expect tab.texts(css("dialog .alert")) == ["“а” is in the alphabet twice."]
+}
