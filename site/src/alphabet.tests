@@ -148,3 +148,60 @@ test "an accent that the alphabet lacks never changes where a letter files" {
     }
   }
 }
+
+// These have letters such as "ll", whose capital "Ll" looks like a pair itself.
+const welsh = "a b c ch d dd e f ff g ng h i j l ll m n o p ph r rh s t th u w y"
+const hungarian = "a=á b c cs d dz dzs e=é f g gy h i=í j k l ly m n ny o=ó ö=ő p r s sz t ty z zs"
+const danish = "a b c d e f g h i j k l m n o p q r s ß t u v w x y z æ ø å=aa"
+
+fn real_alphabets() -> List<Str> {
+  [welsh, hungarian, danish, vietnamese] + Preset.all.map(preset => preset.letters)
+}
+
+table Printing | is_all_capitals: Bool | gap: Str {
+  joined       | true                  | ""
+  joined_title | false                 | ""
+  spaced       | true                  | " "
+  spaced_title | false                 | " "
+}
+
+fn with_capital(letter: Str, printing: Printing, is_turkish: Bool) -> Text {
+  if letter == "ß" { return letter }
+  first = unicode.first_graphemes(letter, if printing.is_all_capitals { 3 } else { 1 })
+  capital = if is_turkish and first == "i" { "İ" } else { unicode.upper(first) }
+  "{capital}{letter[first.size..]}{printing.gap}{letter}"
+}
+
+test "an alphabet is the same with its capitals as without, however they're printed" (seed: u8) {
+  var rng = random.new(seed)
+  for plain in real_alphabets() {
+    // Up to a third of the letters have no capital, and each pair may be printed its own way.
+    var count = rng.below(3), printed = List<Text>()
+    for group in plain.words() {
+      var letters = List<Text>()
+      for letter in group.split('=') {
+        count += 1
+        is_alone = count % 3 == 0 and rng.below(2) == 0
+        printing = Printing.all[if seed % 2 == 0 { seed / 2 % 4 } else { rng.below(4) }]
+        letters.push(
+          if is_alone { letter } else { with_capital(letter, printing, plain.contains("ı")) }
+        )
+      }
+
+      printed.push(letters.join("="))
+    }
+
+    entered = printed.join([" ", ", ", ",", "\n", "\u{a0}"][rng.below(5)])
+    expect Alphabet.read(entered) == Alphabet.read(plain)
+    expect Alphabet.read(unicode.nfd(entered)) == Alphabet.read(plain)
+  }
+}
+
+test "an alphabet with no spaces is the same with its capitals as without" {
+  for plain in real_alphabets() {
+    letters =
+      plain.replace("=", " ").words().filter(letter => letter.char_count() == 1).map(it => "{it}")
+    printed = letters.map(letter => with_capital(letter, :joined, plain.contains("ı")))
+    expect Alphabet.read(printed.join("")) == Alphabet.read(letters.join(""))
+  }
+}
