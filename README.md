@@ -8,13 +8,6 @@ tried in Chromium.
     stet run --watch    # serves it at http://127.0.0.1:8080
     stet release        # writes the site to site/dist
 
-## Open questions for the owner
-
-1. **Should an alphabet that's pasted as `Аа Бб Вв` be understood?** Today each pair is one letter
-   of two characters, like the Danish `aa`. The page then points out that the books' letters aren't
-   in the alphabet, but lets her start, and files them in Unicode's order. The alternative is to read
-   a capital with its own small letter as one letter, when every letter is written that way.
-
 ## Using it
 
 The first visit shows an example, which you can reshelve straight away.
@@ -22,7 +15,7 @@ The first visit shows an example, which you can reshelve straight away.
 1. Under **Shelves**, enter the widths of the basket and the shelves, and the books as they stand.
    Add them one by one, paste a list, or drag them about in the picture.
 2. Under **Alphabets**, put the languages in order and check each one's letters. `ch` is one letter,
-   and `a=ä` files two letters as one.
+   and `a=ä` files two letters as one. Capitals may be included, as in `Аа Бб Вв`.
 3. **Tonight** says how many books can stay put, and flags the rest. Press **Start reshelving**, and
    **Done** (or →) after each move. **Back** (or ←) is for a Done that you didn't mean.
 4. **Stop early** gives a short routine for emptying the basket. **Close up** keeps the shelves as
@@ -51,8 +44,8 @@ that panics or runs out of memory.
 - A name is spelled by the rules under "What was decided", always taking the longest letter that
   fits. Two words in an alphabet's own letters file by the ranks of those letters.
 - These proofs stop at the handling of Unicode, which is only tested: ignoring case, splitting the
-  entered alphabet at its spaces or into characters, finding an accented letter's nearest one, and
-  which marks end a word.
+  entered alphabet at its spaces or into characters, pairing its capitals with their small letters,
+  finding an accented letter's nearest one, and which marks end a word.
 
 *The books that stay put*
 
@@ -118,12 +111,19 @@ If the planner's own moves failed it, planning or Stop early would panic, and no
   used, and on a tie it's thinner first.
 - Names file word by word, as they're typed, so enter "Surname, first name". Case and punctuation
   don't count, numbers go by size and before letters, and "The" isn't skipped.
+- If more than half of an alphabet's letters are a capital followed by its own small letter, each
+  such pair is one letter: `Аа`, `А а`, `CHch`, `Ch ch`, `Aa=Ää`, `Iı İi`. Its other letters, such
+  as a lone `ь`, are read as usual. In any other alphabet nothing is paired, so the Danish `Å=Aa`
+  keeps its `aa`. Letters joined by `=` each count toward the half, and a comma never comes inside a
+  pair. `Ll ll` is the one letter `ll`, unless that would leave no `l`. Then it's both.
 - An accented letter that the alphabet lacks files as the nearest one that it has: `é` as `e`, and
   `ấ` as `â`, or else as `a`. Any other letter that it lacks files last, and the page points it out.
 - A book is untouched if it's never picked up. It may be slid along its shelf. So the run that stays
   is the longest one that's in order and also lets the sorted books fit the shelves.
 - The basket is measured like a shelf, in centimeters of spines. The book in her hand needs no room.
   A book may also wait on another shelf.
+- With a very small basket, the planner may give up where a way exists. The page then says that the
+  basket "may be" too small, and suggests one that works.
 - The neighbors named are those there at that moment, even if one of them will move later.
 - A list that's being typed is kept as a draft, even through a closed tab, until it's used or
   discarded. The short forms for one book or language ignore a click outside. They're dropped by
@@ -136,7 +136,7 @@ If the planner's own moves failed it, planning or Stop early would panic, and no
 
 | | |
 |-|-|
-| The rules | `bookcase`, `directions`, `route`, `filing`, `alphabet`, `evening` |
+| The rules | `bookcase`, `directions`, `route`, `filing`, `alphabet`, `capitals`, `evening` |
 | What only proofs use | `spelling` has the rules that `alphabet` is held to. `untouched` and `lemmas/` show that the books which stay are in order, and as many as can be |
 | The planner | `layout`, `editions`, `dividing` and `run` choose what stays. `planner`, `floor`, `search` and `placing` find the moves, and `stopping` and `trading` the routine |
 | What's entered | `library`, `listing`, `entry`, `presets` |

@@ -1,7 +1,7 @@
 // An alphabet as someone entered it, and the order that it gives to words.
 import unicode
 
-part spelling
+part capitals, spelling
 
 // A letter may be several characters long, as the Czech "ch" is. Letters that file as one, which
 // are entered as "a=ä", share a rank.
@@ -35,8 +35,12 @@ spec fn is_listed(letter: Letter, groups: [Str]) -> Bool {
     and groups[letter.rank].parts('=').has(letter.spelling)
 }
 
-// Letters are separated by spaces or commas. Without any, each character is a letter.
 pub fn Alphabet.read(entered: Str) -> Alphabet {
+  Alphabet.read_literally(without_capitals(entered))
+}
+
+// Letters are separated by spaces or commas. Without any, each character is a letter.
+pub fn Alphabet.read_literally(entered: Str) -> Alphabet {
   spec words = unicode.words(fold_case(entered, result.has_dotless_i).replace(",", " "))
   claim result.has_dotless_i == (entered.contains("ı") or entered.contains("İ"))
   claim if words.size == 1 and not words[0].contains("=") {
@@ -45,12 +49,14 @@ pub fn Alphabet.read(entered: Str) -> Alphabet {
     lists(result.letters, words)
   }
 
-  has_dotless_i = entered.contains("ı") or entered.contains("İ")
+  has_dotless_i = is_turkic(entered)
   text = fold_case(entered, has_dotless_i).replace(",", " ")
   var groups = unicode.words(text)
   if groups is [only] and not only.contains("=") { groups = characters(only) }
   Alphabet { letters: ranked(groups), has_dotless_i }
 }
+
+fn is_turkic(entered: Str) -> Bool { entered.contains("ı") or entered.contains("İ") }
 
 fn characters(text: Str) -> List<Str> { unicode.graphemes(text).list() }
 

@@ -205,3 +205,44 @@ test "an alphabet with no spaces is the same with its capitals as without" {
     expect Alphabet.read(printed.join("")) == Alphabet.read(letters.join(""))
   }
 }
+
+fn boxes(entered: Str) -> Text {
+  Alphabet.read(entered).groups().map(group => group.join(" ")).join("|")
+}
+
+test boxes {
+  "Hh Iı İi Jj"   => "h|ı|i|j"
+  "Hh I İi Jj"    => "h|ı|i|j"
+  "A a=Ä ä B b"   => "a ä|b"
+  "Cc Ch ch Dždž" => "c|ch|dž"
+  "Rr Ss ß Tt"    => "r|s|ß|t"
+  "ЩщЪъьЮю"       => "щ|ъ|ь|ю"
+  "Aa Bb Å=aa"    => "aa|bb|å aa"
+  "Aa Bb Cc Å=aa" => "a|b|c|å aa"
+
+  // "Ll ll" is two letters if there's no other l.
+  "K k L l Ll ll" => "k|l|ll"
+  "Kk Ll Ll ll"   => "k|l|ll"
+  "Kk Ll ll"      => "k|l|ll"
+
+  // Half isn't enough.
+  "Aa Bb c d"     => "aa|bb|c|d"
+  "Aa Bb Cc d e"  => "a|b|c|d|e"
+
+  // None of these is a capital followed by its own small letter.
+  "aA bB"         => "aa|bb"
+  "AA BB"         => "aa|bb"
+  "aa bb"         => "aa|bb"
+  "Ab Cd"         => "ab|cd"
+}
+
+test "a letter that's really entered twice is found among pairs" {
+  entered =
+    each("Aa Bb Cc a", "A a a B b", "A A a B b", "A, a, Bb, Cc, Dd", "A=a Bb Cc Dd", "AaBbAa")
+  expect Alphabet.read(entered).repeated() == "a"
+}
+
+test "an alphabet that's all in one case is read just as it's written" (text: Text) {
+  entered = if each(true, false) { unicode.lower(text) } else { unicode.upper(text) }
+  expect Alphabet.read(entered) == Alphabet.read_literally(entered)
+}

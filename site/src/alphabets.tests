@@ -133,6 +133,7 @@ test "a capital and its small letter share a box, which shows the small one" {
 test "a pair that's entered twice is refused" {
   tab = open_small(30, "20:")
   enter_language(tab, "Elvish", "Аа Бб Аа")
+  expect tab.has_text(css("dialog small"), "Capitals may be included")
   tab.click("Save")
   expect tab.texts(css("dialog .alert")) == ["“а” is in the alphabet twice."]
 }

@@ -60,7 +60,8 @@ pub view LanguageDialog(language: Language, on.close) {
         "Alphabet" <textarea spellcheck="false" value={edit @draft.alphabet}></textarea>
       </label>
       <small>
-        "Put spaces between the letters. Write ch for a letter of two characters, and a=ä for letters that file as one."
+        "Put spaces between the letters. Capitals may be included, as in Aa Bb Cc. "
+        "Write ch for a letter of two characters, and a=ä for letters that file as one."
       </small>
       <Letters entered={@draft.alphabet}/>
       if @problem is some(message) { <p class="alert danger" role="alert">{message}</p> }
