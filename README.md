@@ -82,6 +82,8 @@ that panics or runs out of memory.
 **Checked as it runs.** The planner's moves aren't trusted. A small check replays them before the
 first is shown, and again whenever they're read from storage. It's proved to pass just those that can
 all be made, leave the basket empty and, unless she has stopped early, end with the books in order.
+The one exception is an evening that was begun before capitals were paired, whose moves may end in
+the order that the alphabet gave then. It's proved that a new evening is never one of those.
 If saved moves fail it, she's told, and shown the shelves as they were before she started.
 If the planner's own moves failed it, planning or Stop early would panic, and none would be shown.
 
@@ -124,6 +126,9 @@ If the planner's own moves failed it, planning or Stop early would panic, and no
   A book may also wait on another shelf.
 - With a very small basket, the planner may give up where a way exists. The page then says that the
   basket "may be" too small, and suggests one that works.
+- An evening that an earlier version of the page began carries on from the same move. If that
+  version misread an alphabet's capitals, so that the moves end out of order, she's told, and the
+  rest is planned after Close up.
 - The neighbors named are those there at that moment, even if one of them will move later.
 - A list that's being typed is kept as a draft, even through a closed tab, until it's used or
   discarded. The short forms for one book or language ignore a click outside. They're dropped by

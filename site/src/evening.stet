@@ -16,8 +16,10 @@ pub data Evening { library: Library, tidying: Leg? = none, emptying: Leg? = none
 pub Leg is Json
 pub Evening is Json
 
-// The route that she's following, and where she is on it.
-pub data Walk { route: Route, done: Size, is_stopping: Bool } where done <= route.moves.size
+// The route that she's following, and where she is on it. An outdated one was planned before an
+// alphabet's capitals were paired, and ends in an order that's now known to be wrong.
+pub data Walk { route: Route, done: Size, is_stopping: Bool, is_outdated: Bool = false }
+  where done <= route.moves.size
 
 // Where the books stand: on a walk, as its moves so far have left them, and otherwise as entered.
 spec fn standing(evening: Evening) -> [Shelf] {
@@ -26,15 +28,17 @@ spec fn standing(evening: Evening) -> [Shelf] {
   reached(walk.route, walk.done).places
 }
 
-// The saved moves take the books as they were entered to filing order. Any routine for stopping
-// begins where the moves that were made have left them. Both end with an empty basket.
+// The saved moves take the books as they were entered to filing order, as it is or as it was. Any
+// routine for stopping begins where the moves that were made have left them. Both end with an empty
+// basket.
 spec fn is_sound(evening: Evening) -> Bool {
   start = evening.library.bookcase() else return false
   leg = evening.tidying else return false
   end = outcome(start, leg.moves) else return false
   leg.done <= leg.moves.size
     and end.in_basket().is_empty()
-    and in_order(evening.library.filing(), as_read(end))
+    and (in_order(evening.library.filing(), as_read(end))
+      or in_order(Filing.earlier(evening.library.languages), as_read(end)))
     and if evening.emptying is some(routine) {
       routine.done <= routine.moves.size
         and outcome(start, leg.moves[..leg.done]) is some(stop)
@@ -56,12 +60,13 @@ pub fn Evening.walk(self) -> Walk? {
     walk.route.start.catalog == @library.books() and walk.is_stopping == (@emptying is not none)
   }
 
-  // Unless she stops early, she ends with the books in order.
+  // Unless she stops early, she ends with the books in order, or the walk says that she won't.
   claim if result is some(walk) and not walk.is_stopping {
     Bookcase.of(@library.shelves, @library.basket) is some(start)
       and @tidying is some(leg)
       and follows(walk, start, leg)
       and in_order(Filing.of(@library.languages), as_read(reached(walk.route, leg.moves.size)))
+        != walk.is_outdated
   }
 
   // A routine for stopping starts from where the books were when she stopped.
@@ -73,9 +78,16 @@ pub fn Evening.walk(self) -> Walk? {
   }
 
   leg = try @tidying
-  plan = try Plan.of(try @library.bookcase(), leg.moves, @library.filing())
+  entered = try @library.bookcase()
+  current = Plan.of(entered, leg.moves, @library.filing())
+  plan = current else try Plan.of(entered, leg.moves, Filing.earlier(@library.languages))
   if leg.done > leg.moves.size { return none }
-  routine = @emptying else return Walk { route: plan.route, done: leg.done, is_stopping: false }
+  routine = @emptying else return Walk {
+    route: plan.route,
+    done: leg.done,
+    is_stopping: false,
+    is_outdated: current is none,
+  }
 
   route = try Route.of(plan.route.after(leg.done), routine.moves)
   if routine.done > routine.moves.size { return none }

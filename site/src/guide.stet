@@ -24,6 +24,12 @@ pub view Guide(walk: Walk) {
       </button>
     }
   </header>
+  if walk.is_outdated {
+    <p class="alert warning">
+      "These moves were planned before the page understood an alphabet's capitals, so they leave some books out of order. "
+      "After Close up, it will plan the rest."
+    </p>
+  }
   <div class="step" aria-live="polite">
     match @next {
       some(directions) => {
@@ -33,7 +39,11 @@ pub view Guide(walk: Walk) {
         <Step directions={directions} walk={walk}/>
         if walk.is_stopping { <Routine walk={walk}/> }
       }
-      none => if walk.is_stopping { <EarlyEnding/> } else { <Ending walk={walk}/> }
+      none => if walk.is_stopping or walk.is_outdated {
+        <EarlyEnding/>
+      } else {
+        <Ending walk={walk}/>
+      }
     }
   </div>
   <footer class="controls">

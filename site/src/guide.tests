@@ -3,7 +3,7 @@ import random
 import test_tabs { BrowserTab, css, open_blank_tab, open_tab, wait }
 import ./evening { Evening, Leg }
 import ./helpers { move }
-import ./pages { drawn, drawn_in, open_small, tap }
+import ./pages { drawn, drawn_in, open_small, saved_shelves, tap }
 
 with test_tabs
 
@@ -371,4 +371,49 @@ test "the directions stay in sight above the buttons, however long the routine i
     words = tab.bounding_box(css(".put .position"))
     expect words.y + words.height <= tab.bounding_box("Done").y
   }
+}
+
+// These two were saved by the page as it was when thinner copies had to come first, and capitals
+// weren't paired. In each, the first of three moves has put a book in the basket.
+const begun_with_copies = `{"library":{"languages":[{"id":0,"name":"P","alphabet":"a b c"}],"shelves":[{"width":50,"books":[{"id":1,"author":"","title":"A","language":0,"thickness":20},{"id":2,"author":"","title":"B","language":0,"thickness":30}]},{"width":40,"books":[{"id":3,"author":"","title":"B","language":0,"thickness":20},{"id":4,"author":"","title":"C","language":0,"thickness":10}]}],"basket":30},"tidying":{"moves":[{"from":{"place":2,"index":0},"to":{"place":0,"index":0}},{"from":{"place":1,"index":1},"to":{"place":2,"index":0}},{"from":{"place":0,"index":0},"to":{"place":1,"index":1}}],"done":1}}`
+const begun_with_capitals = `{"library":{"languages":[{"id":0,"name":"P","alphabet":"Kk Ll Łł Mm"}],"shelves":[{"width":40,"books":[{"id":1,"author":"","title":"K","language":0,"thickness":20},{"id":2,"author":"","title":"Ł","language":0,"thickness":20}]},{"width":40,"books":[{"id":3,"author":"","title":"L","language":0,"thickness":20},{"id":4,"author":"","title":"M","language":0,"thickness":20}]}],"basket":30},"tidying":{"moves":[{"from":{"place":2,"index":0},"to":{"place":0,"index":0}},{"from":{"place":1,"index":1},"to":{"place":2,"index":1}},{"from":{"place":0,"index":0},"to":{"place":1,"index":1}}],"done":1}}`
+
+fn open_saved(evening: Str) -> BrowserTab {
+  tab = open_tab("/")
+  tab.store(:unsent, "evening", evening)
+  tab
+}
+
+test "an evening that was putting the thinner copy first carries on from the same move" {
+  tab = open_saved(begun_with_copies)
+  expect tab.is_visible("Move 2 of 3") and drawn(tab) == "B|AB|C"
+  expect not tab.is_visible(css(".alert"))
+  for label in ["Done", "Done"] { tap(tab, label) }
+  expect tab.is_visible("Every book is in its place")
+  tap(tab, "Close up")
+  expect tab.is_visible("Everything is in order") and saved_shelves(tab) == "5: a2 b2 4: b3 c1"
+}
+
+test "an evening that misread an alphabet's capitals carries on, and the next plan puts it right" {
+  tab = open_saved(begun_with_capitals)
+  expect tab.is_visible("Move 2 of 3") and drawn(tab) == "L|KŁ|M"
+  expect tab.texts(css(".alert")) == [
+    "These moves were planned before the page understood an alphabet's capitals, so they leave some books out of order. After Close up, it will plan the rest.",
+  ]
+
+  for label in ["Done", "Done"] { tap(tab, label) }
+  expect drawn(tab) == "|KL|MŁ"
+  expect tab.texts(css(".verdict h2")) == ["The basket is empty"]
+
+  for label in ["Close up", "Start reshelving", "Done"] { tap(tab, label) }
+  expect drawn(tab) == "|KL|ŁM" and not tab.is_visible(css(".alert"))
+  expect tab.is_visible("Every book is in its place")
+}
+
+test "such an evening can be stopped early too" {
+  tab = open_saved(begun_with_capitals)
+  tap(tab, "Stop early")
+  tab.reload()
+  for label in ["Done", "Close up"] { tap(tab, label) }
+  expect drawn(tab) == "|KŁ|ML" and tab.is_visible("Start reshelving")
 }
