@@ -28,7 +28,9 @@ pub fn Filing.of(languages: [Language]) -> Filing {
 
 // How books were filed before an alphabet's capitals were paired. Saved moves may still go by it.
 pub fn Filing.earlier(languages: [Language]) -> Filing {
-  Filing { sections: languages.map(language => (language.id, Alphabet.read_literally(language.alphabet))) }
+  Filing {
+    sections: languages.map(language => (language.id, Alphabet.read_literally(language.alphabet))),
+  }
 }
 
 // A book with no author files under its title. The page never lets a book's language go missing,

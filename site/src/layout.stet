@@ -16,7 +16,7 @@ pub data Layout { berths: List<Berth> }
 pub fn Layout.staying(self) -> Size { @berths.count(berth => berth.stays) }
 
 // The best layouts for one order of the copies. The first lets `most` books stay.
-pub data Option { layouts: List<Layout>, most: Int }
+pub data Candidate { layouts: List<Layout>, most: Int }
 
 // `tidy` has the same books on the same shelves, all in order, with the copies in one of the orders
 // that are tried. Its basket may be of any width.
@@ -41,12 +41,12 @@ pub spec fn in_common(shelves: [Shelf], tidy: [Shelf]) -> Int {
 }
 
 // Up to `count` layouts for each order of the copies in which the books fit the shelves.
-pub fn best_layouts(bookcase: Bookcase, filing: Filing, count: Size) -> List<Option> {
+pub fn best_layouts(bookcase: Bookcase, filing: Filing, count: Size) -> List<Candidate> {
   require count > 0 and bookcase.in_basket().is_empty()
   claim every tidy: Bookcase {
     if is_tidied(bookcase, filing, tidy) {
-      any option in result {
-        in_common(bookcase.places[1..], tidy.places[1..]) <= option.most
+      any candidate in result {
+        in_common(bookcase.places[1..], tidy.places[1..]) <= candidate.most
       }
     }
   }
@@ -65,11 +65,16 @@ pub fn best_layouts(bookcase: Bookcase, filing: Filing, count: Size) -> List<Opt
 }
 
 // It's none if the books don't fit the shelves in this order.
-fn share_out(shelves: [Shelf], slots: [Slot], edition_of: Map<Int, Size>, count: Size) -> Option? {
+fn share_out(
+  shelves: [Shelf],
+  slots: [Slot],
+  edition_of: Map<Int, Size>,
+  count: Size,
+) -> Candidate? {
   require count > 0
   claim every tidy: List<Shelf> {
     if is_shared_out(shelves, slots, edition_of, tidy) {
-      result is some(option) and in_common(shelves, tidy) <= option.most
+      result is some(candidate) and in_common(shelves, tidy) <= candidate.most
     }
   }
 
@@ -83,7 +88,7 @@ fn share_out(shelves: [Shelf], slots: [Slot], edition_of: Map<Int, Size>, count:
   }
 
   most = (try best.divisions.first()).staying
-  Option {
+  Candidate {
     layouts: best.divisions.map(division => lay_out(rows, slots, edition_of, division)),
     most,
   }

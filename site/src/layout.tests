@@ -3,8 +3,8 @@ import ./helpers { SmallBook, a_to_z, bookcase_of, small_bookcase }
 
 // The best layout shelf by shelf, with the books that stay in capitals.
 fn best(shelves: [(Width, Str)]) -> Text? {
-  options = best_layouts(bookcase_of(0, shelves), a_to_z(), 1)
-  layout = (try options.max_by(option => option.most)).layouts[0]
+  candidates = best_layouts(bookcase_of(0, shelves), a_to_z(), 1)
+  layout = (try candidates.max_by(candidate => candidate.most)).layouts[0]
   var rows: List<Text> = List.filled(shelves.size, "")
   for berth in layout.berths {
     title = berth.book.title
@@ -73,9 +73,9 @@ test "the layouts are the best of all that fit" (books: List<SmallBook>, spare: 
   }
 
   found = best_layouts(bookcase, a_to_z(), 3)
-  expect found.map(option => option.most) == expected.map(counts => counts[0])
-  expect found.map(option => option.layouts.map(layout => Int(layout.staying()))) == expected
-  for layout in found.flat_map(option => option.layouts) {
+  expect found.map(candidate => candidate.most) == expected.map(counts => counts[0])
+  expect found.map(candidate => candidate.layouts.map(layout => Int(layout.staying()))) == expected
+  for layout in found.flat_map(candidate => candidate.layouts) {
     laid_out = layout.berths.map(berth => berth.book)
     expect a_to_z().is_in_order(laid_out)
     expect laid_out.sorted_by(book => book.id) == bookcase.catalog

@@ -4,7 +4,7 @@ import ./bookcase { Bookcase, Move, all_are_shelved, as_read, basket }
 import ./books { Shelf, Width, max_thickness }
 import ./filing { Filing, filed_as }
 import ./floor { Floor, Transfer }
-import ./layout { Layout, Option, best_layouts, in_common, is_tidied, is_tried }
+import ./layout { Layout, Candidate, best_layouts, in_common, is_tidied, is_tried }
 import ./placing { Placer }
 import ./route { Plan, Route, is_touched, left_alone, reached, untouched_books_stay }
 import ./run { what_is_left_is_a_run }
@@ -72,25 +72,25 @@ pub fn plan(bookcase: Bookcase, filing: Filing) -> Outcome {
   }
 
   proof every_plan_is_weighed(bookcase, filing)
-  options = best_layouts(bookcase, filing, layouts_to_try)
-  most = options.map(option => option.most).max() else return :too_little_shelf
-  (found, untouched) = best_plan(bookcase, filing, options)
-    else return :jammed(enough_basket(bookcase, options[0].layouts[0]))
+  candidates = best_layouts(bookcase, filing, layouts_to_try)
+  most = candidates.map(candidate => candidate.most).max() else return :too_little_shelf
+  (found, untouched) = best_plan(bookcase, filing, candidates)
+    else return :jammed(enough_basket(bookcase, candidates[0].layouts[0]))
   :ready(found, most - untouched)
 }
 
 // Each order of the copies gets a search of its own, since with a tight basket the one that
 // promises more may do worse, or jam. The plan comes with how many books it leaves untouched.
-fn best_plan(bookcase: Bookcase, filing: Filing, options: [Option]) -> (Plan, Int)? {
+fn best_plan(bookcase: Bookcase, filing: Filing, candidates: [Candidate]) -> (Plan, Int)? {
   claim if result is some((found, untouched)) {
     found.route.start == bookcase and found.filing == filing and untouched == staying(found)
   }
 
   var best: (Plan, Int)? = none
-  for option in options {
+  for candidate in candidates {
     to_beat = best?.1 else -1
-    if option.most <= to_beat { continue }
-    moves = best_moves(bookcase, option.layouts) else continue
+    if candidate.most <= to_beat { continue }
+    moves = best_moves(bookcase, candidate.layouts) else continue
     checked = Plan.of(bookcase, moves, filing) else panic("the planner's moves break a rule")
     untouched = checked.route.untouched().size
     if untouched > to_beat { best = (checked, untouched) }
