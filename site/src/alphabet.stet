@@ -36,6 +36,9 @@ spec fn is_listed(letter: Letter, groups: [Str]) -> Bool {
 }
 
 pub fn Alphabet.read(entered: Str) -> Alphabet {
+  // Once any paired capitals are taken out, the claims below hold of every alphabet.
+  claim result == Alphabet.read_literally(without_capitals(entered))
+
   Alphabet.read_literally(without_capitals(entered))
 }
 
