@@ -57,9 +57,9 @@ that panics or runs out of memory.
   the warning. That the warning is only given when it's needed, with the right number, is only
   tested.
 - She's only told that the books wouldn't fit if no sequence of moves could sort them.
-- **Those two have a limit where copies differ in thickness.** Then they cover just the sequences that
-  end with all the copies as they now stand, or with all of them thinner first. Some third order
-  might leave more books untouched, or fit where those don't.
+- **Those two have a limit where copies differ in thickness.** Then they cover just the sequences
+  that end with all the copies as they now stand, or with all of them thinner first. Some third
+  order might leave more books untouched, or fit where those don't.
 - These figures are about the whole plan. A routine for stopping may pick up a book that would have
   stayed put.
 - The measurements are blamed just when a shelf is overfilled, and the shelves that are named are
@@ -94,6 +94,10 @@ If the planner's own moves failed it, planning or Stop early would panic, and no
   it had to. That has only been seen with a basket that holds little more than the thickest book, or
   less. Small libraries are compared with a search of every possible sequence of moves. The basket
   that the page then suggests is tested to be enough.
+- However tight the basket, letting copies stand in any order never loses a plan that putting the
+  thinner first would find, or leaves fewer books untouched.
+- An alphabet is the same with its capitals as without. Sixteen real ones are tried, printed in each
+  of the ways below.
 - The routine for stopping is short. It's usually a move or two for each book in the basket. On
   packed shelves it has to collect slivers of room, at up to four more moves for each shelf that has
   one, and twenty such shelves have taken nearly 40 moves. If no shortcut is found, it follows the
@@ -110,7 +114,8 @@ If the planner's own moves failed it, planning or Stop early would panic, and no
 - Copies are books of one language whose authors and titles file alike. They stand together in any
   order, and may run on to the next shelf. Finding their best order is a packing problem, so two are
   tried: all as they now stand, and all thinner first. The plan that leaves more books untouched is
-  used, and on a tie it's thinner first.
+  used, and on a tie it's thinner first. Stopping early can leave copies in a new order, so shelves
+  that only fitted with the copies as they stood may then be told that the books wouldn't fit.
 - Names file word by word, as they're typed, so enter "Surname, first name". Case and punctuation
   don't count, numbers go by size and before letters, and "The" isn't skipped.
 - If more than half of an alphabet's letters are a capital followed by its own small letter, each
@@ -124,12 +129,12 @@ If the planner's own moves failed it, planning or Stop early would panic, and no
   is the longest one that's in order and also lets the sorted books fit the shelves.
 - The basket is measured like a shelf, in centimeters of spines. The book in her hand needs no room.
   A book may also wait on another shelf.
+- The neighbors named are those there at that moment, even if one of them will move later.
 - With a very small basket, the planner may give up where a way exists. The page then says that the
   basket "may be" too small, and suggests one that works.
 - An evening that an earlier version of the page began carries on from the same move. If that
   version misread an alphabet's capitals, so that the moves end out of order, she's told, and the
   rest is planned after Close up.
-- The neighbors named are those there at that moment, even if one of them will move later.
 - A list that's being typed is kept as a draft, even through a closed tab, until it's used or
   discarded. The short forms for one book or language ignore a click outside. They're dropped by
   Escape, Close, a reload or another tab's edit.
