@@ -35,22 +35,25 @@ spec fn is_listed(letter: Letter, groups: [Str]) -> Bool {
     and groups[letter.rank].parts('=').has(letter.spelling)
 }
 
+spec fn has_letters_of(alphabet: Alphabet, entered: Str) -> Bool {
+  words = unicode.words(fold_case(entered, alphabet.has_dotless_i).replace(",", " "))
+  alphabet.has_dotless_i == (entered.contains("ı") or entered.contains("İ"))
+    and if words.size == 1 and not words[0].contains("=") {
+      lists(alphabet.letters, characters(words[0]))
+    } else {
+      lists(alphabet.letters, words)
+    }
+}
+
 pub fn Alphabet.read(entered: Str) -> Alphabet {
-  // Once any paired capitals are taken out, the claims below hold of every alphabet.
-  claim result == Alphabet.read_literally(without_capitals(entered))
+  claim has_letters_of(result, without_capitals(entered))
 
   Alphabet.read_literally(without_capitals(entered))
 }
 
 // Letters are separated by spaces or commas. Without any, each character is a letter.
 pub fn Alphabet.read_literally(entered: Str) -> Alphabet {
-  spec words = unicode.words(fold_case(entered, result.has_dotless_i).replace(",", " "))
-  claim result.has_dotless_i == (entered.contains("ı") or entered.contains("İ"))
-  claim if words.size == 1 and not words[0].contains("=") {
-    lists(result.letters, characters(words[0]))
-  } else {
-    lists(result.letters, words)
-  }
+  claim has_letters_of(result, entered)
 
   has_dotless_i = is_turkic(entered)
   text = fold_case(entered, has_dotless_i).replace(",", " ")
