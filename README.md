@@ -13,13 +13,17 @@ tried in Chromium.
 The first visit shows an example, which you can reshelve straight away.
 
 1. Under **Shelves**, enter the widths of the basket and the shelves, and the books as they stand.
-   Add them one by one, paste a list, or drag them about in the picture.
+   Add them one by one, paste a list, or drag them about in the picture. Returns go in the basket.
+   Open a book that's on loan and **Mark as out**. **Handed back** then puts it in the basket.
 2. Under **Alphabets**, put the languages in order and check each one's letters. `ch` is one letter,
    and `a=ä` files two letters as one. Capitals may be included, as in `Аа Бб Вв`.
 3. **Tonight** says how many books can stay put, and flags the rest. Press **Start reshelving**, and
    **Done** (or →) after each move. **Back** (or ←) is for a Done that you didn't mean.
-4. **Stop early** gives a short routine for emptying the basket. **Close up** keeps the shelves as
-   they then stand, for next time.
+4. If the directions stop being true, correct them. **Not there** marks a book that the move names
+   as out, and **It won't go in** corrects a width. **Pause** opens the three tabs for any other
+   edit, until you **Resume**. The rest is planned again, and Back reads **Undo correction**.
+5. **Stop early** gives a short routine for emptying the basket. If there's no plan, it shelves the
+   books that fit. **Close up** keeps the books as they then stand, for next time.
 
 ## The rules that it keeps
 
@@ -138,6 +142,17 @@ If the planner's own moves failed it, planning or Stop early would panic, and no
 - A list that's being typed is kept as a draft, even through a closed tab, until it's used or
   discarded. The short forms for one book or language ignore a click outside. They're dropped by
   Escape, Close, a reload or another tab's edit.
+- A book that's out takes no room, and is in no plan or count, but it keeps its language from being
+  removed. Clear shelves, Load example and a list all replace the basket's books and Out too.
+- The basket's books never count as staying put, and its copies stand after those on the shelves.
+- One pause is one correction, and none if nothing changed. A correction changes only what she said,
+  and never forgets a move. It's kept even if it leaves no plan, and the guide is then paused.
+- After a correction, the rest is planned at least as well as if she had just entered the books so.
+  Marking a book as out never costs her the plan, or leaves more books still to move.
+- Moves are numbered on through corrections. The ending counts the whole evening, each book once,
+  without those that are out or removed.
+- With no plan, Stop early takes the basket's books thickest first, and in filing order on a tie,
+  each to the right end of the first shelf with room. Those that fit nowhere stay in the basket.
 - Lengths are kept to the millimeter. A book may be up to 30 cm thick, and a shelf 10 m wide.
 - It suits a few hundred books. With 800, planning takes about a second after each edit, or up to
   twice that if both orders of the copies have to be tried.
