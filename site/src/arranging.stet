@@ -3,18 +3,19 @@
 import page
 import extra/sortable/dragging
 import ./book_form
-import ./bookcase { Spot, basket }
+import ./bookcase { Spot }
 import ./desk
 import ./geometry { Picture, Point, picture_width }
 import ./library { Library }
 import ./scene { Scene }
 
-// `spot` is none while the pointer is off the shelves, where letting go changes nothing.
+// `spot` is none while the pointer is off the shelves and the basket, where letting go changes
+// nothing.
 data Held { book: Int, spot: Spot? = none }
 
 fn put_down(edit library: Library, held: Held?) {
   some(Held { book, spot: some(spot) }) = held else return
-  library.move_book(book, Size(spot.place - basket - 1), spot.index)
+  library.move_book(book, spot.place, spot.index)
 }
 
 pub view Arranging() {

@@ -29,7 +29,7 @@ test "a book is dragged along its own shelf" {
   expect drawn(tab) == "|BCA|DE"
 }
 
-test "a drag that's escaped, or let go off the shelves, changes nothing" {
+test "a drag that's escaped, or let go on the sand, changes nothing" {
   tab = carry_past(4)
   expect drawn(tab) == "|BC|DAE"
   tab.press("escape")
@@ -38,7 +38,21 @@ test "a drag that's escaped, or let go off the shelves, changes nothing" {
   tab.close()
 
   again = carry_past(4)
-  again.point_at(css(".wicker"), 20.0, 10.0)
+  again.point_at(css(".starfish"), 10.0, 10.0)
   again.pointer_up()
   expect drawn(again) == "|ABC|DE" and again.is_disabled("Undo")
+}
+
+test "a book is dragged into the basket, and out again" {
+  tab = carry_past(4)
+  tab.point_at(css(".wicker"), 20.0, 10.0)
+  tab.pointer_up()
+  expect drawn(tab) == "A|BC|DE" and tab.texts(css(".errands small")) == ["basket → shelf 1"]
+
+  test_tabs.wait(1s)
+  tab.point_at(css("[data-book='1'] .cover"), 20.0, 20.0)
+  tab.pointer_down()
+  for x in [15.0, 5.0] { tab.point_at(css(".scene .back"), x, 80.0) }
+  tab.pointer_up()
+  expect drawn(tab) == "|ABC|DE"
 }

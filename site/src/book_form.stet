@@ -1,4 +1,4 @@
-// The dialog for adding books to a shelf, or changing one.
+// The dialog for adding books to a shelf or the basket, or changing one.
 import widgets/dialog
 import widgets/toasts
 import ./books { Book }
@@ -6,7 +6,7 @@ import ./desk
 import ./entry { centimeters, read_thickness, tidy }
 import ./wording { full_name }
 
-pub type Subject = new_on(shelf: Size) | existing(Book)
+pub type Subject = new_in(place: Size) | existing(Book)
 
 var subject: Subject? = none
 
@@ -32,8 +32,8 @@ pub view BookDialog() {
 fn first_draft(about: Subject) -> Book {
   match about {
     :existing(book) => book
-    :new_on(shelf) => {
-      last = desk.library.shelves.get(shelf)?.books.last()
+    :new_in(place) => {
+      last = desk.library.places().get(place)?.books.last()
       language = last?.language else desk.library.languages.first()?.id else 0
       Book { id: 0, author: "", title: "", language, thickness: 20 }
     }
@@ -60,19 +60,19 @@ view BookForm(about: Subject) {
 
   // After adding a book the form stays open, since she's working her way along the shelf.
   fn save(book: Book) {
-    :new_on(shelf) = about else {
+    :new_in(place) = about else {
       desk.edit_library(library => library.update_book(book))
       return close()
     }
 
-    if not desk.edit_library(library => library.add_book(shelf, book)) { return }
+    if not desk.edit_library(library => library.add_book(place, book)) { return }
     (@draft.author, @draft.title, @last_added) = ("", "", full_name(book))
     Window.focus("author")
   }
 
   <form on.submit={submit()}>
     <h2 id="book-form-title">
-      if about is :new_on(shelf) { "Add books to shelf {shelf + 1}" } else { "Change this book" }
+      if about is :new_in(place) { {wording.add_to(place)} } else { "Change this book" }
     </h2>
     <label>
       "Author"
@@ -101,7 +101,7 @@ view BookForm(about: Subject) {
       }
       <button type="button" on.click={close()}>"Close"</button>
       <button class="primary">
-        if about is :new_on(_) { "Add book" } else { "Save" }
+        if about is :new_in(_) { "Add book" } else { "Save" }
       </button>
     </footer>
   </form>

@@ -29,20 +29,21 @@ spec fn sightings(places: [Shelf], book: Book) -> Int {
   places.sum(place => place.books.count_of(book))
 }
 
-// Starts with an empty basket. It's none if a shelf is overfilled or a book is listed twice.
-pub fn Bookcase.of(shelves: [Shelf], basket_width: Width) -> Bookcase? {
+// It's none if a shelf or the basket is overfilled, or a book is listed twice.
+pub fn Bookcase.of(shelves: [Shelf], basket_width: Width, in_basket: [Book] = []) -> Bookcase? {
   claim (result is not none)
     == (shelves.all(shelf => shelf.books.sum(book => book.thickness) <= shelf.width)
-      and have_own_ids(shelves.flat_map(shelf => shelf.books)))
+      and in_basket.sum(book => book.thickness) <= basket_width
+      and have_own_ids(shelves.flat_map(shelf => shelf.books) + in_basket))
   claim if result is some(bookcase) {
-    bookcase.places == [Shelf { width: basket_width }] + shelves
-      and bookcase.catalog == shelves.flat_map(shelf => shelf.books)
+    bookcase.places == [Shelf { width: basket_width, books: in_basket }] + shelves
+      and bookcase.catalog == shelves.flat_map(shelf => shelf.books) + in_basket
   }
 
-  if shelves.any(shelf => shelf.room() < 0) { return none }
-  catalog = shelves.flat_map(shelf => shelf.books)
+  var places: List<Shelf> = [Shelf { width: basket_width, books: in_basket }]
+  if places[basket].room() < 0 or shelves.any(shelf => shelf.room() < 0) { return none }
+  catalog = shelves.flat_map(shelf => shelf.books) + in_basket
   if has_repeats(catalog) { return none }
-  var places: List<Shelf> = [Shelf { width: basket_width }]
   places.extend(shelves)
   prove every book: Book { sightings(places, book) == catalog.count_of(book) } by {
     count_shelf_by_shelf(shelves, book)
@@ -90,17 +91,34 @@ pub fn Bookcase.shelved(self) -> List<Book> {
   @shelves().flat_map(shelf => shelf.books)
 }
 
+// Every book, with the basket's standing after those on the shelves.
+pub spec fn in_line(bookcase: Bookcase) -> [Book] {
+  as_read(bookcase) + bookcase.places[basket].books
+}
+
+pub fn Bookcase.lined_up(self) -> List<Book> {
+  claim result == in_line(self)
+
+  @shelved() + @in_basket()
+}
+
+pub proof fn all_are_in_line(bookcase: Bookcase) {
+  claim is_permutation(in_line(bookcase), bookcase.catalog)
+
+  prove every book: Book {
+    in_line(bookcase).count_of(book) == bookcase.catalog.count_of(book)
+  } by {
+    count_shelf_by_shelf(bookcase.places[1..], book)
+    listed_once(bookcase.catalog, book)
+  }
+}
+
 pub proof fn all_are_shelved(bookcase: Bookcase) {
   require bookcase.in_basket().is_empty()
   claim is_permutation(as_read(bookcase), bookcase.catalog)
   claim as_read(bookcase).size == bookcase.catalog.size
 
-  prove every book: Book {
-    as_read(bookcase).count_of(book) == bookcase.catalog.count_of(book)
-  } by {
-    count_shelf_by_shelf(bookcase.places[1..], book)
-    listed_once(bookcase.catalog, book)
-  }
+  all_are_in_line(bookcase)
 }
 
 proof fn listed_once(catalog: [Book], book: Book) {

@@ -23,8 +23,7 @@ pub data Walk { route: Route, done: Size, is_stopping: Bool, is_outdated: Bool =
 
 // Where the books stand: on a walk, as its moves so far have left them, and otherwise as entered.
 spec fn standing(evening: Evening) -> [Shelf] {
-  walk =
-    evening.walk() else return [Shelf { width: evening.library.basket }] + evening.library.shelves
+  walk = evening.walk() else return evening.library.places()
   reached(walk.route, walk.done).places
 }
 
@@ -62,7 +61,7 @@ pub fn Evening.walk(self) -> Walk? {
 
   // Unless she stops early, she ends with the books in order, or the walk says that she won't.
   claim if result is some(walk) and not walk.is_stopping {
-    Bookcase.of(@library.shelves, @library.basket) is some(start)
+    Bookcase.of(@library.shelves, @library.basket, in_basket: @library.in_basket) is some(start)
       and @tidying is some(leg)
       and follows(walk, start, leg)
       and in_order(Filing.of(@library.languages), as_read(reached(walk.route, leg.moves.size)))
@@ -186,7 +185,7 @@ pub fn Evening.close(edit self) {
   claim standing(self) == standing(old self)
   claim if (old self).walk() is some(walk) and walk.done == walk.route.moves.size {
     saved = reached(walk.route, walk.done).places[1..]
-    self == Evening { library: Library { ..old @library, shelves: saved } }
+    self == Evening { library: Library { ..old @library, shelves: saved, in_basket: [] } }
   } else {
     self == old self
   }
@@ -200,6 +199,7 @@ pub fn Evening.close(edit self) {
   if not walk.is_over() { return }
   end = walk.route.end()
   @library.shelves = end.shelves()
+  @library.in_basket = end.in_basket()
   proof bookcase.all_are_shelved(end)
   @tidying = none
   @emptying = none

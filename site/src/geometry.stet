@@ -12,6 +12,9 @@ pub const longest_shelf = 800.0
 const largest_scale = 3.0
 const sand_height = 186.0
 
+// A book that's dropped this near goes in, since a small basket is hard to hit with a finger.
+const basket_reach = 60.0
+
 // A row of books begins at `left`, and stands on `floor`.
 pub data Ledge { left: F64, floor: F64, width: F64 }
 pub data Spine { book: Book, place: Size, left: F64, floor: F64, width: F64, height: F64 }
@@ -30,8 +33,9 @@ pub fn Picture.of(places: [Shelf]) -> Picture {
   for place, shelf in places {
     width = F64(shelf.width) * scale
     ledge = if place == basket {
+      // An overfilled basket moves left, so that all its books stay in the picture.
       Ledge {
-        left: case_left + longest_shelf - width,
+        left: case_left + longest_shelf - max(width, F64(shelf.load()) * scale),
         floor: case_bottom + sand_height - 36.0,
         width,
       }
@@ -75,13 +79,20 @@ pub fn Picture.point_of(self, gap: Gap) -> Point {
   Point { x: spine.left + spine.width, y: ledge.floor }
 }
 
-// Where a book that's dragged to this point would go. It's none anywhere but over a shelf.
-pub fn Picture.spot_at(self, point: Point, held: Int) -> Spot? {
-  if not (0.0 <= point.x <= picture_width) { return none }
-  row = try ((point.y - case_top) / shelf_height).floor().to_int()
-  place = try Size.of(basket + 1 + row)
-  if place == basket or place >= @ledges.size { return none }
+// The shelf or the basket that this point is over.
+fn Picture.place_at(self, point: Point) -> Size? {
+  if not (0.0 <= point.x <= picture_width and case_top <= point.y <= @height()) { return none }
+  if point.y >= @case_bottom {
+    return if point.x >= @ledges[basket].left - basket_reach { basket } else { none }
+  }
 
+  row = try ((point.y - case_top) / shelf_height).floor().to_int()
+  Size.of(basket + 1 + row)
+}
+
+// Where a book that's dragged to this point would go.
+pub fn Picture.spot_at(self, point: Point, held: Int) -> Spot? {
+  place = try @place_at(point)
   index = @spines.count(spine => {
     spine.place == place and spine.book.id != held and spine.left + spine.width / 2.0 < point.x
   })

@@ -95,3 +95,11 @@ pub fn planned(bookcase: Bookcase) -> Plan {
   :ready(found, _) = planner.plan(bookcase, a_to_z()) else panic("no plan was found")
   found
 }
+
+// The same shelves, with these books in the basket, which is made wider by as much.
+pub fn with_returns(bookcase: Bookcase, words: Str) -> Bookcase {
+  returns = bookcase_of(0, [(10_000, words)]).catalog
+    .map(book => Book { ..book, id: bookcase.catalog.size + book.id })
+  width = Width(bookcase.places[0].width + returns.sum(book => book.thickness))
+  Bookcase.of(bookcase.shelves(), width, in_basket: returns) else panic("an id is taken")
+}

@@ -1,6 +1,8 @@
 // Decides where every book ends up. Once the copies' order is chosen, the only choice is where one
 // shelf ends and the next begins. A book is left untouched if it's in its shelf's longest run.
-import ./bookcase { Bookcase, all_are_shelved, as_read, basket, have_own_ids }
+import ./bookcase {
+  Bookcase, all_are_in_line, all_are_shelved, as_read, basket, have_own_ids, in_line,
+}
 import ./books { Book, Shelf }
 import ./filing { CallNumber, Filing, filed_as, in_order }
 import ./run { Run, longest_run }
@@ -28,7 +30,7 @@ pub spec fn is_tidied(bookcase: Bookcase, filing: Filing, tidy: Bookcase) -> Boo
     })
     and tidy.in_basket().is_empty()
     and in_order(filing, as_read(tidy))
-    and is_tried(filing, as_read(bookcase), as_read(tidy))
+    and is_tried(filing, in_line(bookcase), as_read(tidy))
 }
 
 // The most books that could stay put in getting from one arrangement to the other.
@@ -42,7 +44,7 @@ pub spec fn in_common(shelves: [Shelf], tidy: [Shelf]) -> Int {
 
 // Up to `count` layouts for each order of the copies in which the books fit the shelves.
 pub fn best_layouts(bookcase: Bookcase, filing: Filing, count: Size) -> List<Candidate> {
-  require count > 0 and bookcase.in_basket().is_empty()
+  require count > 0
   claim every tidy: Bookcase {
     if is_tidied(bookcase, filing, tidy) {
       any candidate in result {
@@ -51,8 +53,8 @@ pub fn best_layouts(bookcase: Bookcase, filing: Filing, count: Size) -> List<Can
     }
   }
 
-  proof all_are_shelved(bookcase)
-  (orders, edition_of) = final_orders(bookcase.shelved(), filing)
+  proof all_are_in_line(bookcase)
+  (orders, edition_of) = final_orders(bookcase.lined_up(), filing)
   prove every tidy: Bookcase {
     if is_tidied(bookcase, filing, tidy) {
       any slots in orders { fills(as_read(tidy), slots, edition_of) }
@@ -61,12 +63,15 @@ pub fn best_layouts(bookcase: Bookcase, filing: Filing, count: Size) -> List<Can
     all_are_shelved(tidy)
   }
 
-  orders.filter_map(slots => share_out(bookcase.shelves(), slots, edition_of, count))
+  orders.filter_map(
+    slots => share_out(bookcase.shelves(), bookcase.in_basket(), slots, edition_of, count)
+  )
 }
 
 // It's none if the books don't fit the shelves in this order.
 fn share_out(
   shelves: [Shelf],
+  in_basket: [Book],
   slots: [Slot],
   edition_of: Map<Int, Size>,
   count: Size,
@@ -89,12 +94,18 @@ fn share_out(
 
   most = (try best.divisions.first()).staying
   Candidate {
-    layouts: best.divisions.map(division => lay_out(rows, slots, edition_of, division)),
+    layouts: best.divisions.map(division => lay_out(rows, in_basket, slots, edition_of, division)),
     most,
   }
 }
 
-fn lay_out(rows: [Row], slots: [Slot], edition_of: Map<Int, Size>, division: Division) -> Layout {
+fn lay_out(
+  rows: [Row],
+  in_basket: [Book],
+  slots: [Slot],
+  edition_of: Map<Int, Size>,
+  division: Division,
+) -> Layout {
   var homes = List<Size>(), keepers = Map<Size, Book>(), movers = Map<Size, List<Book>>()
   for at, row in rows {
     var run = Run()
@@ -111,6 +122,8 @@ fn lay_out(rows: [Row], slots: [Slot], edition_of: Map<Int, Size>, division: Div
       }
     }
   }
+
+  for book in in_basket { movers.get_or_insert(edition_of[book.id], []).push(book) }
 
   var berths = List<Berth>()
   for slot, home in homes {

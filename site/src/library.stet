@@ -6,13 +6,18 @@ import ./bookcase { Bookcase }
 import ./books { Book, Shelf, Width }
 import ./filing { Filing, Language }
 
-pub data Library { languages: List<Language>, shelves: List<Shelf>, basket: Width }
+pub data Library {
+  languages: List<Language>,
+  shelves: List<Shelf>,
+  basket: Width,
+  in_basket: List<Book> = [],
+}
 
 pub Library is Json
 
-pub fn Library.books(self) -> List<Book> { @shelves.flat_map(shelf => shelf.books) }
+pub fn Library.books(self) -> List<Book> { @shelves.flat_map(shelf => shelf.books) + @in_basket }
 
-pub fn Library.bookcase(self) -> Bookcase? { Bookcase.of(@shelves, @basket) }
+pub fn Library.bookcase(self) -> Bookcase? { Bookcase.of(@shelves, @basket, in_basket: @in_basket) }
 
 pub fn Library.filing(self) -> Filing { Filing.of(@languages) }
 
@@ -24,8 +29,10 @@ pub fn Library.language_named(self, name: Str) -> Int? {
   @languages.first_where(language => unicode.name_key(language.name) == unicode.name_key(name))?.id
 }
 
-// The basket, which is empty, and then the shelves.
-pub fn Library.places(self) -> List<Shelf> { [Shelf { width: @basket }] + @shelves }
+// The basket, and then the shelves.
+pub fn Library.places(self) -> List<Shelf> {
+  [Shelf { width: @basket, books: @in_basket }] + @shelves
+}
 
 spec fn changes_only_books(before: Library, after: Library) -> Bool {
   after.languages == before.languages
@@ -34,51 +41,72 @@ spec fn changes_only_books(before: Library, after: Library) -> Bool {
     and every at, shelf in before.shelves { after.shelves[at].width == shelf.width }
 }
 
-// Gives the book an id of its own, and stands it at the right end of the shelf.
-pub fn Library.add_book(edit self, shelf: Size, book: Book) {
-  require shelf < @shelves.size
+// The books in the basket, which is place 0, or on a shelf.
+pub spec fn row_at(library: Library, place: Int) -> [Book] {
+  require 0 <= place <= library.shelves.size
+
+  if place == 0 { library.in_basket } else { library.shelves[place - 1].books }
+}
+
+fn Library.row(self, place: Size) -> edit List<Book> {
+  if place == bookcase.basket { @in_basket } else { @shelves[place - 1].books }
+}
+
+// Gives the book an id of its own, and stands it at the right end of the place.
+pub fn Library.add_book(edit self, place: Size, book: Book) {
+  require place <= @shelves.size
   claim changes_only_books(old self, self)
-  claim @shelves[shelf].books.last() is some(added)
+  claim row_at(self, place).last() is some(added)
     and added == Book { ..book, id: added.id }
     and (every other in (old self).books() { other.id != added.id })
-    and every at, row in old @shelves {
-      @shelves[at].books == if at == shelf { row.books + [added] } else { row.books }
+    and every at in 0..=@shelves.size {
+      row = row_at(old self, at)
+      row_at(self, at) == if at == place { row + [added] } else { row }
     }
 
   id = (@books().map(other => other.id).max() else 0) + 1
-  @shelves[shelf].books.push(Book { ..book, id })
+  @row(place).push(Book { ..book, id })
 }
 
 pub fn Library.update_book(edit self, book: Book) {
-  claim changes_only_books(old self, self) and every at, shelf in old @shelves {
-    @shelves[at].books.size == shelf.books.size and every index, other in shelf.books {
-      @shelves[at].books[index] == if other.id == book.id { book } else { other }
+  claim changes_only_books(old self, self) and every at in 0..=@shelves.size {
+    row_at(self, at).size == row_at(old self, at).size and every index, other in row_at(old self, at) {
+      row_at(self, at)[index] == if other.id == book.id { book } else { other }
     }
   }
 
-  for edit shelf in @shelves {
-    shelf.books = shelf.books.map(other => if other.id == book.id { book } else { other })
+  for edit shelf in @shelves { shelf.books = updated(shelf.books, book) }
+  @in_basket = updated(@in_basket, book)
+}
+
+fn updated(row: [Book], book: Book) -> List<Book> {
+  row.map(other => if other.id == book.id { book } else { other })
+}
+
+// The book is gone from the shelves and the basket, and the others there are as they were.
+pub spec fn takes_away(before: Library, after: Library, id: Int) -> Bool {
+  changes_only_books(before, after) and every at in 0..=before.shelves.size {
+    row_at(after, at) == row_at(before, at).filter(book => book.id != id)
   }
 }
 
 pub fn Library.remove_book(edit self, id: Int) {
-  claim changes_only_books(old self, self) and every at, shelf in old @shelves {
-    @shelves[at].books == shelf.books.filter(book => book.id != id)
-  }
+  claim takes_away(old self, self, id)
 
   for edit shelf in @shelves { shelf.books.retain(book => book.id != id) }
+  @in_basket.retain(book => book.id != id)
 }
 
 // This corrects the record of where a book stands now, so it needn't fit.
-pub fn Library.move_book(edit self, id: Int, shelf: Size, index: Size) {
+pub fn Library.move_book(edit self, id: Int, place: Size, index: Size) {
   // Dragging a book neither loses nor doubles it, and leaves the others as they were.
   claim if (old self).books().first_where(other => other.id == id) is some(moved) {
-    shelf < @shelves.size and changes_only_books(old self, self) and every at, row in old @shelves {
-      rest = row.books.filter(other => other.id != id)
-      if at == shelf {
-        index <= rest.size and @shelves[at].books == rest[..index] + [moved] + rest[index..]
+    place <= @shelves.size and changes_only_books(old self, self) and every at in 0..=@shelves.size {
+      rest = row_at(old self, at).filter(other => other.id != id)
+      if at == place {
+        index <= rest.size and row_at(self, at) == rest[..index] + [moved] + rest[index..]
       } else {
-        @shelves[at].books == rest
+        row_at(self, at) == rest
       }
     }
   } else {
@@ -87,7 +115,7 @@ pub fn Library.move_book(edit self, id: Int, shelf: Size, index: Size) {
 
   book = copy (@books().first_where(other => other.id == id) else return)
   @remove_book(id)
-  @shelves[shelf].books.insert(index, book)
+  @row(place).insert(index, book)
 }
 
 // A new shelf is most likely as wide as the one above it.
@@ -97,6 +125,7 @@ pub fn Library.add_shelf(edit self) {
 
 pub fn Library.clear_shelves(edit self) {
   for edit shelf in @shelves { shelf.books.clear() }
+  @in_basket.clear()
 }
 
 pub fn Library.books_in(self, language: Int) -> Int {

@@ -1,6 +1,6 @@
 // Works out the moves. They aren't trusted, since `Plan.of` checks whatever the search comes up
 // with.
-import ./bookcase { Bookcase, Move, all_are_shelved, as_read, basket }
+import ./bookcase { Bookcase, Move, all_are_shelved, as_read, basket, in_line }
 import ./books { Shelf, Width, max_thickness }
 import ./filing { Filing, filed_as }
 import ./floor { Floor, Transfer }
@@ -19,11 +19,12 @@ pub type Outcome = ready(plan: Plan, extra: Int) | too_little_shelf | jammed(eno
 const layouts_to_try = 8
 const positions_per_layout = 120_000
 
-// The plan puts these very shelves in order, with a basket of any width.
+// The plan puts these very books in order, with a basket of any width.
 pub spec fn sorts(plan: Plan, bookcase: Bookcase, filing: Filing) -> Bool {
   plan.filing == filing
     and plan.route.start.catalog == bookcase.catalog
     and plan.route.start.places[1..] == bookcase.places[1..]
+    and plan.route.start.places[basket].books == bookcase.places[basket].books
 }
 
 pub spec fn staying(plan: Plan) -> Int { left_alone(plan.route, as_read(plan.route.start)).size }
@@ -31,7 +32,7 @@ pub spec fn staying(plan: Plan) -> Int { left_alone(plan.route, as_read(plan.rou
 // The plan ends with all the copies thinner first, or all in the order in which they began.
 pub spec fn orders_copies_simply(plan: Plan) -> Bool {
   end = reached(plan.route, plan.route.moves.size)
-  is_tried(plan.filing, as_read(plan.route.start), as_read(end))
+  is_tried(plan.filing, in_line(plan.route.start), as_read(end))
 }
 
 // Where copies don't differ in thickness, that's true of every plan. So the claims here then cover
@@ -59,7 +60,6 @@ pub spec fn is_within(extra: Int, plan: Plan) -> Bool {
 }
 
 pub fn plan(bookcase: Bookcase, filing: Filing) -> Outcome {
-  require bookcase.in_basket().is_empty()
   claim if result is :ready(found, extra) {
     found.route.start == bookcase and found.filing == filing and is_within(extra, found)
   }
@@ -186,7 +186,8 @@ fn thinnest_waiting(floor: Floor) -> List<Size> {
 fn enough_basket(bookcase: Bookcase, layout: Layout) -> Width? {
   var more = 10
   while Width.of(bookcase.places[basket].width + more) is some(width) {
-    roomier = Bookcase.of(bookcase.shelves(), width) else panic("the shelves haven't changed")
+    roomier = Bookcase.of(bookcase.shelves(), width, in_basket: bookcase.in_basket())
+      else panic("the books haven't changed")
     if bring_home(Floor.of(roomier, layout)) is not none { return width }
     more *= 2
   }

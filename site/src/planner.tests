@@ -1,7 +1,7 @@
 import random
 import ./books { Book, max_width }
 import ./helpers {
-  SmallBook, a_to_z, bookcase_of, jumbled, measured, picture, planned, small_bookcase,
+  SmallBook, a_to_z, bookcase_of, jumbled, measured, picture, planned, small_bookcase, with_returns,
 }
 
 // The bookcase after each move.
@@ -81,7 +81,8 @@ fn fewest_touched(start: Bookcase, copies: Copies) -> Int? {
 fn can_sort(start: Bookcase, may_touch: [Bool], copies: Copies) -> Bool {
   books = start.catalog
   var origin = List<Size>(), kept = List<Book>()
-  for place, shelf in start.places { origin.grow_by(shelf.books.size, place) }
+  for at, shelf in start.shelves() { origin.grow_by(shelf.books.size, at + 1) }
+  origin.grow_by(start.in_basket().size, basket)
   for at, book in books {
     if not may_touch[at] { kept.push(book) }
   }
@@ -123,7 +124,7 @@ fn are_on_the_right_shelves(books: [Book], places: [Size], copies: Copies) -> Bo
   }
 }
 
-// The ids run in the order that the books stand.
+// The ids run in the order that the books stand, with the basket's last.
 fn is_after(a: Book, b: Book, copies: Copies) -> Bool {
   if a.title != b.title { return a.title > b.title }
   match copies {
@@ -160,17 +161,50 @@ fn tight_bookcase(edit rng: random.Rng) -> Bookcase {
 
 test "with a tight basket, a way is found if there is one, and is best unless it says not" {
   var rng = random.new(1)
-  for _ in 0..200 {
-    bookcase = tight_bookcase(edit rng)
-    match plan(bookcase, a_to_z()) {
-      :ready(found, extra) => {
-        touched = found.route.touched().size
-        expect to_match(bookcase) is some(most) and touched - extra <= most
-        expect fewest_touched(bookcase, :in_any_order) is some(fewest) and fewest <= touched
-      }
-      else => expect to_match(bookcase) is none
+  for _ in 0..200 { check_against_every_way(tight_bookcase(edit rng)) }
+}
+
+fn check_against_every_way(bookcase: Bookcase) {
+  match plan(bookcase, a_to_z()) {
+    :ready(found, extra) => {
+      touched = found.route.touched().size
+      expect to_match(bookcase) is some(most) and touched - extra <= most
+      expect fewest_touched(bookcase, :in_any_order) is some(fewest) and fewest <= touched
     }
+    else => expect to_match(bookcase) is none
   }
+}
+
+// Up to two books have been borrowed from the shelves, and handed back into the basket. They get
+// the last ids, since `is_after` goes by those.
+fn after_loans(bookcase: Bookcase, edit rng: random.Rng) -> Bookcase {
+  var shelves: List<Shelf> = copy bookcase.shelves(), returns = List<Book>()
+  for _ in 0..2 {
+    edit row = shelves[rng.below(3)].books
+    if row.is_empty() { continue }
+    book = row.remove(rng.below(row.size))
+    returns.push(Book { ..book, id: bookcase.catalog.size + returns.size })
+  }
+
+  width = Width(returns.sum(book => book.thickness) + [0, 1, 15][rng.below(3)])
+  Bookcase.of(shelves, width, in_basket: returns) else panic("a shelf is overfilled")
+}
+
+test "all that holds when books start in the basket" {
+  set_time_limit(120s)
+  var rng = random.new(3)
+  for _ in 0..200 {
+    bookcase = after_loans(tight_bookcase(edit rng), edit rng)
+    check_against_every_way(bookcase)
+    check_advice(bookcase)
+  }
+}
+
+test "a copy in the basket stands after those on the shelves" {
+  thin_returned = with_returns(bookcase_of(9, [(5, "a2 b3"), (3, "c1")]), "b2")
+  expect planned(thin_returned).route.moves.size == 1
+  thick_returned = with_returns(bookcase_of(9, [(5, "a2"), (3, "b2 c1")]), "b3")
+  expect plan(thick_returned, a_to_z()) is :too_little_shelf
 }
 
 // The page gives both pieces of advice as fact, so this takes them and plans again.
@@ -190,7 +224,8 @@ fn check_advice(bookcase: Bookcase) {
 }
 
 fn with_basket(bookcase: Bookcase, width: Width) -> Bookcase {
-  Bookcase.of(bookcase.shelves(), width) else panic("a shelf is overfilled")
+  Bookcase.of(bookcase.shelves(), width, in_basket: bookcase.in_basket())
+    else panic("a shelf is overfilled")
 }
 
 test "a larger basket does what's promised" (books: List<SmallBook>, spare: [u8; 3], width: u8) {

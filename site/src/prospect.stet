@@ -8,7 +8,7 @@ import ./route { Plan, Route, is_touched, left_alone, one_step, reached }
 
 pub type Prospect =
   | no_books
-  | overfilled(shelves: List<Size>)
+  | overfilled(places: List<Size>)
   | repeated_ids
   | too_little_shelf
   | jammed(enough: Width?)
@@ -31,16 +31,23 @@ pub type Forecast {
 pub data Mover { book: Book, from: Size, to: Size }
 
 pub fn Prospect.of(library: Library) -> Prospect {
-  spec entered = Bookcase.of(library.shelves, library.basket)
+  spec entered = Bookcase.of(library.shelves, library.basket, in_basket: library.in_basket)
   spec filing = Filing.of(library.languages)
-  claim (result is :no_books) == library.shelves.all(shelf => shelf.books.is_empty())
+  spec is_basket_overfilled = library.in_basket.sum(book => book.thickness) > library.basket
+  claim (result is :no_books)
+    == (library.in_basket.is_empty() and library.shelves.all(shelf => shelf.books.is_empty()))
 
-  // She's sent to measure again just when a shelf is overfilled.
-  claim (result is :overfilled(_)) == library.shelves.any(shelf => shelf.room() < 0)
+  // She's sent to measure again just when a shelf or the basket is overfilled.
+  claim (result is :overfilled(_))
+    == (is_basket_overfilled or library.shelves.any(shelf => shelf.room() < 0))
   claim if result is :overfilled(numbers) {
     entered is none and every number: Size {
       numbers.has(number)
-        == (1 <= number <= library.shelves.size and library.shelves[number - 1].room() < 0)
+        == if number == basket {
+          is_basket_overfilled
+        } else {
+          number <= library.shelves.size and library.shelves[number - 1].room() < 0
+        }
     }
   }
 
@@ -51,20 +58,27 @@ pub fn Prospect.of(library: Library) -> Prospect {
     }
   }
 
-  // Shelves that are in order, and aren't overfilled, get no other verdict.
+  // Shelves that are in order, and aren't overfilled, get no other verdict once the basket is
+  // empty.
   claim (result is :in_order)
-    == (result is not :no_books and entered is some(start) and in_order(filing, as_read(start)))
+    == (result is not :no_books
+      and library.in_basket.is_empty()
+      and entered is some(start)
+      and in_order(filing, as_read(start)))
   claim if result is :ready(found) {
     entered == found.plan.route.start and found.plan.filing == filing
   }
 
   if library.books().is_empty() { return :no_books }
-  if library.shelves.any(shelf => shelf.room() < 0) {
-    return :overfilled(overfilled_shelves(library))
+  if library.places().any(place => place.room() < 0) {
+    return :overfilled(overfilled_places(library))
   }
 
   bookcase = library.bookcase() else return :repeated_ids
-  if library.filing().is_in_order(bookcase.shelved()) { return :in_order }
+  if library.in_basket.is_empty() and library.filing().is_in_order(bookcase.shelved()) {
+    return :in_order
+  }
+
   match planner.plan(bookcase, library.filing()) {
     :too_little_shelf => :too_little_shelf
     :jammed(enough) => :jammed(enough)
@@ -72,7 +86,7 @@ pub fn Prospect.of(library: Library) -> Prospect {
   }
 }
 
-fn overfilled_shelves(library: Library) -> List<Size> {
+fn overfilled_places(library: Library) -> List<Size> {
   var numbers = List<Size>()
   for number, place in library.places() {
     if place.room() < 0 { numbers.push(number) }

@@ -5,6 +5,7 @@ import widgets/dialog
 import widgets/menus
 import widgets/toasts
 import ./book_form
+import ./bookcase { basket }
 import ./books { Book, Shelf, Width }
 import ./desk
 import ./entry { centimeters }
@@ -18,7 +19,7 @@ fn move_book(move: sortable.Move<Int>) {
 }
 
 pub view Shelves() {
-  live rows = desk.library.shelves.map(shelf => shelf.books)
+  live rows = desk.library.places().map(place => place.books)
   live board =
     sortable.board(@rows, book => book.id, book => full_name(book), on.move: move_book(value))
 
@@ -26,27 +27,29 @@ pub view Shelves() {
     "List each shelf as it stands now, from left to right. Drag a book to move it."
   </p>
   <Tools/>
-  <div class="heading">
-    <h3>"Basket"</h3>
-    <WidthField
-      label="Basket width"
-      width={desk.library.basket}
-      on.change={desk.edit_library(library => library.basket = value)}
-    />
-    <small>"of books, side by side"</small>
-  </div>
+  <section class="shelf">
+    <BasketHeading contents={desk.library.places()[basket]}/>
+    <sortable.Column board={@board} index={basket} label="Basket">
+      view row(book) { <BookRow book={book}/> }
+    </sortable.Column>
+    <AddButton place={basket}/>
+  </section>
   for at, shelf in desk.library.shelves key at {
     <section class="shelf">
       <ShelfHeading at={at} shelf={shelf}/>
-      <sortable.Column board={@board} index={at} label="Shelf {at + 1}">
+      <sortable.Column board={@board} index={at + 1} label="Shelf {at + 1}">
         view row(book) { <BookRow book={book}/> }
       </sortable.Column>
-      <button class="ghost" on.click={book_form.open(:new_on(at))}>
-        <Icon name={icons.plus}/>"Add books to shelf {at + 1}"
-      </button>
+      <AddButton place={at + 1}/>
     </section>
   }
   <button on.click={desk.edit_library(library => library.add_shelf())}>"Add a shelf"</button>
+}
+
+view AddButton(place: Size) {
+  <button class="ghost" on.click={book_form.open(:new_in(place))}>
+    <Icon name={icons.plus}/>{wording.add_to(place)}
+  </button>
 }
 
 view Tools() {
@@ -99,6 +102,26 @@ action load_example() {
   }
 }
 
+view BasketHeading(contents: Shelf) {
+  <div class="heading">
+    <h3>"Basket"</h3>
+    <WidthField
+      label="Basket width"
+      width={contents.width}
+      on.change={desk.edit_library(library => library.basket = value)}
+    />
+    if contents.books.is_empty() {
+      <small>"of books, side by side"</small>
+    } else {
+      <Room shelf={contents}/>
+    }
+  </div>
+}
+
+view Room(shelf: Shelf) {
+  <small class="room" class.danger={shelf.room() < 0}>{wording.room_left(shelf)}</small>
+}
+
 view ShelfHeading(at: Size, shelf: Shelf) {
   fn remove() { desk.edit_library(library => _ = library.shelves.remove(at)) }
 
@@ -109,7 +132,7 @@ view ShelfHeading(at: Size, shelf: Shelf) {
       width={shelf.width}
       on.change={desk.edit_library(library => library.shelves[at].width = value)}
     />
-    <small class="room" class.danger={shelf.room() < 0}>{wording.room_left(shelf)}</small>
+    <Room shelf={shelf}/>
     if shelf.books.is_empty() {
       <button class="ghost icon" aria-label="Remove shelf {at + 1}" on.click={remove()}>
         <Icon name={icons.trash}/>

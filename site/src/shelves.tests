@@ -70,6 +70,28 @@ test "a book is carried along its shelf or to the next by its handle" {
   }
 }
 
+test "a book is added to the basket, changed, carried to a shelf and back, and removed" {
+  tab = open_shelves("10: a1")
+  tab.click("Add books to the basket")
+  enter(tab, "Title", "B")
+  tab.click("Close")
+  expect drawn(tab) == "B|A|" and tab.texts(css(".heading .room")) == ["3 cm free", "9 cm free"]
+
+  tab.click("Change B")
+  enter(tab, "Thickness in cm", "6")
+  expect tab.texts(css(".heading .danger")) == ["1 cm too much"]
+
+  handle = css("li:has([aria-label='Change B']) button:not([aria-label='Change B'])")
+  for (key, expected) in [("right", "|BA|"), ("left", "B|A|")] {
+    tab.press_in(handle, "space")
+    for next in [key, "space"] { tab.press(next) }
+    expect drawn(tab) == expected
+  }
+
+  remove(tab, "B")
+  expect drawn(tab) == "|A|"
+}
+
 test "widths are kept, and one that can't be read is turned down" {
   tab = open_shelves("10: a1")
   enter(tab, "Width of shelf 1", "12,5")

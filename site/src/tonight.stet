@@ -1,6 +1,7 @@
 // Says what tonight's reshelving will take, or what stands in its way.
 import icons { Icon }
 import ./alphabets { Strays }
+import ./bookcase
 import ./desk
 import ./entry { centimeters }
 import ./prospect { Forecast }
@@ -17,7 +18,8 @@ pub view Tonight() {
     </Verdict>
     :overfilled(numbers) => <Verdict title="The measurements don't add up">
       for number in numbers {
-        "Shelf {number} holds {room_left(desk.library.places()[number])}. "
+        if number == bookcase.basket { "The basket" } else { "Shelf {number}" }
+        " holds {room_left(desk.library.places()[number])}. "
       }
       "Correct its width, or some of the thicknesses, under Shelves."
     </Verdict>
@@ -71,7 +73,9 @@ view Ready(forecast: Forecast) {
       <li class="language-{hue_of(mover.book.language)}">
         <span>{full_name(mover.book)}</span>
         <small>
-          if mover.from == mover.to {
+          if mover.from == bookcase.basket {
+            "basket → shelf {mover.to}"
+          } else if mover.from == mover.to {
             "along shelf {mover.to}"
           } else {
             "shelf {mover.from} → {mover.to}"

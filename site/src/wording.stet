@@ -25,6 +25,10 @@ pub fn room_left(shelf: Shelf) -> Text {
   "{centimeters(room.abs())} cm {if room > 0 { "free" } else { "too much" }}"
 }
 
+pub fn add_to(place: Size) -> Text {
+  if place == basket { "Add books to the basket" } else { "Add books to shelf {place}" }
+}
+
 pub fn take_from(place: Size) -> Text {
   if place == basket { "Take it out of the basket" } else { "Take it from shelf {place}" }
 }
