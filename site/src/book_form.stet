@@ -95,6 +95,9 @@ view BookForm(about: Subject) {
     <p role="status">
       if @last_added is some(name) { "Added {name}." }
     </p>
+    if about is :existing(book) {
+      <button type="button" on.click={mark_out(book)}>"Mark as out"</button>
+    }
     <footer>
       if about is :existing(book) {
         <button type="button" class="ghost danger" on.click={remove(book)}>"Remove"</button>
@@ -105,6 +108,11 @@ view BookForm(about: Subject) {
       </button>
     </footer>
   </form>
+}
+
+fn mark_out(book: Book) {
+  desk.edit_library(library => library.mark_out(book.id))
+  close()
 }
 
 fn remove(book: Book) {

@@ -11,11 +11,15 @@ pub data Library {
   shelves: List<Shelf>,
   basket: Width,
   in_basket: List<Book> = [],
+  out: List<Book> = [],
 }
 
 pub Library is Json
 
+// The books that are here. Those that are out are in no plan or count.
 pub fn Library.books(self) -> List<Book> { @shelves.flat_map(shelf => shelf.books) + @in_basket }
+
+pub fn Library.all_books(self) -> List<Book> { @books() + @out }
 
 pub fn Library.bookcase(self) -> Bookcase? { Bookcase.of(@shelves, @basket, in_basket: @in_basket) }
 
@@ -55,20 +59,21 @@ fn Library.row(self, place: Size) -> edit List<Book> {
 // Gives the book an id of its own, and stands it at the right end of the place.
 pub fn Library.add_book(edit self, place: Size, book: Book) {
   require place <= @shelves.size
-  claim changes_only_books(old self, self)
+  claim changes_only_books(old self, self) and @out == old @out
   claim row_at(self, place).last() is some(added)
     and added == Book { ..book, id: added.id }
-    and (every other in (old self).books() { other.id != added.id })
+    and (every other in (old self).all_books() { other.id != added.id })
     and every at in 0..=@shelves.size {
       row = row_at(old self, at)
       row_at(self, at) == if at == place { row + [added] } else { row }
     }
 
-  id = (@books().map(other => other.id).max() else 0) + 1
+  id = (@all_books().map(other => other.id).max() else 0) + 1
   @row(place).push(Book { ..book, id })
 }
 
 pub fn Library.update_book(edit self, book: Book) {
+  claim @out == old @out
   claim changes_only_books(old self, self) and every at in 0..=@shelves.size {
     row_at(self, at).size == row_at(old self, at).size and every index, other in row_at(old self, at) {
       row_at(self, at)[index] == if other.id == book.id { book } else { other }
@@ -90,16 +95,51 @@ pub spec fn takes_away(before: Library, after: Library, id: Int) -> Bool {
   }
 }
 
-pub fn Library.remove_book(edit self, id: Int) {
-  claim takes_away(old self, self, id)
+fn Library.take_away(edit self, id: Int) {
+  claim takes_away(old self, self, id) and @out == old @out
 
   for edit shelf in @shelves { shelf.books.retain(book => book.id != id) }
   @in_basket.retain(book => book.id != id)
 }
 
+pub fn Library.remove_book(edit self, id: Int) {
+  claim takes_away(old self, self, id) and @out == (old @out).filter(book => book.id != id)
+
+  @take_away(id)
+  @out.retain(book => book.id != id)
+}
+
+pub fn Library.mark_out(edit self, id: Int) {
+  claim if (old self).books().first_where(other => other.id == id) is some(lent) {
+    takes_away(old self, self, id) and @out == old @out + [lent]
+  } else {
+    self == old self
+  }
+
+  book = copy (@books().first_where(other => other.id == id) else return)
+  @take_away(id)
+  @out.push(book)
+}
+
+pub fn Library.hand_back(edit self, id: Int) {
+  claim if (old @out).first_where(other => other.id == id) is some(returned) {
+    changes_only_books(old self, self)
+      and @shelves == old @shelves
+      and @in_basket == old @in_basket + [returned]
+      and @out == (old @out).filter(other => other.id != id)
+  } else {
+    self == old self
+  }
+
+  book = copy (@out.first_where(other => other.id == id) else return)
+  @out.retain(other => other.id != id)
+  @in_basket.push(book)
+}
+
 // This corrects the record of where a book stands now, so it needn't fit.
 pub fn Library.move_book(edit self, id: Int, place: Size, index: Size) {
   // Dragging a book neither loses nor doubles it, and leaves the others as they were.
+  claim @out == old @out
   claim if (old self).books().first_where(other => other.id == id) is some(moved) {
     place <= @shelves.size and changes_only_books(old self, self) and every at in 0..=@shelves.size {
       rest = row_at(old self, at).filter(other => other.id != id)
@@ -114,7 +154,7 @@ pub fn Library.move_book(edit self, id: Int, place: Size, index: Size) {
   }
 
   book = copy (@books().first_where(other => other.id == id) else return)
-  @remove_book(id)
+  @take_away(id)
   @row(place).insert(index, book)
 }
 
@@ -126,6 +166,7 @@ pub fn Library.add_shelf(edit self) {
 pub fn Library.clear_shelves(edit self) {
   for edit shelf in @shelves { shelf.books.clear() }
   @in_basket.clear()
+  @out.clear()
 }
 
 pub fn Library.books_in(self, language: Int) -> Int {
@@ -146,11 +187,11 @@ pub fn Library.put_language(edit self, language: Language) {
   }
 }
 
-// Every book needs its language, and a new book needs one to choose.
+// Every book needs its language, even while it's out, and a new book needs one to choose.
 pub fn Library.can_remove_language(self, id: Int) -> Bool {
-  claim result == (@languages.size > 1 and every book in @books() { book.language != id })
+  claim result == (@languages.size > 1 and every book in @all_books() { book.language != id })
 
-  @books_in(id) == 0 and @languages.size > 1
+  @all_books().all(book => book.language != id) and @languages.size > 1
 }
 
 // Why this language can't be saved, if it can't.

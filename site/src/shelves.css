@@ -9,3 +9,6 @@
 
 .shelf :global(ul:not(:has(li))) { display: grid; place-items: center; border: 1px dashed var(--border); border-radius: var(--radius) }
 .shelf :global(ul:not(:has(li)))::before { content: "No books yet"; color: var(--muted-foreground) }
+
+.out ul { display: grid; grid-template-columns: minmax(0, 1fr); gap: 0.5rem; margin: 0; padding: 0 }
+.out li { margin: 0 }

@@ -10,6 +10,7 @@ import ./books { Book, Shelf, Width }
 import ./desk
 import ./entry { centimeters }
 import ./example
+import ./library { Library }
 import ./listing_form { ListingDialog }
 import ./scene { hue_of }
 import ./wording { full_name }
@@ -24,9 +25,10 @@ pub view Shelves() {
     sortable.board(@rows, book => book.id, book => full_name(book), on.move: move_book(value))
 
   <p class="muted">
-    "List each shelf as it stands now, from left to right. Drag a book to move it."
+    "List each shelf as it stands now, from left to right. Drag a book to move it, or open it to mark it as out."
   </p>
   <Tools/>
+  if not desk.library.out.is_empty() { <Out/> }
   <section class="shelf">
     <BasketHeading contents={desk.library.places()[basket]}/>
     <sortable.Column board={@board} index={basket} label="Basket">
@@ -44,6 +46,38 @@ pub view Shelves() {
     </section>
   }
   <button on.click={desk.edit_library(library => library.add_shelf())}>"Add a shelf"</button>
+}
+
+view Out() {
+  <section class="shelf out">
+    <div class="heading"><h3>"Out"</h3></div>
+    <ul aria-label="Out" tabindex="-1">
+      for book in desk.library.out {
+        <li class="entry language-{hue_of(book.language)}">
+          <span><b>{book.title}</b> <small>{book.author}</small></span>
+          <button
+            class="small"
+            aria-label="Handed back {book.title}"
+            on.click={change_once(event.click_count, library => library.hand_back(book.id))}
+          >
+            "Handed back"
+          </button>
+          <button
+            class="ghost icon small"
+            aria-label="Remove {book.title}"
+            on.click={change_once(event.click_count, library => library.remove_book(book.id))}
+          >
+            <Icon name={icons.trash}/>
+          </button>
+        </li>
+      }
+    </ul>
+  </section>
+}
+
+// The next row slides under her finger, so the second half of a double tap would change that book.
+fn change_once(clicks: Int, make_change: fn(edit Library)) {
+  if clicks <= 1 { desk.edit_library(make_change) }
 }
 
 view AddButton(place: Size) {
@@ -77,7 +111,7 @@ view Tools() {
 action clear() {
   skip if running
 
-  detail = "Every book is removed. The widths and the alphabets are kept."
+  detail = "Every book is removed, even if it's in the basket or out. The widths and the alphabets are kept."
   if await dialog.confirm(
     "Clear the shelves?",
     detail: detail,

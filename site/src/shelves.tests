@@ -115,6 +115,45 @@ fn remove(tab: BrowserTab, title: Str) {
   tab.click("Remove")
 }
 
+fn mark_out(tab: BrowserTab, title: Str) {
+  tab.click("Change {title}")
+  tab.click("Mark as out")
+}
+
+test "a book that's out takes no room and isn't counted, until it's handed back" {
+  tab = open_shelves("4: c2 a1 d1 b2")
+  for title in ["C", "D"] { mark_out(tab, title) }
+  tab.reload()
+  expect drawn(tab) == "|AB|" and tab.is_visible("Everything is in order")
+  tab.click("Alphabets")
+  expect tab.has_text(css(".entry.language-2"), "· 2 books")
+
+  tab.click("Shelves")
+  expect tab.texts(css(".out b")) == ["C", "D"]
+  tap(tab, "Handed back D")
+  expect drawn(tab) == "D|AB|" and tab.texts(css(".out b")) == ["C"]
+  tap(tab, "Remove C")
+  expect not tab.is_visible("Out")
+  mark_out(tab, "D")
+  expect drawn(tab) == "|AB|" and tab.texts(css(".out b")) == ["D"]
+}
+
+test "a language can't be removed while one of its books is out" {
+  tab = open_shelves("4: a1")
+  mark_out(tab, "A")
+  for label in ["Alphabets", "Change English"] { tab.click(label) }
+  expect not tab.is_visible("Remove")
+  for label in ["Close", "Shelves", "Remove A", "Alphabets", "Change English"] { tab.click(label) }
+  expect tab.is_visible("Remove")
+}
+
+test "clearing the shelves clears the basket and Out too" {
+  tab = open_shelves("4: a1 b1")
+  for title in ["A", "B"] { mark_out(tab, title) }
+  for label in ["Handed back A", "Start over", "Clear shelves", "Clear"] { tab.click(label) }
+  expect tab.count(css(".entry")) == 0
+}
+
 test "edits can be undone and redone" {
   tab = open_shelves("10: a1 b1")
   expect tab.is_disabled("Undo")
