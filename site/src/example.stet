@@ -12,7 +12,6 @@ pub fn library() -> Library {
     languages.push(Language { id, name: preset.label, alphabet: preset.letters })
   }
 
-  var example = Library { languages, shelves: [], basket: 100 }
-  example.shelves = listing.read(shelves, example) catch _ { panic("the example has a mistake") }
-  example
+  empty = Library { languages, shelves: [], basket: 100 }
+  listing.read(shelves, empty) catch _ { panic("the example has a mistake") }
 }

@@ -3,7 +3,7 @@ import random
 import test_tabs { BrowserTab, css, open_blank_tab, open_tab, wait }
 import ./evening { Evening, Leg }
 import ./helpers { move }
-import ./pages { drawn, drawn_in, open_small, saved_shelves, tap }
+import ./pages { drawn, drawn_in, open_small, saved_shelves, tap, told }
 
 with test_tabs
 
@@ -12,8 +12,6 @@ fn start_swap() -> BrowserTab {
   tap(tab, "Start reshelving")
   tab
 }
-
-fn told(tab: BrowserTab) -> List<Text> { tab.texts(css(".step h2, .step h3, .step section p")) }
 
 test "two books trade shelves by way of the basket" {
   tab = start_swap()

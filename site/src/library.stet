@@ -75,9 +75,10 @@ pub fn Library.add_book(edit self, place: Size, book: Book) {
 pub fn Library.update_book(edit self, book: Book) {
   claim @out == old @out
   claim changes_only_books(old self, self) and every at in 0..=@shelves.size {
-    row_at(self, at).size == row_at(old self, at).size and every index, other in row_at(old self, at) {
-      row_at(self, at)[index] == if other.id == book.id { book } else { other }
-    }
+    row_at(self, at).size == row_at(old self, at).size
+      and every index, other in row_at(old self, at) {
+        row_at(self, at)[index] == if other.id == book.id { book } else { other }
+      }
   }
 
   for edit shelf in @shelves { shelf.books = updated(shelf.books, book) }
@@ -141,14 +142,16 @@ pub fn Library.move_book(edit self, id: Int, place: Size, index: Size) {
   // Dragging a book neither loses nor doubles it, and leaves the others as they were.
   claim @out == old @out
   claim if (old self).books().first_where(other => other.id == id) is some(moved) {
-    place <= @shelves.size and changes_only_books(old self, self) and every at in 0..=@shelves.size {
-      rest = row_at(old self, at).filter(other => other.id != id)
-      if at == place {
-        index <= rest.size and row_at(self, at) == rest[..index] + [moved] + rest[index..]
-      } else {
-        row_at(self, at) == rest
+    place <= @shelves.size
+      and changes_only_books(old self, self)
+      and every at in 0..=@shelves.size {
+        rest = row_at(old self, at).filter(other => other.id != id)
+        if at == place {
+          index <= rest.size and row_at(self, at) == rest[..index] + [moved] + rest[index..]
+        } else {
+          row_at(self, at) == rest
+        }
       }
-    }
   } else {
     self == old self
   }

@@ -12,12 +12,12 @@ pub view ListingDialog(on.close) {
   var problem: Text? = none
 
   fn use_list() -> Bool {
-    shelves = listing.read(@text.text(), desk.library) catch mistake {
+    listed = listing.read(@text.text(), desk.library) catch mistake {
       @problem = "Line {mistake.line}: {mistake.message}"
       return false
     }
 
-    desk.edit_library(library => library.shelves = shelves)
+    desk.edit_library(library => library = listed)
   }
 
   <dialog.AlertDialog class="listing" aria-labelledby="listing-title" on.close={on.close()}>
@@ -32,7 +32,8 @@ pub view ListingDialog(on.close) {
     >
       <h2 id="listing-title">"The shelves as a list"</h2>
       <p class="muted">
-        "Begin each shelf with its width, as in “Shelf 60 cm”. Then give each book a line: author | title | language | thickness in cm. Rows pasted from a spreadsheet work too."
+        "Begin each shelf with its width, as in “Shelf 60 cm”. Then give each book a line: author | title | language | thickness in cm. Rows pasted from a spreadsheet work too. "
+        "The lines “Basket” and “Out” begin those books."
       </p>
       // Escape and then Tab is how the keyboard leaves this field, so Escape can't close the
       // dialog.

@@ -5,13 +5,13 @@ import ./books { Width }
 import ./entry { centimeters }
 import ./evening { Evening }
 import ./example
+import ./library { Library }
 import ./listing
 
 // Opens the page with these shelves, and the example's five languages.
 pub fn open_with(basket: Width, shelves: Str) -> BrowserTab {
-  var library = example.library()
-  library.basket = basket
-  library.shelves = listing.read(shelves, library) catch _ { panic("the listing has a mistake") }
+  empty = Library { ..example.library(), shelves: [], basket }
+  library = listing.read(shelves, empty) catch _ { panic("the listing has a mistake") }
 
   tab = test_tabs.open_tab("/")
   tab.store(:unsent, "evening", json.encode(Evening { library }))
@@ -19,11 +19,15 @@ pub fn open_with(basket: Width, shelves: Str) -> BrowserTab {
 }
 
 // English books with no authors. "c2" has the title C and is 2 cm thick, and "4:" begins a 4 cm
-// shelf.
+// shelf. A title may be longer, as in "emma2", and "basket:" and "out:" begin those books.
 pub fn open_small(basket_cm: Int, shelves: Str) -> BrowserTab {
   lines = shelves.words().map(word => match word.strip_suffix(":") {
+    some(name) if name is "basket" | "out" => "{name}"
     some(width) => "Shelf {width}"
-    none => " | {word[..1].upper_ascii()} | English | {word[1..]}"
+    none => {
+      digit = word.bytes.find_where(byte => byte.is_digit()) else panic("no thickness")
+      " | {word[..1].upper_ascii()}{word[1..digit]} | English | {word[digit..]}"
+    }
   })
 
   open_with(Width(basket_cm * 10), lines.join("\n"))
@@ -70,6 +74,9 @@ pub fn tap(tab: BrowserTab, label: Str) {
   tab.click(label)
   test_tabs.wait(1s)
 }
+
+// The words of the move that's showing.
+pub fn told(tab: BrowserTab) -> List<Text> { tab.texts(css(".step h2, .step h3, .step section p")) }
 
 // Another tab widens the basket to 9 cm, and this one doesn't hear of it, as if it were frozen.
 pub fn edit_unheard(tab: BrowserTab) {

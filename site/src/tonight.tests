@@ -1,5 +1,5 @@
 import test_tabs { BrowserTab, css, open_tab }
-import ./pages { drawn, open_small, saved_shelves, tap }
+import ./pages { drawn, open_small, saved_shelves, tap, told }
 
 with test_tabs
 
@@ -97,4 +97,44 @@ test "the thinner copy goes first if only that fits" {
 
 test "she's told when no order of the copies fits" {
   expect verdict(open_small(30, "4: a1 c3 4: b2.5 b1.5")) == ["In order, the books wouldn't fit"]
+}
+
+const with_a_return = "4: alice2 candide2 4: dracula2 basket: beloved2"
+
+test "a return is shelved once there's room for it, and doesn't count as staying put" {
+  tab = open_small(30, with_a_return)
+  expect verdict(tab) == ["2 of 4 books can stay put"]
+  expect tab.texts(css(".figures dd")) == ["2", "2", "2 cm"]
+  tap(tab, "Start reshelving")
+  expect told(tab)[0] == "Candide" and told(tab).last() == "At the far left, before Dracula."
+  tap(tab, "Done")
+  expect told(tab) == [
+    "Beloved",
+    "Take it out of the basket",
+    "Put it on shelf 1",
+    "Last in the row, after Alice.",
+  ]
+  for label in ["Done", "Close up"] { tap(tab, label) }
+  expect verdict(tab) == ["Everything is in order"] and drawn(tab) == "|AliceBeloved|CandideDracula"
+}
+
+test "the list shows a return under Basket, and using it changes nothing" {
+  tab = open_small(30, with_a_return)
+  before = tab.stored(:unsent, "evening")
+  for label in ["Shelves", "Edit as a list"] { tap(tab, label) }
+  expect tab.value("List of books").ends_with("\n\nBasket\n | Beloved | English | 2")
+  tap(tab, "Use this list")
+  expect not tab.is_visible("List of books") and tab.stored(:unsent, "evening") == before
+}
+
+test "an overfilled basket is reported like an overfilled shelf" {
+  tab = open_small(30, with_a_return)
+  tab.click("Shelves")
+  tab.type("Basket width", "1.5")
+  tab.press("enter")
+  tab.click("Tonight")
+  expect tab.texts(css(".verdict > *")) == [
+    "The measurements don't add up",
+    "The basket holds 0.5 cm too much. Correct its width, or some of the thicknesses, under Shelves.",
+  ]
 }
