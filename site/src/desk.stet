@@ -85,6 +85,7 @@ pub action press(button: Button) {
     :start => begin()
     :done if @walk is some(walking) and walking.is_over() => close_up()
     :done => change(evening => evening.advance())
+    :stop if @walk is none => change(evening => evening.stop_without_plan())
     :stop => change(evening => evening.stop_early())
     :back => change(evening => evening.go_back())
   }

@@ -4,13 +4,15 @@ import ./bookcase { Bookcase, Move, as_read }
 import ./books { Book, Shelf }
 import ./filing { Filing, in_order }
 import ./library { Library }
-import ./route { Plan, Route, outcome, picks_up, reached }
+import ./prospect { Prospect }
+import ./route { Plan, Route, empties_basket, outcome, picks_up, reached }
 import ./stopping
+import ./stowing { stows }
 
 pub data Leg { moves: List<Move>, done: Size = 0 }
 
 // The library isn't changed until the end, since the moves start from it. `emptying` is there once
-// she has chosen to stop early.
+// she has chosen to stop early, and is there without `tidying` if she had no plan.
 pub data Evening { library: Library, tidying: Leg? = none, emptying: Leg? = none }
 
 pub Leg is Json
@@ -29,10 +31,14 @@ spec fn standing(evening: Evening) -> [Shelf] {
 
 // The saved moves take the books as they were entered to filing order, as it is or as it was. Any
 // routine for stopping begins where the moves that were made have left them. Both end with an empty
-// basket.
+// basket. With no plan, there's just a routine that shelves what fits.
 spec fn is_sound(evening: Evening) -> Bool {
   start = evening.library.bookcase() else return false
-  leg = evening.tidying else return false
+  leg = evening.tidying
+    else return evening.emptying is some(routine)
+      and routine.done <= routine.moves.size
+      and stows(start, routine.moves)
+
   end = outcome(start, leg.moves) else return false
   leg.done <= leg.moves.size
     and end.in_basket().is_empty()
@@ -71,13 +77,18 @@ pub fn Evening.walk(self) -> Walk? {
   // A routine for stopping starts from where the books were when she stopped.
   claim if result is some(walk) and @emptying is some(routine) {
     @library.bookcase() is some(start)
-      and @tidying is some(leg)
-      and outcome(start, leg.moves[..leg.done]) is some(stop)
-      and follows(walk, stop, routine)
+      and if @tidying is some(leg) {
+        outcome(start, leg.moves[..leg.done]) is some(stop) and follows(walk, stop, routine)
+      } else {
+        follows(walk, start, routine)
+      }
   }
 
-  leg = try @tidying
+  // With a plan, she always ends with an empty basket.
+  claim if result is some(walk) and @tidying is not none { empties_basket(walk.route) }
+
   entered = try @library.bookcase()
+  leg = @tidying else return stowing_walk(entered, try @emptying)
   current = Plan.of(entered, leg.moves, @library.filing())
   plan = current else try Plan.of(entered, leg.moves, Filing.earlier(@library.languages))
   if leg.done > leg.moves.size { return none }
@@ -89,6 +100,12 @@ pub fn Evening.walk(self) -> Walk? {
   }
 
   route = try Route.of(plan.route.after(leg.done), routine.moves)
+  if routine.done > routine.moves.size { return none }
+  Walk { route, done: routine.done, is_stopping: true }
+}
+
+fn stowing_walk(start: Bookcase, routine: Leg) -> Walk? {
+  route = try stowing.check(start, routine.moves)
   if routine.done > routine.moves.size { return none }
   Walk { route, done: routine.done, is_stopping: true }
 }
@@ -143,6 +160,21 @@ pub fn Evening.stop_early(edit self) {
   @emptying = Leg { moves: stopping.routine(walk.route, walk.done).moves }
 }
 
+// With no plan she can still stop, so long as the measurements add up. That moves no book either.
+pub fn Evening.stop_without_plan(edit self) {
+  claim standing(self) == standing(old self)
+  claim if (old self).walk() is none and Prospect.of(old @library).is_stuck() {
+    @walk() is some(routine) and routine.is_stopping and routine.done == 0
+  } else {
+    self == old self
+  }
+
+  if @walk() is not none or not Prospect.of(@library).is_stuck() { return }
+  start = @library.bookcase() else panic("the measurements add up")
+  @tidying = none
+  @emptying = Leg { moves: stowing.routine(start, @library.filing()).moves }
+}
+
 pub fn Evening.advance(edit self) {
   claim @library == old @library
   claim if (old self).walk() is some(before) {
@@ -166,7 +198,7 @@ pub fn Evening.go_back(edit self) {
   claim if (old self).walk() is some(before) {
     if before.done > 0 {
       @walk() == Walk { ..before, done: before.done - 1 }
-    } else if before.is_stopping {
+    } else if before.is_stopping and old @tidying is not none {
       standing(self) == standing(old self)
         and @walk() is some(resumed)
         and not resumed.is_stopping
@@ -180,17 +212,19 @@ pub fn Evening.go_back(edit self) {
   if edit current is some(leg) and leg.done > 0 { leg.done -= 1 } else { current = none }
 }
 
-// Keeps the shelves as they now stand, for tomorrow. It does nothing until the last move is made.
+// Keeps the books as they now stand, for tomorrow. It does nothing until the last move is made.
 pub fn Evening.close(edit self) {
   claim standing(self) == standing(old self)
   claim if (old self).walk() is some(walk) and walk.done == walk.route.moves.size {
-    saved = reached(walk.route, walk.done).places[1..]
-    self == Evening { library: Library { ..old @library, shelves: saved, in_basket: [] } }
+    saved = reached(walk.route, walk.done).places
+    self == Evening {
+      library: Library { ..old @library, shelves: saved[1..], in_basket: saved[0].books },
+    }
   } else {
     self == old self
   }
 
-  // No book is left behind in the basket, or lost from the record.
+  // No book is lost from the record.
   claim every book: Book {
     @library.books().has(book) == (old self).library.books().has(book)
   }
@@ -200,7 +234,7 @@ pub fn Evening.close(edit self) {
   end = walk.route.end()
   @library.shelves = end.shelves()
   @library.in_basket = end.in_basket()
-  proof bookcase.all_are_shelved(end)
+  proof bookcase.all_are_in_line(end)
   @tidying = none
   @emptying = none
 }

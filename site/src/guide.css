@@ -11,7 +11,7 @@ ol.routine { margin: 0; padding-inline-start: 2.5rem; overflow-wrap: anywhere }
 .routine span { white-space: nowrap }
 .made { color: var(--muted-foreground); text-decoration: line-through }
 
-.ending { justify-items: center; padding-top: 6rem; text-align: center }
+.ending { justify-items: center; padding-top: 6rem; text-align: center; overflow-wrap: anywhere }
 .ending :global(svg) { width: 5rem; height: 5rem; color: var(--coral); stroke-width: 1.5 }
 
 .in-hand {

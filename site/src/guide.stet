@@ -39,7 +39,9 @@ pub view Guide(walk: Walk) {
         <Step directions={directions} walk={walk}/>
         if walk.is_stopping { <Routine walk={walk}/> }
       }
-      none => if walk.is_stopping or walk.is_outdated {
+      none => if not walk.now().in_basket().is_empty() {
+        <Leftovers books={walk.now().in_basket()}/>
+      } else if walk.is_stopping or walk.is_outdated {
         <EarlyEnding/>
       } else {
         <Ending walk={walk}/>
@@ -134,5 +136,17 @@ view EarlyEnding() {
     <Icon name={icons.moon_star}/>
     <h2>"The basket is empty"</h2>
     <p>"Every book is on a shelf, so it's safe to stop. Next time, the guide starts from here."</p>
+  </div>
+}
+
+view Leftovers(books: [Book]) {
+  <div class="verdict ending">
+    <Icon name={icons.moon_star}/>
+    <h2>"Not every book fits"</h2>
+    <p>
+      {books.map(book => wording.full_name(book)).join(", ")}
+      if books.size == 1 { " stays" } else { " stay" }
+      " in the basket, since no shelf has room. Next time, the guide starts from here."
+    </p>
   </div>
 }

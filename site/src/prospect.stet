@@ -86,6 +86,9 @@ pub fn Prospect.of(library: Library) -> Prospect {
   }
 }
 
+// The measurements add up, and yet the books can't be put in order.
+pub fn Prospect.is_stuck(self) -> Bool { self is :too_little_shelf | :jammed(_) }
+
 fn overfilled_places(library: Library) -> List<Size> {
   var numbers = List<Size>()
   for number, place in library.places() {

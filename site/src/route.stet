@@ -7,9 +7,13 @@ import ./filing { Filing, in_order }
 
 part untouched
 
-// Moves that can all be made, one after another, and that leave the basket empty.
+// Moves that can all be made, one after another.
 pub type Route { pub readonly start: Bookcase, pub readonly moves: List<Move> }
-  claim outcome(@start, @moves) is some(end) and end.in_basket().is_empty()
+  claim outcome(@start, @moves) is not none
+
+pub spec fn empties_basket(route: Route) -> Bool {
+  outcome(route.start, route.moves) is some(end) and end.in_basket().is_empty()
+}
 
 // It's none if any of the moves isn't allowed when its turn comes.
 pub spec fn outcome(start: Bookcase, moves: [Move]) -> Bookcase? {
@@ -51,6 +55,14 @@ fn replay(start: Bookcase, moves: [Move]) -> Bookcase? {
   bookcase
 }
 
+// This one may leave books in the basket.
+pub fn Route.possible(start: Bookcase, moves: [Move]) -> Route? {
+  claim (result is not none) == (outcome(start, moves) is not none)
+  claim if result is some(route) { route.start == start and route.moves == moves }
+
+  if replay(start, moves) is none { none } else { Route { start, moves } }
+}
+
 pub fn Route.of(start: Bookcase, moves: [Move]) -> Route? {
   claim (result is not none) == (outcome(start, moves) is some(end) and end.in_basket().is_empty())
   claim if result is some(route) { route.start == start and route.moves == moves }
@@ -70,7 +82,7 @@ pub fn Route.after(self, count: Size) -> Bookcase {
 }
 
 pub fn Route.end(self) -> Bookcase {
-  claim outcome(@start, @moves) == result and result.in_basket().is_empty()
+  claim outcome(@start, @moves) == result
 
   @after(@moves.size)
 }
@@ -92,7 +104,8 @@ pub fn Route.directions(self, count: Size) -> Directions? {
 // The next moves after `done`, up to the first moment when the basket is empty.
 pub fn Route.until_basket_is_empty(self, done: Size) -> Route {
   require done <= @moves.size
-  claim outcome(@start, @moves[..done]) == result.start
+  proved require empties_basket(self)
+  claim outcome(@start, @moves[..done]) == result.start and empties_basket(result)
   claim result.moves.size <= @moves.size - done
   claim if result.start.in_basket().is_empty() { result.moves.is_empty() }
 
@@ -183,8 +196,9 @@ pub fn Route.untouched(self) -> List<Book> {
   @start.shelved().filter(book => not touched.has(book.id))
 }
 
-// A route that ends with all the books in order.
+// A route that ends with all the books on the shelves, in order.
 pub type Plan { pub readonly route: Route, pub readonly filing: Filing }
+  claim empties_basket(@route)
   claim outcome(@route.start, @route.moves) is some(end) and in_order(@filing, as_read(end))
 
 pub fn Plan.of(start: Bookcase, moves: [Move], filing: Filing) -> Plan? {

@@ -1,9 +1,9 @@
-// The routine for emptying the basket when the volunteer stops early.
+// The routine for emptying the basket when the volunteer stops partway through a plan.
 import ./bookcase { Bookcase, Move, basket }
 import ./floor { Floor, Transfer }
 import ./layout { Berth, Layout }
 import ./placing { Placer }
-import ./route { Route }
+import ./route { Route, empties_basket }
 import ./search { Budget, search_gently }
 import ./trading
 
@@ -13,7 +13,8 @@ const positions_to_try = 600_000
 // shortcut, in which each book goes to its own shelf if it fits, and otherwise to one with room.
 pub fn routine(route: Route, done: Size) -> Route {
   require done <= route.moves.size
-  claim result.start == route.after(done)
+  proved require empties_basket(route)
+  claim result.start == route.after(done) and empties_basket(result)
   claim result.moves.size <= route.moves.size - done
   claim if result.start.in_basket().is_empty() { result.moves.is_empty() }
 

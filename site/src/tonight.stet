@@ -39,6 +39,11 @@ pub view Tonight() {
       }
     </Verdict>
   }
+  if desk.prospect.is_stuck() and not desk.library.in_basket.is_empty() {
+    <button class="large" on.click={desk.press(:stop)}>
+      <Icon name={icons.moon}/>"Stop early"
+    </button>
+  }
 }
 
 view Verdict(title: Str, children: view()) {

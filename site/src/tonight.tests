@@ -138,3 +138,30 @@ test "an overfilled basket is reported like an overfilled shelf" {
     "The basket holds 0.5 cm too much. Correct its width, or some of the thicknesses, under Shelves.",
   ]
 }
+
+test "before the start she can stop if there's no plan, the basket has books, and all adds up" {
+  for (basket, shelves, can_stop) in [
+    (5, "3: a2 basket: b2", true),
+    (1, "4: a2 c2 5: b2 d2 basket: e1", true),
+    (5, "basket: b2", true),
+    (5, "3: a2 c1 3: b2 d1", false),
+    (1, "3: a2 basket: b2", false),
+    (5, "4: a2 basket: b2", false),
+  ] {
+    tab = open_small(basket, shelves)
+    expect tab.is_visible("Stop early") == can_stop
+    tab.close()
+  }
+}
+
+test "stopping with no plan shelves what fits, and keeps the rest in the basket" {
+  tab = open_small(9, "5: c2 basket: a1 b4 d2 e2")
+  for label in ["Stop early", "Carry on", "Stop early"] { tap(tab, label) }
+  expect tab.texts(css(".routine li")) == ["D → shelf 1", "A → shelf 1"]
+  tap(tab, "Done")
+  tab.reload()
+  tap(tab, "Done")
+  expect tab.has_text(css(".ending"), "B, E stay in the basket")
+  tap(tab, "Close up")
+  expect drawn(tab) == "BE|CDA|" and verdict(tab) == ["In order, the books wouldn't fit"]
+}
