@@ -101,6 +101,21 @@
   overflow-y: auto;
 }
 
+/* Resume stays in sight, however long the list of books is. */
+.paused {
+  position: sticky;
+  bottom: 0;
+  z-index: 1;
+  display: flex;
+  gap: 0.5rem;
+  padding: 0.75rem 1rem;
+  border-top: 1px solid var(--border);
+  border-radius: 0 0 18px 18px;
+  background: var(--paper);
+
+  .primary { flex: 1 }
+}
+
 .entry {
   display: flex;
   flex: 1;

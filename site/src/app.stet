@@ -20,7 +20,7 @@ view Page() {
 
   <main
     class="beach"
-    class.walking={desk.walk is not none}
+    class.walking={desk.walk is not none or desk.is_paused}
     on.keydown={
       if desk.walk is none or event.repeat { return }
       if @listener.press(event, commands) is some(button) { desk.press(button) }

@@ -65,7 +65,8 @@ view BookForm(about: Subject) {
       return close()
     }
 
-    if not desk.edit_library(library => library.add_book(place, book)) { return }
+    former = copy desk.former_books
+    if not desk.edit_library(library => library.add_book(place, book, former)) { return }
     (@draft.author, @draft.title, @last_added) = ("", "", full_name(book))
     Window.focus("author")
   }

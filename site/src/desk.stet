@@ -21,8 +21,14 @@ live earlier_store = storage.slot("evening", Evening { library: example.library(
 live store =
   storage.slot("evening", @earlier_store.value, area: :unsent, on.outside_change: forget_edits())
 
-pub live library = @store.value.library
 pub live walk = @store.value.walk()
+pub live library = if @walk is none { @store.value.record() } else { @store.value.library }
+pub live is_paused = @walk is none and @store.value.is_paused()
+pub live is_stopping = @store.value.emptying is not none
+pub live can_undo_correction = @store.value.can_undo_correction()
+pub live moves_before = @store.value.moves_before()
+pub live tally = @store.value.tally()
+pub live former_books = @store.value.former_books()
 pub live has_lost_track = @store.value.has_lost_track()
 pub live prospect = Prospect.of(@library)
 
@@ -75,7 +81,7 @@ fn keep(edited: Library) -> ignorable Bool {
   false
 }
 
-pub type Button = start | done | back | stop
+pub type Button = start | done | back | stop | pause | resume
 
 // Nobody moves a book in a third of a second, so a double tap counts once and doesn't skip a move.
 pub action press(button: Button) {
@@ -85,12 +91,28 @@ pub action press(button: Button) {
     :start => begin()
     :done if @walk is some(walking) and walking.is_over() => close_up()
     :done => change(evening => evening.advance())
+    :stop if @is_paused => correct(evening => evening.stop_without_plan())
     :stop if @walk is none => change(evening => evening.stop_without_plan())
     :stop => change(evening => evening.stop_early())
+    :back if @can_undo_correction => correct(evening => evening.go_back())
     :back => change(evening => evening.go_back())
+    :pause => correct(evening => evening.pause())
+    :resume => resume()
   }
 
   await sleep(350ms)
+}
+
+// Undo could otherwise bring back the books as they stood before some of her moves.
+fn correct(make_change: fn(edit Evening)) -> ignorable Bool {
+  @history.clear()
+  change(make_change)
+}
+
+// With no plan she stays paused, and can still undo her edits.
+fn resume() {
+  change(evening => evening.resume())
+  if not @is_paused { @history.clear() }
 }
 
 fn begin() {

@@ -9,14 +9,26 @@ import ./route { Plan, Route, empties_basket, outcome, picks_up, reached }
 import ./stopping
 import ./stowing { stows }
 
+part correcting, tally
+
 pub data Leg { moves: List<Move>, done: Size = 0 }
 
-// The library isn't changed until the end, since the moves start from it. `emptying` is there once
-// she has chosen to stop early, and is there without `tidying` if she had no plan.
-pub data Evening { library: Library, tidying: Leg? = none, emptying: Leg? = none }
+// The moves start from `library`, so it's only changed by a correction or at the end. `emptying` is
+// there once she has chosen to stop early, and is there without `tidying` if she had no plan. While
+// she's paused, her edits go in `draft`. `earlier` has what each correction replaced, oldest first.
+pub data Evening {
+  library: Library,
+  tidying: Leg? = none,
+  emptying: Leg? = none,
+  draft: Library? = none,
+  earlier: List<Stage> = [],
+}
+
+pub data Stage { library: Library, tidying: Leg?, emptying: Leg? }
 
 pub Leg is Json
 pub Evening is Json
+pub Stage is Json
 
 // The route that she's following, and where she is on it. An outdated one was planned before an
 // alphabet's capitals were paired, and ends in an order that's now known to be wrong.
@@ -25,7 +37,7 @@ pub data Walk { route: Route, done: Size, is_stopping: Bool, is_outdated: Bool =
 
 // Where the books stand: on a walk, as its moves so far have left them, and otherwise as entered.
 spec fn standing(evening: Evening) -> [Shelf] {
-  walk = evening.walk() else return evening.library.places()
+  walk = evening.walk() else return (evening.draft else evening.library).places()
   reached(walk.route, walk.done).places
 }
 
@@ -59,7 +71,7 @@ spec fn follows(walk: Walk, start: Bookcase, leg: Leg) -> Bool {
 }
 
 // Saved moves are checked again each time, so damaged ones are never followed.
-pub fn Evening.walk(self) -> Walk? {
+fn Evening.saved_walk(self) -> Walk? {
   claim (result is not none) == is_sound(self)
   claim if result is some(walk) {
     walk.route.start.catalog == @library.books() and walk.is_stopping == (@emptying is not none)
@@ -110,30 +122,47 @@ fn stowing_walk(start: Bookcase, routine: Leg) -> Walk? {
   Walk { route, done: routine.done, is_stopping: true }
 }
 
-// There are saved moves, but they fail the check. So the books may not be where the library says.
-pub fn Evening.has_lost_track(self) -> Bool {
-  claim result == (self != Evening { library: @library } and not is_sound(self))
+// What the guide shows. It's none before the start, and while she's paused.
+pub fn Evening.walk(self) -> Walk? {
+  claim result == if @draft is none { @saved_walk() } else { none }
 
-  (@tidying is not none or @emptying is not none) and @walk() is none
+  if @draft is none { @saved_walk() } else { none }
 }
 
-// The library is never replaced under a guide that's in use, when there may be books in the basket.
-pub fn Evening.revise(edit self, library: Library) {
-  claim self == if (old self).walk() is none { Evening { library } } else { old self }
+// There are saved moves, but they fail the check. So the books may not be where the library says.
+pub fn Evening.has_lost_track(self) -> Bool {
+  claim result
+    == (@draft is none
+      and self != Evening { library: @library, earlier: @earlier }
+      and not is_sound(self))
 
-  if @walk() is none { self = Evening { library } }
+  (@tidying is not none or @emptying is not none) and @draft is none and @walk() is none
+}
+
+// The library is never replaced under a guide that's in use, which would forget her moves.
+pub fn Evening.revise(edit self, library: Library) {
+  claim self
+    == if (old self).is_paused() {
+      Evening { ..old self, draft: library }
+    } else if (old self).walk() is none {
+      Evening { library }
+    } else {
+      old self
+    }
+
+  if @is_paused() { @draft = library } else if @walk() is none { self = Evening { library } }
 }
 
 // Starting again partway would forget the moves that she has made, so then it does nothing.
 pub fn Evening.begin(edit self, plan: Plan) {
-  claim @library == old @library
-  claim if (old self).walk() is not none {
+  claim @library == old @library and @earlier == old @earlier
+  claim if (old self).walk() is not none or (old self).is_paused() {
     self == old self
   } else if @library.bookcase() == plan.route.start and @library.filing() == plan.filing {
     @walk() == Walk { route: plan.route, done: 0, is_stopping: false }
   }
 
-  if @walk() is not none { return }
+  if @walk() is not none or @is_paused() { return }
   @tidying = Leg { moves: plan.route.moves }
   @emptying = none
 }
@@ -162,21 +191,29 @@ pub fn Evening.stop_early(edit self) {
 
 // With no plan she can still stop, so long as the measurements add up. That moves no book either.
 pub fn Evening.stop_without_plan(edit self) {
-  claim standing(self) == standing(old self)
-  claim if (old self).walk() is none and Prospect.of(old @library).is_stuck() {
-    @walk() is some(routine) and routine.is_stopping and routine.done == 0
+  claim @record() == (old self).record()
+  claim if (old self).walk() is none and (old self).prospect().is_stuck() {
+    @walk() is some(routine) and (routine.is_stopping or routine.is_over())
   } else {
     self == old self
   }
 
-  if @walk() is not none or not Prospect.of(@library).is_stuck() { return }
+  if @walk() is not none or not @prospect().is_stuck() { return }
+  if @is_edited() {
+    @enter(Stage { library: @record(), tidying: none, emptying: none })
+  }
+
+  @draft = none
+  if @walk() is not none { return @stop_early() }
+
   start = @library.bookcase() else panic("the measurements add up")
   @tidying = none
   @emptying = Leg { moves: stowing.routine(start, @library.filing()).moves }
 }
 
 pub fn Evening.advance(edit self) {
-  claim @library == old @library
+  claim @library == old @library and @earlier == old @earlier
+  claim if old @draft is not none { self == old self }
   claim if (old self).walk() is some(before) {
     @walk() == Walk { ..before, done: min(before.done + 1, before.route.moves.size) }
   }
@@ -188,13 +225,18 @@ pub fn Evening.advance(edit self) {
     before.now().allows(shown) and standing(self) == before.now().after(shown).places
   }
 
+  if @draft is not none { return }
   edit current = if @emptying is none { @tidying } else { @emptying }
   if edit current is some(leg) and leg.done < leg.moves.size { leg.done += 1 }
 }
 
-// Going back from a leg's first move leaves that leg, and moves no book.
 pub fn Evening.go_back(edit self) {
-  claim @library == old @library
+  if @can_undo_correction() { @undo_correction() } else if @draft is none { @step_back() }
+}
+
+// Going back from a leg's first move leaves that leg, and moves no book.
+fn Evening.step_back(edit self) {
+  claim @library == old @library and @earlier == old @earlier
   claim if (old self).walk() is some(before) {
     if before.done > 0 {
       @walk() == Walk { ..before, done: before.done - 1 }
@@ -232,11 +274,8 @@ pub fn Evening.close(edit self) {
   walk = @walk() else return
   if not walk.is_over() { return }
   end = walk.route.end()
-  @library.shelves = end.shelves()
-  @library.in_basket = end.in_basket()
+  self = Evening { library: @library.arranged_as(end) }
   proof bookcase.all_are_in_line(end)
-  @tidying = none
-  @emptying = none
 }
 
 pub fn Walk.now(self) -> Bookcase {

@@ -11,19 +11,23 @@ import ./wording { heading }
 
 pub view Guide(walk: Walk) {
   live next = walk.route.directions(walk.done)
-  live total = walk.route.moves.size
+  live made = desk.moves_before + walk.done
+  live total = desk.moves_before + walk.route.moves.size
 
   <header class="progress">
     <span>
-      if @next is none { "All done" } else { "Move {walk.done + 1} of {@total}" }
+      if @next is none { "All done" } else { "Move {@made + 1} of {@total}" }
     </span>
-    <progress aria-label="Moves made" value={walk.done} max={max(@total, 1)}></progress>
+    <progress aria-label="Moves made" value={@made} max={max(@total, 1)}></progress>
     if @next is not none and not walk.is_stopping {
       <button class="small" on.click={desk.press(:stop)}>
         <Icon name={icons.moon}/>"Stop early"
       </button>
     }
   </header>
+  <div class="corrections">
+    <button class="small" on.click={desk.press(:pause)}><Icon name={icons.pause}/>"Pause"</button>
+  </div>
   if walk.is_outdated {
     <p class="alert warning">
       "These moves were planned before the page understood an alphabet's capitals, so they leave some books out of order. "
@@ -44,14 +48,18 @@ pub view Guide(walk: Walk) {
       } else if walk.is_stopping or walk.is_outdated {
         <EarlyEnding/>
       } else {
-        <Ending walk={walk}/>
+        <Ending/>
       }
     }
   </div>
   <footer class="controls">
     <button class="large" on.click={desk.press(:back)}>
-      <Icon name={icons.arrow_left}/>
-      if walk.is_stopping and walk.done == 0 { "Carry on" } else { "Back" }
+      if desk.can_undo_correction {
+        "Undo correction"
+      } else {
+        <Icon name={icons.arrow_left}/>
+        if walk.is_stopping and walk.done == 0 { "Carry on" } else { "Back" }
+      }
     </button>
     <button class="primary large" autofocus on.click={desk.press(:done)}>
       <Icon name={icons.check}/>
@@ -62,7 +70,7 @@ pub view Guide(walk: Walk) {
 
 // The whole routine at a glance. It names no neighbors, since those may not be there yet.
 view Routine(walk: Walk) {
-  <ol class="routine" aria-label="The whole routine">
+  <ol class="routine" start={desk.moves_before + 1} aria-label="The whole routine">
     for at, book in walk.route.carried() key at {
       place = walk.route.moves[at].to.place
       <li class.made={at < walk.done}>
@@ -120,9 +128,8 @@ view Tile(book: Book?, otherwise: Str) {
   }
 }
 
-view Ending(walk: Walk) {
-  moved = walk.route.touched().size
-  untouched = walk.route.untouched().size
+view Ending() {
+  (moved, untouched) = (desk.tally.moved, desk.tally.untouched)
 
   <div class="verdict ending">
     <Icon name={icons.sunset}/>

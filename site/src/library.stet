@@ -23,6 +23,10 @@ pub fn Library.all_books(self) -> List<Book> { @books() + @out }
 
 pub fn Library.bookcase(self) -> Bookcase? { Bookcase.of(@shelves, @basket, in_basket: @in_basket) }
 
+pub fn Library.arranged_as(self, now: Bookcase) -> Library {
+  Library { ..self, shelves: now.shelves(), in_basket: now.in_basket() }
+}
+
 pub fn Library.filing(self) -> Filing { Filing.of(@languages) }
 
 pub fn Library.language_name(self, id: Int) -> Text {
@@ -56,19 +60,20 @@ fn Library.row(self, place: Size) -> edit List<Book> {
   if place == bookcase.basket { @in_basket } else { @shelves[place - 1].books }
 }
 
-// Gives the book an id of its own, and stands it at the right end of the place.
-pub fn Library.add_book(edit self, place: Size, book: Book) {
+// Gives the book an id of its own, and stands it at the right end of the place. It mustn't pass for
+// one of the `former` books, which she may have moved this evening.
+pub fn Library.add_book(edit self, place: Size, book: Book, former: [Book]) {
   require place <= @shelves.size
   claim changes_only_books(old self, self) and @out == old @out
   claim row_at(self, place).last() is some(added)
     and added == Book { ..book, id: added.id }
-    and (every other in (old self).all_books() { other.id != added.id })
+    and (every other in (old self).all_books() + former { other.id != added.id })
     and every at in 0..=@shelves.size {
       row = row_at(old self, at)
       row_at(self, at) == if at == place { row + [added] } else { row }
     }
 
-  id = (@all_books().map(other => other.id).max() else 0) + 1
+  id = ((@all_books() + former).map(other => other.id).max() else 0) + 1
   @row(place).push(Book { ..book, id })
 }
 

@@ -12,7 +12,7 @@ pub view ListingDialog(on.close) {
   var problem: Text? = none
 
   fn use_list() -> Bool {
-    listed = listing.read(@text.text(), desk.library) catch mistake {
+    listed = listing.read(@text.text(), desk.library, former: desk.former_books) catch mistake {
       @problem = "Line {mistake.line}: {mistake.message}"
       return false
     }

@@ -84,3 +84,12 @@ pub fn edit_unheard(tab: BrowserTab) {
   theirs.library.basket = 90
   tab.store(:unsent, "evening", json.encode(theirs), is_heard: false)
 }
+
+pub fn tap_each(tab: BrowserTab, labels: [Str]) {
+  for label in labels { tap(tab, label) }
+}
+
+// Follows the guide to its ending.
+pub fn finish(tab: BrowserTab) {
+  while tab.is_visible("Done") { tap(tab, "Done") }
+}

@@ -24,6 +24,12 @@ pub view Preparing() {
     @tab = :shelves
   }
 
+  // If she can't go on, Tonight says why.
+  fn resume() {
+    desk.press(:resume)
+    @tab = :tonight
+  }
+
   <Arranging/>
   <section class="panel preparing">
     <div class="toolbar">
@@ -65,20 +71,43 @@ pub view Preparing() {
           }
           if desk.has_lost_track {
             <p class="alert danger" role="alert">
-              "The saved moves can't be followed, so the shelves are shown as they were before you started. "
+              "The saved moves can't be followed, so the shelves are shown as they were "
+              if desk.is_paused { "after your last correction. " } else { "before you started. " }
               "If you moved any books, empty the basket and correct the order under Shelves."
             </p>
           }
-          if desk.library == example.library() { <ExampleNotice on.leave={enter_own_books()}/> }
+          if desk.is_paused {
+            <PauseNotice/>
+          } else if desk.library == example.library() {
+            <ExampleNotice on.leave={enter_own_books()}/>
+          }
           <Tonight/>
         }
         :shelves => <Shelves/>
         :alphabets => <Alphabets/>
       }
     </tabs.Panel>
+    if desk.is_paused {
+      <footer class="paused">
+        if desk.can_undo_correction {
+          <button class="large" on.click={desk.press(:back)}>"Undo correction"</button>
+        }
+        <button class="primary large" autofocus on.click={resume()}>
+          <Icon name={icons.play}/>"Resume"
+        </button>
+      </footer>
+    }
   </section>
   <BookDialog/>
   <dialog.ConfirmDialog/>
+}
+
+view PauseNotice() {
+  <p class="muted">
+    <strong>"Paused."</strong>
+    " Enter loans, returns and other changes under Shelves."
+    if desk.is_stopping { " You've stopped early, so Resume only empties the basket." }
+  </p>
 }
 
 view ExampleNotice(on.leave) {

@@ -12,6 +12,7 @@ import ./entry { centimeters }
 import ./example
 import ./library { Library }
 import ./listing_form { ListingDialog }
+import ./recognizing { with_known_ids }
 import ./scene { hue_of }
 import ./wording { full_name }
 
@@ -132,7 +133,13 @@ action load_example() {
     accept: "Replace",
     is_destructive: true,
   ) {
-    desk.edit_library(library => library = example.library())
+    // Partway through an evening, its books mustn't pass for ones that she has moved.
+    var loaded = example.library()
+    if desk.is_paused {
+      loaded = with_known_ids(loaded, desk.library, desk.former_books)
+    }
+
+    desk.edit_library(library => library = copy loaded)
   }
 }
 

@@ -39,7 +39,7 @@ pub view Tonight() {
       }
     </Verdict>
   }
-  if desk.prospect.is_stuck() and not desk.library.in_basket.is_empty() {
+  if desk.prospect.is_stuck() and (desk.is_paused or not desk.library.in_basket.is_empty()) {
     <button class="large" on.click={desk.press(:stop)}>
       <Icon name={icons.moon}/>"Stop early"
     </button>
@@ -70,9 +70,11 @@ view Ready(forecast: Forecast) {
       "The basket is tight. A larger one would leave {forecast.extra.with_noun("more book", "more books")} untouched."
     </p>
   }
-  <button class="primary large" on.click={desk.press(:start)}>
-    "Start reshelving" <Icon name={icons.arrow_right}/>
-  </button>
+  if not desk.is_paused {
+    <button class="primary large" on.click={desk.press(:start)}>
+      "Start reshelving" <Icon name={icons.arrow_right}/>
+    </button>
+  }
   <ul class="errands" aria-label="Books to move">
     for mover in forecast.movers key mover.book.id {
       <li class="language-{hue_of(mover.book.language)}">

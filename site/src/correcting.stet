@@ -1,0 +1,116 @@
+// Corrections partway. Each begins a new stage from where the books stand, and keeps the one
+// before.
+part of evening
+
+fn Evening.stage(self) -> Stage {
+  Stage { library: @library, tidying: @tidying, emptying: @emptying }
+}
+
+// The library as her moves have left it.
+fn Evening.as_moved(self) -> Library {
+  walk = @saved_walk() else return @library
+  @library.arranged_as(walk.now())
+}
+
+// The library as it now stands, with any edits that she has made in a pause.
+pub fn Evening.record(self) -> Library {
+  claim result.places() == standing(self)
+
+  @draft else @as_moved()
+}
+
+pub fn Evening.prospect(self) -> Prospect { Prospect.of(@record()) }
+
+// She pressed Pause, or a correction left her no plan.
+pub fn Evening.is_paused(self) -> Bool {
+  @draft is not none or (not @earlier.is_empty() and @walk() is none)
+}
+
+fn Evening.is_edited(self) -> Bool { @draft is some(edited) and edited != @as_moved() }
+
+pub fn Evening.pause(edit self) {
+  claim @record() == (old self).record() and self == Evening { ..old self, draft: @draft }
+  claim if (old self).walk() is none { self == old self } else { @is_paused() and not @is_edited() }
+
+  if @walk() is not none { @draft = @as_moved() }
+}
+
+// If her edits leave nothing to follow, they're kept, and she stays paused.
+pub fn Evening.resume(edit self) {
+  claim @record() == (old self).record()
+  claim if not (old self).is_edited() and is_sound(old self) {
+    self == Evening { ..old self, draft: none }
+  } else {
+    self == old self or (@walk() is not none and corrects(old self, self))
+  }
+
+  if not @is_paused() { return }
+  if @saved_walk() is not none and not @is_edited() {
+    @draft = none
+    return
+  }
+
+  next = @replanned(@record())
+  if next.tidying is not none or next.emptying is not none { @enter(next) }
+}
+
+// What she had before is kept whole, with the moves that she made, and she has made none since.
+spec fn corrects(before: Evening, after: Evening) -> Bool {
+  after.earlier == before.earlier + [before.stage()]
+    and after.draft is none
+    and is_unstarted(after.stage())
+}
+
+spec fn is_unstarted(stage: Stage) -> Bool {
+  (stage.tidying?.done else 0) == 0 and (stage.emptying?.done else 0) == 0
+}
+
+fn Evening.enter(edit self, take next: Stage) {
+  @earlier.push(@stage())
+  @restore(next)
+}
+
+fn Evening.restore(edit self, take stage: Stage) {
+  Stage { library, tidying, emptying } = take stage
+  (@library, @tidying, @emptying, @draft) = (library, tidying, emptying, none)
+}
+
+// The rest of the evening for this library. If she had stopped early, she still has.
+fn Evening.replanned(self, library: Library) -> Stage {
+  var next = Stage { library, tidying: none, emptying: none }
+  start = library.bookcase() else return next
+  sorting: Route? = match Prospect.of(library) {
+    :ready(forecast) => forecast.plan.route
+    :in_order | :no_books => Route.of(start, [])
+    else => none
+  }
+
+  next.tidying = sorting.map(route => Leg { moves: route.moves })
+  if @emptying is none { return next }
+  routine = match sorting {
+    some(route) => stopping.routine(route, 0)
+    none => stowing.routine(start, library.filing())
+  }
+
+  next.emptying = Leg { moves: routine.moves }
+  next
+}
+
+// She has done nothing since a correction. Stopping early after one is taken back first.
+pub fn Evening.can_undo_correction(self) -> Bool {
+  if @is_edited() { return true }
+  before = @earlier.last() else return false
+  walk = @saved_walk() else return true
+  @draft is none and walk.done == 0 and (not walk.is_stopping or before.emptying is not none)
+}
+
+fn Evening.undo_correction(edit self) {
+  if @is_edited() { @draft = none } else if @earlier.pop() is some(before) { @restore(before) }
+}
+
+// Every book that the evening has known, while there's a pause in which one might be added.
+pub fn Evening.former_books(self) -> List<Book> {
+  if not @is_paused() { return [] }
+  known = @earlier.flat_map(stage => stage.library.all_books()) + @library.all_books()
+  Map.of(known, book => (book.id, book)).values()
+}
