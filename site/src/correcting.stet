@@ -19,7 +19,16 @@ pub fn Evening.record(self) -> Library {
   @draft else @as_moved()
 }
 
-pub fn Evening.prospect(self) -> Prospect { Prospect.of(@record()) }
+// What's left of her plan. If she has stopped early, it begins by taking back the routine's moves.
+pub fn Evening.way_on(self) -> Route? {
+  leg = try @tidying
+  walk = try @saved_walk()
+  if not walk.is_stopping { return walk.rest() }
+  back = walk.route.moves[..walk.done].reversed().map(move => Move { from: move.to, to: move.from })
+  Route.possible(walk.now(), back + leg.moves[leg.done..])
+}
+
+fn Evening.prospect(self) -> Prospect { Prospect.of(@record(), way_on: @way_on()) }
 
 // She pressed Pause, or a correction left her no plan.
 pub fn Evening.is_paused(self) -> Bool {
@@ -79,7 +88,7 @@ fn Evening.restore(edit self, take stage: Stage) {
 fn Evening.replanned(self, library: Library) -> Stage {
   var next = Stage { library, tidying: none, emptying: none }
   start = library.bookcase() else return next
-  sorting: Route? = match Prospect.of(library) {
+  sorting: Route? = match Prospect.of(library, way_on: @way_on()) {
     :ready(forecast) => forecast.plan.route
     :in_order | :no_books => Route.of(start, [])
     else => none
@@ -88,12 +97,23 @@ fn Evening.replanned(self, library: Library) -> Stage {
   next.tidying = sorting.map(route => Leg { moves: route.moves })
   if @emptying is none { return next }
   routine = match sorting {
-    some(route) => stopping.routine(route, 0)
+    some(route) => @new_routine(route)
     none => stowing.routine(start, library.filing())
   }
 
   next.emptying = Leg { moves: routine.moves }
   next
+}
+
+// The rest of the routine that she had is kept if it still works, unless there's an easier one.
+fn Evening.new_routine(self, sorting: Route) -> Route {
+  proved require empties_basket(sorting)
+  claim result.start == sorting.start and empties_basket(result)
+
+  fresh = stopping.routine(sorting, 0)
+  walk = @saved_walk() else return fresh
+  known = thinning.carry_over(walk.rest(), sorting.start) else return fresh
+  if fresh.is_easier_than(known) or not known.end().in_basket().is_empty() { fresh } else { known }
 }
 
 // She has done nothing since a correction. Stopping early after one is taken back first.

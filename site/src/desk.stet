@@ -30,7 +30,9 @@ pub live moves_before = @store.value.moves_before()
 pub live tally = @store.value.tally()
 pub live former_books = @store.value.former_books()
 pub live has_lost_track = @store.value.has_lost_track()
-pub live prospect = Prospect.of(@library)
+
+live way_on = if @is_paused { @store.value.way_on() } else { none }
+pub live prospect = Prospect.of(@library, way_on: @way_on)
 
 pub live is_unreadable =
   @store.is_unreadable or (@store.found is none and @earlier_store.is_unreadable)

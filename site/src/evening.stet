@@ -8,6 +8,7 @@ import ./prospect { Prospect }
 import ./route { Plan, Route, empties_basket, outcome, picks_up, reached }
 import ./stopping
 import ./stowing { stows }
+import ./thinning
 
 part correcting, tally
 
@@ -288,6 +289,10 @@ pub fn Walk.is_over(self) -> Bool {
   claim result == (@route.directions(@done) is none)
 
   @done == @route.moves.size
+}
+
+fn Walk.rest(self) -> Route {
+  Route.possible(@now(), @route.moves[@done..]) else panic("the rest of a route can be followed")
 }
 
 // The book for each move that's yet to be made.

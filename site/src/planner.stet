@@ -79,6 +79,24 @@ pub fn plan(bookcase: Bookcase, filing: Filing) -> Outcome {
   :ready(found, most - untouched)
 }
 
+// The better of a plan that she already has and a new one, with its `extra`.
+pub fn improve(known: Plan) -> (Plan, Int) {
+  claim result.0.route.start == known.route.start and result.0.filing == known.filing
+  claim is_within(result.1, result.0) and staying(result.0) >= staying(known)
+  claim if plan(known.route.start, known.filing) is :ready(fresh, _) { staying(result.0) >= staying(fresh) }
+
+  start = known.route.start
+  proof every_plan_is_weighed(start, known.filing)
+  most = match plan(start, known.filing) {
+    :ready(fresh, extra) if fresh.route.is_easier_than(known.route) => return (fresh, extra)
+    :ready(fresh, extra) => fresh.route.untouched().size + extra
+    else => best_layouts(start, known.filing, 1).map(candidate => candidate.most).max() else 0
+  }
+
+  // With its copies in an order that isn't tried, the known plan may beat every layout.
+  (known, max(most - known.route.untouched().size, 0))
+}
+
 // Each order of the copies gets a search of its own, since with a tight basket the one that
 // promises more may do worse, or jam. The plan comes with how many books it leaves untouched.
 fn best_plan(bookcase: Bookcase, filing: Filing, candidates: [Candidate]) -> (Plan, Int)? {

@@ -1,6 +1,6 @@
 // Pausing partway, to edit the books as they now stand.
 import test_tabs { BrowserTab, css, open_tab }
-import ./pages { drawn, finish, open_small, tap, tap_each, told }
+import ./pages { drawn, finish, open_small, saved_shelves, tap, tap_each, told }
 
 with test_tabs
 
@@ -134,4 +134,16 @@ test "a pause is shared with another tab" {
   tap_each(tab, ["Shelves", "Change C", "Mark as out"])
   tap(open_tab("/"), "Resume")
   expect tab.is_visible("Move 2 of 2") and drawn(tab) == "B|A|D"
+}
+
+test "a loan doesn't cost her the plan while the thicker copy waits in the basket" {
+  tab = open_small(30, "5: alice1 candide3 8: dracula2 beloved4 beloved2")
+  tap_each(tab, ["Start reshelving", "Done"])
+  expect tab.is_visible("Basket: 4 of 30 cm used")
+  tap_each(tab, ["Pause", "Shelves", "Change Alice", "Mark as out", "Tonight"])
+  expect tab.is_visible("1 of 4 books can stay put") and not tab.is_visible(css(".alert"))
+  tap(tab, "Resume")
+  finish(tab)
+  tap(tab, "Close up")
+  expect saved_shelves(tab) == "5: beloved4 8: beloved2 candide3 dracula2"
 }

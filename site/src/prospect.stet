@@ -5,6 +5,7 @@ import ./filing { Filing, in_order }
 import ./library { Library }
 import ./planner { is_within, orders_copies_simply, sorts }
 import ./route { Plan, Route, is_touched, left_alone, one_step, reached }
+import ./thinning
 
 pub type Prospect =
   | no_books
@@ -30,7 +31,8 @@ pub type Forecast {
 
 pub data Mover { book: Book, from: Size, to: Size }
 
-pub fn Prospect.of(library: Library) -> Prospect {
+// Partway through an evening, `way_on` is what was left of her plan before she changed the library.
+pub fn Prospect.of(library: Library, way_on: Route? = none) -> Prospect {
   spec entered = Bookcase.of(library.shelves, library.basket, in_basket: library.in_basket)
   spec filing = Filing.of(library.languages)
   spec is_basket_overfilled = library.in_basket.sum(book => book.thickness) > library.basket
@@ -79,11 +81,21 @@ pub fn Prospect.of(library: Library) -> Prospect {
     return :in_order
   }
 
+  if still_sorts(way_on, bookcase, library.filing()) is some(known) {
+    (plan, extra) = planner.improve(known)
+    return :ready(forecast(plan, extra))
+  }
+
   match planner.plan(bookcase, library.filing()) {
     :too_little_shelf => :too_little_shelf
     :jammed(enough) => :jammed(enough)
     :ready(plan, extra) => :ready(forecast(plan, extra))
   }
+}
+
+fn still_sorts(way_on: Route?, start: Bookcase, filing: Filing) -> Plan? {
+  carried = try thinning.carry_over(try way_on, start)
+  Plan.of(start, carried.moves, filing)
 }
 
 // The measurements add up, and yet the books can't be put in order.

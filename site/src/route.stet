@@ -196,6 +196,11 @@ pub fn Route.untouched(self) -> List<Book> {
   @start.shelved().filter(book => not touched.has(book.id))
 }
 
+// It leaves more books untouched, or as many with fewer moves.
+pub fn Route.is_easier_than(self, other: Route) -> Bool {
+  (other.untouched().size, @moves.size) < (@untouched().size, other.moves.size)
+}
+
 // A route that ends with all the books on the shelves, in order.
 pub type Plan { pub readonly route: Route, pub readonly filing: Filing }
   claim empties_basket(@route)
