@@ -63,6 +63,25 @@ pub fn Evening.resume(edit self) {
   if next.tidying is not none or next.emptying is not none { @enter(next) }
 }
 
+pub fn Evening.not_there(edit self, id: Int) {
+  if @walk() is none { return }
+  var corrected = @record()
+  corrected.mark_out(id)
+  @enter(@replanned(corrected))
+}
+
+// `room` is what's really left where the book was to go, so it's less than the book's thickness.
+pub fn Evening.wont_go_in(edit self, room: Width) {
+  walk = @walk() else return
+  told = walk.route.directions(walk.done) else return
+  if not told.needs_room() or room >= told.book.thickness { return }
+
+  place = told.to.spot.place
+  var corrected = @record()
+  corrected.set_width(place, Width(walk.now().places[place].load() + room))
+  @enter(@replanned(corrected))
+}
+
 // What she had before is kept whole, with the moves that she made, and she has made none since.
 spec fn corrects(before: Evening, after: Evening) -> Bool {
   after.earlier == before.earlier + [before.stage()]

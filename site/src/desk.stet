@@ -2,6 +2,7 @@
 import storage
 import extra/undo
 import widgets/toasts
+import ./books { Width }
 import ./evening { Evening }
 import ./example
 import ./library { Library }
@@ -76,19 +77,28 @@ pub fn redo_edit() {
 
 fn keep(edited: Library) -> ignorable Bool {
   if change(evening => evening.revise(edited)) { return true }
+  say_it_was_dropped()
+  false
+}
+
+fn say_it_was_dropped() {
   toasts.show(
     "That change wasn't saved, because another tab changed the library first.",
     kind: :error,
   )
-  false
 }
 
 pub type Button = start | done | back | stop | pause | resume
 
 // Nobody moves a book in a third of a second, so a double tap counts once and doesn't skip a move.
-pub action press(button: Button) {
-  skip if running
+action settle() {
+  restart if running
 
+  await sleep(350ms)
+}
+
+pub fn press(button: Button) {
+  if settle.running { return }
   match button {
     :start => begin()
     :done if @walk is some(walking) and walking.is_over() => close_up()
@@ -102,7 +112,17 @@ pub action press(button: Button) {
     :resume => resume()
   }
 
-  await sleep(350ms)
+  settle()
+}
+
+pub fn not_there(id: Int) { answer(evening => evening.not_there(id)) }
+
+pub fn wont_go_in(room: Width) { answer(evening => evening.wont_go_in(room)) }
+
+// An answer closes its dialog, and a second tap mustn't land on Done.
+fn answer(make_change: fn(edit Evening)) {
+  if not correct(make_change) { say_it_was_dropped() }
+  settle()
 }
 
 // Undo could otherwise bring back the books as they stood before some of her moves.

@@ -1,5 +1,5 @@
 // What the volunteer is told about one move: which book, and its neighbors at either end.
-import ./bookcase { Bookcase, Move, Spot }
+import ./bookcase { Bookcase, Move, Spot, basket }
 import ./books { Book }
 
 // A neighbor is none at the end of a row.
@@ -28,6 +28,23 @@ pub fn Directions.of(bookcase: Bookcase, move: Move) -> Directions {
   book = bookcase.places[move.from.place].books[move.from.index]
   Directions { book, from: gap_at(bookcase, move.from), to: gap_at(bookcase.after(move), move.to) }
 }
+
+// The move's book and each neighbor that it names. Books lie loose in the basket, so none is named
+// there.
+pub fn Directions.named(self) -> List<Book> {
+  var books: List<Book> = [@book]
+  for gap in [@from, @to] {
+    if gap.spot.place == basket { continue }
+    for neighbor in [gap.left, gap.right] {
+      if neighbor is some(book) and not books.has(book) { books.push(book) }
+    }
+  }
+
+  books
+}
+
+// A book that stays on its shelf needs no more room than it had.
+pub fn Directions.needs_room(self) -> Bool { @to.spot.place != @from.spot.place }
 
 fn gap_at(bookcase: Bookcase, spot: Spot) -> Gap {
   row = bookcase.places[spot.place].books

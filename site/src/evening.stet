@@ -1,7 +1,7 @@
 // Everything that's saved: the library as it was entered, and how far the volunteer has got.
 import json { Json }
 import ./bookcase { Bookcase, Move, as_read }
-import ./books { Book, Shelf }
+import ./books { Book, Shelf, Width }
 import ./filing { Filing, in_order }
 import ./library { Library }
 import ./prospect { Prospect }
@@ -275,7 +275,7 @@ pub fn Evening.close(edit self) {
   walk = @walk() else return
   if not walk.is_over() { return }
   end = walk.route.end()
-  self = Evening { library: @library.arranged_as(end) }
+  self = Evening { library: @library.arranged_as(end), draft: none, earlier: [] }
   proof bookcase.all_are_in_line(end)
 }
 

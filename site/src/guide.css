@@ -1,9 +1,6 @@
 .progress { display: flex; align-items: center; gap: 0.75rem; min-height: 2rem; font-weight: 600; white-space: nowrap }
 .progress progress { flex: 1; min-width: 2rem }
 
-.corrections { display: flex; flex-wrap: wrap; gap: 0.4rem }
-.corrections button { flex: auto }
-
 /* The buttons stay in one place from move to move, so that they can be pressed without looking. */
 .step { display: grid; grid-template-columns: minmax(0, 1fr); align-content: start; gap: 1rem; min-height: 31rem }
 .controls { position: sticky; bottom: 0.5rem; display: grid; grid-template-columns: auto 1fr; gap: 0.5rem }

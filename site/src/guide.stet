@@ -7,6 +7,7 @@ import ./directions { Directions, Gap }
 import ./entry { centimeters }
 import ./evening { Walk }
 import ./scene { hue_of }
+import ./snags { Snags }
 import ./wording { heading }
 
 pub view Guide(walk: Walk) {
@@ -25,9 +26,7 @@ pub view Guide(walk: Walk) {
       </button>
     }
   </header>
-  <div class="corrections">
-    <button class="small" on.click={desk.press(:pause)}><Icon name={icons.pause}/>"Pause"</button>
-  </div>
+  <Snags next={@next}/>
   if walk.is_outdated {
     <p class="alert warning">
       "These moves were planned before the page understood an alphabet's capitals, so they leave some books out of order. "

@@ -23,7 +23,7 @@ pub fn Library.all_books(self) -> List<Book> { @books() + @out }
 
 pub fn Library.bookcase(self) -> Bookcase? { Bookcase.of(@shelves, @basket, in_basket: @in_basket) }
 
-pub fn Library.arranged_as(self, now: Bookcase) -> Library {
+pub fn Library.arranged_as(take self, now: Bookcase) -> Library {
   Library { ..self, shelves: now.shelves(), in_basket: now.in_basket() }
 }
 
@@ -164,6 +164,10 @@ pub fn Library.move_book(edit self, id: Int, place: Size, index: Size) {
   book = copy (@books().first_where(other => other.id == id) else return)
   @take_away(id)
   @row(place).insert(index, book)
+}
+
+pub fn Library.set_width(edit self, place: Size, width: Width) {
+  if place == bookcase.basket { @basket = width } else { @shelves[place - 1].width = width }
 }
 
 // A new shelf is most likely as wide as the one above it.

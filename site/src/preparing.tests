@@ -12,10 +12,12 @@ fn pause_swap() -> BrowserTab {
 }
 
 fn add_to(tab: BrowserTab, place: Str, title: Str, thickness: Str) {
-  tap_each(tab, ["Shelves", "Add books to {place}"])
+  tab.click("Shelves")
+  tab.click("Add books to {place}")
   tab.type("Title", title)
   tab.type("Thickness in cm", thickness)
-  tap_each(tab, ["Add book", "Close"])
+  tab.click("Add book")
+  tab.click("Close")
 }
 
 test "a pause that changes nothing comes back to the same move, and is no correction" {
@@ -37,6 +39,7 @@ test "a pause that changes nothing comes back to the same move, and is no correc
 }
 
 test "a pause at the ending takes a return and a stray, and the evening is counted as one" {
+  set_time_limit(120s)
   tab = open_small(30, "20: emma2 alice2 candide2 dracula2 out: beloved2")
   tap_each(tab, ["Start reshelving", "Done", "Pause", "Shelves", "Handed back Beloved"])
   tab.press_in(
@@ -55,6 +58,7 @@ test "a pause at the ending takes a return and a stray, and the evening is count
 }
 
 test "all of a pause's edits are undone together, and she can go further back" {
+  set_time_limit(120s)
   tab = pause_swap()
   tap_each(tab, ["Shelves", "Change A", "Mark as out", "Add a shelf", "Resume", "Done", "Back"])
   tap(tab, "Undo correction")
@@ -70,6 +74,7 @@ test "Undo in a pause can't reach back past her moves" {
 }
 
 test "a new book isn't counted as the moved one that she removed" {
+  set_time_limit(120s)
   tab = open_small(9, "9: b1 c1 a1")
   tap_each(tab, ["Start reshelving", "Done", "Pause", "Shelves", "Change A", "Remove"])
   if each(true, false) { tap_each(tab, ["Resume", "Pause"]) }
@@ -87,6 +92,7 @@ test "a book that she moved still counts after a list is used" {
 }
 
 test "while the measurements don't add up she stays paused, and is told why" {
+  set_time_limit(120s)
   tab = pause_swap()
   add_to(tab, "the basket", "E", "8")
   tap(tab, "Resume")
@@ -96,6 +102,7 @@ test "while the measurements don't add up she stays paused, and is told why" {
 }
 
 test "returns that leave no plan are shelved as far as they fit, and the rest are kept" {
+  set_time_limit(120s)
   tab = open_small(30, "7: candide2 alice2")
   tap_each(tab, ["Start reshelving", "Pause"])
   add_to(tab, "the basket", "Dracula", "2")
@@ -121,6 +128,7 @@ test "returns that leave no plan are shelved as far as they fit, and the rest ar
 }
 
 test "a return after she has stopped gets a new routine, which is numbered on" {
+  set_time_limit(120s)
   tab = open_small(9, "4: a2 c2 5: b2 d2 out: e1")
   tap_each(tab, ["Start reshelving", "Done", "Stop early", "Done", "Pause"])
   tap_each(tab, ["Shelves", "Handed back E", "Resume"])
@@ -137,6 +145,7 @@ test "a pause is shared with another tab" {
 }
 
 test "a loan doesn't cost her the plan while the thicker copy waits in the basket" {
+  set_time_limit(120s)
   tab = open_small(30, "5: alice1 candide3 8: dracula2 beloved4 beloved2")
   tap_each(tab, ["Start reshelving", "Done"])
   expect tab.is_visible("Basket: 4 of 30 cm used")

@@ -29,6 +29,30 @@ pub fn add_to(place: Size) -> Text {
   if place == basket { "Add books to the basket" } else { "Add books to shelf {place}" }
 }
 
+pub fn at_place(place: Size) -> Text {
+  if place == basket { "in the basket" } else { "on shelf {place}" }
+}
+
+// The name of a book in a move. If the move names a copy of it too, this says which is meant.
+pub fn told_apart(book: Book, directions: Directions) -> Text {
+  name = full_name(book)
+  if directions.named().count(other => full_name(other) == name) == 1 { return name }
+
+  which = if book == directions.book {
+    "the one to take"
+  } else if directions.from.left == book {
+    "left of the one to take"
+  } else if directions.from.right == book {
+    "right of the one to take"
+  } else if directions.to.left == book {
+    "left of where it goes"
+  } else {
+    "right of where it goes"
+  }
+
+  "{name}, {centimeters(book.thickness)} cm, {which}"
+}
+
 pub fn take_from(place: Size) -> Text {
   if place == basket { "Take it out of the basket" } else { "Take it from shelf {place}" }
 }

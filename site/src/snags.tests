@@ -1,0 +1,149 @@
+import test_tabs { BrowserTab, css, open_tab }
+import ./pages { drawn, edit_unheard, finish, open_small, saved_shelves, tap, tap_each, told }
+
+with test_tabs
+
+fn start(shelves: Str) -> BrowserTab {
+  tab = open_small(30, shelves)
+  tap(tab, "Start reshelving")
+  tab
+}
+
+const emma_astray = "20: emma2 alice2 beloved2 candide2 dracula2"
+const swapped = "4: alice2 candide2 4: beloved2 dracula2"
+
+test "a neighbor that isn't there is no longer named, until the correction is undone" {
+  tab = start(emma_astray)
+  expect told(tab).last() == "Last in the row, after Dracula."
+    and not tab.is_visible("It won't go in")
+  tap(tab, "Not there")
+  expect tab.texts(css(".choice")) == ["Emma", "Alice", "Dracula"]
+  tap(tab, "Dracula")
+  expect told(tab).last() == "Last in the row, after Candide."
+
+  tab.reload()
+  tap(tab, "Undo correction")
+  expect told(tab).last() == "Last in the row, after Dracula."
+  tap_each(tab, ["Pause", "Shelves"])
+  expect not tab.is_visible(css(".out"))
+}
+
+test "if the only book to move isn't there, the evening ends, and it stays out" {
+  tab = start(emma_astray)
+  tap_each(tab, ["Not there", "Emma"])
+  expect tab.is_visible("You moved 0 books and left 4 untouched. Лека нощ!")
+  expect tab.texts(css(".snags button")) == ["Pause"]
+  tap(tab, "Close up")
+  expect tab.is_visible("Everything is in order")
+  tap(tab, "Shelves")
+  expect tab.texts(css(".out b")) == ["Emma"]
+
+  tap_each(tab, ["Handed back Emma", "Tonight"])
+  expect tab.is_visible("4 of 5 books can stay put")
+  tap(tab, "Start reshelving")
+  expect tab.is_visible("Move 1 of 1") and told(tab)[..2] == ["Emma", "Take it out of the basket"]
+}
+
+test "each named book is offered once, copies are told apart, and the basket's aren't offered" {
+  set_time_limit(120s)
+  (shelves, offered) = each(
+    ("9: b1 a1", "B; A"),
+    ("9: a1 d1 basket: b1 c1", "B; A; D"),
+    (
+      "9: b1 c1 b2 b3",
+      "C; B, 1 cm, left of the one to take; B, 2 cm, right of the one to take; B, 3 cm, left of where it goes",
+    ),
+  )
+
+  tab = start(shelves)
+  tap(tab, "Not there")
+  expect tab.texts(css(".choice")).sorted() == offered.split_text("; ").map(it => "{it}").sorted()
+}
+
+test "a neighbor that isn't there in a routine gets her a new routine" {
+  tab = start(swapped)
+  tap_each(tab, ["Done", "Stop early", "Not there", "Dracula"])
+  expect tab.is_visible("Move 1 of 1") and tab.is_visible("Undo correction")
+  expect told(tab) == [
+    "Beloved",
+    "Take it out of the basket",
+    "Put it on shelf 2",
+    "On its own, as the only book there.",
+  ]
+  tap(tab, "Done")
+  expect tab.is_visible("The basket is empty")
+}
+
+test "stopping after a correction is taken back before the correction is" {
+  tab = start(swapped)
+  tap_each(tab, ["Done", "Not there", "Dracula", "Stop early", "Carry on", "Undo correction"])
+  expect tab.is_visible("Move 2 of 3") and drawn(tab) == "Beloved|AliceCandide|Dracula"
+}
+
+fn answer(tab: BrowserTab, room: Str) {
+  tab.type(css("dialog input"), room)
+  tap(tab, "Save")
+}
+
+test "a shelf that a book won't go into is made narrower, for good" {
+  tab = start("10: alice2 candide2 7: dracula2 emma2 beloved2")
+  expect tab.is_visible("Move 1 of 1")
+  expect told(tab).last() == "2nd from the left, between Alice and Candide."
+  tap(tab, "It won't go in")
+  expect tab.texts(css("dialog :is(h2, p, label)")) == [
+    "Put the book back",
+    "Beloved was on shelf 2. Last in the row, after Emma.",
+    "How much room is really left on shelf 1, in cm?",
+  ]
+  for room in ["2", "", "-1"] {
+    answer(tab, room)
+    expect tab.is_visible("Enter a number under the book's thickness, which is 2 cm.")
+  }
+
+  answer(tab, "1")
+  expect tab.is_visible("Move 1 of 3")
+  finish(tab)
+  tap(tab, "Close up")
+  expect saved_shelves(tab) == "5: alice2 beloved2 7: candide2 dracula2 emma2"
+}
+
+test "a correction that leaves no plan is kept, and she can undo it, correct more or stop" {
+  set_time_limit(120s)
+  tab = start(swapped)
+  tap(tab, "It won't go in")
+  answer(tab, "0")
+  tab.reload()
+  tap(tab, "Resume")
+  expect tab.is_visible("The basket may be too small") and tab.is_visible("Basket: 0 of 0 cm used")
+  match each(0..3) {
+    0 => {
+      tap(tab, "Undo correction")
+      expect tab.is_visible("Move 1 of 3") and tab.is_visible("Basket: 0 of 30 cm used")
+    }
+    1 => {
+      tap_each(tab, ["Shelves", "Add a shelf", "Resume"])
+      expect tab.is_visible("Done")
+      tap(tab, "Undo correction")
+      expect tab.is_visible("The basket may be too small")
+    }
+    else => {
+      tap(tab, "Stop early")
+      expect tab.is_visible("The basket is empty")
+      tap(tab, "Close up")
+      expect tab.is_visible("Basket: 0 of 0 cm used") and not tab.is_visible("Resume")
+    }
+  }
+}
+
+test "a question closes if another tab moves on, and she's told if her answer came too late" {
+  tab = start(swapped)
+  tap(tab, "Not there")
+  tap(open_tab("/"), "Done")
+  expect not tab.is_visible(css(".choice"))
+
+  tap(tab, "Not there")
+  edit_unheard(tab)
+  tap(tab, "Alice")
+  expect drawn(tab) == "Beloved|AliceCandide|Dracula"
+  expect tab.is_visible("That change wasn't saved, because another tab changed the library first.")
+}
