@@ -19,6 +19,7 @@ view Page() {
   var listener = shortcuts.Listener()
 
   <main
+    id="beach"
     class="beach"
     class.walking={desk.walk is not none or desk.is_paused}
     on.keydown={

@@ -1,4 +1,4 @@
-import test_tabs { css, open_tab }
+import test_tabs { BrowserTab, css, open_tab }
 import ./pages { open_small, tap }
 
 with test_tabs
@@ -18,6 +18,32 @@ test "every screen fits a small phone" {
     panel = tab.bounding_box(css(".panel"))
     expect panel.x >= 0.0 and panel.x + panel.width <= 340.0
     expect not tab.overflows_horizontally(css(".panel"))
+  }
+}
+
+fn is_on_screen(tab: BrowserTab, selector: Str) -> Bool {
+  box = tab.bounding_box(css(selector))
+  box.x >= 0.0 and box.x + box.width <= 340.0 and box.y >= 0.0 and box.y + box.height <= 640.0
+}
+
+test "on a phone, Done and Resume stay in view through corrections to a long library" {
+  set_time_limit(120s)
+  tab = open_small(5, "4: a2 c2 4: b2 d2 {"9: e1 e1 e1 ".repeat(12)} 9: z1")
+  tab.resize(340, 640)
+  for label in ["Start reshelving", "Not there"] { tap(tab, label) }
+  tab.click(css(".choice:last-of-type"))
+  test_tabs.wait(1s)
+  expect is_on_screen(tab, ".controls") and not tab.overflows_horizontally(css(".panel"))
+
+  for label in ["Pause", "Shelves", "Change Z", "Mark as out"] { tap(tab, label) }
+  expect is_on_screen(tab, ".paused") and not tab.overflows_horizontally(css(".panel"))
+
+  // She's far down the list when she resumes, first with no plan and then with one.
+  for (width, shown) in [("0.5", [".verdict", ".paused"]), ("9", [".snags", ".controls"])] {
+    tab.click("Shelves")
+    tab.type("Width of shelf 14", width)
+    tap(tab, "Resume")
+    for selector in shown { expect is_on_screen(tab, selector) }
   }
 }
 

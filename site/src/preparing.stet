@@ -24,10 +24,11 @@ pub view Preparing() {
     @tab = :shelves
   }
 
-  // If she can't go on, Tonight says why.
-  fn resume() {
-    desk.press(:resume)
+  // If she stays paused, Tonight says why. On a phone, she may be far down the list of books.
+  fn leave_pause(button: desk.Button) {
+    desk.press(button)
     @tab = :tonight
+    Window.scroll_to("beach")
   }
 
   <Arranging/>
@@ -89,10 +90,10 @@ pub view Preparing() {
     </tabs.Panel>
     if desk.is_paused {
       <footer class="paused">
-        if desk.can_undo_correction {
-          <button class="large" on.click={desk.press(:back)}>"Undo correction"</button>
-        }
-        <button class="primary large" autofocus on.click={resume()}>
+        <button class="large" disabled={not desk.can_undo_correction} on.click={leave_pause(:back)}>
+          "Undo correction"
+        </button>
+        <button class="primary large" autofocus on.click={leave_pause(:resume)}>
           <Icon name={icons.play}/>"Resume"
         </button>
       </footer>

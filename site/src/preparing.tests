@@ -24,7 +24,7 @@ test "a pause that changes nothing comes back to the same move, and is no correc
   set_time_limit(120s)
   tab = pause_swap()
   expect drawn(tab) == "B|AC|D" and tab.is_visible("2 of 4 books can stay put")
-  expect not tab.is_visible("Start reshelving")
+  expect not tab.is_visible("Start reshelving") and tab.is_disabled("Undo correction")
   tap(tab, "Shelves")
   match each(0..3) {
     0 => tab.reload()
@@ -111,7 +111,7 @@ test "returns that leave no plan are shelved as far as they fit, and the rest ar
   expect tab.is_visible("In order, the books wouldn't fit")
 
   tap_each(tab, ["Stop early", "Carry on"])
-  expect tab.is_visible("Undo correction") and drawn(tab) == "DraculaBeloved|CandideAlice|"
+  expect not tab.is_disabled("Undo correction") and drawn(tab) == "DraculaBeloved|CandideAlice|"
   tap(tab, "Stop early")
   expect tab.is_visible("Move 1 of 1")
   expect told(tab) == [
