@@ -237,6 +237,14 @@ fn do_as_told(tab: BrowserTab, edit rows: Rows) {
   panic("no gap has those neighbors")
 }
 
+fn open_rows(rows: Rows) -> BrowserTab {
+  words = List.filled_by(3, shelf => {
+    "{widths[shelf + 1]}: {rows[shelf + 1].map(title => "{title}{thickness_of(title)}").join(" ")}"
+  })
+
+  open_small(widths[0], words.join(" "))
+}
+
 fn saved_rows(tab: BrowserTab) -> Rows {
   evening = json.decode<Evening>(tab.stored(:unsent, "evening") else "")
   evening.library.places().map(place => place.books.map(book => book.title))
@@ -246,11 +254,7 @@ test "she can follow the words alone, through slips and early nights, until all 
   set_time_limit(120s)
   seed = each(0..4)
   var rng = random.new(u64(seed)), rows = jumbled_rows(seed), earlier = List<Rows>()
-  words = List.filled_by(3, shelf => {
-    "{widths[shelf + 1]}: {rows[shelf + 1].map(title => "{title}{thickness_of(title)}").join(" ")}"
-  })
-
-  tab = open_small(widths[0], words.join(" "))
+  tab = open_rows(rows)
   for _ in 0..200 {
     if tab.is_visible("Everything is in order") { break }
     if tab.is_visible("Start reshelving") {
@@ -279,6 +283,63 @@ test "she can follow the words alone, through slips and early nights, until all 
 
   expect tab.is_visible("Everything is in order")
   expect rows == in_order() and saved_rows(tab) == rows
+}
+
+// Visitors take books without a word, and she only notices when a move names one.
+fn report_missing(tab: BrowserTab, rows: Rows) {
+  shown = tab.texts(css(".in-hand h2, .tile b"))
+  missing = shown.first_where(title => not rows.any(row => row.has(title))) else return
+  tap(tab, "Not there")
+  tab.click(css(".choice", text: missing))
+  wait(1s)
+}
+
+// She tells the page of the loans that it hasn't heard of, or else of a return that fits.
+fn pause_for_visitors(tab: BrowserTab, edit rows: Rows, edit lent: List<Text>) {
+  for label in ["Pause", "Shelves"] { tap(tab, label) }
+  untold = lent.filter(title => not tab.texts(css(".out b")).has(title))
+  for title in untold {
+    for label in ["Change {title}", "Mark as out"] { tab.click(label) }
+  }
+
+  if untold.is_empty() and rows[0].is_empty() and lent.pop() is some(title) {
+    tab.click("Handed back {title}")
+    rows[0].push(title)
+  }
+
+  tap(tab, "Resume")
+}
+
+test "she can follow the words alone while visitors borrow and return books" {
+  set_time_limit(120s)
+  seed = each(0..3)
+  var rng = random.new(u64(seed)), rows = jumbled_rows(seed)
+  var lent = List<Text>(), moved = List<Text>()
+  tab = open_rows(rows)
+  tap(tab, "Start reshelving")
+  while tab.is_visible("Done") {
+    if moved.size is 0 | 2 {
+      named = tab.texts(css(".tile b"))
+      title = named[rng.below(named.size)]
+      for edit row in rows { row.retain(other => other != title) }
+      lent.push(title)
+    }
+
+    if moved.size is 1..=3 { pause_for_visitors(tab, edit rows, edit lent) }
+    report_missing(tab, rows)
+    expect tab.has_text(css(".progress"), "Move {moved.size + 1} of")
+    moved.push(tab.texts(css(".in-hand h2"))[0])
+    do_as_told(tab, edit rows)
+    tap(tab, "Done")
+  }
+
+  here = rows.flat_map(row => row)
+  count = here.count(title => moved.has(title))
+  expect tab.is_visible("You moved {count} books and left {here.size - count} untouched. Лека нощ!")
+  tap(tab, "Close up")
+  expect rows[0].is_empty() and here == here.sorted() and saved_rows(tab) == rows
+  tap(tab, "Shelves")
+  expect tab.texts(css(".out b")).sorted() == lent.sorted()
 }
 
 test "a press is dropped if another tab got in first, and this one hasn't heard yet" {
