@@ -32,7 +32,7 @@ fn Evening.prospect(self) -> Prospect { Prospect.of(@record(), way_on: @way_on()
 
 // She pressed Pause, or a correction left her no plan.
 pub fn Evening.is_paused(self) -> Bool {
-  @draft is not none or (not @earlier.is_empty() and @walk() is none)
+  @draft is not none or (not @earlier.stages.is_empty() and @walk() is none)
 }
 
 fn Evening.is_edited(self) -> Bool { @draft is some(edited) and edited != @as_moved() }
@@ -84,7 +84,8 @@ pub fn Evening.wont_go_in(edit self, room: Width) {
 
 // What she had before is kept whole, with the moves that she made, and she has made none since.
 spec fn corrects(before: Evening, after: Evening) -> Bool {
-  after.earlier == before.earlier + [before.stage()]
+  after.earlier.last() == before.stage()
+    and after.earlier.without_last() == before.earlier
     and after.draft is none
     and is_unstarted(after.stage())
 }
@@ -138,18 +139,23 @@ fn Evening.new_routine(self, sorting: Route) -> Route {
 // She has done nothing since a correction. Stopping early after one is taken back first.
 pub fn Evening.can_undo_correction(self) -> Bool {
   if @is_edited() { return true }
-  before = @earlier.last() else return false
+  before = @earlier.stages.last() else return false
   walk = @saved_walk() else return true
   @draft is none and walk.done == 0 and (not walk.is_stopping or before.emptying is not none)
 }
 
 fn Evening.undo_correction(edit self) {
-  if @is_edited() { @draft = none } else if @earlier.pop() is some(before) { @restore(before) }
+  if @is_edited() {
+    @draft = none
+  } else if @earlier.last() is some(before) {
+    @earlier = @earlier.without_last()
+    @restore(before)
+  }
 }
 
 // Every book that the evening has known, while there's a pause in which one might be added.
 pub fn Evening.former_books(self) -> List<Book> {
   if not @is_paused() { return [] }
-  known = @earlier.flat_map(stage => stage.library.all_books()) + @library.all_books()
+  known = @earlier.books + @library.all_books()
   Map.of(known, book => (book.id, book)).values()
 }

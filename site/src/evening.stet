@@ -1,8 +1,8 @@
 // Everything that's saved: the library as it was entered, and how far the volunteer has got.
 import json { Json }
-import ./bookcase { Bookcase, Move, as_read }
+import ./bookcase { Bookcase, Move, Spot, as_read }
 import ./books { Book, Shelf, Width }
-import ./filing { Filing, in_order }
+import ./filing { Filing, Language, in_order }
 import ./library { Library }
 import ./prospect { Prospect }
 import ./route { Plan, Route, empties_basket, outcome, picks_up, reached }
@@ -10,26 +10,25 @@ import ./stopping
 import ./stowing { stows }
 import ./thinning
 
-part correcting, tally
+part archive, correcting, tally
 
 pub data Leg { moves: List<Move>, done: Size = 0 }
 
 // The moves start from `library`, so it's only changed by a correction or at the end. `emptying` is
 // there once she has chosen to stop early, and is there without `tidying` if she had no plan. While
-// she's paused, her edits go in `draft`. `earlier` has what each correction replaced, oldest first.
+// she's paused, her edits go in `draft`. `earlier` has what each correction replaced.
 pub data Evening {
   library: Library,
   tidying: Leg? = none,
   emptying: Leg? = none,
   draft: Library? = none,
-  earlier: List<Stage> = [],
+  earlier: Archive = Archive {},
 }
 
 pub data Stage { library: Library, tidying: Leg?, emptying: Leg? }
 
 pub Leg is Json
 pub Evening is Json
-pub Stage is Json
 
 // The route that she's following, and where she is on it. An outdated one was planned before an
 // alphabet's capitals were paired, and ends in an order that's now known to be wrong.
@@ -275,7 +274,7 @@ pub fn Evening.close(edit self) {
   walk = @walk() else return
   if not walk.is_over() { return }
   end = walk.route.end()
-  self = Evening { library: @library.arranged_as(end), draft: none, earlier: [] }
+  self = Evening { library: @library.arranged_as(end), draft: none, earlier: Archive {} }
   proof bookcase.all_are_in_line(end)
 }
 

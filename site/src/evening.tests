@@ -176,3 +176,28 @@ test "corrections keep their promises in a library of real books" {
   var rng = random.new(u64(seed))
   check_busy_evening(jumbled(seed, 4, [0, 10][seed % 2], 100, 200), edit rng, 80)
 }
+
+fn begun(shelves: Size) -> Evening {
+  languages: List<Language> = [Language { id: 0, name: "English", alphabet: "" }]
+  start = jumbled(1, shelves, 10, 100, 70)
+  var evening = Evening { library: Library { languages, shelves: start.shelves(), basket: 100 } }
+  evening.begin(planned(start))
+  evening
+}
+
+test "with 180 books, each correction adds under 3 KB to what's saved" {
+  var evening = begun(9)
+  evening.not_there(0)
+  size = json.encode(evening).size
+  for id in 1..=10 { evening.not_there(id) }
+  expect json.encode(evening).size - size < 30_000
+}
+
+test "if what a correction replaced is damaged, it isn't brought back, and she carries on" {
+  var evening = begun(2)
+  evening.not_there(0)
+  evening.earlier.books.clear()
+  before = copy evening
+  evening.go_back()
+  expect evening == before and evening.walk() is not none
+}
