@@ -47,10 +47,10 @@ pub fn Evening.pause(edit self) {
 // If her edits leave nothing to follow, they're kept, and she stays paused.
 pub fn Evening.resume(edit self) {
   claim @record() == (old self).record()
-  claim if not (old self).is_edited() and is_sound(old self) {
+  claim if not (old self).is_edited() and is_sound((old self).stage()) {
     self == Evening { ..old self, draft: none }
   } else {
-    self == old self or (@walk() is not none and corrects(old self, self))
+    self == old self or (is_sound(@stage()) and corrects(old self, self))
   }
 
   if not @is_paused() { return }
@@ -64,6 +64,12 @@ pub fn Evening.resume(edit self) {
 }
 
 pub fn Evening.not_there(edit self, id: Int) {
+  claim if (old self).walk() is none {
+    self == old self
+  } else {
+    corrects(old self, self) and lends((old self).record(), @library, id)
+  }
+
   if @walk() is none { return }
   var corrected = @record()
   corrected.mark_out(id)
@@ -72,6 +78,17 @@ pub fn Evening.not_there(edit self, id: Int) {
 
 // `room` is what's really left where the book was to go, so it's less than the book's thickness.
 pub fn Evening.wont_go_in(edit self, room: Width) {
+  claim if (old self).walk() is some(before)
+      and before.route.directions(before.done) is some(shown)
+      and shown.to.spot.place != shown.from.spot.place
+      and room < shown.book.thickness {
+    held = before.now().places[shown.to.spot.place].books.sum(book => book.thickness)
+    corrects(old self, self)
+      and resizes((old self).record(), @library, shown.to.spot.place, held + room)
+  } else {
+    self == old self
+  }
+
   walk = @walk() else return
   told = walk.route.directions(walk.done) else return
   if not told.needs_room() or room >= told.book.thickness { return }
@@ -86,6 +103,7 @@ pub fn Evening.wont_go_in(edit self, room: Width) {
 spec fn corrects(before: Evening, after: Evening) -> Bool {
   after.earlier.last() == before.stage()
     and after.earlier.without_last() == before.earlier
+    and (every id: Int { not has_moved(before, id) or has_moved(after, id) })
     and after.draft is none
     and is_unstarted(after.stage())
 }
@@ -95,6 +113,10 @@ spec fn is_unstarted(stage: Stage) -> Bool {
 }
 
 fn Evening.enter(edit self, take next: Stage) {
+  claim @stage() == next and @draft is none
+  claim @earlier.last() == (old self).stage() and @earlier.without_last() == old @earlier
+  claim every id: Int { not has_moved(old self, id) or has_moved(self, id) }
+
   @earlier.push(@stage())
   @restore(next)
 }
@@ -106,6 +128,10 @@ fn Evening.restore(edit self, take stage: Stage) {
 
 // The rest of the evening for this library. If she had stopped early, she still has.
 fn Evening.replanned(self, library: Library) -> Stage {
+  claim result.library == library and is_unstarted(result)
+  claim (result.tidying is none and result.emptying is none) or is_sound(result)
+  claim (result.emptying is not none) == (@emptying is not none and library.bookcase() is not none)
+
   var next = Stage { library, tidying: none, emptying: none }
   start = library.bookcase() else return next
   sorting: Route? = match Prospect.of(library, way_on: @way_on()) {
@@ -138,6 +164,8 @@ fn Evening.new_routine(self, sorting: Route) -> Route {
 
 // She has done nothing since a correction. Stopping early after one is taken back first.
 pub fn Evening.can_undo_correction(self) -> Bool {
+  claim if @draft is none and @earlier.stages.is_empty() { not result }
+
   if @is_edited() { return true }
   before = @earlier.stages.last() else return false
   walk = @saved_walk() else return true

@@ -3,7 +3,7 @@ import json { Json }
 import ./bookcase { Bookcase, Move, Spot, as_read }
 import ./books { Book, Shelf, Width }
 import ./filing { Filing, Language, in_order }
-import ./library { Library }
+import ./library { Library, lends, resizes }
 import ./prospect { Prospect }
 import ./route { Plan, Route, empties_basket, outcome, picks_up, reached }
 import ./stopping
@@ -44,19 +44,19 @@ spec fn standing(evening: Evening) -> [Shelf] {
 // The saved moves take the books as they were entered to filing order, as it is or as it was. Any
 // routine for stopping begins where the moves that were made have left them. Both end with an empty
 // basket. With no plan, there's just a routine that shelves what fits.
-spec fn is_sound(evening: Evening) -> Bool {
-  start = evening.library.bookcase() else return false
-  leg = evening.tidying
-    else return evening.emptying is some(routine)
+spec fn is_sound(stage: Stage) -> Bool {
+  start = stage.library.bookcase() else return false
+  leg = stage.tidying
+    else return stage.emptying is some(routine)
       and routine.done <= routine.moves.size
       and stows(start, routine.moves)
 
   end = outcome(start, leg.moves) else return false
   leg.done <= leg.moves.size
     and end.in_basket().is_empty()
-    and (in_order(evening.library.filing(), as_read(end))
-      or in_order(Filing.earlier(evening.library.languages), as_read(end)))
-    and if evening.emptying is some(routine) {
+    and (in_order(stage.library.filing(), as_read(end))
+      or in_order(Filing.earlier(stage.library.languages), as_read(end)))
+    and if stage.emptying is some(routine) {
       routine.done <= routine.moves.size
         and outcome(start, leg.moves[..leg.done]) is some(stop)
         and outcome(stop, routine.moves) is some(emptied)
@@ -72,7 +72,7 @@ spec fn follows(walk: Walk, start: Bookcase, leg: Leg) -> Bool {
 
 // Saved moves are checked again each time, so damaged ones are never followed.
 fn Evening.saved_walk(self) -> Walk? {
-  claim (result is not none) == is_sound(self)
+  claim (result is not none) == is_sound(@stage())
   claim if result is some(walk) {
     walk.route.start.catalog == @library.books() and walk.is_stopping == (@emptying is not none)
   }
@@ -124,7 +124,8 @@ fn stowing_walk(start: Bookcase, routine: Leg) -> Walk? {
 
 // What the guide shows. It's none before the start, and while she's paused.
 pub fn Evening.walk(self) -> Walk? {
-  claim result == if @draft is none { @saved_walk() } else { none }
+  claim (result is not none) == (@draft is none and is_sound(@stage()))
+  claim if result is some(walk) { @saved_walk() == walk }
 
   if @draft is none { @saved_walk() } else { none }
 }
@@ -134,7 +135,7 @@ pub fn Evening.has_lost_track(self) -> Bool {
   claim result
     == (@draft is none
       and self != Evening { library: @library, earlier: @earlier }
-      and not is_sound(self))
+      and not is_sound(@stage()))
 
   (@tidying is not none or @emptying is not none) and @draft is none and @walk() is none
 }
@@ -193,7 +194,9 @@ pub fn Evening.stop_early(edit self) {
 pub fn Evening.stop_without_plan(edit self) {
   claim @record() == (old self).record()
   claim if (old self).walk() is none and (old self).prospect().is_stuck() {
-    @walk() is some(routine) and (routine.is_stopping or routine.is_over())
+    @walk() is some(routine)
+      and (routine.is_stopping or routine.is_over())
+      and (corrects(old self, self) or not (old self).is_edited())
   } else {
     self == old self
   }
@@ -231,13 +234,17 @@ pub fn Evening.advance(edit self) {
 }
 
 pub fn Evening.go_back(edit self) {
-  if @can_undo_correction() { @undo_correction() } else if @draft is none { @step_back() }
-}
+  // Straight after a correction, she gets back all that she had before it.
+  claim if (old self).is_edited() {
+    self == Evening { ..old self, draft: none }
+  } else if (old self).can_undo_correction() and (old @earlier).last() is some(before) {
+    @stage() == before and @earlier == (old @earlier).without_last() and @draft is none
+  }
 
-// Going back from a leg's first move leaves that leg, and moves no book.
-fn Evening.step_back(edit self) {
-  claim @library == old @library and @earlier == old @earlier
-  claim if (old self).walk() is some(before) {
+  // Otherwise it takes back a move. From a leg's first move it leaves that leg, and moves no book.
+  claim (old self).can_undo_correction() or (@library == old @library and @earlier == old @earlier)
+  claim if (old self).walk() is some(before)
+      and (before.done > 0 or not (old self).can_undo_correction()) {
     if before.done > 0 {
       @walk() == Walk { ..before, done: before.done - 1 }
     } else if before.is_stopping and old @tidying is not none {
@@ -250,6 +257,8 @@ fn Evening.step_back(edit self) {
     }
   }
 
+  if @can_undo_correction() { return @undo_correction() }
+  if @draft is not none { return }
   edit current = if @emptying is none { @tidying } else { @emptying }
   if edit current is some(leg) and leg.done > 0 { leg.done -= 1 } else { current = none }
 }

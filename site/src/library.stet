@@ -19,7 +19,15 @@ pub Library is Json
 // The books that are here. Those that are out are in no plan or count.
 pub fn Library.books(self) -> List<Book> { @shelves.flat_map(shelf => shelf.books) + @in_basket }
 
-pub fn Library.all_books(self) -> List<Book> { @books() + @out }
+pub spec fn everything(library: Library) -> [Book] {
+  library.shelves.flat_map(shelf => shelf.books) + library.in_basket + library.out
+}
+
+pub fn Library.all_books(self) -> List<Book> {
+  claim result == everything(self)
+
+  @books() + @out
+}
 
 pub fn Library.bookcase(self) -> Bookcase? { Bookcase.of(@shelves, @basket, in_basket: @in_basket) }
 
@@ -50,7 +58,7 @@ spec fn changes_only_books(before: Library, after: Library) -> Bool {
 }
 
 // The books in the basket, which is place 0, or on a shelf.
-pub spec fn row_at(library: Library, place: Int) -> [Book] {
+spec fn row_at(library: Library, place: Int) -> [Book] {
   require 0 <= place <= library.shelves.size
 
   if place == 0 { library.in_basket } else { library.shelves[place - 1].books }
@@ -95,7 +103,7 @@ fn updated(row: [Book], book: Book) -> List<Book> {
 }
 
 // The book is gone from the shelves and the basket, and the others there are as they were.
-pub spec fn takes_away(before: Library, after: Library, id: Int) -> Bool {
+spec fn takes_away(before: Library, after: Library, id: Int) -> Bool {
   changes_only_books(before, after) and every at in 0..=before.shelves.size {
     row_at(after, at) == row_at(before, at).filter(book => book.id != id)
   }
@@ -115,12 +123,15 @@ pub fn Library.remove_book(edit self, id: Int) {
   @out.retain(book => book.id != id)
 }
 
+// The book goes to Out, and nothing else changes.
+pub spec fn lends(before: Library, after: Library, id: Int) -> Bool {
+  here = before.shelves.flat_map(shelf => shelf.books) + before.in_basket
+  lent = here.first_where(other => other.id == id) else return after == before
+  takes_away(before, after, id) and after.out == before.out + [lent]
+}
+
 pub fn Library.mark_out(edit self, id: Int) {
-  claim if (old self).books().first_where(other => other.id == id) is some(lent) {
-    takes_away(old self, self, id) and @out == old @out + [lent]
-  } else {
-    self == old self
-  }
+  claim lends(old self, self, id)
 
   book = copy (@books().first_where(other => other.id == id) else return)
   @take_away(id)
@@ -166,7 +177,20 @@ pub fn Library.move_book(edit self, id: Int, place: Size, index: Size) {
   @row(place).insert(index, book)
 }
 
+// The place has this width, and nothing else changes.
+pub spec fn resizes(before: Library, after: Library, place: Size, width: Int) -> Bool {
+  after == Library { ..before, shelves: after.shelves, basket: after.basket }
+    and after.basket == (if place == 0 { width } else { before.basket })
+    and after.shelves.size == before.shelves.size
+    and every at, shelf in before.shelves {
+      after.shelves[at].books == shelf.books
+        and after.shelves[at].width == if at + 1 == place { width } else { shelf.width }
+    }
+}
+
 pub fn Library.set_width(edit self, place: Size, width: Width) {
+  claim resizes(old self, self, place, width)
+
   if place == bookcase.basket { @basket = width } else { @shelves[place - 1].width = width }
 }
 

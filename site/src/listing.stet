@@ -8,7 +8,7 @@ import unicode
 import ./bookcase { have_own_ids }
 import ./books { Book, Shelf }
 import ./entry { centimeters, read_thickness, read_width, thickness_rule, tidy }
-import ./library { Library }
+import ./library { Library, everything }
 import ./recognizing { with_known_ids }
 
 pub data Mistake { line: Int, message: Text }
@@ -40,7 +40,7 @@ type Part = shelf | basket | out
 // The library with the list's shelves and books in place of its own. Languages are looked up by
 // their names. `former` has the books that were in the library earlier this evening.
 pub fn read(text: Str, library: Library, former: [Book] = []) -> Library fails Mistake {
-  claim if succeeds { have_own_ids(result.all_books()) }
+  claim if succeeds { have_own_ids(everything(result)) }
 
   var listed = Library { ..library, shelves: [], in_basket: [], out: [] }, current: Part? = none
   for index, typed in text.lines() {

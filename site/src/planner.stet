@@ -83,7 +83,9 @@ pub fn plan(bookcase: Bookcase, filing: Filing) -> Outcome {
 pub fn improve(known: Plan) -> (Plan, Int) {
   claim result.0.route.start == known.route.start and result.0.filing == known.filing
   claim is_within(result.1, result.0) and staying(result.0) >= staying(known)
-  claim if plan(known.route.start, known.filing) is :ready(fresh, _) { staying(result.0) >= staying(fresh) }
+  claim if plan(known.route.start, known.filing) is :ready(fresh, _) {
+    staying(result.0) >= staying(fresh)
+  }
 
   start = known.route.start
   proof every_plan_is_weighed(start, known.filing)

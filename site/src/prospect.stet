@@ -5,7 +5,7 @@ import ./filing { Filing, in_order }
 import ./library { Library }
 import ./planner { is_within, orders_copies_simply, sorts }
 import ./route { Plan, Route, is_touched, left_alone, one_step, reached }
-import ./thinning
+import ./thinning { carry_plan_over, ends_in_order, has_only_lost_books }
 
 pub type Prospect =
   | no_books
@@ -71,6 +71,17 @@ pub fn Prospect.of(library: Library, way_on: Route? = none) -> Prospect {
     entered == found.plan.route.start and found.plan.filing == filing
   }
 
+  // Partway, she does at least as well as if she had just entered the books so.
+  claim if entered is some(start) and planner.plan(start, filing) is :ready(fresh, _) {
+    result is :no_books | :in_order
+      or (result is :ready(found) and found.staying >= planner.staying(fresh))
+  }
+
+  // If books have gone and nothing else has changed, she isn't left without a plan.
+  claim if way_on is some(had) and entered is some(start) and ends_in_order(had, filing) {
+    not (has_only_lost_books(had.start, start) and result.is_stuck())
+  }
+
   if library.books().is_empty() { return :no_books }
   if library.places().any(place => place.room() < 0) {
     return :overfilled(overfilled_places(library))
@@ -81,7 +92,7 @@ pub fn Prospect.of(library: Library, way_on: Route? = none) -> Prospect {
     return :in_order
   }
 
-  if still_sorts(way_on, bookcase, library.filing()) is some(known) {
+  if way_on is some(rest) and carry_plan_over(rest, bookcase, library.filing()) is some(known) {
     (plan, extra) = planner.improve(known)
     return :ready(forecast(plan, extra))
   }
@@ -91,11 +102,6 @@ pub fn Prospect.of(library: Library, way_on: Route? = none) -> Prospect {
     :jammed(enough) => :jammed(enough)
     :ready(plan, extra) => :ready(forecast(plan, extra))
   }
-}
-
-fn still_sorts(way_on: Route?, start: Bookcase, filing: Filing) -> Plan? {
-  carried = try thinning.carry_over(try way_on, start)
-  Plan.of(start, carried.moves, filing)
 }
 
 // The measurements add up, and yet the books can't be put in order.

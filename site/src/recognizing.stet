@@ -2,7 +2,7 @@
 // replaces the library, each of its books gets the id of the known book that it stands for.
 import ./bookcase { have_own_ids }
 import ./books { Book, Shelf }
-import ./library { Library }
+import ./library { Library, everything }
 
 // Where a book is listed. The row is none for one that has been removed.
 data Line { book: Book, row: Size?, index: Size }
@@ -73,10 +73,9 @@ fn numbered(books: [Book], wanted: Map<Size, Int>, last_id: Int) -> List<Book> {
 
 // `former` has the books that were in the library earlier this evening.
 pub fn with_known_ids(listed: Library, before: Library, former: [Book]) -> Library {
-  claim have_own_ids(result.all_books())
-  claim result.all_books().size == listed.all_books().size
-  claim every at, book in result.all_books() {
-    book == Book { ..listed.all_books()[at], id: book.id }
+  claim have_own_ids(everything(result)) and everything(result).size == everything(listed).size
+  claim every at, book in everything(result) {
+    book == Book { ..everything(listed)[at], id: book.id }
   }
 
   known = lines_of(before) + former.map(book => Line { book, row: none, index: 0 })
