@@ -476,3 +476,13 @@ test "such an evening can be stopped early too" {
   for label in ["Done", "Close up"] { tap(tab, label) }
   expect drawn(tab) == "|KŁ|ML" and tab.is_visible("Start reshelving")
 }
+
+test "a correction to such an evening plans the rest by the alphabet as it's read now" {
+  tab = open_saved(begun_with_capitals)
+  tap(tab, "Not there")
+  tab.click(css(".choice", text: "K"))
+  wait(1s)
+  expect not tab.is_visible(css(".alert"))
+  while tab.is_visible("Done") { tap(tab, "Done") }
+  expect drawn(tab) == "|LŁ|M" and tab.is_visible("Every book is in its place")
+}

@@ -1,4 +1,4 @@
-import ./helpers { bookcase_of, guessed, jumbled, measured, move, picture, planned }
+import ./helpers { bookcase_of, guessed, jumbled, measured, move, picture, planned, with_returns }
 
 // The bookcase after each move of the routine.
 fn story(route: Route, done: Size) -> List<Text> {
@@ -78,5 +78,16 @@ test "whenever she stops, it takes a move a book, and four for each shelf that h
     found = routine(route, done)
     with_room = found.start.shelves().count(shelf => shelf.room() > 0)
     expect found.moves.size <= found.start.in_basket().size + 4 * with_room
+  }
+}
+
+test "a basket of thirty returns is emptied onto nine shelves in about a move a book" {
+  set_time_limit(120s)
+  start = with_returns(jumbled(each(0..2), 9, 100, 0, 70), "a15 b25 c30 ".repeat(10))
+  route = planned(start).route
+  for done in [0, 20, 60] {
+    found = routine(route, Size(done))
+    expect found.end().in_basket().is_empty()
+    expect found.moves.size <= found.start.in_basket().size + 4
   }
 }
