@@ -109,7 +109,6 @@ pub proof fn all_are_in_line(bookcase: Bookcase) {
     in_line(bookcase).count_of(book) == bookcase.catalog.count_of(book)
   } by {
     count_shelf_by_shelf(bookcase.places[1..], book)
-    listed_once(bookcase.catalog, book)
   }
 }
 
@@ -119,11 +118,6 @@ pub proof fn all_are_shelved(bookcase: Bookcase) {
   claim as_read(bookcase).size == bookcase.catalog.size
 
   all_are_in_line(bookcase)
-}
-
-proof fn listed_once(catalog: [Book], book: Book) {
-  require have_own_ids(catalog)
-  claim catalog.count_of(book) <= 1
 }
 
 pub fn Bookcase.in_basket(self) -> [Book] {

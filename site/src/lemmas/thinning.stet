@@ -10,21 +10,12 @@ proof fn finds_book(full: Bookcase, thin: Bookcase, kept: Set<Int>, spot: Spot, 
   }
 
   splits_row(full.places[spot.place].books, spot.index, kept)
-  prove only([book], kept) == [book]
 }
 
 proof fn splits_row(row: [Book], at: Size, kept: Set<Int>) {
   require at < row.size
   claim only(row, kept) == only(row[..at], kept) + only([row[at]], kept) + only(row[at + 1..], kept)
   claim only(row[..at] + row[at + 1..], kept) == only(row[..at], kept) + only(row[at + 1..], kept)
-
-  prove row == row[..at] + [row[at]] + row[at + 1..]
-}
-
-proof fn takes_less_room(row: [Book], kept: Set<Int>) {
-  claim only(row, kept).sum(book => book.thickness) <= row.sum(book => book.thickness)
-
-  if row.size > 0 { takes_less_room(row[..row.size - 1], kept) }
 }
 
 proof fn skips_step(before: Bookcase, move: Move, after: Bookcase, thin: Bookcase, kept: Set<Int>) {
@@ -55,7 +46,6 @@ proof fn keeps_step(before: Bookcase, move: Move, after: Bookcase, thin: Bookcas
   rest = others(thin, move.to.place, step.from)
   prove rest == only(row[..move.to.index], kept) + only(row[move.to.index + 1..], kept)
   prove only(row, kept) == rest[..step.to.index] + [book] + rest[step.to.index..]
-  takes_less_room(row, kept)
   prove thin.allows(step)
   prove thin.after(step).places[move.to.place].books == only(row, kept)
 }
