@@ -41,8 +41,8 @@ that panics or runs out of memory.
 
 - Books file by the listed order of the languages, and then by author and title, with names spelled
   in the alphabet that was entered for the book's language. Thickness is no part of the order.
-- She's told that everything is in order just when the shelves have books, are in that order and
-  aren't overfilled, unless the saved library is damaged.
+- She's told that everything is in order just when the basket is empty, and the shelves have books,
+  are in that order and aren't overfilled, unless the saved library is damaged.
 - An alphabet has just the letters that were entered, ranked in that order. The check that the
   form makes refuses one that has a letter twice.
 - A name is spelled by the rules under "What was decided", always taking the longest letter that
@@ -53,9 +53,9 @@ that panics or runs out of memory.
 
 *The books that stay put*
 
-- The books that are counted as staying put are just those that no move picks up. They stay on
-  their shelves throughout, and are already in order. Every other book is listed once, with the
-  shelves where it starts and ends. The figure for the basket is the most that it ever holds.
+- The books that are counted as staying put are just the shelved ones that no move picks up. They
+  stay on their shelves throughout, and are already in order. Every other book is listed once, with
+  where it starts and ends. The figure for the basket is the most that it ever holds.
 - No other sequence of moves sorts the shelves and leaves more books untouched, with any basket,
   unless the page warns that the basket is tight. Then none does better by more than the number in
   the warning. That the warning is only given when it's needed, with the right number, is only
@@ -66,29 +66,44 @@ that panics or runs out of memory.
   order might leave more books untouched, or fit where those don't.
 - These figures are about the whole plan. A routine for stopping may pick up a book that would have
   stayed put.
-- The measurements are blamed just when a shelf is overfilled, and the shelves that are named are
-  just those.
+- The measurements are blamed just when a shelf or the basket is overfilled, and the places that are
+  named are just those.
 
 *The evening*
 
 - Done changes the record of where the books stand by just the move that was shown, and Back takes
-  the last move back. Stop early, Carry on and Close up move no book.
-- A routine for stopping starts from where the books are at that move, and is never longer than the
-  rest of the plan. It has no moves if the basket is empty.
-- After the last move, Close up keeps the shelves exactly as that move left them, and loses no book.
-  Before then it does nothing. Nor does Start or an edit, while she's following the guide.
-- Adding, changing, removing or dragging a book leaves the other books as they were, and dragging
-  neither loses nor doubles it. That goes by ids. An added book gets a new one, and a pasted
-  list's books each get their own.
+  the last move back. Stop early, Carry on, Pause, Resume and Close up move no book.
+- With a plan, Stop early's routine starts from where the books are at that move, and is never longer
+  than the rest of the plan. It has no moves if the basket is empty.
+- After the last move, Close up keeps the shelves and the basket exactly as that move left them, keeps
+  Out, and loses no book. Before then it does nothing. Nor does Start or an edit, while she's
+  following the guide.
+- Adding, changing, removing, dragging, lending or handing back a book leaves the other books as they
+  were, and the last three neither lose nor double it. That goes by ids. An added book gets a new
+  one, and a pasted list's books each get their own.
 - These proofs are about the functions that change the record. That each button calls the right
   one, and that the browser saves the result, is only tested.
+
+*Corrections*
+
+- Not there only marks that book as out. It won't go in only sets that place's width, to what it
+  holds plus the room, and does nothing unless the room is under the book's thickness.
+- A pause that changed nothing resumes at the same move.
+- A correction keeps all that she had before it, and undoing it brings just that back. A book that
+  counted as moved still does. When Back offers to undo is only tested, and so is finding the book in
+  each move that she made.
+- Planning with the rest of her old plan leaves at least as many books untouched as planning afresh.
+  If books have gone and nothing else has changed, it doesn't lose the plan. That the planner is
+  given the rest of her plan, and that its answer becomes the guide, is only tested.
 
 **Checked as it runs.** The planner's moves aren't trusted. A small check replays them before the
 first is shown, and again whenever they're read from storage. It's proved to pass just those that can
 all be made, leave the basket empty and, unless she has stopped early, end with the books in order.
-The one exception is an evening that was begun before capitals were paired, whose moves may end in
-the order that the alphabet gave then. It's proved that a new evening is never one of those.
-If saved moves fail it, she's told, and shown the shelves as they were before she started.
+There are two exceptions. A routine with no plan passes if it only moves the basket's books, and
+leaves just those that fit nowhere. The other is an evening that was begun before capitals were
+paired, whose moves may end in the order that the alphabet gave then. It's proved that a new evening
+is never one of those. If saved moves fail the check, she's told, and shown the shelves as they were
+before she started, or after her last correction.
 If the planner's own moves failed it, planning or Stop early would panic, and none would be shown.
 
 **Only tested:**
@@ -102,14 +117,19 @@ If the planner's own moves failed it, planning or Stop early would panic, and no
   thinner first would find, or leaves fewer books untouched.
 - An alphabet is the same with its capitals as without. Sixteen real ones are tried, printed in each
   of the ways below.
+- Marking a book as out never leaves more books still to move, in a plan or in its routine for
+  stopping. Random evenings with visitors check that, and compare the moves' numbers and the ending's
+  count with her own memory.
+- The order in which the routine with no plan takes the books, and where it puts them.
+- Which known book each line of a list stands for.
 - The routine for stopping is short. It's usually a move or two for each book in the basket. On
   packed shelves it has to collect slivers of room, at up to four more moves for each shelf that has
   one, and twenty such shelves have taken nearly 40 moves. If no shortcut is found, it follows the
   plan until the basket is empty. That was only seen with 30 full shelves of five books each.
 - All that the page shows and does: its words, figures, picture, forms, pasted lists, dragging,
   saving, other tabs and Undo. In one test, a volunteer who knows only the page's words sorts her own
-  shelves, through slips, reloads and early nights. Outlasting a crash was tried by hand, by killing
-  Chromium. The tests only check where the evening is saved.
+  shelves, through slips, reloads and early nights, and in another, through loans and returns.
+  Outlasting a crash was tried by hand, by killing Chromium. The tests only check where the evening is saved.
 
 ## What was decided where the brief is silent
 
@@ -138,7 +158,8 @@ If the planner's own moves failed it, planning or Stop early would panic, and no
   basket "may be" too small, and suggests one that works.
 - An evening that an earlier version of the page began carries on from the same move. If that
   version misread an alphabet's capitals, so that the moves end out of order, she's told, and the
-  rest is planned after Close up.
+  rest is planned after Close up. A correction plans it at once, by the right alphabet. Only there
+  can a loan add moves or cost the plan, since the brief's rule about the final order comes first.
 - A list that's being typed is kept as a draft, even through a closed tab, until it's used or
   discarded. The short forms for one book or language ignore a click outside. They're dropped by
   Escape, Close, a reload or another tab's edit.
@@ -148,24 +169,34 @@ If the planner's own moves failed it, planning or Stop early would panic, and no
 - One pause is one correction, and none if nothing changed. A correction changes only what she said,
   and never forgets a move. It's kept even if it leaves no plan, and the guide is then paused.
 - After a correction, the rest is planned at least as well as if she had just entered the books so.
-  Marking a book as out never costs her the plan, or leaves more books still to move.
-- Moves are numbered on through corrections. The ending counts the whole evening, each book once,
-  without those that are out or removed.
+  The rest of her old plan is kept if it still works, unless a new one moves fewer books, or as many
+  in fewer moves. So marking a book as out never costs her the plan, or leaves more books still to
+  move. In a pause, Tonight shows the better of the two, though with no edit she resumes the old one.
+- Moves are numbered on through corrections. A routine for stopping has a count of its own, which
+  begins at 1. The ending counts the whole evening, each book once, without those that are out or
+  removed. Dragging a book in a pause isn't a move of hers.
+- A line of a list stands for the known book with its author and title. Failing that, it's the book
+  that stood at that spot, if just one of the two names was changed and the other isn't blank. Any
+  other line is a new book, which she hasn't moved.
 - With no plan, Stop early takes the basket's books thickest first, and in filing order on a tie,
   each to the right end of the first shelf with room. Those that fit nowhere stay in the basket.
+- Once she has stopped, a correction always gets her a routine if the measurements add up. A loan may
+  then make room for books that were to stay in the basket, so such a routine can grow.
 - Lengths are kept to the millimeter. A book may be up to 30 cm thick, and a shelf 10 m wide.
-- It suits a few hundred books. With 800, planning takes about a second after each edit, or up to
-  twice that if both orders of the copies have to be tried.
+- It suits a few hundred books. With 800, planning takes about a second after each edit or
+  correction, or up to twice that if both orders of the copies have to be tried. With 180 books, each
+  correction adds about 2 KB to what's saved, until Close up.
 
 ## The code, in site/src
 
 | | |
 |-|-|
 | The rules | `bookcase`, `directions`, `route`, `filing`, `alphabet`, `capitals`, `evening` |
-| What only proofs use | `spelling` has the rules that `alphabet` is held to. `untouched` and `lemmas/` show that the books which stay are in order, and as many as can be |
-| The planner | `layout`, `editions`, `dividing` and `run` choose what stays. `planner`, `floor`, `search` and `placing` find the moves, and `stopping` and `trading` the routine |
-| What's entered | `library`, `listing`, `entry`, `presets` |
-| The page | `desk` has the state. `preparing` and `guide` are the two screens, and `scene` is the picture |
+| Corrections | `correcting` has their rules, `archive` keeps what they replace, and `tally` counts across them. `thinning` carries a plan over |
+| What only proofs use | `spelling` has the rules that `alphabet` is held to. `untouched` and `lemmas/` show that the books which stay are in order, and as many as can be, and that a plan outlasts a loan |
+| The planner | `layout`, `editions`, `dividing` and `run` choose what stays. `planner`, `floor`, `search` and `placing` find the moves, and `stopping` and `trading` the routine. `stowing` is the routine with no plan |
+| What's entered | `library`, `listing`, `recognizing`, `entry`, `presets` |
+| The page | `desk` has the state. `preparing` and `guide` are the two screens, `snags` has the guide's corrections, and `scene` is the picture |
 
 The page uses Stet's look, icons, tabs, dialogs, menus, toasts, combobox, shortcuts, sortable lists,
 dragging, code field, drafts and undo. It leaves extra/data_table, since a shelf's books are kept in an order
