@@ -18,7 +18,8 @@ The first visit shows an example, which you can reshelve straight away.
 2. Under **Alphabets**, put the languages in order and check each one's letters. `ch` is one letter,
    and `a=ä` files two letters as one. Capitals may be included, as in `Аа Бб Вв`.
 3. **Tonight** says how many books can stay put, and flags the rest. Press **Start reshelving**, and
-   **Done** (or →) after each move. **Back** (or ←) is for a Done that you didn't mean.
+   **Done** (or →) after each move. **Back** (or ←) is for a Done that you didn't mean. If a visitor
+   is in the way, **Later** makes that move the last of the evening, and shows the next.
 4. If the directions stop being true, correct them. **Not there** marks a book that the move names
    as out, and **It won't go in** corrects a width. **Pause** opens the three tabs for any other
    edit, until you **Resume**. The rest is planned again, and Back reads **Undo correction**.
@@ -168,10 +169,19 @@ If the planner's own moves failed it, planning or Stop early would panic, and no
 - The basket's books never count as staying put, and its copies stand after those on the shelves.
 - One pause is one correction, and none if nothing changed. A correction changes only what she said,
   and never forgets a move. It's kept even if it leaves no plan, and the guide is then paused.
-- After a correction, the rest is planned at least as well as if she had just entered the books so.
-  The rest of her old plan is kept if it still works, unless a new one moves fewer books, or as many
-  in fewer moves. So marking a book as out never costs her the plan, or leaves more books still to
-  move. In a pause, Tonight shows the better of the two, though with no edit she resumes the old one.
+- Later is a correction that plans nothing anew. The other moves keep their order, their books and
+  their shelves, and the move's number and the total stay the same. It isn't offered at the last
+  move, at the ending, or in a routine for stopping. Another correction may forget what was put off.
+- **Some moves can't be put off.** Later then changes nothing, and says why. That's so if a later
+  move needs the room that this one frees, since no move may overfill a shelf or the basket, or if
+  the same book moves again, since it wouldn't be where that move takes it from. On full shelves
+  that's most moves between shelves. Nor can a move wait in an evening that misread an alphabet's
+  capitals: its moves end out of order, and planning anew could pick up books that were to stay.
+- After any other correction, the rest is planned at least as well as if she had just entered the
+  books so. The rest of her old plan is kept if it still works, unless a new one moves fewer books,
+  or as many in fewer moves. So marking a book as out never costs her the plan, or leaves more books
+  still to move. In a pause, Tonight shows the better of the two, though with no edit she resumes the
+  old one.
 - Moves are numbered on through corrections. A routine for stopping has a count of its own, which
   begins at 1. The ending counts the whole evening, each book once, without those that are out or
   removed. Dragging a book in a pause isn't a move of hers.
