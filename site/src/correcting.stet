@@ -99,6 +99,15 @@ pub fn Evening.wont_go_in(edit self, room: Width) {
   @enter(@replanned(corrected))
 }
 
+// Makes the move that's showing the last of the evening, or fails with the reason why it can't be.
+pub fn Evening.put_off(edit self) {
+  walk = @walk() else return
+  if not walk.offers_later() { return }
+  if walk.is_outdated { fail Obstacle.outdated_plan }
+  moves = postponing.first_move_last(walk.rest()).moves
+  @enter(Stage { library: @record(), tidying: Leg { moves }, emptying: none })
+}
+
 // What she had before is kept whole, with the moves that she made, and she has made none since.
 spec fn corrects(before: Evening, after: Evening) -> Bool {
   after.earlier.last() == before.stage()

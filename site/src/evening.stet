@@ -4,6 +4,7 @@ import ./bookcase { Bookcase, Move, Spot, as_read }
 import ./books { Book, Shelf, Width }
 import ./filing { Filing, Language, in_order }
 import ./library { Library, lends, resizes }
+import ./postponing { Obstacle }
 import ./prospect { Prospect }
 import ./route { Plan, Route, empties_basket, outcome, picks_up, reached }
 import ./stopping
@@ -298,6 +299,8 @@ pub fn Walk.is_over(self) -> Bool {
 
   @done == @route.moves.size
 }
+
+pub fn Walk.offers_later(self) -> Bool { not @is_stopping and @done + 1 < @route.moves.size }
 
 fn Walk.rest(self) -> Route {
   Route.possible(@now(), @route.moves[@done..]) else panic("the rest of a route can be followed")

@@ -122,6 +122,27 @@ fn correct_somehow(edit evening: Evening, edit rng: random.Rng) {
   expect undone == before
 }
 
+// Later moves no book and forgets none, and it can be undone.
+fn put_off_if_she_can(edit evening: Evening) {
+  before = copy evening
+  evening.put_off() catch _ {
+    expect evening == before
+    return
+  }
+
+  is_offered = before.walk() is some(walk) and not walk.is_stopping and walk.ahead().size > 1
+  expect is_offered == (evening != before)
+  if not is_offered { return }
+
+  (some(had), some(has)) = (before.walk(), evening.walk()) else panic("the plan was lost")
+  expect has.ahead() == had.ahead()[1..] + had.ahead()[..1]
+  expect evening.record() == before.record() and has.route.end().places == had.route.end().places
+
+  var undone = copy evening
+  undone.go_back()
+  expect undone == before
+}
+
 // Plays an evening with visitors. `made` is her own memory of the book in each move.
 fn check_busy_evening(start: Bookcase, edit rng: random.Rng, turns: Int) {
   languages: List<Language> = [Language { id: 0, name: "English", alphabet: "abcd" }]
@@ -131,10 +152,11 @@ fn check_busy_evening(start: Bookcase, edit rng: random.Rng, turns: Int) {
   evening.begin(forecast.plan)
   for _ in 0..turns {
     walk = evening.walk()
-    match rng.below(16) {
+    match rng.below(19) {
       0..=4 => correct_somehow(edit evening, edit rng)
       5 if walk is none => evening.stop_without_plan()
       5 => evening.stop_early()
+      16..=18 => put_off_if_she_can(edit evening)
       6 | 7 => {
         evening.go_back()
         if (walk?.done else 0) > 0 { _ = made.pop() }
@@ -167,14 +189,14 @@ test "corrections keep their promises on small, tight shelves that are full of c
   set_time_limit(120s)
   var rng = random.new(u64(seed))
   start = small_bookcase(drawn, spare, Width([1, 2, 3, 15][rng.below(4)]), 8)
-  check_busy_evening(start, edit rng, 30)
+  check_busy_evening(start, edit rng, 36)
 }
 
 test "corrections keep their promises in a library of real books" {
   set_time_limit(120s)
   seed = each(0..6)
   var rng = random.new(u64(seed))
-  check_busy_evening(jumbled(seed, 4, [0, 10][seed % 2], 100, 200), edit rng, 80)
+  check_busy_evening(jumbled(seed, 4, [0, 10][seed % 2], 100, 200), edit rng, 95)
 }
 
 fn begun(shelves: Size) -> Evening {

@@ -3,8 +3,8 @@
 import ./bookcase { Move, Spot }
 import ./route { Route }
 
-// Why a move can't be the last.
-pub type Obstacle = moves_again | frees_room
+// Why a move can't be the last. An outdated plan is refused whole, since it ends out of order.
+pub type Obstacle = moves_again | frees_room | outdated_plan
 
 pub fn first_move_last(route: Route) -> Route {
   require not route.moves.is_empty()
