@@ -6,6 +6,7 @@ import ./books { Width }
 import ./evening { Evening }
 import ./example
 import ./library { Library }
+import ./postponing { Obstacle }
 import ./prospect { Prospect }
 
 // The library's earlier versions. They're forgotten whenever it changes by any other way than an
@@ -14,6 +15,9 @@ var history = undo.History<Library>.new(max_steps: 100)
 
 // A dialog closes when this goes up, since what it was opened on may have gone.
 pub var outside_changes = 0
+
+// Why Later just did nothing. It's about the move that's showing, so any change clears it.
+pub var obstacle: Obstacle? = none
 
 // `:unsent` outlasts a browser that's killed, which would otherwise forget her last few moves.
 // Until something is saved there, the page goes by what its earlier versions left in `:local`.
@@ -44,10 +48,12 @@ pub live can_redo = @history.can_redo()
 fn forget_edits() {
   @history.clear()
   @outside_changes += 1
+  @obstacle = none
 }
 
 // A change is dropped if another tab got in first, since it was meant for what this one showed.
 fn change(make_change: fn(edit Evening)) -> ignorable Bool {
+  @obstacle = none
   seen = copy @store.value
   var next = copy seen
   make_change(edit next)
@@ -88,7 +94,7 @@ fn say_it_was_dropped() {
   )
 }
 
-pub type Button = start | done | back | stop | pause | resume
+pub type Button = start | done | back | stop | pause | resume | later
 
 // Nobody moves a book in a third of a second, so a double tap counts once and doesn't skip a move.
 action settle() {
@@ -110,6 +116,7 @@ pub fn press(button: Button) {
     :back => change(evening => evening.go_back())
     :pause => correct(evening => evening.pause())
     :resume => resume()
+    :later => correct(evening => evening.put_off() catch why { @obstacle = why })
   }
 
   settle()

@@ -26,7 +26,7 @@ pub view Guide(walk: Walk) {
       </button>
     }
   </header>
-  <Snags next={@next}/>
+  <Snags next={@next} offers_later={walk.offers_later()}/>
   if walk.is_outdated {
     <p class="alert warning">
       "These moves were planned before the page understood an alphabet's capitals, so they leave some books out of order. "

@@ -486,3 +486,10 @@ test "a correction to such an evening plans the rest by the alphabet as it's rea
   while tab.is_visible("Done") { tap(tab, "Done") }
   expect drawn(tab) == "|LŁ|M" and tab.is_visible("Every book is in its place")
 }
+
+test "no move of such an evening can be put off, since the books would still end out of order" {
+  tab = open_saved(begun_with_capitals.replace(`"width":40`, `"width":90`))
+  tap(tab, "Later")
+  expect tab.is_visible("This move can't be left until last, since the plan is out of date.")
+  expect tab.is_visible("Move 2 of 3") and told(tab)[0] == "Ł" and tab.is_visible("Back")
+}

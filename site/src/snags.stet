@@ -1,4 +1,4 @@
-// The guide's controls for when its directions aren't true any more.
+// The guide's controls for when its directions aren't true any more, or can't be followed just now.
 import icons { Icon }
 import widgets/dialog
 import ./bookcase { basket }
@@ -11,7 +11,7 @@ import ./wording { full_name }
 type Snag = not_there | wont_go_in
 
 // `next` is none at the ending.
-pub view Snags(next: Directions?) {
+pub view Snags(next: Directions?, offers_later: Bool) {
   var asking: Snag? = none
 
   task close_when_stale {
@@ -24,11 +24,17 @@ pub view Snags(next: Directions?) {
     <button class="small" on.click={desk.press(:pause)}><Icon name={icons.pause}/>"Pause"</button>
     if next is some(directions) {
       <button class="small" on.click={@asking = :not_there}>"Not there"</button>
+      if offers_later {
+        <button class="small" on.click={desk.press(:later)}>"Later"</button>
+      }
       if directions.needs_room() {
         <button class="small" on.click={@asking = :wont_go_in}>"It won't go in"</button>
       }
     }
   </div>
+  if desk.obstacle is some(obstacle) and next is some(directions) {
+    <p class="alert warning" role="alert">{wording.cant_wait(obstacle, directions)}</p>
+  }
   if @asking is some(snag) and next is some(directions) {
     <dialog.AlertDialog aria-labelledby="snag-title" on.close={@asking = none}>
       match snag {

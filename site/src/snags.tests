@@ -1,4 +1,7 @@
+import json
 import test_tabs { BrowserTab, css, open_tab }
+import ./evening { Evening, Leg }
+import ./helpers { move }
 import ./pages { drawn, edit_unheard, finish, open_small, saved_shelves, tap, tap_each, told }
 
 with test_tabs
@@ -146,4 +149,126 @@ test "a question closes if another tab moves on, and she's told if her answer ca
   tap(tab, "Alice")
   expect drawn(tab) == "Beloved|AliceCandide|Dracula"
   expect tab.is_visible("That change wasn't saved, because another tab changed the library first.")
+}
+
+const three_astray = "30: beloved2 candide2 dracula2 alice2 30: hamlet2 emma2 frankenstein2 gilgamesh2 30: ivanhoe2 kim2 lolita2 matilda2 jazz2"
+
+// The move's number and its book.
+fn showing(tab: BrowserTab) -> Text { tab.texts(css(".progress > span, .in-hand h2")).join(": ") }
+
+test "a move that's put off becomes the last, where Later isn't offered" {
+  tab = start(three_astray)
+  expect showing(tab) == "Move 1 of 3: Alice"
+  expect tab.texts(css(".snags button")) == ["Pause", "Not there", "Later"]
+  tap(tab, "Later")
+  expect showing(tab) == "Move 1 of 3: Hamlet"
+  tap(tab, "Done")
+  expect showing(tab) == "Move 2 of 3: Jazz"
+  tap(tab, "Done")
+  expect showing(tab) == "Move 3 of 3: Alice" and not tab.is_visible("Later")
+  expect told(tab).last() == "At the far left, before Beloved."
+  tap(tab, "Done")
+  expect tab.is_visible("You moved 3 books and left 10 untouched. Лека нощ!")
+  expect not tab.is_visible("Later")
+}
+
+test "each move goes behind those put off before, through a reload" {
+  tab = start(three_astray)
+  tap_each(tab, ["Later", "Later"])
+  tab.reload()
+  expect showing(tab) == "Move 1 of 3: Jazz"
+  tap(tab, "Later")
+  for shown in ["Move 1 of 3: Alice", "Move 2 of 3: Hamlet", "Move 3 of 3: Jazz"] {
+    expect showing(tab) == shown
+    tap(tab, "Done")
+  }
+}
+
+test "Later is undone as a correction, and Back then takes a move back" {
+  tab = start(three_astray)
+  tap_each(tab, ["Done", "Later"])
+  expect showing(tab) == "Move 2 of 3: Jazz"
+  tap(tab, "Undo correction")
+  expect showing(tab) == "Move 2 of 3: Hamlet"
+  tap(tab, "Back")
+  expect showing(tab) == "Move 1 of 3: Alice"
+}
+
+test "the new order outlasts a pause, and Later moves no book" {
+  tab = start(three_astray)
+  tap_each(tab, ["Later", "Pause", "Resume"])
+  expect showing(tab) == "Move 1 of 3: Hamlet"
+  tap(tab, "Stop early")
+  expect tab.is_visible("The basket is empty")
+  tap(tab, "Close up")
+  expect saved_shelves(tab) == three_astray and tab.is_visible("10 of 13 books can stay put")
+}
+
+test "each move is worded and pictured for the shelves as they stand at its turn" {
+  tab = start("30: dracula2 emma2 frankenstein2 alice2 beloved2")
+  expect showing(tab) == "Move 1 of 2: Alice"
+  tap(tab, "Later")
+  expect showing(tab) == "Move 1 of 2: Beloved"
+  expect tab.texts(css(".position"))
+    == ["Last in the row, after Alice.", "At the far left, before Dracula."]
+  expect tab.texts(css(".tile b")) == ["Alice", "Beloved", "Beloved", "Dracula"]
+  expect tab.texts(css(".book.lit .author")) == ["Beloved"]
+  expect tab.texts(css(".book:has(.flag) .author")) == ["Alice", "Beloved"]
+
+  tap(tab, "Done")
+  expect showing(tab) == "Move 2 of 2: Alice"
+  expect tab.texts(css(".position"))
+    == ["Last in the row, after Frankenstein.", "At the far left, before Beloved."]
+  expect drawn(tab) == "|BelovedDraculaEmmaFrankensteinAlice|"
+}
+
+test "a return can be put off, but not in a routine, and Carry on keeps the new order" {
+  tab = start("30: alice2 candide2 basket: beloved2 dracula2")
+  expect showing(tab) == "Move 1 of 2: Beloved"
+  tap(tab, "Later")
+  expect showing(tab) == "Move 1 of 2: Dracula"
+  expect told(tab).last() == "Last in the row, after Candide."
+  tap(tab, "Stop early")
+  expect tab.count(css(".routine li")) == 2 and not tab.is_visible("Later")
+  tap(tab, "Carry on")
+  expect showing(tab) == "Move 1 of 2: Dracula" and tab.is_visible("Undo correction")
+}
+
+test "a double tap on Later puts off one move" {
+  tab = start(three_astray)
+  tab.double_click("Later")
+  test_tabs.wait(1s)
+  expect showing(tab) == "Move 1 of 3: Hamlet"
+}
+
+test "a move whose room is needed can't wait, and she's told why until the guide moves on" {
+  tab = start(swapped)
+  for (shown, shelf) in [("Move 1 of 3: Beloved", 2), ("Move 2 of 3: Candide", 1)] {
+    saved = tab.stored(:unsent, "evening")
+    tap(tab, "Later")
+    expect tab.texts(css(".alert"))
+      == ["This move can't be left until last, since another book needs the room on shelf {shelf}."]
+    expect showing(tab) == shown and tab.stored(:unsent, "evening") == saved
+    tap(if shelf == 2 { tab } else { open_tab("/") }, "Done")
+    expect not tab.is_visible(css(".alert"))
+  }
+}
+
+test "nor can the first of a book's two moves" {
+  tab = start("30: beloved2 alice2")
+  var evening = json.decode<Evening>(tab.stored(:unsent, "evening") else "")
+  evening.tidying = Leg { moves: [move((1, 0), (0, 0)), move((0, 0), (1, 1))] }
+  tab.store(:unsent, "evening", json.encode(evening))
+  tap(tab, "Later")
+  expect tab.is_visible("This move can't be left until last, since this book has to move again.")
+  expect told(tab)[..2] == ["Beloved", "Take it from shelf 1"] and tab.is_visible("Back")
+}
+
+test "Later is dropped if another tab got in first" {
+  (shelves, title) = each((three_astray, "Alice"), (swapped, "Beloved"))
+  tab = start(shelves)
+  edit_unheard(tab)
+  tap(tab, "Later")
+  expect showing(tab) == "Move 1 of 3: {title}" and tab.is_visible("Basket: 0 of 9 cm used")
+  expect not tab.is_visible(css(".alert"))
 }

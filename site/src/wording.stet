@@ -4,6 +4,7 @@ import ./bookcase { basket }
 import ./books { Book, Shelf }
 import ./directions { Directions, Gap }
 import ./entry { centimeters }
+import ./postponing { Obstacle }
 
 // What a book files under: its author's surname, or its title if it has no author.
 pub fn heading(book: Book) -> Text {
@@ -62,6 +63,16 @@ pub fn put_in(directions: Directions) -> Text {
   if place == basket { return "Put it in the basket" }
   if place == directions.from.spot.place { return "Put it back on shelf {place}" }
   "Put it on shelf {place}"
+}
+
+pub fn cant_wait(obstacle: Obstacle, directions: Directions) -> Text {
+  reason = match obstacle {
+    :moves_again => "this book has to move again"
+    :frees_room => "another book needs the room {at_place(directions.from.spot.place)}"
+    :outdated_plan => "the plan is out of date"
+  }
+
+  "This move can't be left until last, since {reason}."
 }
 
 // The count tells copies of one title apart.
