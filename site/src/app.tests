@@ -47,6 +47,22 @@ test "on a phone, Done and Resume stay in view through corrections to a long lib
   }
 }
 
+test "on a phone, Later shares a row with the others, and Done stays in view whatever it says" {
+  // The example's first move frees room that's needed.
+  is_refused = each(true, false)
+  tab = if is_refused { open_tab("/") } else { open_small(5, "9: a2 d2 basket: b2 c2") }
+  tab.resize(340, 640)
+  tap(tab, "Start reshelving")
+  tab.scroll_by(css("html"), 0.0, -1000.0)
+  expect tab.bounding_box("It won't go in").y == tab.bounding_box("Pause").y
+
+  tap(tab, "Later")
+  expect tab.is_visible(css(".alert")) == is_refused
+  expect is_on_screen(tab, ".snags") and is_on_screen(tab, ".controls")
+  words = tab.bounding_box(css(".put .position"))
+  expect words.y + words.height <= tab.bounding_box("Done").y
+}
+
 test "she's told if the saved library can't be read" {
   tab = open_tab("/")
   expect not tab.is_visible(css(".sheet .alert"))

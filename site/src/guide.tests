@@ -285,6 +285,38 @@ test "she can follow the words alone, through slips and early nights, until all 
   expect rows == in_order() and saved_rows(tab) == rows
 }
 
+// Returns how many of her moves came straight after one that was put off.
+fn follow_with_later(seed: Int) -> Int {
+  var rng = random.new(u64(seed)), rows = jumbled_rows(seed), moved = List<Text>(), put_off = 0
+  tab = open_rows(rows)
+  tap(tab, "Start reshelving")
+  flagged = tab.texts(css(".book:has(.flag) .author"))
+  total = tab.attribute(css("progress"), "max") else ""
+  while tab.is_visible("Done") {
+    for _ in 0..1 + rng.below(2) {
+      if tab.is_visible("Later") { tap(tab, "Later") }
+    }
+
+    if tab.is_visible("Undo correction") { put_off += 1 }
+    expect tab.is_visible("Move {moved.size + 1} of {total}")
+    moved.push(tab.texts(css(".in-hand h2"))[0])
+    do_as_told(tab, edit rows)
+    tap(tab, "Done")
+  }
+
+  expect rows == in_order() and Set.of(moved) == Set.of(flagged)
+  tab.close()
+  put_off
+}
+
+// These shelves are so full that in some jumbles no move can wait.
+test "she can follow the words alone while she puts moves off, and picks up the same books" {
+  set_time_limit(120s)
+  var put_off = 0
+  for seed in 0..3 { put_off += follow_with_later(seed) }
+  expect put_off > 0
+}
+
 // Visitors take books without a word, and she only notices when a move names one.
 fn report_missing(tab: BrowserTab, rows: Rows) {
   shown = tab.texts(css(".in-hand h2, .tile b"))
@@ -490,6 +522,6 @@ test "a correction to such an evening plans the rest by the alphabet as it's rea
 test "no move of such an evening can be put off, since the books would still end out of order" {
   tab = open_saved(begun_with_capitals.replace(`"width":40`, `"width":90`))
   tap(tab, "Later")
-  expect tab.is_visible("This move can't be left until last, since the plan is out of date.")
+  expect tab.is_visible("This move can't wait: the plan is out of date.")
   expect tab.is_visible("Move 2 of 3") and told(tab)[0] == "Ł" and tab.is_visible("Back")
 }

@@ -11,3 +11,10 @@ form { overflow-wrap: anywhere }
   text-align: start;
   white-space: normal;
 }
+
+/* All four buttons fit one row of a phone, so the directions don't jump as they come and go. */
+@media (width < 26rem) {
+  .snags { gap: 0.25rem }
+  .snags button { padding-inline: 0.4rem }
+  .snags :global(svg) { display: none }
+}

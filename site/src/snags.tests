@@ -247,7 +247,7 @@ test "a move whose room is needed can't wait, and she's told why until the guide
     saved = tab.stored(:unsent, "evening")
     tap(tab, "Later")
     expect tab.texts(css(".alert"))
-      == ["This move can't be left until last, since another book needs the room on shelf {shelf}."]
+      == ["This move can't wait: another book needs the room on shelf {shelf}."]
     expect showing(tab) == shown and tab.stored(:unsent, "evening") == saved
     tap(if shelf == 2 { tab } else { open_tab("/") }, "Done")
     expect not tab.is_visible(css(".alert"))
@@ -260,7 +260,7 @@ test "nor can the first of a book's two moves" {
   evening.tidying = Leg { moves: [move((1, 0), (0, 0)), move((0, 0), (1, 1))] }
   tab.store(:unsent, "evening", json.encode(evening))
   tap(tab, "Later")
-  expect tab.is_visible("This move can't be left until last, since this book has to move again.")
+  expect tab.is_visible("This move can't wait: this book has to move again.")
   expect told(tab)[..2] == ["Beloved", "Take it from shelf 1"] and tab.is_visible("Back")
 }
 

@@ -72,7 +72,7 @@ pub fn cant_wait(obstacle: Obstacle, directions: Directions) -> Text {
     :outdated_plan => "the plan is out of date"
   }
 
-  "This move can't be left until last, since {reason}."
+  "This move can't wait: {reason}."
 }
 
 // The count tells copies of one title apart.
