@@ -101,11 +101,47 @@ pub fn Evening.wont_go_in(edit self, room: Width) {
 
 // Makes the move that's showing the last of the evening, or fails with the reason why it can't be.
 pub fn Evening.put_off(edit self) {
+  claim @record() == (old self).record()
+  claim if succeeds and (old self).walk() is some(before) and before.offers_later() {
+    corrects(old self, self)
+      and @walk() is some(after)
+      and after.done == 0
+      and not (after.is_stopping or after.is_outdated)
+      and postponing.puts_first_last(before.rest(), after.route)
+  } else {
+    self == old self
+  }
+
+  // She's never made to pick up a book that would have stayed put.
+  claim if (old self).walk() is some(before) and @walk() is some(after) and self != old self {
+    every book: Book {
+      not is_touched(after.route, book) or is_touched(before.rest(), book)
+    }
+  }
+
+  claim if fails obstacle {
+    (old self).walk() is some(before)
+      and before.offers_later()
+      and if before.is_outdated {
+        obstacle is :outdated_plan
+      } else {
+        postponing.blocks(obstacle, before.rest())
+      }
+  }
+
   walk = @walk() else return
   if not walk.offers_later() { return }
   if walk.is_outdated { fail Obstacle.outdated_plan }
-  moves = postponing.first_move_last(walk.rest()).moves
-  @enter(Stage { library: @record(), tidying: Leg { moves }, emptying: none })
+  reordered = postponing.first_move_last(walk.rest())
+  spec wanted = reordered
+  library = @record()
+  proof bookcase.can_be_entered(walk.now())
+  start = library.bookcase() else never
+  prove start.places == reordered.start.places
+  proof postponing.goes_by_places(reordered.start, start, reordered.moves)
+  @enter(Stage { library, tidying: Leg { moves: reordered.moves }, emptying: none })
+  prove is_sound(@stage())
+  proof if @walk() is some(after) { postponing.starts_afresh(walk.rest(), wanted, after.route) }
 }
 
 // What she had before is kept whole, with the moves that she made, and she has made none since.

@@ -6,7 +6,7 @@ import ./filing { Filing, Language, in_order }
 import ./library { Library, lends, resizes }
 import ./postponing { Obstacle }
 import ./prospect { Prospect }
-import ./route { Plan, Route, empties_basket, outcome, picks_up, reached }
+import ./route { Plan, Route, empties_basket, is_touched, outcome, picks_up, reached }
 import ./stopping
 import ./stowing { stows }
 import ./thinning
@@ -303,6 +303,10 @@ pub fn Walk.is_over(self) -> Bool {
 pub fn Walk.offers_later(self) -> Bool { not @is_stopping and @done + 1 < @route.moves.size }
 
 fn Walk.rest(self) -> Route {
+  claim result.start == reached(@route, @done) and result.moves == @route.moves[@done..]
+  claim reached(result, result.moves.size) == reached(@route, @route.moves.size)
+
+  proof route.carries_on(@route, @done, @route.moves.size)
   Route.possible(@now(), @route.moves[@done..]) else panic("the rest of a route can be followed")
 }
 

@@ -1,33 +1,101 @@
 // Makes a route's first move its last. The other moves carry the same books between the same
 // places, and only their spots change, since one book is now standing somewhere else meanwhile.
-import ./bookcase { Move, Spot }
-import ./route { Route }
+import ./bookcase { Bookcase, Move, Spot, others }
+import ./books { Book }
+import ./route { Route, is_touched, one_step, outcome, picks_up, reached }
+
+part lemmas/postponing
 
 // Why a move can't be the last. An outdated plan is refused whole, since it ends out of order.
 pub type Obstacle = moves_again | frees_room | outdated_plan
 
-pub fn first_move_last(route: Route) -> Route {
+// The book that's put off is at `waiting`, where the route would have had it at `placed`.
+data Straggler { waiting: Spot, placed: Spot }
+
+// What a move does, leaving aside where in a row the book stands.
+pub spec data Errand { book: Book?, from: Size, to: Size }
+
+pub spec fn errand(route: Route, at: Int) -> Errand {
+  require 0 <= at < route.moves.size
+
+  move = route.moves[at]
+  Errand { book: reached(route, at).book_at(move.from), from: move.from.place, to: move.to.place }
+}
+
+// `after` has the same errands with the first one last, and leaves every book in the same spot.
+pub spec fn puts_first_last(before: Route, after: Route) -> Bool {
+  size = before.moves.size
+  size > 0
+    and after.moves.size == size
+    and after.start.places == before.start.places
+    and reached(after, size).places == reached(before, size).places
+    and errand(after, size - 1) == errand(before, 0)
+    and every at in 1..size { errand(after, at - 1) == errand(before, at) }
+}
+
+// A later move takes the same book, or would overfill its place if it were still there.
+pub spec fn blocks(obstacle: Obstacle, route: Route) -> Bool {
   require not route.moves.is_empty()
 
-  // The book is at `waiting`, where the route would have had it at `placed`. Nothing else differs.
-  var now = copy route.start, moves = List<Move>()
-  var waiting = route.moves[0].from, placed = route.moves[0].to
-  for move in route.moves[1..] {
-    if move.from == placed { fail Obstacle.moves_again }
-    from = after_adding(after_taking(move.from, placed), waiting)
-    placed = after_adding(after_taking(placed, move.from), move.to)
-    waiting = after_taking(waiting, from)
-    to = gap_beside(after_taking(move.to, placed), waiting)
-    waiting = after_adding(waiting, to)
+  first = errand(route, 0)
+  any at in 1..route.moves.size {
+    match obstacle {
+      :moves_again => errand(route, at).book == first.book
+      :frees_room => first.to != first.from
+        and first.book is some(book)
+        and reached(route, at + 1).places[first.from].room() < book.thickness
+      :outdated_plan => false
+    }
+  }
+}
 
-    step = Move { from, to }
-    if not now.allows(step) { fail Obstacle.frees_room }
-    now.make(step)
-    moves.push(step)
+pub fn first_move_last(route: Route) -> Route {
+  require not route.moves.is_empty()
+  claim if succeeds {
+    result.start == route.start and puts_first_last(route, result)
   }
 
-  moves.push(Move { from: waiting, to: placed })
-  Route.possible(route.start, moves) else panic("the last move fits, as it did before")
+  claim if fails obstacle { blocks(obstacle, route) }
+
+  first = route.moves[0]
+  var now = copy route.start, moves = List<Move>()
+  var straggler = Straggler { waiting: first.from, placed: first.to }
+  proof one_step(route, 0)
+  for at in 1..route.moves.size {
+    invariant moves.size == at - 1 and outcome(route.start, moves) == now
+    invariant lags(now, reached(route, at), straggler)
+    invariant straggler.waiting.place == first.from.place
+      and straggler.placed.place == first.to.place
+    invariant now.book_at(straggler.waiting) == errand(route, 0).book
+    invariant every made, step in moves {
+      outcome(route.start, moves[..made]) is some(then)
+        and errand(route, made + 1)
+          == Errand { book: then.book_at(step.from), from: step.from.place, to: step.to.place }
+    }
+
+    proof one_step(route, at)
+    if route.moves[at].from == straggler.placed { fail Obstacle.moves_again }
+    proof finds_book(now, reached(route, at), straggler, route.moves[at])
+    (step, next) = straggler.work_around(route.moves[at])
+    if not now.allows(step) { fail Obstacle.frees_room }
+    proof keeps_lagging(now, reached(route, at), straggler, route.moves[at])
+    now.make(step)
+    moves.push(step)
+    straggler = next
+  }
+
+  proof catches_up(now, reached(route, route.moves.size), straggler)
+  moves.push(Move { from: straggler.waiting, to: straggler.placed })
+  Route.possible(route.start, moves) else never
+}
+
+// Another book's move as it has to be made now, and where that leaves the straggler.
+fn Straggler.work_around(self, move: Move) -> (Move, Straggler) {
+  from = after_adding(after_taking(move.from, @placed), @waiting)
+  placed = after_adding(after_taking(@placed, move.from), move.to)
+  waiting = after_taking(@waiting, from)
+  to = gap_beside(after_taking(move.to, placed), waiting)
+  (Move { from, to }, Straggler { waiting: after_adding(waiting, to), placed })
 }
 
 // Where the book at `spot` stands once the one at `taken` has gone.

@@ -140,6 +140,17 @@ pub proof fn one_step(route: Route, at: Size) {
   prove outcome(route.start, route.moves[..at + 1]) == reached(route, at + 1)
 }
 
+// The rest of a route leads where the whole of it does.
+pub proof fn carries_on(route: Route, done: Size, count: Size) {
+  require done <= count <= route.moves.size
+  claim outcome(reached(route, done), route.moves[done..count]) == reached(route, count)
+
+  if done < count {
+    carries_on(route, done, count - 1)
+    one_step(route, count - 1)
+  }
+}
+
 // The move with this index takes this book from where it then stands.
 pub spec fn picks_up(route: Route, at: Int, book: Book) -> Bool {
   require 0 <= at < route.moves.size
