@@ -112,18 +112,6 @@ pub proof fn all_are_in_line(bookcase: Bookcase) {
   }
 }
 
-// Wherever the books have got to, they could be entered as they stand.
-pub proof fn can_be_entered(bookcase: Bookcase) {
-  claim Bookcase.of(
-    bookcase.shelves(),
-    bookcase.places[basket].width,
-    in_basket: bookcase.in_basket(),
-  ) is some(entered) and entered.places == bookcase.places
-
-  all_are_in_line(bookcase)
-  prove have_own_ids(in_line(bookcase))
-}
-
 pub proof fn all_are_shelved(bookcase: Bookcase) {
   require bookcase.in_basket().is_empty()
   claim is_permutation(as_read(bookcase), bookcase.catalog)

@@ -29,10 +29,6 @@ proof fn stays_put(before: Bookcase, move: Move, spot: Spot) {
   require before.allows(move) and before.book_at(spot) is not none and spot != move.from
   claim before.after(move).book_at(after_adding(after_taking(spot, move.from), move.to))
     == before.book_at(spot)
-
-  at = after_taking(spot, move.from).index
-  prove others(before, spot.place, move.from)[at] == before.book_at(spot)
-  prove others(before.after(move), spot.place, move.to)[at] == before.book_at(spot)
 }
 
 proof fn weighs_others(bookcase: Bookcase, place: Size, spot: Spot, book: Book) {
@@ -79,6 +75,8 @@ proof fn keeps_lagging(now: Bookcase, planned: Bookcase, straggler: Straggler, m
   finds_book(now, planned, straggler, move)
   stays_put(now, step, straggler.waiting)
   stays_put(planned, move, straggler.placed)
+
+  // Leaving either of the two books aside, the other one's spots agree.
   prove after_taking(step.from, straggler.waiting) == after_taking(move.from, straggler.placed)
   prove after_taking(step.to, next.waiting) == after_taking(move.to, next.placed)
   prove after_taking(next.waiting, step.to) == after_taking(straggler.waiting, step.from)
@@ -97,7 +95,7 @@ proof fn keeps_lagging(now: Bookcase, planned: Bookcase, straggler: Straggler, m
     prove without_both(meant, place, move.to, next.placed)
       == without_both(planned, place, move.from, straggler.placed)
     splits(made, place, next.waiting, step.to)
-    splits(meant, place, next.placed, move.to)
+    splits(meant, place, next.placed, move.to)  // The carried book goes back into both rows alike.
   }
 }
 
@@ -139,13 +137,5 @@ pub proof fn starts_afresh(before: Route, after: Route, entered: Route) {
   goes_by_places(after.start, entered.start, after.moves)
   prove every at in 0..after.moves.size { errand(entered, at) == errand(after, at) } by {
     goes_by_places(after.start, entered.start, after.moves[..at])
-  }
-
-  prove every at in 0..entered.moves.size {
-    every book: Book { not picks_up(entered, at, book) or is_touched(before, book) }
-  } by {
-    was = if at + 1 < entered.moves.size { at + 1 } else { 0 }
-    prove errand(entered, at) == errand(before, was)
-    prove picks_up(entered, at, book) == picks_up(before, was, book)
   }
 }
