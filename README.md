@@ -90,6 +90,12 @@ that panics or runs out of memory.
 - Not there only marks that book as out. It won't go in only sets that place's width, to what it
   holds plus the room, and does nothing unless the room is under the book's thickness.
 - A pause that changed nothing resumes at the same move.
+- Later moves no book. The move that was showing becomes the last, the others keep their order, their
+  books and their shelves, and they end with every book in the same spot as before, in order. It
+  never has her pick up a book that the rest of her plan would have left alone.
+- Where Later is offered, it's only refused if a later move takes the same book, or would overfill
+  the place where that book is waiting, or if the evening misread an alphabet's capitals. It then
+  changes nothing. When it's offered, and that the move's number and the total stay, is only tested.
 - A correction keeps all that she had before it, and undoing it brings just that back. A book that
   counted as moved still does. When Back offers to undo is only tested, and so is finding the book in
   each move that she made.
@@ -129,8 +135,9 @@ If the planner's own moves failed it, planning or Stop early would panic, and no
   plan until the basket is empty. That was only seen with 30 full shelves of five books each.
 - All that the page shows and does: its words, figures, picture, forms, pasted lists, dragging,
   saving, other tabs and Undo. In one test, a volunteer who knows only the page's words sorts her own
-  shelves, through slips, reloads and early nights, and in another, through loans and returns.
-  Outlasting a crash was tried by hand, by killing Chromium. The tests only check where the evening is saved.
+  shelves, through slips, reloads and early nights, and in others, through loans and returns, or
+  while putting moves off. Outlasting a crash was tried by hand, by killing Chromium. The tests only
+  check where the evening is saved.
 
 ## What was decided where the brief is silent
 
@@ -159,8 +166,9 @@ If the planner's own moves failed it, planning or Stop early would panic, and no
   basket "may be" too small, and suggests one that works.
 - An evening that an earlier version of the page began carries on from the same move. If that
   version misread an alphabet's capitals, so that the moves end out of order, she's told, and the
-  rest is planned after Close up. A correction plans it at once, by the right alphabet. Only there
-  can a loan add moves or cost the plan, since the brief's rule about the final order comes first.
+  rest is planned after Close up. Any correction but Later plans it at once, by the right alphabet.
+  Only there can a loan add moves or cost the plan, since the brief's rule about the final order
+  comes first.
 - A list that's being typed is kept as a draft, even through a closed tab, until it's used or
   discarded. The short forms for one book or language ignore a click outside. They're dropped by
   Escape, Close, a reload or another tab's edit.
@@ -172,6 +180,8 @@ If the planner's own moves failed it, planning or Stop early would panic, and no
 - Later is a correction that plans nothing anew. The other moves keep their order, their books and
   their shelves, and the move's number and the total stay the same. It isn't offered at the last
   move, at the ending, or in a routine for stopping. Another correction may forget what was put off.
+  Very rarely, a move was only to take its book past the one that's put off. It's kept all the same,
+  and puts its book back where it was.
 - **Some moves can't be put off.** Later then changes nothing, and says why. That's so if a later
   move needs the room that this one frees, since no move may overfill a shelf or the basket, or if
   the same book moves again, since it wouldn't be where that move takes it from. On full shelves
@@ -194,16 +204,16 @@ If the planner's own moves failed it, planning or Stop early would panic, and no
   then make room for books that were to stay in the basket, so such a routine can grow.
 - Lengths are kept to the millimeter. A book may be up to 30 cm thick, and a shelf 10 m wide.
 - It suits a few hundred books. With 800, planning takes about a second after each edit or
-  correction, or up to twice that if both orders of the copies have to be tried. With 180 books, each
-  correction adds about 2 KB to what's saved, until Close up.
+  correction, or up to twice that if both orders of the copies have to be tried. Later is as quick as
+  Done. With 180 books, each correction, Later too, adds about 2 KB to what's saved, until Close up.
 
 ## The code, in site/src
 
 | | |
 |-|-|
 | The rules | `bookcase`, `directions`, `route`, `filing`, `alphabet`, `capitals`, `evening` |
-| Corrections | `correcting` has their rules, `archive` keeps what they replace, and `tally` counts across them. `thinning` carries a plan over |
-| What only proofs use | `spelling` has the rules that `alphabet` is held to. `untouched` and `lemmas/` show that the books which stay are in order, and as many as can be, and that a plan outlasts a loan |
+| Corrections | `correcting` has their rules, `archive` keeps what they replace, and `tally` counts across them. `thinning` carries a plan over, and `postponing` puts a move off |
+| What only proofs use | `spelling` has the rules that `alphabet` is held to. `untouched` and `lemmas/` show that the books which stay are in order, and as many as can be, and that a plan outlasts a loan or a move that's put off |
 | The planner | `layout`, `editions`, `dividing` and `run` choose what stays. `planner`, `floor`, `search` and `placing` find the moves, and `stopping` and `trading` the routine. `stowing` is the routine with no plan |
 | What's entered | `library`, `listing`, `recognizing`, `entry`, `presets` |
 | The page | `desk` has the state. `preparing` and `guide` are the two screens, `snags` has the guide's corrections, and `scene` is the picture |
@@ -211,4 +221,5 @@ If the planner's own moves failed it, planning or Stop early would panic, and no
 The page uses Stet's look, icons, tabs, dialogs, menus, toasts, combobox, shortcuts, sortable lists,
 dragging, code field, drafts and undo. It leaves extra/data_table, since a shelf's books are kept in an order
 that's set by dragging, which a table doesn't do. It leaves extra/zoomable, since dragging in the
-picture moves a book, and each move has a close-up of its own.
+picture moves a book, and each move has a close-up of its own. Later's refusal isn't a toast, since
+those appear in the corner where Done is.
