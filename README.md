@@ -28,15 +28,17 @@ The first visit shows an example, which you can reshelve straight away.
 
 ## The rules that it keeps
 
-**Proved**, by `stet prove`. The proofs go by the entered measurements, and say nothing of a call
-that panics or runs out of memory.
+**Proved**, by `stet prove`. The proofs are about the page's record of the books, and go by the
+entered measurements. That the words and the picture match the record, that each button does its own
+job, and that the browser saves the result, is only tested. The proofs say nothing of a call that
+panics or runs out of memory.
 
 *The moves*
 
-- No move overfills a shelf or the basket, and no move is refused that fits.
+- No move overfills a shelf or the basket. A book that just fits is allowed in.
 - Every book is always in exactly one place, and a move leaves the others in their order.
 - The neighbors in a move's directions are the very books on either side, where it's taken from and
-  where it's put. Turning those directions into words and a picture is only tested.
+  where it's put.
 
 *The order*
 
@@ -44,10 +46,12 @@ that panics or runs out of memory.
   in the alphabet that was entered for the book's language. Thickness is no part of the order.
 - She's told that everything is in order just when the basket is empty, and the shelves have books,
   are in that order and aren't overfilled, unless the saved library is damaged.
-- An alphabet has just the letters that were entered, ranked in that order. The check that the
-  form makes refuses one that has a letter twice.
-- A name is spelled by the rules under "What was decided", always taking the longest letter that
-  fits. Two words in an alphabet's own letters file by the ranks of those letters.
+- An alphabet has just the letters that were entered, in that order. One that has a letter twice is
+  refused.
+- Names file word by word, and words by the order of their letters. The longest letter that fits is
+  always taken, so the Czech `ch` isn't read as `c` and `h`.
+- Numbers go by size and before letters. That's proved only for an unbroken run of digits. "20,000"
+  is read as 20 and then 0, so it files before "1984", which is a bug (see REVIEWS.md).
 - These proofs stop at the handling of Unicode, which is only tested: ignoring case, splitting the
   entered alphabet at its spaces or into characters, pairing its capitals with their small letters,
   finding an accented letter's nearest one, and which marks end a word.
@@ -57,61 +61,67 @@ that panics or runs out of memory.
 - The books that are counted as staying put are just the shelved ones that no move picks up. They
   stay on their shelves throughout, and are already in order. Every other book is listed once, with
   where it starts and ends. The figure for the basket is the most that it ever holds.
-- No other sequence of moves sorts the shelves and leaves more books untouched, with any basket,
-  unless the page warns that the basket is tight. Then none does better by more than the number in
-  the warning. That the warning is only given when it's needed, with the right number, is only
-  tested.
+- No other way of sorting the shelves leaves more books untouched, even with a larger basket, unless
+  Tonight warns that the basket is tight. Then none does better by more than the number in the
+  warning. That a larger basket really would spare that many is only tested.
 - She's only told that the books wouldn't fit if no sequence of moves could sort them.
-- **Those two have a limit where copies differ in thickness.** Then they cover just the sequences
-  that end with all the copies as they now stand, or with all of them thinner first. Some third
-  order might leave more books untouched, or fit where those don't.
-- These figures are about the whole plan. A routine for stopping may pick up a book that would have
-  stayed put.
-- The measurements are blamed just when a shelf or the basket is overfilled, and the places that are
-  named are just those.
+- **The last two rules can fail if copies of a book differ in thickness.** They're proved for just
+  two orders of the copies: all as they now stand, with the basket's last, and all thinner first. A
+  third order may leave more books untouched, or fit when the page says that the books wouldn't. One
+  returned copy is enough for that to happen.
+- All this is about the plan that Tonight shows, from where the books then stand. It isn't proved of
+  a whole evening with corrections, and a routine for stopping may pick up a book that was to stay.
+- She's told that the measurements don't add up just when a shelf or the basket is overfilled, and
+  just those places are named.
 
 *The evening*
 
 - Done changes the record of where the books stand by just the move that was shown, and Back takes
   the last move back. Stop early, Carry on, Pause, Resume and Close up move no book.
-- With a plan, Stop early's routine starts from where the books are at that move, and is never longer
-  than the rest of the plan. It has no moves if the basket is empty.
+- With a plan, Stop early's routine starts from where the books are, and empties the basket. It has
+  no moves if the basket is empty. It's never longer than the rest of the plan, but can be as long.
 - After the last move, Close up keeps the shelves and the basket exactly as that move left them, keeps
-  Out, and loses no book. Before then it does nothing. Nor does Start or an edit, while she's
-  following the guide.
+  Out, and loses no book. Before then it does nothing.
+- While she's following the guide, neither Start nor an edit can wipe out the moves that she has made.
 - Adding, changing, removing, dragging, lending or handing back a book leaves the other books as they
-  were, and the last three neither lose nor double it. That goes by ids. An added book gets a new
-  one, and a pasted list's books each get their own.
-- These proofs are about the functions that change the record. That each button calls the right
-  one, and that the browser saves the result, is only tested.
+  were, and the last three neither lose nor double it. Each book that's added or pasted gets an id of
+  its own, so it isn't mistaken for another.
 
 *Corrections*
 
-- Not there only marks that book as out. It won't go in only sets that place's width, to what it
-  holds plus the room, and does nothing unless the room is under the book's thickness.
+- **Not there** marks that book as out, and changes nothing else in the library.
+- **It won't go in** changes only that place's width, to what it holds plus the room that she enters.
+  It does nothing unless that room is under the book's thickness.
 - A pause that changed nothing resumes at the same move.
-- Later moves no book. The move that was showing becomes the last, the others keep their order, their
-  books and their shelves, and they end with every book in the same spot as before, in order. It
-  never has her pick up a book that the rest of her plan would have left alone.
+- **Later** moves no book. The move that was showing becomes the last, and the others keep their
+  order, their books and their shelves. Every book ends in the same spot as it would have, and she
+  never picks up one that the rest of her plan would have left alone.
 - Where Later is offered, it's only refused if a later move takes the same book, or would overfill
   the place where that book is waiting, or if the evening misread an alphabet's capitals. It then
   changes nothing. When it's offered, and that the move's number and the total stay, is only tested.
-- A correction keeps all that she had before it, and undoing it brings just that back. A book that
-  counted as moved still does. When Back offers to undo is only tested, and so is finding the book in
-  each move that she made.
-- Planning with the rest of her old plan leaves at least as many books untouched as planning afresh.
-  If books have gone and nothing else has changed, it doesn't lose the plan. That the planner is
-  given the rest of her plan, and that its answer becomes the guide, is only tested.
+- Undoing a correction brings back just the books and the moves that she had before it. When Back
+  offers to undo is only tested.
+- A book that counted as moved still does after a correction. Working out which books she moved is
+  only tested.
+- Given the rest of her plan, the planner leaves at least as many books untouched as it would from
+  scratch. If books have gone and nothing else has changed, it still has a plan, unless the evening
+  misread an alphabet's capitals. That a correction gives it the rest of her plan, and then follows
+  its answer, is only tested.
 
 **Checked as it runs.** The planner's moves aren't trusted. A small check replays them before the
 first is shown, and again whenever they're read from storage. It's proved to pass just those that can
 all be made, leave the basket empty and, unless she has stopped early, end with the books in order.
-There are two exceptions. A routine with no plan passes if it only moves the basket's books, and
-leaves just those that fit nowhere. The other is an evening that was begun before capitals were
-paired, whose moves may end in the order that the alphabet gave then. It's proved that a new evening
-is never one of those. If saved moves fail the check, she's told, and shown the shelves as they were
-before she started, or after her last correction.
-If the planner's own moves failed it, planning or Stop early would panic, and none would be shown.
+There are two exceptions:
+
+- A routine with no plan passes if it only moves the basket's books, and no shelf then has room for
+  any that are left. Putting them on different shelves might have made room for more.
+- An earlier version of the page misread an alphabet that was entered with its capitals. An evening
+  that it began passes if it ends in that misread order. It's proved that a new evening's plan
+  ends in the right order.
+
+If saved moves fail the check, she's told, and shown the shelves as they were before she started, or
+after her last correction. If the planner's own moves failed it, planning or Stop early would panic,
+and none would be shown.
 
 **Only tested:**
 
@@ -132,7 +142,8 @@ If the planner's own moves failed it, planning or Stop early would panic, and no
 - The routine for stopping is short. It's usually a move or two for each book in the basket. On
   packed shelves it has to collect slivers of room, at up to four more moves for each shelf that has
   one, and twenty such shelves have taken nearly 40 moves. If no shortcut is found, it follows the
-  plan until the basket is empty. That was only seen with 30 full shelves of five books each.
+  plan until the basket is empty, which may be the whole plan. That has been seen with as few as six
+  nearly full shelves of three or four books each.
 - All that the page shows and does: its words, figures, picture, forms, pasted lists, dragging,
   saving, other tabs and Undo. In one test, a volunteer who knows only the page's words sorts her own
   shelves, through slips, reloads and early nights, and in others, through loans and returns, or
