@@ -58,3 +58,61 @@ README.md names each of these gaps. Each was seen on the page, and could hurt a 
    book fits", and Candide stays. Alice fits on shelf 2, and the other two on shelf 1.
 5. **Undo correction drops all of a pause's edits for good.** Pause, enter three returns as a list,
    and press Undo correction, which is beside Resume. It doesn't ask, and Redo can't bring them back.
+
+## 2027-01-09, a second review, of bbffe2a
+
+Two more small bugs. The code hasn't changed since the review above, so its findings stand too.
+
+**Tried** on the built page in Chromium, mostly where that review didn't look. Apart from what's
+listed below, none of this found a fault.
+
+- Dragging: in the picture by mouse and by emulated touch, with Escape, Undo and a pause, and in the
+  lists by mouse and by keys.
+- Storage that's full, blocked, cut short or altered, and a list's draft that's older than the shelves.
+- Evenings begun in builds of four earlier commits, partway and stopped early, and then corrected and
+  finished in this one. A tab left open on an earlier build was refused its save, and erased nothing.
+- Double taps that land in a dialog or behind one, double clicks with the processor slowed, the arrow
+  keys after the focus is lost, pasted alphabets, and markup in names.
+- 600 random libraries of up to 10 books in three alphabets, with no copies and a roomy basket.
+  Tonight's verdict and count matched a separate search every time.
+- 192 packed libraries of 48 to 250 books, each up to 4.8 cm thick. All got a plan with a basket of
+  7.5 cm or more. With 6 cm, 2 of 48 were told that the basket may be too small.
+
+Not tried: another browser, a real phone, a screen reader, or an evening that misread its capitals.
+
+### Bugs
+
+1. **An alphabet that ends in a full stop loses its last letter.** Add a language named Swedish, and
+   replace its alphabet with this, as it would be copied from a sentence:
+
+       A, B, C, D, E, F, G, H, I, J, K, L, M, N, O, P, Q, R, S, T, U, V, W, X, Y, Z, Å, Ä, Ö.
+
+   Then use this list:
+
+       Shelf 30
+       Strindberg, August | Hemsöborna | Swedish | 2
+       Östergren, Klas | Gentlemen | Swedish | 2
+
+   It should say "Everything is in order", as it does without the full stop, or else object to the
+   alphabet. She entered Ö last, and SPEC.md says that the order follows the entered alphabet. It says
+   "1 of 2 books can stay put", has her put Östergren "At the far left, before Hemsöborna
+   (Strindberg)", and ends with "Every book is in its place". There's no warning, not even the one
+   about a letter from outside the alphabet. The only sign is the dot in the alphabet's last box,
+   "ö.". A Polish alphabet that ends "z, ź, ż." likewise moves Żeromski before Zweig.
+
+2. **Dragging a book in the picture with a mouse often opens "Change this book".** Enter 30: Beloved 2,
+   Candide 2, Dracula 2, Alice 2. Drag Alice to the left half of Beloved, and let go. Alice should just
+   move, since the hint says to drag a book to move it, and tap to change it. It moves, and its form
+   opens too, which blocks the page until she closes it. That happened every time here, and in 5 of 20
+   random drags in the example. Nothing is lost. The same drag by touch didn't open the form.
+
+### For the owner to decide
+
+Both follow the page's own rules, but would surprise someone who is looking for a book.
+
+1. **The French alphabet that the page supplies files œ as o,** where French files it as oe. With
+   Cœur de chien and then Colomba, she's told to move Colomba to the front. Typed as "Coeur", the two
+   are in order. An entered alphabet has no way to say that œ is two letters.
+2. **A double surname can split the authors of a single one,** since the comma counts only as a space.
+   With "García, Ana", "García, Pedro" and "García Márquez, Gabriel" in that order, she's told to put
+   García Márquez between the other two.
