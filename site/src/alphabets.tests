@@ -137,3 +137,45 @@ test "a pair that's entered twice is refused" {
   tab.click("Save")
   expect tab.texts(css("dialog .alert")) == ["“а” is in the alphabet twice."]
 }
+
+// Adds the language and one shelf of its books, and returns the alphabet's boxes.
+fn enter_shelf(tab: BrowserTab, language: Str, letters: Str, books: [Str]) -> List<Text> {
+  enter_language(tab, language, letters)
+  tap(tab, "Save")
+  boxes = tab.texts(css("li:last-child .letters span"))
+  for label in ["Shelves", "Edit as a list"] { tap(tab, label) }
+  tab.type("List of books", "Shelf 30\n{books.map(book => "{book} | {language} | 2").join("\n")}")
+  for label in ["Use this list", "Tonight"] { tap(tab, label) }
+  boxes
+}
+
+const printed_swedish =
+  "A, B, C, D, E, F, G, H, I, J, K, L, M, N, O, P, Q, R, S, T, U, V, W, X, Y, Z, Å, Ä, Ö"
+
+test "Swedish that's copied from a sentence files Östergren after Strindberg" {
+  set_time_limit(120s)
+  letters = each(
+    "{printed_swedish}.",
+    "{printed_swedish.replace(",", ";")}.",
+    "\"{printed_swedish}\"",
+    "„{printed_swedish}.“",
+    printed_swedish.replace("W", "(W)"),
+  )
+
+  tab = open_small(30, "30:")
+  books: List<Str> = ["Strindberg, August | Hemsöborna", "Östergren, Klas | Gentlemen"]
+  expect enter_shelf(tab, "Swedish", letters, books).join(" ")
+    == "a b c d e f g h i j k l m n o p q r s t u v w x y z å ä ö"
+  expect tab.texts(css(".verdict h2")) == ["Everything is in order"]
+}
+
+test "Greek that's printed with both its small sigmas files Σεφέρης before Ταχτσής" {
+  set_time_limit(120s)
+  tab = open_small(30, "30:")
+  letters = "Αα Ββ Γγ Δδ Εε Ζζ Ηη Θθ Ιι Κκ Λλ Μμ Νν Ξξ Οο Ππ Ρρ Σσς Ττ Υυ Φφ Χχ Ψψ Ωω."
+  books: List<Str> = ["Σεφέρης, Γιώργος | Ποιήματα", "Ταχτσής, Κώστας | Το τρίτο στεφάνι"]
+  expect enter_shelf(tab, "Greek", letters, books).join(" ")
+    == "α β γ δ ε ζ η θ ι κ λ μ ν ξ ο π ρ σ τ υ φ χ ψ ω"
+  expect tab.texts(css(".verdict h2")) == ["Everything is in order"]
+  expect not tab.is_visible(css(".strays"))
+}
