@@ -154,8 +154,15 @@ const welsh = "a b c ch d dd e f ff g ng h i j l ll m n o p ph r rh s t th u w y
 const hungarian = "a=á b c cs d dz dzs e=é f g gy h i=í j k l ly m n ny o=ó ö=ő p r s sz t ty z zs"
 const danish = "a b c d e f g h i j k l m n o p q r s ß t u v w x y z æ ø å=aa"
 
+// In these, an apostrophe is part of a letter.
+const uzbek = "a b d e f g h i j k l m n o p q r s t u v x y z o' g‘ sh ch ng"
+const breton = "a b ch c’h d e f g h i j k l m n o p r s t u v w y z"
+
+const greek = "α β γ δ ε ζ η θ ι κ λ μ ν ξ ο π ρ σ τ υ φ χ ψ ω"
+
 fn real_alphabets() -> List<Str> {
-  [welsh, hungarian, danish, vietnamese] + Preset.all.map(preset => preset.letters)
+  [welsh, hungarian, danish, vietnamese, uzbek, breton, greek]
+    + Preset.all.map(preset => preset.letters)
 }
 
 table Printing | is_all_capitals: Bool | gap: Str {
@@ -204,6 +211,62 @@ test "an alphabet with no spaces is the same with its capitals as without" {
     printed = letters.map(letter => with_capital(letter, :joined, plain.contains("ı")))
     expect Alphabet.read(printed.join("")) == Alphabet.read(letters.join(""))
   }
+}
+
+const stops = ".;,。．；\u{37e}։؛"
+const brackets: List<Str> = ["()", "[]", "\{}", "<>", "⟨⟩", "（）", "【】"]
+
+const quotes: List<Str> = [
+  "\"\"",
+  "“”",
+  "„“",
+  "„”",
+  "\u{201f}”",
+  "«»",
+  "»«",
+  "\u{ff02}\u{ff02}",
+  "「」",
+  "\u{301d}\u{301e}",
+]
+
+// The text as it is, or now and then with a stop after it, or in brackets or quotation marks.
+fn punctuated(text: Str, edit rng: random.Rng) -> Text {
+  (ends, pairs) = (characters(stops), brackets + quotes)
+  pair = characters(pairs[rng.below(pairs.size)])
+  match rng.below(4) {
+    0 => "{text}{ends[rng.below(ends.size)]}"
+    1 => "{pair[0]}{text}{pair[1]}"
+    else => text
+  }
+}
+
+test "however an alphabet is punctuated, it has just its letters, in order" (seed: u16) {
+  var rng = random.new(u64(seed))
+  for plain in real_alphabets() {
+    (has_capitals, printing) = (rng.below(2) == 0, Printing.all[rng.below(4)])
+    var printed = List<Text>()
+    for group in plain.words() {
+      letters = group.split('=').map(letter => {
+        if has_capitals { with_capital(letter, printing, plain.contains("ı")) } else { "{letter}" }
+      })
+
+      printed.push(punctuated(letters.join("="), edit rng))
+    }
+
+    between = [" ", ", ", ";", "; ", ".", ". "][rng.below(6)]
+    entered = punctuated(punctuated(printed.join(between), edit rng), edit rng)
+    expect boxes(entered) == plain.replace(" ", "|").replace("=", " ")
+  }
+}
+
+test "marks around an alphabet with no spaces aren't letters" (seed: u8) {
+  var rng = random.new(seed)
+  entered = punctuated(punctuated(each("abö", "AaBbÖö"), edit rng), edit rng)
+  expect boxes(entered) == "a|b|ö"
+}
+
+test "the Greek sigma is one letter, however its forms are printed" {
+  expect boxes(each("Σσς Ττ", "ΣσςΤτ", "Σ σς, Τ τ", "Σ σ ς, Τ τ", "σς τ", "Σσς τ")) == "σ|τ"
 }
 
 fn boxes(entered: Str) -> Text {
