@@ -53,8 +53,8 @@ panics or runs out of memory.
 - Numbers go by size and before letters. That's proved only for an unbroken run of digits. "20,000"
   is read as 20 and then 0, so it files before "1984", which is a bug (see REVIEWS.md).
 - These proofs stop at the handling of Unicode, which is only tested: ignoring case, splitting the
-  entered alphabet at its spaces or into characters, pairing its capitals with their small letters,
-  finding an accented letter's nearest one, and which marks end a word.
+  entered alphabet at its spaces and marks or into characters, pairing its capitals with their small
+  letters, finding an accented letter's nearest one, and which marks end a word.
 
 *The books that stay put*
 
@@ -132,8 +132,8 @@ and none would be shown.
   that the page then suggests is tested to be enough.
 - However tight the basket, letting copies stand in any order never loses a plan that putting the
   thinner first would find, or leaves fewer books untouched.
-- An alphabet is the same with its capitals as without. Sixteen real ones are tried, printed in each
-  of the ways below.
+- An alphabet is the same with its capitals and punctuation as without. Nineteen real ones are tried,
+  printed in each of the ways below.
 - Marking a book as out never leaves more books still to move, in a plan or in its routine for
   stopping. Random evenings with visitors check that, and compare the moves' numbers and the ending's
   count with her own memory.
@@ -166,6 +166,10 @@ and none would be shown.
   as a lone `ь`, are read as usual. In any other alphabet nothing is paired, so the Danish `Å=Aa`
   keeps its `aa`. Letters joined by `=` each count toward the half, and a comma never comes inside a
   pair. `Ll ll` is the one letter `ll`, unless that would leave no `l`. Then it's both.
+- In an alphabet, a full stop, a semicolon, a bracket or a double quotation mark of any style counts
+  as a comma. `<` and `>` are brackets. An apostrophe or a single quotation mark is part of its
+  letter, as in the Uzbek `o'`. Greek's `Σσς`, `Σ σ ς`, `Σσ` and `σς` are the one letter `σ`, in any
+  alphabet.
 - An accented letter that the alphabet lacks files as the nearest one that it has: `é` as `e`, and
   `ấ` as `â`, or else as `a`. Any other letter that it lacks files last, and the page points it out.
 - A book is untouched if it's never picked up. It may be slid along its shelf. So the run that stays
@@ -222,7 +226,7 @@ and none would be shown.
 
 | | |
 |-|-|
-| The rules | `bookcase`, `directions`, `route`, `filing`, `alphabet`, `capitals`, `evening` |
+| The rules | `bookcase`, `directions`, `route`, `filing`, `alphabet`, `capitals`, `printing`, `evening` |
 | Corrections | `correcting` has their rules, `archive` keeps what they replace, and `tally` counts across them. `thinning` carries a plan over, and `postponing` puts a move off |
 | What only proofs use | `spelling` has the rules that `alphabet` is held to. `untouched` and `lemmas/` show that the books which stay are in order, and as many as can be, and that a plan outlasts a loan or a move that's put off |
 | The planner | `layout`, `editions`, `dividing` and `run` choose what stays. `planner`, `floor`, `search` and `placing` find the moves, and `stopping` and `trading` the routine. `stowing` is the routine with no plan |

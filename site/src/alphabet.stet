@@ -1,7 +1,7 @@
 // An alphabet as someone entered it, and the order that it gives to words.
 import unicode
 
-part capitals, spelling
+part capitals, printing, spelling
 
 // A letter may be several characters long, as the Czech "ch" is. Letters that file as one, which
 // are entered as "a=ä", share a rank.
@@ -46,13 +46,24 @@ spec fn has_letters_of(alphabet: Alphabet, entered: Str) -> Bool {
 }
 
 pub fn Alphabet.read(entered: Str) -> Alphabet {
-  claim has_letters_of(result, without_capitals(entered))
+  claim has_letters_of(result, bare_letters(entered))
 
-  Alphabet.read_literally(without_capitals(entered))
+  Alphabet.read_literally(bare_letters(entered))
+}
+
+// What an earlier version of the page didn't understand. Saved moves may still go by its order.
+// The one that misread capitals misread the marks too.
+pub table Misreading | subject: Str {
+  marks              | "an alphabet's marks"
+  capitals           | "an alphabet's capitals"
+}
+
+pub fn Alphabet.misread(entered: Str, misreading: Misreading) -> Alphabet {
+  Alphabet.read_literally(if misreading is :marks { without_capitals(entered) } else { entered })
 }
 
 // Letters are separated by spaces or commas. Without any, each character is a letter.
-pub fn Alphabet.read_literally(entered: Str) -> Alphabet {
+fn Alphabet.read_literally(entered: Str) -> Alphabet {
   claim has_letters_of(result, entered)
 
   has_dotless_i = is_turkic(entered)

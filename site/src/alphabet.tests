@@ -288,6 +288,11 @@ test boxes {
   "Kk Ll Ll ll"   => "k|l|ll"
   "Kk Ll ll"      => "k|l|ll"
 
+  // A mark parts letters as a comma does, so it never comes inside a pair.
+  "A (a) B b"     => "a|a|b|b"
+  "a.b c"         => "a|b|c"
+  "a‚ b' ‹c"      => "a‚|b'|‹c"
+
   // Half isn't enough.
   "Aa Bb c d"     => "aa|bb|c|d"
   "Aa Bb Cc d e"  => "a|b|c|d|e"
@@ -305,7 +310,8 @@ test "a letter that's really entered twice is found among pairs" {
   expect Alphabet.read(entered).repeated() == "a"
 }
 
-test "an alphabet that's all in one case is read just as it's written" (text: Text) {
+test "an alphabet that's all in one case has no capitals to take out" (text: Text) {
   entered = if each(true, false) { unicode.lower(text) } else { unicode.upper(text) }
-  expect Alphabet.read(entered) == Alphabet.read_literally(entered)
+  with_commas = entered.chars.map(char => if separates_letters(char) { "," } else { "{char}" })
+  expect Alphabet.read(entered) == Alphabet.read_literally(with_commas.join("").replace("σς", "σ"))
 }

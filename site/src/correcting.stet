@@ -106,7 +106,7 @@ pub fn Evening.put_off(edit self) {
     corrects(old self, self)
       and @walk() is some(after)
       and after.done == 0
-      and not (after.is_stopping or after.is_outdated)
+      and not (after.is_stopping or after.is_outdated())
       and postponing.puts_first_last(before.rest(), after.route)
   } else {
     self == old self
@@ -122,7 +122,7 @@ pub fn Evening.put_off(edit self) {
   claim if fails obstacle {
     (old self).walk() is some(before)
       and before.offers_later()
-      and if before.is_outdated {
+      and if before.is_outdated() {
         obstacle is :outdated_plan
       } else {
         postponing.blocks(obstacle, before.rest())
@@ -131,7 +131,7 @@ pub fn Evening.put_off(edit self) {
 
   walk = @walk() else return
   if not walk.offers_later() { return }
-  if walk.is_outdated { fail Obstacle.outdated_plan }
+  if walk.is_outdated() { fail Obstacle.outdated_plan }
   reordered = postponing.first_move_last(walk.rest())
   spec wanted = reordered
   library = @record()

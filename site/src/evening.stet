@@ -1,5 +1,6 @@
 // Everything that's saved: the library as it was entered, and how far the volunteer has got.
 import json { Json }
+import ./alphabet { Misreading }
 import ./bookcase { Bookcase, Move, Spot, as_read }
 import ./books { Book, Shelf, Width }
 import ./filing { Filing, Language, in_order }
@@ -31,9 +32,9 @@ pub data Stage { library: Library, tidying: Leg?, emptying: Leg? }
 pub Leg is Json
 pub Evening is Json
 
-// The route that she's following, and where she is on it. An outdated one was planned before an
-// alphabet's capitals were paired, and ends in an order that's now known to be wrong.
-pub data Walk { route: Route, done: Size, is_stopping: Bool, is_outdated: Bool = false }
+// The route that she's following, and where she is on it. One with a `misreading` was planned by
+// an earlier version of the page, and ends in an order that's now known to be wrong.
+pub data Walk { route: Route, done: Size, is_stopping: Bool, misreading: Misreading? = none }
   where done <= route.moves.size
 
 // Where the books stand: on a walk, as its moves so far have left them, and otherwise as entered.
@@ -55,8 +56,9 @@ spec fn is_sound(stage: Stage) -> Bool {
   end = outcome(start, leg.moves) else return false
   leg.done <= leg.moves.size
     and end.in_basket().is_empty()
-    and (in_order(stage.library.filing(), as_read(end))
-      or in_order(Filing.earlier(stage.library.languages), as_read(end)))
+    and (in_order(stage.library.filing(), as_read(end)) or any misreading in Misreading.all {
+      in_order(Filing.earlier(stage.library.languages, misreading), as_read(end))
+    })
     and if stage.emptying is some(routine) {
       routine.done <= routine.moves.size
         and outcome(start, leg.moves[..leg.done]) is some(stop)
@@ -84,7 +86,7 @@ fn Evening.saved_walk(self) -> Walk? {
       and @tidying is some(leg)
       and follows(walk, start, leg)
       and in_order(Filing.of(@library.languages), as_read(reached(walk.route, leg.moves.size)))
-        != walk.is_outdated
+        != walk.is_outdated()
   }
 
   // A routine for stopping starts from where the books were when she stopped.
@@ -102,17 +104,18 @@ fn Evening.saved_walk(self) -> Walk? {
 
   entered = try @library.bookcase()
   leg = @tidying else return stowing_walk(entered, try @emptying)
-  current = Plan.of(entered, leg.moves, @library.filing())
-  plan = current else try Plan.of(entered, leg.moves, Filing.earlier(@library.languages))
-  if leg.done > leg.moves.size { return none }
-  routine = @emptying else return Walk {
-    route: plan.route,
-    done: leg.done,
-    is_stopping: false,
-    is_outdated: current is none,
+  planned = try Route.of(entered, leg.moves)
+  end = planned.end().shelved()
+  var misreading: Misreading? = none
+  if not @library.filing().is_in_order(end) {
+    misreading =
+      try Misreading.all.first_where(it => Filing.earlier(@library.languages, it).is_in_order(end))
   }
 
-  route = try Route.of(plan.route.after(leg.done), routine.moves)
+  if leg.done > leg.moves.size { return none }
+  routine = @emptying
+    else return Walk { route: planned, done: leg.done, is_stopping: false, misreading }
+  route = try Route.of(planned.after(leg.done), routine.moves)
   if routine.done > routine.moves.size { return none }
   Walk { route, done: routine.done, is_stopping: true }
 }
@@ -299,6 +302,8 @@ pub fn Walk.is_over(self) -> Bool {
 
   @done == @route.moves.size
 }
+
+pub fn Walk.is_outdated(self) -> Bool { @misreading is not none }
 
 pub fn Walk.offers_later(self) -> Bool { not @is_stopping and @done + 1 < @route.moves.size }
 

@@ -1,6 +1,6 @@
 // The order that the books belong in.
 import json { Json }
-import ./alphabet { Alphabet, Symbol }
+import ./alphabet { Alphabet, Misreading, Symbol }
 import ./books { Book }
 
 pub data Language { key id: Int, name: Text, alphabet: Text }
@@ -26,11 +26,9 @@ pub fn Filing.of(languages: [Language]) -> Filing {
   Filing { sections: languages.map(language => (language.id, Alphabet.read(language.alphabet))) }
 }
 
-// How books were filed before an alphabet's capitals were paired. Saved moves may still go by it.
-pub fn Filing.earlier(languages: [Language]) -> Filing {
-  Filing {
-    sections: languages.map(language => (language.id, Alphabet.read_literally(language.alphabet))),
-  }
+// How an earlier version of the page filed books.
+pub fn Filing.earlier(languages: [Language], misreading: Misreading) -> Filing {
+  Filing { sections: languages.map(it => (it.id, Alphabet.misread(it.alphabet, misreading))) }
 }
 
 // A book with no author files under its title. The page never lets a book's language go missing,

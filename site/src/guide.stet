@@ -27,9 +27,9 @@ pub view Guide(walk: Walk) {
     }
   </header>
   <Snags next={@next} offers_later={walk.offers_later()}/>
-  if walk.is_outdated {
+  if walk.misreading is some(misreading) {
     <p class="alert warning">
-      "These moves were planned before the page understood an alphabet's capitals, so they leave some books out of order. "
+      "These moves were planned before the page understood {misreading.subject}, so they leave some books out of order. "
       "After Close up, it will plan the rest."
     </p>
   }
@@ -44,7 +44,7 @@ pub view Guide(walk: Walk) {
       }
       none => if not walk.now().in_basket().is_empty() {
         <Leftovers books={walk.now().in_basket()}/>
-      } else if walk.is_stopping or walk.is_outdated {
+      } else if walk.is_stopping or walk.is_outdated() {
         <EarlyEnding/>
       } else {
         <Ending/>

@@ -525,3 +525,13 @@ test "no move of such an evening can be put off, since the books would still end
   expect tab.is_visible("This move can't wait: the plan is out of date.")
   expect tab.is_visible("Move 2 of 3") and told(tab)[0] == "Ł" and tab.is_visible("Back")
 }
+
+// This was saved by the page as it was when "Öö." lost its letter, so that Ö filed as O. The first
+// of three moves has put Ö in the basket, on its way to "AÖ|SZ".
+const begun_with_a_full_stop = `{"library":{"languages":[{"id":0,"name":"P","alphabet":"Aa, Oo, Ss, Zz, Öö."}],"shelves":[{"width":40,"books":[{"id":1,"author":"","title":"A","language":0,"thickness":20},{"id":2,"author":"","title":"S","language":0,"thickness":20}]},{"width":40,"books":[{"id":3,"author":"","title":"Ö","language":0,"thickness":20},{"id":4,"author":"","title":"Z","language":0,"thickness":20}]}],"basket":30,"in_basket":[],"out":[]},"tidying":{"moves":[{"from":{"place":2,"index":0},"to":{"place":0,"index":0}},{"from":{"place":1,"index":1},"to":{"place":2,"index":0}},{"from":{"place":0,"index":0},"to":{"place":1,"index":1}}],"done":1},"earlier":{"books":[],"stages":[]}}`
+
+test "an evening that lost a letter still knows where its books are" {
+  tab = open_saved(begun_with_a_full_stop)
+  expect tab.is_visible("Move 2 of 3") and drawn(tab) == "Ö|AS|Z"
+  expect tab.has_text(css(".alert"), "before the page understood an alphabet's marks")
+}
