@@ -165,3 +165,27 @@ test "stopping with no plan shelves what fits, and keeps the rest in the basket"
   tap(tab, "Close up")
   expect drawn(tab) == "BE|CDA|" and verdict(tab) == ["In order, the books wouldn't fit"]
 }
+
+test "a returned copy goes before the one on the shelves, if only that fits" {
+  tab = open_small(30, "5: alice2 4: beloved2 candide2 basket: beloved3")
+  expect verdict(tab) == ["3 of 4 books can stay put"]
+  tap(tab, "Start reshelving")
+  expect tab.is_visible("Move 1 of 1")
+  expect told(tab) == [
+    "Beloved",
+    "Take it out of the basket",
+    "Put it on shelf 1",
+    "Last in the row, after Alice.",
+  ]
+}
+
+test "of three copies, the one that fits goes on the earlier shelf" {
+  tab = open_small(30, "5: alice2 7: beloved1 beloved4 candide2 basket: beloved3")
+  expect verdict(tab) == ["4 of 5 books can stay put"]
+  expect reshelve(tab) == "5: alice2 beloved3 7: beloved1 beloved4 candide2"
+}
+
+test "she's still told when a returned copy fits in no order" {
+  tab = open_small(30, "4: alice3 6: beloved2 candide2 basket: beloved3")
+  expect verdict(tab) == ["In order, the books wouldn't fit"]
+}
