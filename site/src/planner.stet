@@ -64,11 +64,9 @@ pub fn plan(bookcase: Bookcase, filing: Filing) -> Outcome {
     found.route.start == bookcase and found.filing == filing and is_within(extra, found)
   }
 
-  // She's only told that the books wouldn't fit if there's no plan for either order of the copies.
+  // She's only told that the books wouldn't fit if there's no plan, with the copies in any order.
   claim if result is :too_little_shelf {
-    every rival: Plan {
-      not (sorts(rival, bookcase, filing) and orders_copies_simply(rival))
-    }
+    every rival: Plan { not sorts(rival, bookcase, filing) }
   }
 
   proof every_plan_is_weighed(bookcase, filing)

@@ -1,5 +1,5 @@
 import random
-import ./books { Book, max_width }
+import ./books { Book, Thickness, max_width }
 import ./helpers {
   SmallBook, a_to_z, bookcase_of, jumbled, measured, picture, planned, small_bookcase, with_returns,
 }
@@ -61,9 +61,10 @@ test "400 books on full shelves are sorted with a basket that just holds the thi
 
 type Copies = in_any_order | thinner_first | as_they_stand
 
-// The better of the two orders that a plan has to match.
+// A plan has to match the better of two orders, or the best of all if neither can be reached.
 fn to_match(start: Bookcase) -> Int? {
-  [Copies.thinner_first, :as_they_stand].filter_map(copies => fewest_touched(start, copies)).min()
+  simple = [Copies.thinner_first, :as_they_stand].filter_map(it => fewest_touched(start, it))
+  if simple.is_empty() { fewest_touched(start, :in_any_order) } else { simple.min() }
 }
 
 // This tries every set of books, and every way to carry those about.
@@ -198,6 +199,40 @@ test "all that holds when books start in the basket" {
     check_against_every_way(bookcase)
     check_advice(bookcase)
   }
+}
+
+// Most of the books are copies of one title, and they all fit in some order with little to spare.
+// They're then shuffled among the places that have room.
+fn shuffled_copies(edit rng: random.Rng, basket_width: Width) -> Bookcase {
+  var titles = List.filled_by(6, _ => ["a", "b", "b", "b", "b", "c"][rng.below(6)]).sorted()
+  var books = List<Book>(), places = List.filled_by(3, _ => Shelf { width: Width(rng.below(2)) })
+  for at, title in titles {
+    thickness = Thickness(1 + rng.below(4))
+    books.push(Book { id: at, author: "", title, language: 0, thickness })
+    places[at / 2].width += thickness
+  }
+
+  places.push(Shelf { width: basket_width })
+  rng.shuffle(edit books)
+  for book in books {
+    at = places.find_where(place => place.room() >= book.thickness) else continue
+    places[at].books.push(book)
+  }
+
+  var id = 0
+  for edit place in places {
+    for edit book in place.books { (book.id, id) = (id, id + 1) }
+  }
+
+  Bookcase.of(places[..3], basket_width, in_basket: places[3].books) else panic("it's overfilled")
+}
+
+test "if some order of the copies can be reached, there's a plan" (seed: u16) {
+  set_time_limit(120s)
+  var rng = random.new(u64(seed))
+  bookcase = shuffled_copies(edit rng, Width([0, 2, 3, 4, 30][rng.below(5)]))
+  check_against_every_way(bookcase)
+  check_advice(bookcase)
 }
 
 test "a copy in the basket stands after those on the shelves" {

@@ -3,7 +3,7 @@ import ./bookcase { Bookcase, as_read, basket, have_own_ids, holds }
 import ./books { Book, Width }
 import ./filing { Filing, in_order }
 import ./library { Library }
-import ./planner { is_within, orders_copies_simply, sorts }
+import ./planner { is_within, sorts }
 import ./route { Plan, Route, is_touched, left_alone, one_step, reached }
 import ./thinning { carry_plan_over, ends_in_order, has_only_lost_books }
 
@@ -55,9 +55,7 @@ pub fn Prospect.of(library: Library, way_on: Route? = none) -> Prospect {
 
   claim if result is :repeated_ids { not have_own_ids(library.books()) }
   claim if result is :too_little_shelf {
-    entered is some(start) and every rival: Plan {
-      not (sorts(rival, start, filing) and orders_copies_simply(rival))
-    }
+    entered is some(start) and every rival: Plan { not sorts(rival, start, filing) }
   }
 
   // Shelves that are in order, and aren't overfilled, get no other verdict once the basket is
