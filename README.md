@@ -64,11 +64,11 @@ panics or runs out of memory.
 - No other way of sorting the shelves leaves more books untouched, even with a larger basket, unless
   Tonight warns that the basket is tight. Then none does better by more than the number in the
   warning. That a larger basket really would spare that many is only tested.
-- She's only told that the books wouldn't fit if no sequence of moves could sort them.
-- **The last two rules can fail if copies of a book differ in thickness.** They're proved for just
-  two orders of the copies: all as they now stand, with the basket's last, and all thinner first. A
-  third order may leave more books untouched, or fit when the page says that the books wouldn't. One
-  returned copy is enough for that to happen.
+- **That rule can fail if copies of a book differ in thickness.** It's proved for just the two
+  simple orders of the copies: all as they now stand, with the basket's last, and all thinner first.
+  A third order may leave more books untouched.
+- She's only told that the books wouldn't fit if no sequence of moves could sort them, with the
+  copies in any order and a basket of any size.
 - All this is about the plan that Tonight shows, from where the books then stand. It isn't proved of
   a whole evening with corrections, and a routine for stopping may pick up a book that was to stay.
 - She's told that the measurements don't add up just when a shelf or the basket is overfilled, and
@@ -125,8 +125,8 @@ and none would be shown.
 
 **Only tested:**
 
-- A plan is found. No proof stops the planner from saying that the basket may be too small. Packing
-  shelves is a hard problem, so the search may give up where a way exists, or touch more books than
+- A plan is found. No proof stops the planner from saying that the basket may be too small, or that
+  the books may not fit. Packing shelves is a hard problem, so the search may give up where a way exists, or touch more books than
   it had to. That has only been seen with a basket that holds little more than the thickest book, or
   less. Small libraries are compared with a search of every possible sequence of moves. The basket
   that the page then suggests is tested to be enough.
@@ -155,10 +155,16 @@ and none would be shown.
 - Books file by language, then author, then title, and run on from one shelf to the next. A book
   with no author files under its title.
 - Copies are books of one language whose authors and titles file alike. They stand together in any
-  order, and may run on to the next shelf. Finding their best order is a packing problem, so two are
-  tried: all as they now stand, and all thinner first. The plan that leaves more books untouched is
-  used, and on a tie it's thinner first. Stopping early can leave copies in a new order, so shelves
-  that only fitted with the copies as they stood may then be told that the books wouldn't fit.
+  order, and may run on to the next shelf. Finding their best order is a packing problem, so two simple
+  ones are tried first: all as they now stand, and all thinner first. The plan that leaves more books
+  untouched is used, and on a tie it's thinner first.
+- If neither gives a plan, the page searches every order of the copies for those that fit. It plans
+  for some that keep the shelved copies most nearly as they stand, and uses the best: up to 200
+  orders with 9 books, 12 with 180, and 3 with 800.
+- **That search has a limit for each title.** Add one to the number of its copies of each thickness,
+  and multiply those together. Over 4,096, the page gives up, and says that the books "may not fit"
+  unless a simple order does. So twelve copies of a title are always searched, and thirteen that all
+  differ aren't. Any number of titles may have copies.
 - Names file word by word, as they're typed, so enter "Surname, first name". Case and punctuation
   don't count, numbers go by size and before letters, and "The" isn't skipped.
 - If more than half of an alphabet's letters are a capital followed by its own small letter, each
@@ -219,7 +225,7 @@ and none would be shown.
   then make room for books that were to stay in the basket, so such a routine can grow.
 - Lengths are kept to the millimeter. A book may be up to 30 cm thick, and a shelf 10 m wide.
 - It suits a few hundred books. With 800, planning takes about a second after each edit or
-  correction, or up to twice that if both orders of the copies have to be tried. Later is as quick as
+  correction, or up to three times that if several orders of the copies have to be tried. Later is as quick as
   Done. With 180 books, each correction, Later too, adds about 2 KB to what's saved, until Close up.
 
 ## The code, in site/src
@@ -228,8 +234,8 @@ and none would be shown.
 |-|-|
 | The rules | `bookcase`, `directions`, `route`, `filing`, `alphabet`, `capitals`, `printing`, `evening` |
 | Corrections | `correcting` has their rules, `archive` keeps what they replace, and `tally` counts across them. `thinning` carries a plan over, and `postponing` puts a move off |
-| What only proofs use | `spelling` has the rules that `alphabet` is held to. `untouched` and `lemmas/` show that the books which stay are in order, and as many as can be, and that a plan outlasts a loan or a move that's put off |
-| The planner | `layout`, `editions`, `dividing` and `run` choose what stays. `planner`, `floor`, `search` and `placing` find the moves, and `stopping` and `trading` the routine. `stowing` is the routine with no plan |
+| What only proofs use | `spelling` has the rules that `alphabet` is held to. `untouched` and `lemmas/` show that the books which stay are in order, and as many as can be, that no order which fits is missed, and that a plan outlasts a loan or a move that's put off |
+| The planner | `layout`, `editions`, `dividing` and `run` choose what stays, and `reordering` and `packing` find other orders of the copies. `planner`, `floor`, `search` and `placing` find the moves, and `stopping` and `trading` the routine. `stowing` is the routine with no plan |
 | What's entered | `library`, `listing`, `recognizing`, `entry`, `presets` |
 | The page | `desk` has the state. `preparing` and `guide` are the two screens, `snags` has the guide's corrections, and `scene` is the picture |
 

@@ -1,7 +1,8 @@
 // Puts the books in their final order, and finds the copies that can stand in for each other.
 part of layout
 
-// Copies may stand in any order, but finding the best is a packing problem. So these two are tried.
+// Copies may stand in any order, but finding the best is a packing problem. So these two simple
+// ones are tried first.
 type CopyOrder = thinner_first | as_they_stand
 
 // `tidy` has all its copies thinner first, or all in the order that they have in `books`.

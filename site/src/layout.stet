@@ -3,11 +3,14 @@
 import ./bookcase {
   Bookcase, all_are_in_line, all_are_shelved, as_read, basket, have_own_ids, in_line,
 }
-import ./books { Book, Shelf }
-import ./filing { CallNumber, Filing, filed_as, in_order }
+import ./books { Book, Shelf, Thickness }
+import ./filing { CallNumber, Filing, filed_as, in_order, order_carries }
+import ./packing {
+  Packer, Reach, are_too_many, is_least, keeps_lead, packed, shelved_books_fit, thicknesses_of,
+}
 import ./run { Run, longest_run }
 
-part editions, dividing, lemmas/layout
+part editions, dividing, reordering, lemmas/layout, lemmas/reordering
 
 // `home` is the shelf that the book ends on.
 pub data Berth { book: Book, home: Size, stays: Bool }
@@ -20,8 +23,7 @@ pub fn Layout.staying(self) -> Size { @berths.count(berth => berth.stays) }
 // The best layouts for one order of the copies. The first lets `most` books stay.
 pub data Candidate { layouts: List<Layout>, most: Int }
 
-// `tidy` has the same books on the same shelves, all in order, with the copies in one of the orders
-// that are tried. Its basket may be of any width.
+// `tidy` has the same books on the same shelves, all in order. Its basket may be of any width.
 pub spec fn is_tidied(bookcase: Bookcase, filing: Filing, tidy: Bookcase) -> Bool {
   tidy.catalog == bookcase.catalog
     and tidy.places.size == bookcase.places.size
@@ -30,7 +32,6 @@ pub spec fn is_tidied(bookcase: Bookcase, filing: Filing, tidy: Bookcase) -> Boo
     })
     and tidy.in_basket().is_empty()
     and in_order(filing, as_read(tidy))
-    and is_tried(filing, in_line(bookcase), as_read(tidy))
 }
 
 // The most books that could stay put in getting from one arrangement to the other.
@@ -42,11 +43,11 @@ pub spec fn in_common(shelves: [Shelf], tidy: [Shelf]) -> Int {
     + longest_run(shelves[shelves.size - 1].books, tidy[tidy.size - 1].books)
 }
 
-// Up to `count` layouts for each order of the copies in which the books fit the shelves.
+// Up to `count` layouts for each simple order of the copies in which the books fit the shelves.
 pub fn best_layouts(bookcase: Bookcase, filing: Filing, count: Size) -> List<Candidate> {
   require count > 0
   claim every tidy: Bookcase {
-    if is_tidied(bookcase, filing, tidy) {
+    if is_tidied(bookcase, filing, tidy) and is_tried(filing, in_line(bookcase), as_read(tidy)) {
       any candidate in result {
         in_common(bookcase.places[1..], tidy.places[1..]) <= candidate.most
       }
@@ -56,7 +57,7 @@ pub fn best_layouts(bookcase: Bookcase, filing: Filing, count: Size) -> List<Can
   proof all_are_in_line(bookcase)
   (orders, edition_of) = final_orders(bookcase.lined_up(), filing)
   prove every tidy: Bookcase {
-    if is_tidied(bookcase, filing, tidy) {
+    if is_tidied(bookcase, filing, tidy) and is_tried(filing, in_line(bookcase), as_read(tidy)) {
       any slots in orders { fills(as_read(tidy), slots, edition_of) }
     }
   } by {

@@ -4,7 +4,9 @@ import ./bookcase { Bookcase, Move, all_are_shelved, as_read, basket, in_line }
 import ./books { Shelf, Width, max_thickness }
 import ./filing { Filing, filed_as }
 import ./floor { Floor, Transfer }
-import ./layout { Layout, Candidate, best_layouts, in_common, is_tidied, is_tried }
+import ./layout {
+  Layout, Candidate, best_layouts, in_common, is_tidied, is_tried, reordered_layouts,
+}
 import ./placing { Placer }
 import ./route { Plan, Route, is_touched, left_alone, reached, untouched_books_stay }
 import ./run { what_is_left_is_a_run }
@@ -14,7 +16,11 @@ part lemmas/planner
 
 // `extra` counts the books that are only touched because the basket is tight. A jam comes with a
 // width of basket that's known to be enough.
-pub type Outcome = ready(plan: Plan, extra: Int) | too_little_shelf | jammed(enough: Width?)
+pub type Outcome =
+  | ready(plan: Plan, extra: Int)
+  | too_little_shelf
+  | too_many_orders
+  | jammed(enough: Width?)
 
 const layouts_to_try = 8
 const positions_per_layout = 120_000
@@ -70,11 +76,25 @@ pub fn plan(bookcase: Bookcase, filing: Filing) -> Outcome {
   }
 
   proof every_plan_is_weighed(bookcase, filing)
-  candidates = best_layouts(bookcase, filing, layouts_to_try)
-  most = candidates.map(candidate => candidate.most).max() else return :too_little_shelf
-  (found, untouched) = best_plan(bookcase, filing, candidates)
-    else return :jammed(enough_basket(bookcase, candidates[0].layouts[0]))
-  :ready(found, most - untouched)
+  var candidates = best_layouts(bookcase, filing, layouts_to_try)
+  var best = best_plan(bookcase, filing, candidates)
+  if best is none {
+    others: List<Candidate> = match reordered_layouts(bookcase, filing, layouts_to_try) {
+      :found(found) => found.filter(other => not candidates.has(other))
+      :none_fits => return :too_little_shelf
+      :too_many_orders if candidates.is_empty() => return :too_many_orders
+      :too_many_orders => []
+    }
+
+    best = best_plan(bookcase, filing, others)
+
+    // A larger basket would get her a plan for a simple order, if one fits.
+    if candidates.is_empty() { candidates = others }
+  }
+
+  (found, untouched) = best else return :jammed(enough_basket(bookcase, candidates[0].layouts[0]))
+  most = candidates.map(candidate => candidate.most).max() else panic("some order fits")
+  :ready(found, max(most - untouched, 0))
 }
 
 // The better of a plan that she already has and a new one, with its `extra`.

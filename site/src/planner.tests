@@ -147,7 +147,7 @@ test "with a roomy basket, neither order of the copies touches fewer books" (
       expect fewest_touched(bookcase, :in_any_order) is some(fewest) and fewest <= touched
     }
     :too_little_shelf => expect to_match(bookcase) is none
-    :jammed(_) => expect false
+    :jammed(_) | :too_many_orders => expect false
   }
 }
 
@@ -235,11 +235,11 @@ test "if some order of the copies can be reached, there's a plan" (seed: u16) {
   check_advice(bookcase)
 }
 
-test "a copy in the basket stands after those on the shelves" {
+test "a copy in the basket goes after those on the shelves, or before them if only that fits" {
   thin_returned = with_returns(bookcase_of(9, [(5, "a2 b3"), (3, "c1")]), "b2")
   expect planned(thin_returned).route.moves.size == 1
   thick_returned = with_returns(bookcase_of(9, [(5, "a2"), (3, "b2 c1")]), "b3")
-  expect plan(thick_returned, a_to_z()) is :too_little_shelf
+  expect planned(thick_returned).route.moves.size == 1
 }
 
 // The page gives both pieces of advice as fact, so this takes them and plans again.
@@ -247,7 +247,11 @@ fn check_advice(bookcase: Bookcase) {
   match plan(bookcase, a_to_z()) {
     :ready(found, extra) => {
       roomy = planned(with_basket(bookcase, max_width))
-      expect roomy.route.untouched().size == found.route.untouched().size + extra
+      spared = roomy.route.untouched().size - found.route.untouched().size
+
+      // If only a tight basket made it look past the simple orders, it may have found a better one.
+      simple = best_plan(bookcase, a_to_z(), best_layouts(bookcase, a_to_z(), layouts_to_try))
+      expect extra == if simple is none { max(spared, 0) } else { spared }
     }
     :jammed(enough) => {
       width = enough else panic("no basket was suggested")
@@ -255,6 +259,7 @@ fn check_advice(bookcase: Bookcase) {
       expect plan(with_basket(bookcase, width), a_to_z()) is :ready(_, _)
     }
     :too_little_shelf => expect to_match(with_basket(bookcase, max_width)) is none
+    :too_many_orders => expect false
   }
 }
 
@@ -319,4 +324,43 @@ test "in a library of 180 with copies, one stray book is all that moves" {
   stray = shelves[4].books.remove(5)
   shelves[4].books.insert(15, stray)
   expect untouched_in(Bookcase.of(shelves, 0) else panic("a shelf is overfilled")) == 179
+}
+
+// The same library with two more shelves, whose books only fit if the returned copy goes first.
+fn with_awkward_return(bookcase: Bookcase) -> Bookcase {
+  last = bookcase_of(0, [(500, "x200"), (400, "y200 z200")]).shelves().map(shelf => {
+    Shelf { ..shelf, books: shelf.books.map(book => Book { ..book, id: -1 - book.id }) }
+  })
+
+  start = Bookcase.of(bookcase.shelves() + last, bookcase.places[basket].width)
+  with_returns(start else panic("an id is taken"), "y300")
+}
+
+test "among 180 books with 18 pairs of copies, a returned copy is all that moves" {
+  set_time_limit(120s)
+  bookcase = with_awkward_return(with_copies(jumbled(each(0..5), 9, 0, 0, 0)))
+  expect planned(bookcase).route.moves.size == 1
+}
+
+// These copies are from 1 mm thick up. The two thickest have to join A, and both are in the basket.
+fn many_copies(count: Int) -> Bookcase {
+  thinner = List.filled_by(count - 2, at => "b{at + 1}").join(" ")
+  shelves: List<(Width, Str)> = [
+    (Width(2 * count + 29), "a30"),
+    (Width((count - 2) * (count - 1) / 2), thinner),
+  ]
+  with_returns(bookcase_of(0, shelves), "b{count - 1} b{count}")
+}
+
+test "twelve copies that all differ are searched, and with thirteen it gives up" {
+  set_time_limit(120s)
+  expect planned(many_copies(12)).route.moves.size == 2
+  expect plan(many_copies(13), a_to_z()) is :too_many_orders
+}
+
+test "any number of copies get a plan if a simple order fits" {
+  expect plan(
+    with_returns(bookcase_of(0, [(200, "")]), List.filled_by(15, at => "b{at + 1}").join(" ")),
+    a_to_z(),
+  ) is :ready(_, 0)
 }

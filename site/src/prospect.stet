@@ -12,6 +12,7 @@ pub type Prospect =
   | overfilled(places: List<Size>)
   | repeated_ids
   | too_little_shelf
+  | too_many_orders
   | jammed(enough: Width?)
   | in_order
   | ready(Forecast)
@@ -97,13 +98,14 @@ pub fn Prospect.of(library: Library, way_on: Route? = none) -> Prospect {
 
   match planner.plan(bookcase, library.filing()) {
     :too_little_shelf => :too_little_shelf
+    :too_many_orders => :too_many_orders
     :jammed(enough) => :jammed(enough)
     :ready(plan, extra) => :ready(forecast(plan, extra))
   }
 }
 
-// The measurements add up, and yet the books can't be put in order.
-pub fn Prospect.is_stuck(self) -> Bool { self is :too_little_shelf | :jammed(_) }
+// The measurements add up, and yet there's no plan to put the books in order.
+pub fn Prospect.is_stuck(self) -> Bool { self is :too_little_shelf | :too_many_orders | :jammed(_) }
 
 fn overfilled_places(library: Library) -> List<Size> {
   var numbers = List<Size>()

@@ -31,6 +31,10 @@ pub view Tonight() {
       "A book can't be split between two shelves, so sorting them wastes some room. "
       "Add a shelf, or take a book or two out of the library."
     </Verdict>
+    :too_many_orders => <Verdict title="In order, the books may not fit">
+      "One title has so many copies of different thicknesses that not all their orders could be tried. "
+      "Add a shelf, or take some of those copies out of the library."
+    </Verdict>
     :jammed(enough) => <Verdict title="The basket may be too small">
       "No way was found to get the books past each other. "
       match enough {

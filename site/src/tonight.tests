@@ -189,3 +189,11 @@ test "she's still told when a returned copy fits in no order" {
   tab = open_small(30, "4: alice3 6: beloved2 candide2 basket: beloved3")
   expect verdict(tab) == ["In order, the books wouldn't fit"]
 }
+
+test "with too many orders to try, she's told that the books may not fit, and can stop early" {
+  copies = List.filled_by(12, at => "b{at + 1}").join(" ")
+  tab = open_small(30, "78: {copies} basket: b13")
+  expect verdict(tab) == ["In order, the books may not fit"]
+  tap(tab, "Stop early")
+  expect tab.has_text(css(".ending"), "B stays in the basket")
+}

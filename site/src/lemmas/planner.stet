@@ -4,7 +4,7 @@ part of planner
 
 proof fn every_plan_is_weighed(bookcase: Bookcase, filing: Filing) {
   claim every rival: Plan {
-    if sorts(rival, bookcase, filing) and orders_copies_simply(rival) {
+    if sorts(rival, bookcase, filing) {
       end = reached(rival.route, rival.route.moves.size)
       is_tidied(bookcase, filing, end)
         and staying(rival) <= in_common(bookcase.places[1..], end.places[1..])
