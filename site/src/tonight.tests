@@ -1,5 +1,5 @@
 import test_tabs { BrowserTab, css, open_tab }
-import ./pages { drawn, open_small, saved_shelves, tap, told }
+import ./pages { drawn, open_small, open_with, saved_shelves, tap, told }
 
 with test_tabs
 
@@ -196,4 +196,22 @@ test "with too many orders to try, she's told that the books may not fit, and ca
   expect verdict(tab) == ["In order, the books may not fit"]
   tap(tab, "Stop early")
   expect tab.has_text(css(".ending"), "B stays in the basket")
+}
+
+fn open_titles(titles: [Str]) -> BrowserTab {
+  open_with(300, "Shelf 30\n{titles.map(title => "| {title} | English | 2").join("\n")}")
+}
+
+test "numbers with thousands marks are in order by size" {
+  leagues = each("20,000 Leagues", "20.000 Leagues", "20 000 Leagues", "20\u{a0}000 Leagues")
+  smaller: List<Str> = ["2.5 Men", "3 Men in a Boat", "101 Dalmatians", "1,001 Nights", "1984"]
+  expect verdict(open_titles(smaller + [leagues, "1,000,000 Pound Note"]))
+    == ["Everything is in order"]
+}
+
+test "1984 is moved before 20,000 Leagues" {
+  tab = open_titles(["20,000 Leagues", "1984"])
+  expect verdict(tab) == ["1 of 2 books can stay put"]
+  expect tab.texts(css(".figures dd")) == ["1", "1", "0 cm"]
+  expect reshelve(tab) == "30: 19842 20,000 leagues2"
 }
