@@ -129,6 +129,62 @@ test "names file word by word" (shared: List<Word>, a: List<Word>, b: List<Word>
   expect (one == other) == (first.map(places) == second.map(places))
 }
 
+table Thousands   | text: Str {
+  comma           | ","
+  full_stop       | "."
+  space           | " "
+  no_break        | "\u{a0}"
+  narrow_no_break | "\u{202f}"
+}
+
+// The marks are used in turn. With none, it's just the digits.
+fn with_marks(number: Int, marks: [Thousands]) -> Text {
+  mark = marks.first() else return "{number}"
+  if number < 1000 { return "{number}" }
+  "{with_marks(number / 1000, marks[1..] + [mark])}{mark.text}{(number % 1000).zero_pad(3)}"
+}
+
+test "numbers go by size, whichever marks they're written with" (
+  one: u32,
+  other: u32,
+  ones: List<Thousands>,
+  others: List<Thousands>,
+) {
+  (before, after) = each(("", ""), ("Room ", ", Vol. 2"), ("1984 ", " 42"), ("№", "."))
+  alphabet = Alphabet.read(english)
+  first = alphabet.spell("{before}{with_marks(one, ones)}{after}")
+  second = alphabet.spell("{before}{with_marks(other, others)}{after}")
+  expect (first < second) == (one < other) and (first == second) == (one == other)
+}
+
+fn numbers_in(name: Str) -> Text {
+  symbols = Alphabet.read(english).spell(name).filter(symbol => symbol.tier == number_tier)
+  symbols.map(symbol => symbol.text).join(" ")
+}
+
+test numbers_in {
+  "1,234.567 890" => "1234567890"
+  "007,123"       => "7123"
+  "3.141"         => "3141"
+  "b12 345th"     => "12345"
+
+  // The number ends where the rule does.
+  "1,234,56"      => "1234 56"
+  "1,234,5678"    => "1234 5678"
+  "1984,100,200"  => "1984 100200"
+
+  // None of these has a thousands mark.
+  "2.5"           => "2 5"
+  "1,23"          => "1 23"
+  "1,2345"        => "1 2345"
+  "1234,567"      => "1234 567"
+  "1, 234"        => "1 234"
+  "1..234"        => "1 234"
+  "1-234"         => "1 234"
+  "1'234"         => "1 234"
+  ",234,"         => "234"
+}
+
 const vietnamese = "a ă â b c d đ e ê g h i k l m n o ô ơ p q r s t u ư v x y"
 
 test "a letter with a tone mark files under the accented letter that the alphabet has" {
