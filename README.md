@@ -50,8 +50,8 @@ panics or runs out of memory.
   refused.
 - Names file word by word, and words by the order of their letters. The longest letter that fits is
   always taken, so the Czech `ch` isn't read as `c` and `h`.
-- Numbers go by size and before letters. That's proved only for an unbroken run of digits. "20,000"
-  is read as 20 and then 0, so it files before "1984", which is a bug (see REVIEWS.md).
+- Numbers go by size and before letters. That's proved for an unbroken run of digits. Taking the
+  marks out of "20,000" to make it one is only tested.
 - These proofs stop at the handling of Unicode, which is only tested: ignoring case, splitting the
   entered alphabet at its spaces and marks or into characters, pairing its capitals with their small
   letters, finding an accented letter's nearest one, and which marks end a word.
@@ -167,6 +167,14 @@ and none would be shown.
   differ aren't. Any number of titles may have copies.
 - Names file word by word, as they're typed, so enter "Surname, first name". Case and punctuation
   don't count, numbers go by size and before letters, and "The" isn't skipped.
+- One to three digits, followed by groups of exactly three that each come after one comma, full stop
+  or space, are one number. A no-break space is a space. Any other runs of digits are numbers of
+  their own, so "2.5" is 2 and then 5. A name can't always show what was meant, and this one rule
+  also makes one number of "3.141" or "Volume 2 100 Poems".
+- **Two limits of the filing.** An alphabet can't make one letter file as two, so the supplied French
+  one files `œ` as `o`, and not as `oe`. And a comma only ends a word, so a double surname can split
+  the authors of a single one: "García Márquez, Gabriel" files between "García, Ana" and "García,
+  Pedro".
 - If more than half of an alphabet's letters are a capital followed by its own small letter, each
   such pair is one letter: `Аа`, `А а`, `CHch`, `Ch ch`, `Aa=Ää`, `Iı İi`. Its other letters, such
   as a lone `ь`, are read as usual. In any other alphabet nothing is paired, so the Danish `Å=Aa`

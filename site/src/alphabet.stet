@@ -7,7 +7,11 @@ part capitals, printing, spelling
 // are entered as "a=ä", share a rank.
 pub data Letter { spelling: Text, rank: Size }
 
-pub type Alphabet { pub readonly letters: List<Letter>, has_dotless_i: Bool }
+pub type Alphabet {
+  pub readonly letters: List<Letter>,
+  has_dotless_i: Bool,
+  reads_thousands: Bool = true,
+}
   claim every letter in @letters { not letter.spelling.is_empty() }
 
 // A text is spelled as a list of symbols. A number's rank is how many digits it has, so that 9
@@ -54,12 +58,13 @@ pub fn Alphabet.read(entered: Str) -> Alphabet {
 // What an earlier version of the page didn't understand. Saved moves may still go by its order.
 // The one that misread capitals misread the marks too.
 pub table Misreading | subject: Str {
-  marks              | "an alphabet's marks"
+  marks              | "the marks in alphabets and numbers"
   capitals           | "an alphabet's capitals"
 }
 
 pub fn Alphabet.misread(entered: Str, misreading: Misreading) -> Alphabet {
-  Alphabet.read_literally(if misreading is :marks { without_capitals(entered) } else { entered })
+  text = if misreading is :marks { without_capitals(entered) } else { entered }
+  Alphabet { ..Alphabet.read_literally(text), reads_thousands: false }
 }
 
 // Letters are separated by spaces or commas. Without any, each character is a letter.
@@ -150,12 +155,38 @@ fn Alphabet.first_letter(self, text: Str) -> Letter? {
 const digits = ascii_set("0123456789")
 const zero = ascii_set("0")
 
+// The text in lower case, with each number as an unbroken run of digits.
+fn Alphabet.fold(self, text: Str) -> Text {
+  folded = fold_case(text, @has_dotless_i)
+  if @reads_thousands and folded.find_in(digits) is not none {
+    without_thousands_marks(folded)
+  } else {
+    folded
+  }
+}
+
+// Such a mark has one to three digits before it, and exactly three after.
+fn without_thousands_marks(text: Str) -> Text {
+  var kept = "", digits_before = 0
+  for (at, char) in unicode.char_indices(text) {
+    rest = text[at + "{char}".size..]
+    is_mark = 1 <= digits_before <= 3
+      and (char is ',' | '.' or unicode.category(char) is :space_separator)
+      and rest.bytes.skip(0, digits) == 3
+
+    if not is_mark { kept.push_char(char) }
+    digits_before = if char.is_digit() { digits_before + 1 } else { 0 }
+  }
+
+  kept
+}
+
 // Texts file in the order of their spellings, word by word. Case and punctuation don't count.
 pub fn Alphabet.spell(self, text: Str) -> List<Symbol> {
-  spec whole = spelling(self, fold_case(text, @has_dotless_i), false)
+  spec whole = spelling(self, @fold(text), false)
   claim result == if ends_in_word(whole, true) { whole } else { whole[..whole.size - 1] }
 
-  folded = fold_case(text, @has_dotless_i)
+  folded = @fold(text)
   var symbols = List<Symbol>(), rest: Str = folded
   while not rest.is_empty() {
     invariant symbols + spelling(self, rest, ends_in_word(symbols, false))

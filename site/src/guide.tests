@@ -533,5 +533,14 @@ const begun_with_a_full_stop = `{"library":{"languages":[{"id":0,"name":"P","alp
 test "an evening that lost a letter still knows where its books are" {
   tab = open_saved(begun_with_a_full_stop)
   expect tab.is_visible("Move 2 of 3") and drawn(tab) == "Ö|AS|Z"
-  expect tab.has_text(css(".alert"), "before the page understood an alphabet's marks")
+  expect tab.has_text(css(".alert"), "before the page understood the marks in alphabets and numbers")
+}
+
+// This was saved by the page as it was when 20,000 filed as 20. The first of three moves has put it
+// in the basket, on its way to shelf 1.
+const begun_with_thousands = `{"library":{"languages":[{"id":0,"name":"P","alphabet":"a b"}],"shelves":[{"width":40,"books":[{"id":1,"author":"","title":"3","language":0,"thickness":20},{"id":2,"author":"","title":"1984","language":0,"thickness":20}]},{"width":40,"books":[{"id":3,"author":"","title":"20,000","language":0,"thickness":20},{"id":4,"author":"","title":"B","language":0,"thickness":20}]}],"basket":30,"in_basket":[],"out":[]},"tidying":{"moves":[{"from":{"place":2,"index":0},"to":{"place":0,"index":0}},{"from":{"place":1,"index":1},"to":{"place":2,"index":0}},{"from":{"place":0,"index":0},"to":{"place":1,"index":1}}],"done":1},"earlier":{"books":[],"stages":[]}}`
+
+test "an evening that misread a number still knows where its books are" {
+  tab = open_saved(begun_with_thousands)
+  expect tab.is_visible("Move 2 of 3") and drawn(tab) == "20,000|31984|B"
 }

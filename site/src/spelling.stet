@@ -2,8 +2,8 @@
 // apart from the code that they judge, so that one slip can't change both.
 part of alphabet
 
-// The rules that `spell` is held to, for a text in lower case. `in_word` says that something has
-// been spelled since the last gap.
+// The rules that `spell` is held to, for a text that has been folded. `in_word` says that something
+// has been spelled since the last gap.
 spec fn spelling(alphabet: Alphabet, text: Str, in_word: Bool) -> [Symbol] {
   decreases text.size
 
@@ -63,12 +63,12 @@ pub proof fn words_file_by_rank(
   ones: [Letter],
   others: [Letter],
 ) {
-  require is_written_in(alphabet, fold_case(one, alphabet.has_dotless_i), ones)
-  require is_written_in(alphabet, fold_case(other, alphabet.has_dotless_i), others)
+  require is_written_in(alphabet, alphabet.fold(one), ones)
+  require is_written_in(alphabet, alphabet.fold(other), others)
   claim (alphabet.spell(one) < alphabet.spell(other)) == (ranks(ones) < ranks(others))
 
-  spelled_by_rank(alphabet, fold_case(one, alphabet.has_dotless_i), ones, false)
-  spelled_by_rank(alphabet, fold_case(other, alphabet.has_dotless_i), others, false)
+  spelled_by_rank(alphabet, alphabet.fold(one), ones, false)
+  spelled_by_rank(alphabet, alphabet.fold(other), others, false)
   compare_by_rank(ones, others)
 }
 
