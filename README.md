@@ -83,6 +83,8 @@ panics or runs out of memory.
 - After the last move, Close up keeps the shelves and the basket exactly as that move left them, keeps
   Out, and loses no book. Before then it does nothing.
 - While she's following the guide, neither Start nor an edit can wipe out the moves that she has made.
+- When an outdated evening is planned anew, the books stand where they did, the moves that she has
+  made are kept, and the rest end in the right order. That the page does so by itself is only tested.
 - Adding, changing, removing, dragging, lending or handing back a book leaves the other books as they
   were, and the last three neither lose nor double it. Each book that's added or pasted gets an id of
   its own, so it isn't mistaken for another.
@@ -97,7 +99,7 @@ panics or runs out of memory.
   order, their books and their shelves. Every book ends in the same spot as it would have, and she
   never picks up one that the rest of her plan would have left alone.
 - Where Later is offered, it's only refused if a later move takes the same book, or would overfill
-  the place where that book is waiting, or if the evening misread an alphabet's capitals. It then
+  the place where that book is waiting, or if the evening is outdated (see below). It then
   changes nothing. When it's offered, and that the move's number and the total stay, is only tested.
 - Undoing a correction brings back just the books and the moves that she had before it. When Back
   offers to undo is only tested.
@@ -105,7 +107,7 @@ panics or runs out of memory.
   only tested.
 - Given the rest of her plan, the planner leaves at least as many books untouched as it would from
   scratch. If books have gone and nothing else has changed, it still has a plan, unless the evening
-  misread an alphabet's capitals. That a correction gives it the rest of her plan, and then follows
+  is outdated. That a correction gives it the rest of her plan, and then follows
   its answer, is only tested.
 
 **Checked as it runs.** The planner's moves aren't trusted. A small check replays them before the
@@ -115,9 +117,9 @@ There are two exceptions:
 
 - A routine with no plan passes if it only moves the basket's books, and no shelf then has room for
   any that are left. Putting them on different shelves might have made room for more.
-- An earlier version of the page misread an alphabet that was entered with its capitals. An evening
-  that it began passes if it ends in that misread order. It's proved that a new evening's plan
-  ends in the right order.
+- Earlier versions of the page misread an alphabet's capitals, or the marks in alphabets and numbers.
+  An evening that one began passes if it ends in that misread order, and is then *outdated*. It's
+  proved that a new evening's plan ends in the right order.
 
 If saved moves fail the check, she's told, and shown the shelves as they were before she started, or
 after her last correction. If the planner's own moves failed it, planning or Stop early would panic,
@@ -193,11 +195,13 @@ and none would be shown.
 - The neighbors named are those there at that moment, even if one of them will move later.
 - With a very small basket, the planner may give up where a way exists. The page then says that the
   basket "may be" too small, and suggests one that works.
-- An evening that an earlier version of the page began carries on from the same move. If that
-  version misread an alphabet's capitals, so that the moves end out of order, she's told, and the
-  rest is planned after Close up. Any correction but Later plans it at once, by the right alphabet.
-  Only there can a loan add moves or cost the plan, since the brief's rule about the final order
-  comes first.
+- An evening that an earlier version of the page began carries on from the same move. If its moves
+  end out of order because of the marks in an alphabet or a number, the remaining ones are planned
+  anew as soon as they'd be shown. Back and the counts go on as before.
+- If that finds no plan, or it was an alphabet's capitals that were misread, the evening stays
+  outdated. She's told, and the rest is planned after Close up. Any correction but Later plans it at
+  once, in the right order. Only there can a loan add moves or cost the plan, since the brief's rule
+  about the final order comes first.
 - A list that's being typed is kept as a draft, even through a closed tab, until it's used or
   discarded. The short forms for one book or language ignore a click outside. They're dropped by
   Escape, Close, a reload or another tab's edit.
@@ -214,8 +218,8 @@ and none would be shown.
 - **Some moves can't be put off.** Later then changes nothing, and says why. That's so if a later
   move needs the room that this one frees, since no move may overfill a shelf or the basket, or if
   the same book moves again, since it wouldn't be where that move takes it from. On full shelves
-  that's most moves between shelves. Nor can a move wait in an evening that misread an alphabet's
-  capitals: its moves end out of order, and planning anew could pick up books that were to stay.
+  that's most moves between shelves. Nor can a move wait in an outdated evening:
+  its moves end out of order, and planning anew could pick up books that were to stay.
 - After any other correction, the rest is planned at least as well as if she had just entered the
   books so. The rest of her old plan is kept if it still works, unless a new one moves fewer books,
   or as many in fewer moves. So marking a book as out never costs her the plan, or leaves more books

@@ -45,6 +45,14 @@ pub live is_unreadable =
 pub live can_undo = @history.can_undo()
 pub live can_redo = @history.can_redo()
 
+// An evening that an earlier version began may show up on loading, or after Carry on, Resume or
+// Undo correction.
+task replace_outdated_moves {
+  run while @walk is some(walking) and walking.misreading is some(:marks)
+
+  change(evening => evening.plan_anew())
+}
+
 fn forget_edits() {
   @history.clear()
   @outside_changes += 1

@@ -1,9 +1,10 @@
 import json
 import random
 import test_tabs { BrowserTab, css, open_blank_tab, open_tab, wait }
+import ./books { Book, Shelf }
 import ./evening { Evening, Leg }
 import ./helpers { move }
-import ./pages { drawn, drawn_in, open_small, saved_shelves, tap, told }
+import ./pages { drawn, drawn_in, finish, open_small, saved_shelves, tap, told }
 
 with test_tabs
 
@@ -530,17 +531,68 @@ test "no move of such an evening can be put off, since the books would still end
 // of three moves has put Ö in the basket, on its way to "AÖ|SZ".
 const begun_with_a_full_stop = `{"library":{"languages":[{"id":0,"name":"P","alphabet":"Aa, Oo, Ss, Zz, Öö."}],"shelves":[{"width":40,"books":[{"id":1,"author":"","title":"A","language":0,"thickness":20},{"id":2,"author":"","title":"S","language":0,"thickness":20}]},{"width":40,"books":[{"id":3,"author":"","title":"Ö","language":0,"thickness":20},{"id":4,"author":"","title":"Z","language":0,"thickness":20}]}],"basket":30,"in_basket":[],"out":[]},"tidying":{"moves":[{"from":{"place":2,"index":0},"to":{"place":0,"index":0}},{"from":{"place":1,"index":1},"to":{"place":2,"index":0}},{"from":{"place":0,"index":0},"to":{"place":1,"index":1}}],"done":1},"earlier":{"books":[],"stages":[]}}`
 
-test "an evening that lost a letter still knows where its books are" {
+test "an evening that lost a letter keeps its books and her moves, and ends in the right order" {
   tab = open_saved(begun_with_a_full_stop)
-  expect tab.is_visible("Move 2 of 3") and drawn(tab) == "Ö|AS|Z"
-  expect tab.has_text(css(".alert"), "before the page understood the marks in alphabets and numbers")
+  if each(true, false) { tab.reload() }
+  expect tab.is_visible("Move 2 of 2") and drawn(tab) == "Ö|AS|Z"
+  expect not tab.is_visible(css(".alert"))
+  tap(tab, "Back")
+  expect tab.is_visible("Move 1 of 2") and drawn(tab) == "|AS|ÖZ"
+
+  for label in ["Done", "Done"] { tap(tab, label) }
+  expect drawn(tab) == "|AS|ZÖ" and tab.has_text(css(".ending"), "You moved 1 book and left 3")
+}
+
+test "such an evening is put right even at its ending" {
+  tab = open_saved(begun_with_a_full_stop.replace(`"done":1`, `"done":3`))
+  expect tab.is_visible("Move 4 of 6") and drawn(tab) == "|AÖ|SZ"
+  finish(tab)
+  expect drawn(tab) == "|AS|ZÖ" and tab.has_text(css(".ending"), "You moved 2 books and left 2")
+}
+
+test "such an evening is put right when she comes back from a stop, a pause or a correction" {
+  set_time_limit(120s)
+  var evening = json.decode<Evening>(begun_with_a_full_stop)
+  button = each("Carry on", "Resume", "Undo correction")
+  match button {
+    "Carry on" => evening.stop_early()
+    "Resume" => evening.pause()
+    else => evening.not_there(1)
+  }
+
+  tab = open_saved(json.encode(evening))
+  tap(tab, button)
+  expect tab.is_visible("Move 2 of 2") and drawn(tab) == "Ö|AS|Z"
+  finish(tab)
+  expect drawn(tab) == "|AS|ZÖ"
+}
+
+test "if its books don't fit in the right order, it carries on, and she's told" {
+  var evening = json.decode<Evening>(begun_with_a_full_stop)
+  [[a, s], [o, z]] = copy evening.library.shelves.map(shelf => shelf.books) else panic("no books")
+  evening.library.shelves = [
+    Shelf { width: 30, books: [Book { ..o, thickness: 10 }, a] },
+    Shelf { width: 40, books: [z, s] },
+  ]
+  evening.tidying = Leg { moves: [move((1, 0), (1, 1)), move((2, 0), (2, 1))], done: 1 }
+
+  tab = open_saved(json.encode(evening))
+  expect tab.is_visible("Move 2 of 2") and drawn(tab) == "|AÖ|ZS"
+  expect tab.has_text(
+    css(".alert"),
+    "before the page understood the marks in alphabets and numbers",
+  )
+  for label in ["Done", "Close up"] { tap(tab, label) }
+  expect drawn(tab) == "|AÖ|SZ" and tab.is_visible("In order, the books wouldn't fit")
 }
 
 // This was saved by the page as it was when 20,000 filed as 20. The first of three moves has put it
 // in the basket, on its way to shelf 1.
 const begun_with_thousands = `{"library":{"languages":[{"id":0,"name":"P","alphabet":"a b"}],"shelves":[{"width":40,"books":[{"id":1,"author":"","title":"3","language":0,"thickness":20},{"id":2,"author":"","title":"1984","language":0,"thickness":20}]},{"width":40,"books":[{"id":3,"author":"","title":"20,000","language":0,"thickness":20},{"id":4,"author":"","title":"B","language":0,"thickness":20}]}],"basket":30,"in_basket":[],"out":[]},"tidying":{"moves":[{"from":{"place":2,"index":0},"to":{"place":0,"index":0}},{"from":{"place":1,"index":1},"to":{"place":2,"index":0}},{"from":{"place":0,"index":0},"to":{"place":1,"index":1}}],"done":1},"earlier":{"books":[],"stages":[]}}`
 
-test "an evening that misread a number still knows where its books are" {
+test "an evening that misread a number keeps its books and her moves, and ends in the right order" {
   tab = open_saved(begun_with_thousands)
-  expect tab.is_visible("Move 2 of 3") and drawn(tab) == "20,000|31984|B"
+  expect tab.is_visible("Move 2 of 2") and drawn(tab) == "20,000|31984|B"
+  tap(tab, "Done")
+  expect drawn(tab) == "|31984|20,000B" and tab.is_visible("Every book is in its place")
 }

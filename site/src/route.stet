@@ -151,6 +151,14 @@ pub proof fn carries_on(route: Route, done: Size, count: Size) {
   }
 }
 
+// Moves that are added to some of a route's go on from where those leave the books.
+pub proof fn branches_off(route: Route, done: Size, moves: [Move]) {
+  require done <= route.moves.size
+  claim outcome(route.start, route.moves[..done] + moves) == outcome(reached(route, done), moves)
+
+  if moves.size > 0 { branches_off(route, done, moves[..moves.size - 1]) }
+}
+
 // The move with this index takes this book from where it then stands.
 pub spec fn picks_up(route: Route, at: Int, book: Book) -> Bool {
   require 0 <= at < route.moves.size
