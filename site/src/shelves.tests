@@ -287,3 +287,22 @@ test "every edit is either saved, or she's told that it wasn't" {
   expect (tab.stored(:unsent, "evening") == before) == is_beaten
   expect tab.is_visible(not_saved) == is_beaten
 }
+
+fn widths(tab: BrowserTab) -> List<Text> {
+  List.filled_by(tab.count(css(".board")), at => tab.value("Width of shelf {at + 1}"))
+}
+
+test "a double click on Remove shelf removes just that shelf" {
+  tab = open_shelves("30: alice2 40: 50: 60: beloved2")
+  tab.double_click("Remove shelf 2")
+  expect widths(tab) == ["30", "50", "60"]
+  test_tabs.wait(1s)
+  tab.click("Undo")
+  expect widths(tab) == ["30", "40", "50", "60"]
+}
+
+test "two clicks a second apart remove two shelves" {
+  tab = open_shelves("30: alice2 40: 50: 60: beloved2")
+  for _ in 0..2 { tap(tab, "Remove shelf 2") }
+  expect widths(tab) == ["30", "60"]
+}
