@@ -118,3 +118,56 @@ test "a stray click outside a form doesn't throw away what she has typed" {
   tab.pointer_up()
   expect tab.is_visible(field) and tab.value(field) == "typed"
 }
+
+// Where some buttons are, and how to get to them. The toolbar has two edits to undo and two to
+// redo.
+table Area  | within: Str    | steps: Str {
+  shelves   | ".sheet"       | "Shelves"
+  toolbar   | ".toolbar"     | "Shelves, Add a shelf, Add a shelf, Add a shelf, Add a shelf, Undo, Undo"
+  book_form | "dialog[open]" | "Shelves, Change A"
+  new_book  | "dialog[open]" | "Shelves, Add books to shelf 1"
+  guide     | ".panel"       | "Start reshelving"
+}
+
+// A click on a book's handle lifts it, and the next puts it back, which changes nothing.
+const handles = "li:has(.entry) button:not([aria-label^=Change])"
+
+// All that shows once the button at this position has been pressed, if there is one.
+fn after_pressing(area: Area, at: Int, is_double: Bool) -> Text? {
+  tab = open_small(5, "7: 8: 9: c1 b1 a1 out: d1 e1")
+  tab.resize(1200, 1600)
+  for label in area.steps.split_text(", ") { tap(tab, label) }
+  if area is :new_book {
+    tab.type("Title", "Y")
+    tap(tab, "Add book")
+    tab.type("Title", "Z")
+  }
+
+  box = try tab.bounding_boxes(css("{area.within} button:not({handles})")).get(at)
+  corner = tab.bounding_box(css(area.within))
+  (x, y) = (box.x - corner.x + box.width / 2.0, box.y - corner.y + box.height / 2.0)
+  tab.point_at(css(area.within), x, y)
+  if is_double {
+    tab.double_click(css(area.within))
+  } else {
+    tab.pointer_down()
+    tab.pointer_up()
+  }
+
+  test_tabs.wait(1s)
+  shown = tab.screen()
+  tab.close()
+  shown
+}
+
+test "a double click on any button does just what one click does" {
+  set_time_limit(300s)
+  area = each(Area.all)
+  var outcomes = List<Text>(), slips = List<Int>()
+  while after_pressing(area, outcomes.size, false) is some(once) {
+    if after_pressing(area, outcomes.size, true) != once { slips.push(outcomes.size) }
+    outcomes.push(once)
+  }
+
+  expect slips == [] and Set.of(outcomes).size > 1
+}
