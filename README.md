@@ -202,6 +202,8 @@ and none would be shown.
   outdated. She's told, and the rest is planned after Close up. Any correction but Later plans it at
   once, in the right order. Only there can a loan add moves or cost the plan, since the brief's rule
   about the final order comes first.
+- A double click on a button counts once, even on Undo and Redo. There, a third quick click and any
+  after it each take another step. The guide's buttons count presses within a third of a second as one.
 - A list that's being typed is kept as a draft, even through a closed tab, until it's used or
   discarded. The short forms for one book or language ignore a click outside. They're dropped by
   Escape, Close, a reload or another tab's edit.

@@ -104,7 +104,8 @@ view BookForm(about: Subject) {
         <button type="button" class="ghost danger" on.click={remove(book)}>"Remove"</button>
       }
       <button type="button" on.click={close()}>"Close"</button>
-      <button class="primary">
+      // The second half of a double click would find the form cleared, and complain.
+      <button class="primary" on.click={if event.click_count > 1 { event.prevent_default() }}>
         if about is :new_in(_) { "Add book" } else { "Save" }
       </button>
     </footer>

@@ -16,6 +16,9 @@ table Tab   | label: Str {
   alphabets | "Alphabets"
 }
 
+// A double click takes one step. Any further quick clicks each take another.
+fn ends_double_click(event: PointerEvent) -> Bool { event.click_count == 2 }
+
 pub view Preparing() {
   var tab = Tab.tonight
 
@@ -48,7 +51,7 @@ pub view Preparing() {
         aria-label="Undo"
         title="Undo"
         disabled={not desk.can_undo}
-        on.click={desk.undo_edit()}
+        on.click={if not ends_double_click(event) { desk.undo_edit() }}
       >
         <Icon name={icons.undo_2}/>
       </button>
@@ -57,7 +60,7 @@ pub view Preparing() {
         aria-label="Redo"
         title="Redo"
         disabled={not desk.can_redo}
-        on.click={desk.redo_edit()}
+        on.click={if not ends_double_click(event) { desk.redo_edit() }}
       >
         <Icon name={icons.redo_2}/>
       </button>

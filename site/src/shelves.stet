@@ -76,7 +76,7 @@ view Out() {
   </section>
 }
 
-// The next row slides under her finger, so the second half of a double tap would change that book.
+// The next row slides under her finger, so the second half of a double tap would change that one.
 fn change_once(clicks: Int, make_change: fn(edit Library)) {
   if clicks <= 1 { desk.edit_library(make_change) }
 }
@@ -164,7 +164,13 @@ view Room(shelf: Shelf) {
 }
 
 view ShelfHeading(at: Size, shelf: Shelf) {
-  fn remove() { desk.edit_library(library => _ = library.shelves.remove(at)) }
+  // The wait is for a hand that slips, which turns a double click into two single ones.
+  action remove(clicks: Int) {
+    skip if running
+
+    change_once(clicks, library => _ = library.shelves.remove(at))
+    await sleep(350ms)
+  }
 
   <div class="heading">
     <h3>"Shelf {at + 1}"</h3>
@@ -175,7 +181,11 @@ view ShelfHeading(at: Size, shelf: Shelf) {
     />
     <Room shelf={shelf}/>
     if shelf.books.is_empty() {
-      <button class="ghost icon" aria-label="Remove shelf {at + 1}" on.click={remove()}>
+      <button
+        class="ghost icon"
+        aria-label="Remove shelf {at + 1}"
+        on.click={remove(event.click_count)}
+      >
         <Icon name={icons.trash}/>
       </button>
     }

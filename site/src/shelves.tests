@@ -306,3 +306,11 @@ test "two clicks a second apart remove two shelves" {
   for _ in 0..2 { tap(tab, "Remove shelf 2") }
   expect widths(tab) == ["30", "60"]
 }
+
+test "two quick clicks remove one shelf, even if the browser doesn't take them for a double click" {
+  tab = open_shelves("30: alice2 40: 50: 60: beloved2")
+  tab.click("Remove shelf 2")
+  test_tabs.wait(150ms)
+  tab.click("Remove shelf 2")
+  expect widths(tab) == ["30", "50", "60"]
+}
