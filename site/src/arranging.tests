@@ -56,3 +56,21 @@ test "a book is dragged into the basket, and out again" {
   tab.pointer_up()
   expect drawn(tab) == "|ABC|DE"
 }
+
+fn cover(book: Int) -> Text { css("[data-book='{book}'] .cover") }
+
+test "a book that's dragged with a mouse only moves, and a click then opens a form" {
+  tab = open_small(30, "30: beloved2 candide2 dracula2 alice2")
+  tab.point_at(cover(4), 10.0, 40.0)
+  tab.pointer_down()
+  tab.point_at(cover(4), 30.0, 40.0)
+  tab.point_at(cover(1), 10.0, 40.0)
+  test_tabs.wait(1s)
+  tab.pointer_up()
+  expect drawn(tab) == "|AliceBelovedCandideDracula|"
+  expect not tab.is_visible("Change this book")
+
+  test_tabs.wait(1s)
+  tab.click(cover(2))
+  expect tab.is_visible("Change this book") and tab.value("Title") == "Candide"
+}
