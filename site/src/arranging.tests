@@ -1,5 +1,5 @@
 import test_tabs { BrowserTab, css }
-import ./pages { drawn, open_small }
+import ./pages { drawn, open_small, saved_shelves }
 
 with test_tabs
 
@@ -73,4 +73,40 @@ test "a book that's dragged with a mouse only moves, and a click then opens a fo
   test_tabs.wait(1s)
   tab.click(cover(2))
   expect tab.is_visible("Change this book") and tab.value("Title") == "Candide"
+}
+
+test "wherever a drag ends, and however, it opens no form, and the next click does" {
+  set_time_limit(120s)
+  tab = open_small(5, "20: a4 b4 c4 20: d4")
+  tab.point_at(cover(1), 30.0, 40.0)
+  tab.pointer_down()
+  tab.point_at(cover(1), 50.0, 40.0)
+
+  // It ends over each book's place in turn, including its own.
+  tab.point_at(cover(each(1..=4)), 65.0, 40.0)
+  if each(false, true) { tab.press("escape") }
+  test_tabs.wait(1s)
+  tab.pointer_up()
+  expect not tab.is_visible("Change this book")
+
+  test_tabs.wait(1s)
+  tab.click(cover(1))
+  expect tab.is_visible("Change this book") and tab.value("Title") == "A"
+}
+
+// A finger that rests lifts the book, and the browser sends a tap unless it then goes far.
+test "a finger either moves a book or opens its form, however long it rests" {
+  set_time_limit(120s)
+  tab = test_tabs.open_blank_tab()
+  tab.add_touch_screen()
+  tab.visit("/")
+  open_small(5, "80: a0.5 b0.5 c0.5").close()
+  (rest, slide) = each((0ms, 0.0), (400ms, 0.0), (400ms, 1.0), (400ms, 12.0), (400ms, 90.0))
+  tab.finger_down(cover(1), 1.0, 40.0)
+  test_tabs.wait(rest)
+  if slide > 0.0 { tab.finger_move(cover(1), 1.0 + slide, 40.0) }
+  tab.finger_up()
+  test_tabs.wait(1s)
+  expect saved_shelves(tab) == if slide > 1.0 { "80: b0.5 c0.5 a0.5" } else { "80: a0.5 b0.5 c0.5" }
+  expect tab.is_visible("Change this book") == (slide <= 1.0)
 }
