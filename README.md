@@ -204,6 +204,8 @@ and none would be shown.
   about the final order comes first.
 - A double click on a button counts once, even on Undo and Redo. There, a third quick click and any
   after it each take another step. The guide's buttons count presses within a third of a second as one.
+- In the picture, a drag never opens the book's form, even if it's escaped or ends where it began. A
+  finger that rests on a book and leaves it in its place has tapped it.
 - A list that's being typed is kept as a draft, even through a closed tab, until it's used or
   discarded. The short forms for one book or language ignore a click outside. They're dropped by
   Escape, Close, a reload or another tab's edit.

@@ -21,8 +21,13 @@ fn put_down(edit library: Library, held: Held?) {
 pub view Arranging() {
   var held: Held? = none
 
+  // The browser also sends a click if a drag ends on the book that was pressed, and that opens no
+  // form. A finger lifts a book just by resting, which is only a slow tap unless the book moves.
+  var is_finger = false
+  var was_dragged = false
+
   live drag = dragging.drag<Int>(
-    on.lift: @held = Held { book: value },
+    on.lift: lift(value),
     on.follow: aim(),
     on.drop: drop(),
     on.cancel: @held = none,
@@ -39,6 +44,13 @@ pub view Arranging() {
     else => Set<Int>()
   }
 
+  fn grab(book: Int, press: PointerEvent) {
+    (@is_finger, @was_dragged) = (press.touch, false)
+    @drag.begin(book, press.handle)
+  }
+
+  fn lift(book: Int) { (@held, @was_dragged) = (Held { book }, not @is_finger) }
+
   // It aims by where the books stood before the drag, so that they don't flicker as they make way.
   fn aim() {
     book = @held?.book else return
@@ -49,6 +61,7 @@ pub view Arranging() {
   }
 
   fn drop() {
+    if @preview != desk.library { @was_dragged = true }
     dropped = replace(edit @held, none)
     desk.edit_library(library => put_down(edit library, dropped))
   }
@@ -71,8 +84,8 @@ pub view Arranging() {
       places={@preview.places()}
       flagged={@flagged}
       held={@held?.book}
-      on.grab={@drag.begin(value.0, value.1)}
-      on.pick={book_form.open(:existing(value))}
+      on.grab={grab(value.0, value.1)}
+      on.pick={if not @was_dragged { book_form.open(:existing(value)) }}
     />
     <p class="hint">"Drag a book to where it stands, or tap to change it."</p>
   </div>

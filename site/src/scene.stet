@@ -14,7 +14,7 @@ pub view Scene(
   next: Directions? = none,
   on_top: List<Int> = [],
   held: Int? = none,
-  on.grab: (Int, EventHandle),
+  on.grab: (Int, PointerEvent),
   on.pick: Book,
 ) {
   live picture = Picture.of(places)
@@ -40,7 +40,7 @@ pub view Scene(
         spine={spine}
         is_flagged={flagged.has(spine.book.id)}
         is_lit={next?.book.id == spine.book.id or held == spine.book.id}
-        on.pointerdown={on.grab((spine.book.id, event.handle))}
+        on.pointerdown={on.grab((spine.book.id, event))}
         role="presentation"
         on.click={on.pick(spine.book)}
       />
