@@ -137,6 +137,9 @@ pub fn Evening.put_off(edit self) {
   library = @record()
   start = library.bookcase() else panic("the books fit where they stand")
   proof postponing.goes_by_places(reordered.start, start, reordered.moves)
+  prove outcome(start, reordered.moves) is some(end)
+    and end.in_basket().is_empty()
+    and in_order(library.filing(), as_read(end))
   @enter(Stage { library, tidying: Leg { moves: reordered.moves }, emptying: none })
   prove is_sound(@stage())
   proof if @walk() is some(after) { postponing.starts_afresh(walk.rest(), wanted, after.route) }

@@ -97,6 +97,7 @@ fn pack_titles(titles: [List<Book>], shelves: [Shelf]) -> (List<Packer>, Reach) 
 
   var packers = List<Packer>(), reach = Reach {}
   for at, copies in titles {
+    // No order of the copies so far would let this title begin any earlier.
     invariant take_at_least(titles[..at], shelves, reach)
 
     var packer = Packer(shelves, reach)

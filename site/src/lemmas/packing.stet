@@ -29,15 +29,6 @@ spec fn is_least_with(
 proof fn ends_with(shelves: [Shelf], start: Reach, copies: [Thickness], at: Size, before: Reach) {
   require at < copies.size and is_least(before, shelves, start, copies[..at] + copies[at + 1..])
   claim is_least_with(copies[at], before.after(shelves, copies[at]), shelves, start, copies)
-
-  prove every row: List<Thickness> {
-    if is_permutation(row, copies) and row.last() == copies[at] {
-      before.after(shelves, copies[at]) <= packed(shelves, start, row)
-    }
-  } by {
-    prove is_permutation(row[..row.size - 1], copies[..at] + copies[at + 1..])
-    one_book_keeps_lead(shelves, before, packed(shelves, start, row[..row.size - 1]), copies[at])
-  }
 }
 
 proof fn one_book_keeps_lead(shelves: [Shelf], early: Reach, late: Reach, thickness: Thickness) {

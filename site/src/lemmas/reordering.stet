@@ -85,7 +85,6 @@ proof fn one_more_title(
     if is_dealt(titles, tidy) { reach <= packed(shelves, Reach {}, thicknesses_of(tidy)) }
   } by {
     (first, row) = (tidy[..tidy.size - copies.size], tidy[tidy.size - copies.size..])
-    permutation_map(row, copies, book => book.thickness)
     prove thicknesses_of(tidy) == thicknesses_of(first) + thicknesses_of(row)
     keeps_lead(shelves, start, thicknesses_of(first), thicknesses_of(row))
   }
