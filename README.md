@@ -83,8 +83,8 @@ panics or runs out of memory.
 - After the last move, Close up keeps the shelves and the basket exactly as that move left them, keeps
   Out, and loses no book. Before then it does nothing.
 - While she's following the guide, neither Start nor an edit can wipe out the moves that she has made.
-- When an outdated evening is planned anew, the books stand where they did, the moves that she has
-  made are kept, and the rest end in the right order. That the page does so by itself is only tested.
+- When an outdated evening (see below) is planned anew, the books stand where they did, the moves that
+  she has made are kept, and the rest end in the right order. When it's planned anew is only tested.
 - Adding, changing, removing, dragging, lending or handing back a book leaves the other books as they
   were, and the last three neither lose nor double it. Each book that's added or pasted gets an id of
   its own, so it isn't mistaken for another.
@@ -99,16 +99,16 @@ panics or runs out of memory.
   order, their books and their shelves. Every book ends in the same spot as it would have, and she
   never picks up one that the rest of her plan would have left alone.
 - Where Later is offered, it's only refused if a later move takes the same book, or would overfill
-  the place where that book is waiting, or if the evening is outdated (see below). It then
+  the place where that book is waiting, or if the evening is outdated. It then
   changes nothing. When it's offered, and that the move's number and the total stay, is only tested.
 - Undoing a correction brings back just the books and the moves that she had before it. When Back
   offers to undo is only tested.
 - A book that counted as moved still does after a correction. Working out which books she moved is
   only tested.
 - Given the rest of her plan, the planner leaves at least as many books untouched as it would from
-  scratch. If books have gone and nothing else has changed, it still has a plan, unless the evening
-  is outdated. That a correction gives it the rest of her plan, and then follows
-  its answer, is only tested.
+  scratch. If books have gone and nothing else has changed, it still has a plan, unless the evening is
+  outdated. That a correction gives it the rest of her plan, and then follows its answer, is only
+  tested.
 
 **Checked as it runs.** The planner's moves aren't trusted. A small check replays them before the
 first is shown, and again whenever they're read from storage. It's proved to pass just those that can
@@ -128,10 +128,13 @@ and none would be shown.
 **Only tested:**
 
 - A plan is found. No proof stops the planner from saying that the basket may be too small, or that
-  the books may not fit. Packing shelves is a hard problem, so the search may give up where a way exists, or touch more books than
-  it had to. That has only been seen with a basket that holds little more than the thickest book, or
-  less. Small libraries are compared with a search of every possible sequence of moves. The basket
-  that the page then suggests is tested to be enough.
+  the books may not fit. Packing shelves is a hard problem, so the search may give up where a way
+  exists, or touch more books than it had to. That has only been seen with a basket that holds little
+  more than the thickest book, or less. Small libraries are compared with a search of every possible
+  sequence of moves. The basket that the page then suggests is tested to be enough.
+- If the books fit with the copies in some order, she gets a plan, basket permitting and within the
+  limit below. Where neither simple order gives one, small libraries get the best of any order.
+  Larger ones may not, and with a tight basket may miss the one order that works.
 - However tight the basket, letting copies stand in any order never loses a plan that putting the
   thinner first would find, or leaves fewer books untouched.
 - An alphabet is the same with its capitals and punctuation as without. Nineteen real ones are tried,
@@ -157,15 +160,15 @@ and none would be shown.
 - Books file by language, then author, then title, and run on from one shelf to the next. A book
   with no author files under its title.
 - Copies are books of one language whose authors and titles file alike. They stand together in any
-  order, and may run on to the next shelf. Finding their best order is a packing problem, so two simple
-  ones are tried first: all as they now stand, and all thinner first. The plan that leaves more books
-  untouched is used, and on a tie it's thinner first.
+  order, and may run on to the next shelf. Finding their best order is a packing problem, so two
+  simple ones are tried first: all as they now stand, and all thinner first. The plan that leaves more
+  books untouched is used, and on a tie it's thinner first.
 - If neither gives a plan, the page searches every order of the copies for those that fit. It plans
   for some that keep the shelved copies most nearly as they stand, and uses the best: up to 200
   orders with 9 books, 12 with 180, and 3 with 800.
 - **That search has a limit for each title.** Add one to the number of its copies of each thickness,
-  and multiply those together. Over 4,096, the page gives up, and says that the books "may not fit"
-  unless a simple order does. So twelve copies of a title are always searched, and thirteen that all
+  and multiply those together. Over 4,096, the page gives up. Unless a simple order fits, it then says
+  that the books "may not fit". So twelve copies of a title are always searched, and thirteen that all
   differ aren't. Any number of titles may have copies.
 - Names file word by word, as they're typed, so enter "Surname, first name". Case and punctuation
   don't count, numbers go by size and before letters, and "The" isn't skipped.
@@ -203,7 +206,8 @@ and none would be shown.
   once, in the right order. Only there can a loan add moves or cost the plan, since the brief's rule
   about the final order comes first.
 - A double click on a button counts once, even on Undo and Redo. There, a third quick click and any
-  after it each take another step. The guide's buttons count presses within a third of a second as one.
+  after it each take another step. The guide's buttons count presses within a third of a second as
+  one.
 - In the picture, a drag never opens the book's form, even if it's escaped or ends where it began. A
   finger that rests on a book and leaves it in its place has tapped it.
 - A list that's being typed is kept as a draft, even through a closed tab, until it's used or
@@ -211,7 +215,7 @@ and none would be shown.
   Escape, Close, a reload or another tab's edit.
 - A book that's out takes no room, and is in no plan or count, but it keeps its language from being
   removed. Clear shelves, Load example and a list all replace the basket's books and Out too.
-- The basket's books never count as staying put, and its copies stand after those on the shelves.
+- The basket's books never count as staying put. As they stand, its copies are after the shelves'.
 - One pause is one correction, and none if nothing changed. A correction changes only what she said,
   and never forgets a move. It's kept even if it leaves no plan, and the guide is then paused.
 - Later is a correction that plans nothing anew. The other moves keep their order, their books and
@@ -219,11 +223,11 @@ and none would be shown.
   move, at the ending, or in a routine for stopping. Another correction may forget what was put off.
   Very rarely, a move was only to take its book past the one that's put off. It's kept all the same,
   and puts its book back where it was.
-- **Some moves can't be put off.** Later then changes nothing, and says why. That's so if a later
-  move needs the room that this one frees, since no move may overfill a shelf or the basket, or if
-  the same book moves again, since it wouldn't be where that move takes it from. On full shelves
-  that's most moves between shelves. Nor can a move wait in an outdated evening:
-  its moves end out of order, and planning anew could pick up books that were to stay.
+- **Some moves can't be put off.** Later then changes nothing, and says why. That's so if a later move
+  needs the room that this one frees, since no move may overfill a shelf or the basket, or if the same
+  book moves again, since it wouldn't be where that move takes it from. On full shelves that's most
+  moves between shelves. Nor can a move wait in an outdated evening: its moves end out of order, and
+  planning anew could pick up books that were to stay.
 - After any other correction, the rest is planned at least as well as if she had just entered the
   books so. The rest of her old plan is kept if it still works, unless a new one moves fewer books,
   or as many in fewer moves. So marking a book as out never costs her the plan, or leaves more books
@@ -240,8 +244,8 @@ and none would be shown.
 - Once she has stopped, a correction always gets her a routine if the measurements add up. A loan may
   then make room for books that were to stay in the basket, so such a routine can grow.
 - Lengths are kept to the millimeter. A book may be up to 30 cm thick, and a shelf 10 m wide.
-- It suits a few hundred books. With 800, planning takes about a second after each edit or
-  correction, or up to three times that if several orders of the copies have to be tried. Later is as quick as
+- It suits a few hundred books. With 800, planning takes about a second after each edit or correction,
+  or up to three times that if several orders of the copies have to be tried. Later is as quick as
   Done. With 180 books, each correction, Later too, adds about 2 KB to what's saved, until Close up.
 
 ## The code, in site/src
