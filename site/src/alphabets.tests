@@ -1,11 +1,11 @@
 import test_tabs { BrowserTab, css, open_tab, role }
-import ./pages { drawn, open_small, open_with, tap }
+import ./pages { drawn, open_small, open_with, tap, tap_each }
 
 with test_tabs
 
 fn reshelve_one_book(tab: BrowserTab) {
   tab.click(role(:tab, "Tonight"))
-  for label in ["Start reshelving", "Done", "Close up"] { tap(tab, label) }
+  tap_each(tab, ["Start reshelving", "Done", "Close up"])
 }
 
 test "the books end in the order of the alphabet that she enters" {
@@ -104,9 +104,9 @@ test "Polish that's pasted with its capitals files Łysiak between Lem and Miło
   set_time_limit(120s)
   tab = open_small(30, "20:")
   enter_language(tab, "Polski", printed_polish)
-  for label in ["Save", "Shelves", "Edit as a list"] { tap(tab, label) }
+  tap_each(tab, ["Save", "Shelves", "Edit as a list"])
   tab.type("List of books", polish_books)
-  for label in ["Use this list", "Tonight"] { tap(tab, label) }
+  tap_each(tab, ["Use this list", "Tonight"])
   expect tab.texts(css(".verdict h2")) == ["Everything is in order"]
   expect not tab.is_visible(css(".strays"))
 }
@@ -143,9 +143,9 @@ fn enter_shelf(tab: BrowserTab, language: Str, letters: Str, books: [Str]) -> Li
   enter_language(tab, language, letters)
   tap(tab, "Save")
   boxes = tab.texts(css("li:last-child .letters span"))
-  for label in ["Shelves", "Edit as a list"] { tap(tab, label) }
+  tap_each(tab, ["Shelves", "Edit as a list"])
   tab.type("List of books", "Shelf 30\n{books.map(book => "{book} | {language} | 2").join("\n")}")
-  for label in ["Use this list", "Tonight"] { tap(tab, label) }
+  tap_each(tab, ["Use this list", "Tonight"])
   boxes
 }
 

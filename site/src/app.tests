@@ -1,5 +1,5 @@
 import test_tabs { BrowserTab, css, open_tab }
-import ./pages { open_small, tap }
+import ./pages { open_small, tap, tap_each }
 
 with test_tabs
 
@@ -30,12 +30,12 @@ test "on a phone, Done and Resume stay in view through corrections to a long lib
   set_time_limit(120s)
   tab = open_small(5, "4: a2 c2 4: b2 d2 {"9: e1 e1 e1 ".repeat(12)} 9: z1")
   tab.resize(340, 640)
-  for label in ["Start reshelving", "Not there"] { tap(tab, label) }
+  tap_each(tab, ["Start reshelving", "Not there"])
   tab.click(css(".choice:last-of-type"))
   test_tabs.wait(1s)
   expect is_on_screen(tab, ".controls") and not tab.overflows_horizontally(css(".panel"))
 
-  for label in ["Pause", "Shelves", "Change Z", "Mark as out"] { tap(tab, label) }
+  tap_each(tab, ["Pause", "Shelves", "Change Z", "Mark as out"])
   expect is_on_screen(tab, ".paused") and not tab.overflows_horizontally(css(".panel"))
 
   // She's far down the list when she resumes, first with no plan and then with one.
@@ -73,14 +73,14 @@ test "she's told if the saved library can't be read" {
 test "the guide carries on when the browser can't save" {
   tab = open_tab("/")
   tab.set_storage_full(true)
-  for label in ["Start reshelving", "Done", "Done"] { tap(tab, label) }
+  tap_each(tab, ["Start reshelving", "Done", "Done"])
   expect tab.is_visible("Move 3 of 12")
 }
 
 test "a library with no shelves at all can be built up again" {
   tab = open_small(0, "")
   expect tab.is_visible("The shelves are empty")
-  for label in ["Shelves", "Add a shelf"] { tap(tab, label) }
+  tap_each(tab, ["Shelves", "Add a shelf"])
   expect tab.texts(css(".scene .room")) == ["60 cm free", "Basket: 0 of 0 cm used"]
 }
 
@@ -111,7 +111,7 @@ test "a stray click outside a form doesn't throw away what she has typed" {
     ("Alphabets", "Add a language", "Alphabet"),
   )
 
-  for label in [part, button] { tap(tab, label) }
+  tap_each(tab, [part, button])
   tab.type(field, "typed")
   tab.point_at(css("dialog[open]"), -20.0, 20.0)
   tab.pointer_down()
@@ -136,7 +136,7 @@ const handles = "li:has(.entry) button:not([aria-label^=Change])"
 fn after_pressing(area: Area, at: Int, is_double: Bool) -> Text? {
   tab = open_small(5, "7: 8: 9: c1 b1 a1 out: d1 e1")
   tab.resize(1200, 1600)
-  for label in area.steps.split_text(", ") { tap(tab, label) }
+  tap_each(tab, area.steps.split_text(", ").list())
   if area is :new_book {
     tab.type("Title", "Y")
     tap(tab, "Add book")

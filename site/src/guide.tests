@@ -4,15 +4,11 @@ import test_tabs { BrowserTab, css, open_blank_tab, open_tab, wait }
 import ./books { Book, Shelf }
 import ./evening { Evening, Leg }
 import ./helpers { move }
-import ./pages { drawn, drawn_in, finish, open_small, saved_shelves, tap, told }
+import ./pages {
+  drawn, drawn_in, finish, open_small, saved_shelves, start, start_swap, tap, tap_each, told,
+}
 
 with test_tabs
-
-fn start_swap() -> BrowserTab {
-  tab = open_small(2, "4: a2 c2 4: b2 d2")
-  tap(tab, "Start reshelving")
-  tab
-}
 
 test "two books trade shelves by way of the basket" {
   tab = start_swap()
@@ -53,8 +49,7 @@ test "two books trade shelves by way of the basket" {
 }
 
 test "a move along a shelf is counted and pointed to as the shelf will be" {
-  tab = open_small(2, "10: c1 a1 b1 d1")
-  tap(tab, "Start reshelving")
+  tab = start("10: c1 a1 b1 d1", basket_cm: 2)
   expect told(tab)[3..] == ["Put it back on shelf 1", "3rd from the left, between B and D."]
 
   // Each book is 30 wide in the picture, which begins at 50.
@@ -156,13 +151,13 @@ test "she can stop at once if the basket is empty" {
 
 test "she can change her mind about stopping, once the routine's moves are taken back" {
   tab = start_swap()
-  for label in ["Done", "Stop early", "Done", "Back", "Carry on"] { tap(tab, label) }
+  tap_each(tab, ["Done", "Stop early", "Done", "Back", "Carry on"])
   expect tab.is_visible("Move 2 of 3") and drawn(tab) == "B|AC|D"
 }
 
 test "the card, the progress bar and the arrow all describe the book in hand" {
   tab = open_tab("/")
-  for label in ["Start reshelving", "Done"] { tap(tab, label) }
+  tap_each(tab, ["Start reshelving", "Done"])
   expect tab.texts(css(".in-hand > *"))
     == ["Evil Under the Sun", "Christie, Agatha", "English, 2 cm thick"]
   expect tab.is_visible(css("progress[value='1'][max='12']"))
@@ -329,7 +324,7 @@ fn report_missing(tab: BrowserTab, rows: Rows) {
 
 // She tells the page of the loans that it hasn't heard of, or else of a return that fits.
 fn pause_for_visitors(tab: BrowserTab, edit rows: Rows, edit lent: List<Text>) {
-  for label in ["Pause", "Shelves"] { tap(tab, label) }
+  tap_each(tab, ["Pause", "Shelves"])
   untold = lent.filter(title => not tab.texts(css(".out b")).has(title))
   for title in untold {
     for label in ["Change {title}", "Mark as out"] { tab.click(label) }
@@ -418,7 +413,7 @@ test "she's warned if her moves are forgotten while a book is in the basket" {
   expect drawn(tab) == "|AC|BD"
   expect tab.texts(css(".sheet .alert")) == [moves_lost]
 
-  for label in ["Shelves", "Add a shelf", "Tonight"] { tap(tab, label) }
+  tap_each(tab, ["Shelves", "Add a shelf", "Tonight"])
   expect not tab.is_visible(css(".sheet .alert"))
 }
 
@@ -480,7 +475,7 @@ test "an evening that was putting the thinner copy first carries on from the sam
   tab = open_saved(begun_with_copies)
   expect tab.is_visible("Move 2 of 3") and drawn(tab) == "B|AB|C"
   expect not tab.is_visible(css(".alert"))
-  for label in ["Done", "Done"] { tap(tab, label) }
+  tap_each(tab, ["Done", "Done"])
   expect tab.is_visible("Every book is in its place")
   tap(tab, "Close up")
   expect tab.is_visible("Everything is in order") and saved_shelves(tab) == "5: a2 b2 4: b3 c1"
@@ -493,11 +488,11 @@ test "an evening that misread an alphabet's capitals carries on, and the next pl
     "These moves were planned before the page understood an alphabet's capitals, so they leave some books out of order. After Close up, it will plan the rest.",
   ]
 
-  for label in ["Done", "Done"] { tap(tab, label) }
+  tap_each(tab, ["Done", "Done"])
   expect drawn(tab) == "|KL|MŁ"
   expect tab.texts(css(".verdict h2")) == ["The basket is empty"]
 
-  for label in ["Close up", "Start reshelving", "Done"] { tap(tab, label) }
+  tap_each(tab, ["Close up", "Start reshelving", "Done"])
   expect drawn(tab) == "|KL|ŁM" and not tab.is_visible(css(".alert"))
   expect tab.is_visible("Every book is in its place")
 }
@@ -506,7 +501,7 @@ test "such an evening can be stopped early too" {
   tab = open_saved(begun_with_capitals)
   tap(tab, "Stop early")
   tab.reload()
-  for label in ["Done", "Close up"] { tap(tab, label) }
+  tap_each(tab, ["Done", "Close up"])
   expect drawn(tab) == "|KŁ|ML" and tab.is_visible("Start reshelving")
 }
 
@@ -516,7 +511,7 @@ test "a correction to such an evening plans the rest by the alphabet as it's rea
   tab.click(css(".choice", text: "K"))
   wait(1s)
   expect not tab.is_visible(css(".alert"))
-  while tab.is_visible("Done") { tap(tab, "Done") }
+  finish(tab)
   expect drawn(tab) == "|LŁ|M" and tab.is_visible("Every book is in its place")
 }
 
@@ -539,7 +534,7 @@ test "an evening that lost a letter keeps its books and her moves, and ends in t
   tap(tab, "Back")
   expect tab.is_visible("Move 1 of 2") and drawn(tab) == "|AS|ÖZ"
 
-  for label in ["Done", "Done"] { tap(tab, label) }
+  tap_each(tab, ["Done", "Done"])
   expect drawn(tab) == "|AS|ZÖ" and tab.has_text(css(".ending"), "You moved 1 book and left 3")
 }
 
@@ -582,7 +577,7 @@ test "if its books don't fit in the right order, it carries on, and she's told" 
     css(".alert"),
     "before the page understood the marks in alphabets and numbers",
   )
-  for label in ["Done", "Close up"] { tap(tab, label) }
+  tap_each(tab, ["Done", "Close up"])
   expect drawn(tab) == "|AÖ|SZ" and tab.is_visible("In order, the books wouldn't fit")
 }
 

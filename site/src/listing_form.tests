@@ -1,6 +1,6 @@
 // What she has typed in a dialog, and not yet saved, outlasts an accident.
 import test_tabs { BrowserTab, css, open_tab, role }
-import ./pages { drawn, edit_unheard, open_small, tap }
+import ./pages { drawn, edit_unheard, open_small, tap, tap_each }
 
 with test_tabs
 
@@ -39,7 +39,7 @@ fn befall(tab: BrowserTab, accident: Accident) -> BrowserTab {
     }
     :edit_elsewhere => {
       other = open_tab("/")
-      for label in ["Shelves", "Add a shelf"] { tap(other, label) }
+      tap_each(other, ["Shelves", "Add a shelf"])
     }
     :beaten_to_it => {
       edit_unheard(tab)
@@ -71,9 +71,7 @@ test "a list that has been used or discarded doesn't come back" {
   set_time_limit(120s)
   tab = type_list()
   is_used = each(true, false)
-  if not is_used {
-    for label in ["Close", "Edit as a list", "Discard"] { tap(tab, label) }
-  }
+  if not is_used { tap_each(tab, ["Close", "Edit as a list", "Discard"]) }
 
   tap(tab, if is_used { "Use this list" } else { "Close" })
   tab.reload()

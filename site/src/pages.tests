@@ -33,6 +33,18 @@ pub fn open_small(basket_cm: Int, shelves: Str) -> BrowserTab {
   open_with(Width(basket_cm * 10), lines.join("\n"))
 }
 
+// Opens such shelves, and shows the first move.
+pub fn start(shelves: Str, basket_cm: Int = 30) -> BrowserTab {
+  tab = open_small(basket_cm, shelves)
+  tap(tab, "Start reshelving")
+  tab
+}
+
+// Two full shelves that have to trade B and C. It takes three moves, and B waits in the basket.
+pub fn start_swap(basket_cm: Int = 2) -> BrowserTab {
+  start("4: a2 c2 4: b2 d2", basket_cm: basket_cm)
+}
+
 // The shelves that are saved, written as `open_small` reads them.
 pub fn saved_shelves(tab: BrowserTab) -> Text {
   var words = List<Text>()

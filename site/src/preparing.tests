@@ -1,13 +1,13 @@
 // Pausing partway, to edit the books as they now stand.
 import test_tabs { BrowserTab, css, open_tab }
-import ./pages { drawn, finish, open_small, saved_shelves, tap, tap_each, told }
+import ./pages { drawn, finish, open_small, saved_shelves, start_swap, tap, tap_each, told }
 
 with test_tabs
 
 // B is in the basket, and she's at move 2 of 3.
 fn pause_swap() -> BrowserTab {
-  tab = open_small(9, "4: a2 c2 4: b2 d2")
-  tap_each(tab, ["Start reshelving", "Done", "Pause"])
+  tab = start_swap(basket_cm: 9)
+  tap_each(tab, ["Done", "Pause"])
   tab
 }
 

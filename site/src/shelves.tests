@@ -1,5 +1,5 @@
 import test_tabs { BrowserTab, css, open_tab, role }
-import ./pages { drawn, edit_unheard, open_small, tap }
+import ./pages { drawn, edit_unheard, open_small, tap, tap_each }
 
 with test_tabs
 
@@ -168,7 +168,7 @@ test "Undo can't take back a finished evening, or another tab's edit" {
   tab = open_shelves("10: c1 b1 a1 d1 e1")
   remove(tab, "C")
   tab.click(role(:tab, "Tonight"))
-  for label in ["Start reshelving", "Done", "Close up"] { tap(tab, label) }
+  tap_each(tab, ["Start reshelving", "Done", "Close up"])
   expect tab.is_disabled("Undo")
 
   tab.click(role(:tab, "Shelves"))

@@ -2,15 +2,9 @@ import json
 import test_tabs { BrowserTab, css, open_tab }
 import ./evening { Evening, Leg }
 import ./helpers { move }
-import ./pages { drawn, edit_unheard, finish, open_small, saved_shelves, tap, tap_each, told }
+import ./pages { drawn, edit_unheard, finish, saved_shelves, start, tap, tap_each, told }
 
 with test_tabs
-
-fn start(shelves: Str) -> BrowserTab {
-  tab = open_small(30, shelves)
-  tap(tab, "Start reshelving")
-  tab
-}
 
 const emma_astray = "20: emma2 alice2 beloved2 candide2 dracula2"
 const swapped = "4: alice2 candide2 4: beloved2 dracula2"

@@ -1,5 +1,5 @@
 import test_tabs { BrowserTab, css, open_tab }
-import ./pages { drawn, open_small, open_with, saved_shelves, tap, told }
+import ./pages { drawn, finish, open_small, open_with, saved_shelves, tap, tap_each, told }
 
 with test_tabs
 
@@ -54,7 +54,7 @@ test "two saved books with one id aren't blamed on the measurements, and can be 
   tab.store(:unsent, "evening", saved.replace(`"id":2,"author"`, `"id":1,"author"`))
   expect tab.texts(css(".verdict h2")) == ["The saved library is damaged"]
 
-  for label in ["Shelves", "Edit as a list", "Use this list", "Tonight"] { tap(tab, label) }
+  tap_each(tab, ["Shelves", "Edit as a list", "Use this list", "Tonight"])
   expect tab.is_visible("2 of 4 books can stay put") and drawn(tab) == "|AC|BD"
 }
 
@@ -63,7 +63,7 @@ fn verdict(tab: BrowserTab) -> List<Text> { tab.texts(css(".verdict h2")) }
 // Follows the guide to its end, and returns the shelves that are kept.
 fn reshelve(tab: BrowserTab) -> Text {
   tap(tab, "Start reshelving")
-  while tab.is_visible("Done") { tap(tab, "Done") }
+  finish(tab)
   tap(tab, "Close up")
   expect verdict(tab) == ["Everything is in order"]
   saved_shelves(tab)
@@ -114,14 +114,14 @@ test "a return is shelved once there's room for it, and doesn't count as staying
     "Put it on shelf 1",
     "Last in the row, after Alice.",
   ]
-  for label in ["Done", "Close up"] { tap(tab, label) }
+  tap_each(tab, ["Done", "Close up"])
   expect verdict(tab) == ["Everything is in order"] and drawn(tab) == "|AliceBeloved|CandideDracula"
 }
 
 test "the list shows a return under Basket, and using it changes nothing" {
   tab = open_small(30, with_a_return)
   before = tab.stored(:unsent, "evening")
-  for label in ["Shelves", "Edit as a list"] { tap(tab, label) }
+  tap_each(tab, ["Shelves", "Edit as a list"])
   expect tab.value("List of books").ends_with("\n\nBasket\n | Beloved | English | 2")
   tap(tab, "Use this list")
   expect not tab.is_visible("List of books") and tab.stored(:unsent, "evening") == before
@@ -156,7 +156,7 @@ test "before the start she can stop if there's no plan, the basket has books, an
 
 test "stopping with no plan shelves what fits, and keeps the rest in the basket" {
   tab = open_small(9, "5: c2 basket: a1 b4 d2 e2")
-  for label in ["Stop early", "Carry on", "Stop early"] { tap(tab, label) }
+  tap_each(tab, ["Stop early", "Carry on", "Stop early"])
   expect tab.texts(css(".routine li")) == ["D → shelf 1", "A → shelf 1"]
   tap(tab, "Done")
   tab.reload()
