@@ -1,5 +1,5 @@
 import test_tabs { BrowserTab, css, open_tab }
-import ./pages { open_small, tap, tap_each }
+import ./pages { open_small, save_text, tap, tap_each }
 
 with test_tabs
 
@@ -66,7 +66,7 @@ test "on a phone, Later shares a row with the others, and Done stays in view wha
 test "she's told if the saved library can't be read" {
   tab = open_tab("/")
   expect not tab.is_visible(css(".sheet .alert"))
-  tab.store(each(:unsent, :local), "evening", "\{")
+  save_text(tab, "\{", area: each(:unsent, :local))
   expect tab.texts(css(".sheet .alert")) == ["The library that was saved here couldn't be read."]
 }
 

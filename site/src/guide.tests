@@ -5,7 +5,8 @@ import ./books { Book, Shelf }
 import ./evening { Evening, Leg }
 import ./helpers { move }
 import ./pages {
-  drawn, drawn_in, finish, open_small, saved_shelves, start, start_swap, tap, tap_each, told,
+  change_saved, drawn, drawn_in, finish, open_saved, open_small, save_text, saved_evening,
+  saved_shelves, saved_text, start, start_swap, tap, tap_each, told,
 }
 
 with test_tabs
@@ -108,8 +109,7 @@ test "her place is kept through a reload, and shared with another tab" {
 
 test "saved moves that would overfill the basket aren't followed" {
   tab = start_swap()
-  saved = tab.stored(:unsent, "evening") else panic("nothing was saved")
-  tab.store(:unsent, "evening", saved.replace(`"basket":20`, `"basket":19`))
+  save_text(tab, saved_text(tab).replace(`"basket":20`, `"basket":19`))
   expect tab.is_visible("The basket may be too small")
 }
 
@@ -242,8 +242,7 @@ fn open_rows(rows: Rows) -> BrowserTab {
 }
 
 fn saved_rows(tab: BrowserTab) -> Rows {
-  evening = json.decode<Evening>(tab.stored(:unsent, "evening") else "")
-  evening.library.places().map(place => place.books.map(book => book.title))
+  saved_evening(tab).library.places().map(place => place.books.map(book => book.title))
 }
 
 test "she can follow the words alone, through slips and early nights, until all is in order" {
@@ -372,10 +371,7 @@ test "she can follow the words alone while visitors borrow and return books" {
 
 test "a press is dropped if another tab got in first, and this one hasn't heard yet" {
   tab = start_swap()
-  saved = tab.stored(:unsent, "evening") else panic("nothing was saved")
-  var theirs = json.decode<Evening>(saved)
-  theirs.advance()
-  tab.store(:unsent, "evening", json.encode(theirs), is_heard: false)
+  change_saved(tab, theirs => theirs.advance(), is_heard: false)
   expect tab.is_visible("Move 1 of 3")
 
   tap(tab, each("Done", "Back", "Stop early"))
@@ -386,15 +382,14 @@ test "a press is dropped if another tab got in first, and this one hasn't heard 
 test "each move is saved where it outlasts a browser that's killed" {
   tab = start_swap()
   tap(tab, "Done")
-  saved = tab.stored(:unsent, "evening") else ""
-  expect json.try_decode<Evening>(saved)?.walk()?.done == 1
+  expect saved_evening(tab).walk()?.done == 1
 }
 
 test "an evening that an earlier version of the page saved is carried on" {
   first = start_swap()
   tap(first, "Done")
   tab = open_blank_tab(browser: "upgraded")
-  tab.store(:local, "evening", first.stored(:unsent, "evening"))
+  save_text(tab, saved_text(first), area: :local)
   tab.visit("/")
   expect tab.is_visible("Move 2 of 3") and drawn(tab) == "B|AC|D"
 
@@ -408,8 +403,7 @@ const moves_lost = "The saved moves can't be followed, so the shelves are shown 
 test "she's warned if her moves are forgotten while a book is in the basket" {
   tab = start_swap()
   tap(tab, "Done")
-  saved = tab.stored(:unsent, "evening") else panic("nothing was saved")
-  tab.store(:unsent, "evening", saved.replace(`"done":1`, `"done":9`))
+  save_text(tab, saved_text(tab).replace(`"done":1`, `"done":9`))
   expect drawn(tab) == "|AC|BD"
   expect tab.texts(css(".sheet .alert")) == [moves_lost]
 
@@ -436,10 +430,8 @@ test "an evening that was begun is either carried on, or she's told that it can'
   set_time_limit(120s)
   tab = start_swap()
   tap(tab, "Done")
-  var evening = json.decode<Evening>(tab.stored(:unsent, "evening") else "")
   kind = each(Damage.all)
-  damage(edit evening, kind)
-  tab.store(:unsent, "evening", json.encode(evening))
+  change_saved(tab, evening => damage(edit evening, kind))
   expect tab.is_visible("Move 2 of 3") == (kind is :nothing)
   expect tab.is_visible(moves_lost) == (kind is not :nothing)
 }
@@ -448,10 +440,8 @@ test "the directions stay in sight above the buttons, however long the routine i
   set_time_limit(120s)
   tab = start_swap()
   tap(tab, "Done")
-  var evening = json.decode<Evening>(tab.stored(:unsent, "evening") else "")
   shuffles = List.filled(each(1, 12, 40), move((1, 0), (1, 1)))
-  evening.emptying = Leg { moves: shuffles + [move((0, 0), (2, 1))] }
-  tab.store(:unsent, "evening", json.encode(evening))
+  change_saved(tab, evening => evening.emptying = Leg { moves: shuffles + [move((0, 0), (2, 1))] })
 
   for (width, height) in [(1366, 650), (390, 700)] {
     tab.resize(width, height)
@@ -464,12 +454,6 @@ test "the directions stay in sight above the buttons, however long the routine i
 // weren't paired. In each, the first of three moves has put a book in the basket.
 const begun_with_copies = `{"library":{"languages":[{"id":0,"name":"P","alphabet":"a b c"}],"shelves":[{"width":50,"books":[{"id":1,"author":"","title":"A","language":0,"thickness":20},{"id":2,"author":"","title":"B","language":0,"thickness":30}]},{"width":40,"books":[{"id":3,"author":"","title":"B","language":0,"thickness":20},{"id":4,"author":"","title":"C","language":0,"thickness":10}]}],"basket":30},"tidying":{"moves":[{"from":{"place":2,"index":0},"to":{"place":0,"index":0}},{"from":{"place":1,"index":1},"to":{"place":2,"index":0}},{"from":{"place":0,"index":0},"to":{"place":1,"index":1}}],"done":1}}`
 const begun_with_capitals = `{"library":{"languages":[{"id":0,"name":"P","alphabet":"Kk Ll Łł Mm"}],"shelves":[{"width":40,"books":[{"id":1,"author":"","title":"K","language":0,"thickness":20},{"id":2,"author":"","title":"Ł","language":0,"thickness":20}]},{"width":40,"books":[{"id":3,"author":"","title":"L","language":0,"thickness":20},{"id":4,"author":"","title":"M","language":0,"thickness":20}]}],"basket":30},"tidying":{"moves":[{"from":{"place":2,"index":0},"to":{"place":0,"index":0}},{"from":{"place":1,"index":1},"to":{"place":2,"index":1}},{"from":{"place":0,"index":0},"to":{"place":1,"index":1}}],"done":1}}`
-
-fn open_saved(evening: Str) -> BrowserTab {
-  tab = open_tab("/")
-  tab.store(:unsent, "evening", evening)
-  tab
-}
 
 test "an evening that was putting the thinner copy first carries on from the same move" {
   tab = open_saved(begun_with_copies)

@@ -1,6 +1,6 @@
 // Helpers for the page tests.
 import json
-import test_tabs { BrowserTab, css }
+import test_tabs { BrowserTab, TabStorageArea, css }
 import ./books { Width }
 import ./entry { centimeters }
 import ./evening { Evening }
@@ -8,14 +8,41 @@ import ./example
 import ./library { Library }
 import ./listing
 
+const storage_key = "evening"
+
+pub fn saved_text(tab: BrowserTab) -> Text {
+  tab.stored(:unsent, storage_key) else panic("nothing was saved")
+}
+
+// The page takes this for another tab's save. If it isn't heard, it's as if this tab were frozen.
+pub fn save_text(
+  tab: BrowserTab,
+  text: Str,
+  area: TabStorageArea = :unsent,
+  is_heard: Bool = true,
+) {
+  tab.store(area, storage_key, text, is_heard: is_heard)
+}
+
+pub fn saved_evening(tab: BrowserTab) -> Evening { json.decode<Evening>(saved_text(tab)) }
+
+pub fn change_saved(tab: BrowserTab, make_change: fn(edit Evening), is_heard: Bool = true) {
+  var evening = saved_evening(tab)
+  make_change(edit evening)
+  save_text(tab, json.encode(evening), is_heard: is_heard)
+}
+
+pub fn open_saved(evening: Str) -> BrowserTab {
+  tab = test_tabs.open_tab("/")
+  save_text(tab, evening)
+  tab
+}
+
 // Opens the page with these shelves, and the example's five languages.
 pub fn open_with(basket: Width, shelves: Str) -> BrowserTab {
   empty = Library { ..example.library(), shelves: [], basket }
   library = listing.read(shelves, empty) catch _ { panic("the listing has a mistake") }
-
-  tab = test_tabs.open_tab("/")
-  tab.store(:unsent, "evening", json.encode(Evening { library }))
-  tab
+  open_saved(json.encode(Evening { library }))
 }
 
 // English books with no authors. "c2" has the title C and is 2 cm thick, and "4:" begins a 4 cm
@@ -48,7 +75,7 @@ pub fn start_swap(basket_cm: Int = 2) -> BrowserTab {
 // The shelves that are saved, written as `open_small` reads them.
 pub fn saved_shelves(tab: BrowserTab) -> Text {
   var words = List<Text>()
-  for shelf in json.decode<Evening>(tab.stored(:unsent, "evening") else "").library.shelves {
+  for shelf in saved_evening(tab).library.shelves {
     words.push("{centimeters(shelf.width)}:")
     for book in shelf.books {
       words.push("{book.title.lower_ascii()}{centimeters(book.thickness)}")
@@ -90,11 +117,9 @@ pub fn tap(tab: BrowserTab, label: Str) {
 // The words of the move that's showing.
 pub fn told(tab: BrowserTab) -> List<Text> { tab.texts(css(".step h2, .step h3, .step section p")) }
 
-// Another tab widens the basket to 9 cm, and this one doesn't hear of it, as if it were frozen.
+// Another tab widens the basket to 9 cm, and this one doesn't hear of it.
 pub fn edit_unheard(tab: BrowserTab) {
-  var theirs = json.decode<Evening>(tab.stored(:unsent, "evening") else "")
-  theirs.library.basket = 90
-  tab.store(:unsent, "evening", json.encode(theirs), is_heard: false)
+  change_saved(tab, theirs => theirs.library.basket = 90, is_heard: false)
 }
 
 pub fn tap_each(tab: BrowserTab, labels: [Str]) {

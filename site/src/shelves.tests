@@ -1,5 +1,5 @@
 import test_tabs { BrowserTab, css, open_tab, role }
-import ./pages { drawn, edit_unheard, open_small, tap, tap_each }
+import ./pages { drawn, edit_unheard, open_small, saved_text, tap, tap_each }
 
 with test_tabs
 
@@ -281,10 +281,10 @@ test "every edit is either saved, or she's told that it wasn't" {
   tab.click("Add a shelf")
   is_beaten = each(true, false)
   if is_beaten { edit_unheard(tab) }
-  before = tab.stored(:unsent, "evening")
+  before = saved_text(tab)
 
   make(tab, each(Edit.all))
-  expect (tab.stored(:unsent, "evening") == before) == is_beaten
+  expect (saved_text(tab) == before) == is_beaten
   expect tab.is_visible(not_saved) == is_beaten
 }
 

@@ -1,8 +1,9 @@
-import json
 import test_tabs { BrowserTab, css, open_tab }
-import ./evening { Evening, Leg }
+import ./evening { Leg }
 import ./helpers { move }
-import ./pages { drawn, edit_unheard, finish, saved_shelves, start, tap, tap_each, told }
+import ./pages {
+  change_saved, drawn, edit_unheard, finish, saved_shelves, saved_text, start, tap, tap_each, told,
+}
 
 with test_tabs
 
@@ -238,11 +239,11 @@ test "a double tap on Later puts off one move" {
 test "a move whose room is needed can't wait, and she's told why until the guide moves on" {
   tab = start(swapped)
   for (shown, shelf) in [("Move 1 of 3: Beloved", 2), ("Move 2 of 3: Candide", 1)] {
-    saved = tab.stored(:unsent, "evening")
+    saved = saved_text(tab)
     tap(tab, "Later")
     expect tab.texts(css(".alert"))
       == ["This move can't wait: another book needs the room on shelf {shelf}."]
-    expect showing(tab) == shown and tab.stored(:unsent, "evening") == saved
+    expect showing(tab) == shown and saved_text(tab) == saved
     tap(if shelf == 2 { tab } else { open_tab("/") }, "Done")
     expect not tab.is_visible(css(".alert"))
   }
@@ -250,9 +251,8 @@ test "a move whose room is needed can't wait, and she's told why until the guide
 
 test "nor can the first of a book's two moves" {
   tab = start("30: beloved2 alice2")
-  var evening = json.decode<Evening>(tab.stored(:unsent, "evening") else "")
-  evening.tidying = Leg { moves: [move((1, 0), (0, 0)), move((0, 0), (1, 1))] }
-  tab.store(:unsent, "evening", json.encode(evening))
+  by_the_basket = Leg { moves: [move((1, 0), (0, 0)), move((0, 0), (1, 1))] }
+  change_saved(tab, evening => evening.tidying = by_the_basket)
   tap(tab, "Later")
   expect tab.is_visible("This move can't wait: this book has to move again.")
   expect told(tab)[..2] == ["Beloved", "Take it from shelf 1"] and tab.is_visible("Back")

@@ -1,5 +1,7 @@
 import test_tabs { BrowserTab, css, open_tab }
-import ./pages { drawn, finish, open_small, open_with, saved_shelves, tap, tap_each, told }
+import ./pages {
+  drawn, finish, open_small, open_with, save_text, saved_shelves, saved_text, tap, tap_each, told,
+}
 
 with test_tabs
 
@@ -50,8 +52,7 @@ test "the basket's figure is the most that it holds at one time" {
 
 test "two saved books with one id aren't blamed on the measurements, and can be mended" {
   tab = open_small(2, "4: a2 c2 4: b2 d2")
-  saved = tab.stored(:unsent, "evening") else panic("nothing was saved")
-  tab.store(:unsent, "evening", saved.replace(`"id":2,"author"`, `"id":1,"author"`))
+  save_text(tab, saved_text(tab).replace(`"id":2,"author"`, `"id":1,"author"`))
   expect tab.texts(css(".verdict h2")) == ["The saved library is damaged"]
 
   tap_each(tab, ["Shelves", "Edit as a list", "Use this list", "Tonight"])
@@ -120,11 +121,11 @@ test "a return is shelved once there's room for it, and doesn't count as staying
 
 test "the list shows a return under Basket, and using it changes nothing" {
   tab = open_small(30, with_a_return)
-  before = tab.stored(:unsent, "evening")
+  before = saved_text(tab)
   tap_each(tab, ["Shelves", "Edit as a list"])
   expect tab.value("List of books").ends_with("\n\nBasket\n | Beloved | English | 2")
   tap(tab, "Use this list")
-  expect not tab.is_visible("List of books") and tab.stored(:unsent, "evening") == before
+  expect not tab.is_visible("List of books") and saved_text(tab) == before
 }
 
 test "an overfilled basket is reported like an overfilled shelf" {
