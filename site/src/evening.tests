@@ -1,7 +1,6 @@
 import random
 import ./books { Thickness }
-import ./filing { Language }
-import ./helpers { SmallBook, bookcase_of, jumbled, planned, small_bookcase }
+import ./helpers { SmallBook, bookcase_of, jumbled, library_of, planned, small_bookcase }
 
 type Step = advance | go_back | stop_early | close | begin
 
@@ -22,9 +21,7 @@ fn shown(evening: Evening) -> List<List<Int>> {
 }
 
 test "whatever she presses, at most one book moves at a time" (seed: u8, steps: List<Step>) {
-  languages: List<Language> = [Language { id: 0, name: "English", alphabet: "" }]
-  shelves = jumbled(seed, 2, 0, 60, 3).shelves()
-  var evening = Evening { library: Library { languages, shelves, basket: 60 } }
+  var evening = Evening { library: library_of(jumbled(seed, 2, 0, 60, 3)) }
   take_step(edit evening, :begin)
   for step in steps {
     before = shown(evening)
@@ -41,12 +38,10 @@ fn without(places: [List<Int>], id: Int) -> List<List<Int>> {
 }
 
 test "the library can't be replaced while there are books in the basket" {
-  languages: List<Language> = [Language { id: 0, name: "English", alphabet: "abcd" }]
-  shelves = bookcase_of(2, [(4, "a2 c2"), (4, "b2 d2")]).shelves()
-  var evening = Evening { library: Library { languages, shelves, basket: 2 } }
+  var evening = Evening { library: library_of(bookcase_of(2, [(4, "a2 c2"), (4, "b2 d2")])) }
   for step in [Step.begin, :advance] { take_step(edit evening, step) }
 
-  emptied = Library { languages, shelves: [], basket: 2 }
+  emptied = library_of(bookcase_of(2, []))
   evening.revise(emptied)
   expect shown(evening) == [[2], [0, 1], [3]]
 
@@ -145,8 +140,7 @@ fn put_off_if_she_can(edit evening: Evening) {
 
 // Plays an evening with visitors. `made` is her own memory of the book in each move.
 fn check_busy_evening(start: Bookcase, edit rng: random.Rng, turns: Int) {
-  languages: List<Language> = [Language { id: 0, name: "English", alphabet: "abcd" }]
-  library = Library { languages, shelves: start.shelves(), basket: start.places[0].width }
+  library = library_of(start)
   :ready(forecast) = Prospect.of(library) else return
   var evening = Evening { library }, made = List<Int>()
   evening.begin(forecast.plan)
@@ -200,9 +194,8 @@ test "corrections keep their promises in a library of real books" {
 }
 
 fn begun(shelves: Size) -> Evening {
-  languages: List<Language> = [Language { id: 0, name: "English", alphabet: "" }]
   start = jumbled(1, shelves, 10, 100, 70)
-  var evening = Evening { library: Library { languages, shelves: start.shelves(), basket: 100 } }
+  var evening = Evening { library: library_of(start) }
   evening.begin(planned(start))
   evening
 }

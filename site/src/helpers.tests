@@ -2,8 +2,9 @@ import random
 import ./bookcase { Bookcase, Move, Spot }
 import ./books { Book, Shelf, Thickness, Width }
 import ./filing { Filing, Language }
+import ./library { Library }
 import ./planner
-import ./route { Plan }
+import ./route { Plan, Route }
 
 // Draws a bookcase from text. Each shelf is its width and its books, and "c3" is a book with the
 // title "c" that's 3 mm thick.
@@ -28,12 +29,27 @@ pub fn picture(bookcase: Bookcase) -> Text {
   bookcase.places.map(place => place.books.map(book => book.title).join("")).join("|")
 }
 
+// The picture after each move.
+pub fn story(route: Route) -> List<Text> {
+  List.filled_by(route.moves.size, at => picture(route.after(at + 1)))
+}
+
 pub fn move(from: (Size, Size), to: (Size, Size)) -> Move {
   Move { from: Spot { place: from.0, index: from.1 }, to: Spot { place: to.0, index: to.1 } }
 }
 
-pub fn a_to_z() -> Filing {
-  Filing.of([Language { id: 0, name: "English", alphabet: "abcdefghijklmnopqrstuvwxyz" }])
+const english = Language { id: 0, name: "English", alphabet: "abcdefghijklmnopqrstuvwxyz" }
+
+pub fn a_to_z() -> Filing { Filing.of([english]) }
+
+// These books as they'd be entered, with English as the only language.
+pub fn library_of(bookcase: Bookcase) -> Library {
+  Library {
+    languages: [english],
+    shelves: bookcase.shelves(),
+    basket: bookcase.places[0].width,
+    in_basket: bookcase.in_basket(),
+  }
 }
 
 // With four titles and three thicknesses, copies and tight fits are both common.

@@ -1,25 +1,24 @@
 import random
 import ./books { Book, Thickness, max_width }
 import ./helpers {
-  SmallBook, a_to_z, bookcase_of, jumbled, measured, picture, planned, small_bookcase, with_returns,
+  SmallBook, a_to_z, bookcase_of, jumbled, measured, planned, small_bookcase, story, with_returns,
 }
 
-// The bookcase after each move.
-fn story(basket_width: Width, shelves: [(Width, Str)]) -> List<Text> {
-  route = planned(bookcase_of(basket_width, shelves)).route
-  List.filled_by(route.moves.size, at => picture(route.after(at + 1)))
+fn route_for(basket_width: Width, shelves: [(Width, Str)]) -> Route {
+  planned(bookcase_of(basket_width, shelves)).route
 }
 
-expect story(0, [(9, "a1 b1"), (9, "c1")]) == []
-expect story(0, [(3, "c1 a1 b1")]) == ["|abc"]
-expect story(0, [(3, "a1 c1 d1"), (3, "b1 e1")]) == ["|ac|dbe", "|abc|de"]
+expect story(route_for(0, [(9, "a1 b1"), (9, "c1")])) == []
+expect story(route_for(0, [(3, "c1 a1 b1")])) == ["|abc"]
+expect story(route_for(0, [(3, "a1 c1 d1"), (3, "b1 e1")])) == ["|ac|dbe", "|abc|de"]
 
 test "two full shelves trade books by way of the basket" {
-  expect story(2, [(4, "a2 c2"), (4, "b2 d2")]) == ["b|ac|d", "b|a|cd", "|ab|cd"]
+  expect story(route_for(2, [(4, "a2 c2"), (4, "b2 d2")])) == ["b|ac|d", "b|a|cd", "|ab|cd"]
 }
 
 test "a book too thick for the basket waits on a shelf with room" {
-  expect story(1, [(4, "a2 c2"), (5, "b2 d3"), (3, "e1")]) == ["|ac|d|eb", "|a|cd|eb", "|ab|cd|e"]
+  expect story(route_for(1, [(4, "a2 c2"), (5, "b2 d3"), (3, "e1")]))
+    == ["|ac|d|eb", "|a|cd|eb", "|ab|cd|e"]
 }
 
 test "a book that's in order steps aside only when the basket leaves no choice" {
@@ -30,7 +29,7 @@ test "a book that's in order steps aside only when the basket leaves no choice" 
 
 test "many pamphlets make way for one thick book" {
   pamphlets = "y1 ".repeat(30)
-  route = planned(bookcase_of(29, [(31, "a1 {pamphlets}"), (32, "b30 z1")])).route
+  route = route_for(29, [(31, "a1 {pamphlets}"), (32, "b30 z1")])
   expect route.touched().size == 31
 }
 

@@ -1,44 +1,40 @@
 import ./bookcase { Bookcase }
 import ./books { Book }
 import ./helpers {
-  SmallBook, a_to_z, bookcase_of, jumbled, move, picture, planned, small_bookcase, with_returns,
+  SmallBook, a_to_z, bookcase_of, jumbled, move, planned, small_bookcase, story, with_returns,
 }
 import ./planner
-
-// The bookcase after each move, once the first has been put off.
-fn story(route: Route) -> List<Text> {
-  found = first_move_last(route)
-  List.filled_by(found.moves.size, at => picture(found.after(at + 1)))
-}
 
 fn route_of(start: Bookcase, moves: [Move]) -> Route {
   Route.of(start, moves) else panic("refused")
 }
 
-expect story(planned(bookcase_of(0, [(5, "d1 e1 f1 a1 b1")])).route) == ["|bdefa", "|abdef"]
+fn put_off(start: Bookcase, moves: [Move]) -> Route { first_move_last(route_of(start, moves)) }
+
+expect story(first_move_last(planned(bookcase_of(0, [(5, "d1 e1 f1 a1 b1")])).route))
+  == ["|bdefa", "|abdef"]
 
 test "a move waits if its shelf has just room for the book that's coming, and not with less" {
   moves = [move((1, 1), (2, 1)), move((2, 0), (1, 1))]
-  expect story(route_of(bookcase_of(0, [(6, "a2 c2"), (6, "b2 d2")]), moves))
-    == ["|abc|d", "|ab|cd"]
-  expect story(route_of(bookcase_of(0, [(5, "a2 c2"), (6, "b2 d2")]), moves)) fails :frees_room
+  expect story(put_off(bookcase_of(0, [(6, "a2 c2"), (6, "b2 d2")]), moves)) == ["|abc|d", "|ab|cd"]
+  expect put_off(bookcase_of(0, [(5, "a2 c2"), (6, "b2 d2")]), moves) fails :frees_room
 }
 
 test "a book can't wait in the basket if another needs its room there" {
   start = with_returns(bookcase_of(0, [(6, "b2 d2"), (4, "c2 e2")]), "a2")
   moves = [move((0, 0), (1, 0)), move((2, 0), (0, 0)), move((1, 2), (2, 0)), move((0, 0), (1, 2))]
-  expect story(route_of(start, moves)) fails :frees_room
+  expect put_off(start, moves) fails :frees_room
 }
 
 test "a book's first move can't come after its second, however much room there is" {
   moves = [move((1, 0), (0, 0)), move((0, 0), (1, 1))]
-  expect story(route_of(bookcase_of(9, [(9, "b1 a1")]), moves)) fails :moves_again
+  expect put_off(bookcase_of(9, [(9, "b1 a1")]), moves) fails :moves_again
 }
 
 // With a tight basket, a plan now and then has such a move. The total mustn't change, so it's kept.
 test "a book that was only to pass the one that's put off is still picked up" {
   start = with_returns(bookcase_of(0, [(3, "a1 b1")]), "c1")
-  expect story(route_of(start, [move((0, 0), (1, 1)), move((1, 2), (1, 1))])) == ["c|ab", "|abc"]
+  expect story(put_off(start, [move((0, 0), (1, 1)), move((1, 2), (1, 1))])) == ["c|ab", "|abc"]
 }
 
 // Each move's book, and the places that it goes from and to.

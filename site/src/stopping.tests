@@ -1,28 +1,24 @@
-import ./helpers { bookcase_of, guessed, jumbled, measured, move, picture, planned, with_returns }
-
-// The bookcase after each move of the routine.
-fn story(route: Route, done: Size) -> List<Text> {
-  found = routine(route, done)
-  List.filled_by(found.moves.size, at => picture(found.after(at + 1)))
+import ./helpers {
+  bookcase_of, guessed, jumbled, measured, move, picture, planned, story, with_returns,
 }
 
 test "there's nothing to do while the basket is empty" {
   route = planned(bookcase_of(2, [(4, "a2 c2"), (4, "b2 d2")])).route
-  expect story(route, 0) == [] and story(route, 3) == []
+  expect story(routine(route, 0)) == [] and story(routine(route, 3)) == []
 }
 
 test "a book goes to its own place if that has room, and otherwise to any shelf that has" {
   route = planned(bookcase_of(2, [(4, "a2 c2"), (4, "b2 d2")])).route
   expect picture(route.after(1)) == "b|ac|d"
-  expect story(route, 1) == ["|ac|db"]
-  expect story(route, 2) == ["|ab|cd"]
+  expect story(routine(route, 1)) == ["|ac|db"]
+  expect story(routine(route, 2)) == ["|ab|cd"]
 }
 
 test "a book that could go anywhere goes where it belongs" {
   start = bookcase_of(1, [(9, "a1 b1"), (9, "f1 c1 e1 g1 d1")])
   moves = [move((2, 4), (0, 0)), move((2, 0), (2, 2)), move((0, 0), (2, 1))]
   route = Route.of(start, moves) else panic("refused")
-  expect story(route, 1) == ["|ab|fcdeg"]
+  expect story(routine(route, 1)) == ["|ab|fcdeg"]
 }
 
 test "scattered gaps are gathered for a book that fits none of them" {
