@@ -130,6 +130,14 @@ test "a capital and its small letter share a box, which shows the small one" {
   }
 }
 
+test "capitals, marks and both sigmas can all be in one alphabet" {
+  tab = open_small(30, "30:")
+  enter_language(tab, "Mixed", "(Aa=Ää); Bb. «CHch», Σσς.")
+  expect tab.texts(css("dialog .letters span")) == ["a ä", "b", "ch", "σ"]
+  tab.click("Save")
+  expect tab.texts(css("li:last-child .letters span")) == ["a ä", "b", "ch", "σ"]
+}
+
 test "a pair that's entered twice is refused" {
   tab = open_small(30, "20:")
   enter_language(tab, "Elvish", "Аа Бб Аа")

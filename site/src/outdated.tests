@@ -5,7 +5,8 @@ import ./books { Book, Shelf }
 import ./evening { Evening, Leg }
 import ./helpers { move }
 import ./pages {
-  drawn, finish, open_saved, save_text, saved_shelves, saved_text, start_swap, tap, tap_each, told,
+  drawn, drawn_in, finish, open_saved, save_text, saved_shelves, saved_text, start_swap, tap,
+  tap_each, told,
 }
 
 with test_tabs
@@ -147,4 +148,14 @@ test "an evening that misread a number keeps its books and her moves, and ends i
   expect tab.is_visible("Move 2 of 2") and drawn(tab) == "20,000|31984|B"
   tap(tab, "Done")
   expect drawn(tab) == "|31984|20,000B" and tab.is_visible("Every book is in its place")
+}
+
+test "Back takes such an evening to its start, where the books were in the right order all along" {
+  tab = open_saved(begun_with_thousands)
+  expect tab.is_visible("Move 2 of 2")
+  tap(tab, "Back")
+  expect tab.is_visible("Move 1 of 2")
+  tap(tab, "Back")
+  expect tab.is_visible("Everything is in order") and not tab.is_visible(css(".alert"))
+  expect drawn_in(tab, 1) == ["3", "1984"] and drawn_in(tab, 2) == ["20,000", "B"]
 }

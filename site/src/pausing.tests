@@ -1,6 +1,6 @@
 // Pausing partway, to edit the books as they now stand.
 import test_tabs { BrowserTab, css, open_tab }
-import ./pages { drawn, finish, open_small, saved_shelves, start_swap, tap, tap_each, told }
+import ./pages { drawn, finish, open_small, saved_shelves, start, start_swap, tap, tap_each, told }
 
 with test_tabs
 
@@ -65,6 +65,24 @@ test "all of a pause's edits are undone together, and she can go further back" {
   expect tab.is_visible("Move 2 of 3") and drawn(tab) == "B|AC|D" and tab.count(css(".board")) == 2
   tap_each(tab, ["Back", "Back"])
   expect tab.is_visible("Start reshelving") and drawn(tab) == "|AC|BD" and tab.is_disabled("Undo")
+}
+
+test "a shelf that's widened in a pause saves a move, until the correction is undone" {
+  tab = start("4: alice2 candide2 4: beloved2 dracula2")
+  tap_each(tab, ["Done", "Pause", "Shelves"])
+  tab.type("Width of shelf 1", "6")
+  tap(tab, "Resume")
+  expect tab.is_visible("Move 2 of 2")
+  expect told(tab) == [
+    "Beloved",
+    "Take it out of the basket",
+    "Put it on shelf 1",
+    "2nd from the left, between Alice and Candide.",
+  ]
+
+  tap(tab, "Undo correction")
+  expect tab.is_visible("Move 2 of 3") and told(tab)[0] == "Candide"
+  expect saved_shelves(tab) == "4: alice2 candide2 4: beloved2 dracula2"
 }
 
 test "Undo in a pause can't reach back past her moves" {

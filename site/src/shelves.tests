@@ -314,3 +314,12 @@ test "two quick clicks remove one shelf, even if the browser doesn't take them f
   tab.click("Remove shelf 2")
   expect widths(tab) == ["30", "50", "60"]
 }
+
+// A test's browser can't number a click as the third in a row, so this one comes as a new click.
+test "a triple click on Undo takes two steps" {
+  tab = open_shelves("30:")
+  for _ in 0..4 { tap(tab, "Add a shelf") }
+  tab.double_click("Undo")
+  tab.click("Undo")
+  expect widths(tab) == ["30", "30", "30"]
+}

@@ -133,6 +133,18 @@ test "a correction that leaves no plan is kept, and she can undo it, correct mor
   }
 }
 
+test "a shelf that turns out too narrow for the returned copy leaves no order that fits" {
+  tab = start("5: alice2 4: beloved2 candide2 basket: beloved3")
+  tap(tab, "It won't go in")
+  answer(tab, "2.5")
+  expect tab.is_visible("Resume") and tab.is_visible("In order, the books wouldn't fit")
+  tap(tab, "Shelves")
+  expect tab.value("Width of shelf 1") == "4.5"
+
+  tap(tab, "Undo correction")
+  expect tab.is_visible("Move 1 of 1") and saved_shelves(tab) == "5: alice2 4: beloved2 candide2"
+}
+
 test "a question closes if another tab moves on, and she's told if her answer came too late" {
   tab = start(swapped)
   tap(tab, "Not there")

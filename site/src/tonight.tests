@@ -191,12 +191,26 @@ test "she's still told when a returned copy fits in no order" {
   expect verdict(tab) == ["In order, the books wouldn't fit"]
 }
 
+// The copies are from 1 to 13 cm thick. Twelve fill the shelf, and the thickest is in the basket.
+fn open_thirteen_copies(title: Str) -> BrowserTab {
+  copies = List.filled_by(12, at => "{title}{at + 1}").join(" ")
+  open_small(30, "78: {copies} basket: {title}13")
+}
+
 test "with too many orders to try, she's told that the books may not fit, and can stop early" {
-  copies = List.filled_by(12, at => "b{at + 1}").join(" ")
-  tab = open_small(30, "78: {copies} basket: b13")
+  tab = open_thirteen_copies("b")
   expect verdict(tab) == ["In order, the books may not fit"]
   tap(tab, "Stop early")
   expect tab.has_text(css(".ending"), "B stays in the basket")
+}
+
+test "once one of thirteen copies is out, every order is tried, and the books wouldn't fit" {
+  tab = open_thirteen_copies("beloved")
+  expect verdict(tab) == ["In order, the books may not fit"]
+  tab.click(css(".book[data-book='1']"))
+  expect tab.value("Thickness in cm") == "1"
+  tap(tab, "Mark as out")
+  expect verdict(tab) == ["In order, the books wouldn't fit"]
 }
 
 fn open_titles(titles: [Str]) -> BrowserTab {
@@ -215,4 +229,15 @@ test "1984 is moved before 20,000 Leagues" {
   expect verdict(tab) == ["1 of 2 books can stay put"]
   expect tab.texts(css(".figures dd")) == ["1", "1", "0 cm"]
   expect reshelve(tab) == "30: 19842 20,000 leagues2"
+}
+
+test "a space before three digits joins two numbers, even where two were meant" {
+  tab = open_titles(["Volume 3", "Volume 1999", "Volume 2 100 Poems", "Volume 2101"])
+  expect verdict(tab) == ["Everything is in order"]
+}
+
+test "a double surname files among the authors of the single one" {
+  authors = ["García, Ana", "García Márquez, Gabriel", "García, Pedro"]
+  lines = authors.map(author => "{author} | Poems | English | 2")
+  expect verdict(open_with(300, "Shelf 30\n{lines.join("\n")}")) == ["Everything is in order"]
 }
