@@ -1,106 +1,161 @@
-// The rules for spelling a name, and the order that they give. Only proofs use them. They are kept
-// apart from the code that they judge, so that one slip can't change both.
+// Spells a name in an alphabet, with its numbers and accents, so that names can be compared.
 part of alphabet
 
-// The rules that `spell` is held to, for a text that has been folded. `in_word` says that something
-// has been spelled since the last gap.
-spec fn spelling(alphabet: Alphabet, text: Str, in_word: Bool) -> [Symbol] {
-  decreases text.size
+// A text is spelled as a list of symbols. A number's rank is how many digits it has, so that 9
+// comes before 10.
+pub data Symbol { tier: Int, rank: Int = 0, text: Text = "" }
 
-  if text.is_empty() { return [] }
-  (symbols, size) = beginning(alphabet, text, in_word)
-  prove is_utf8(text[size..])
-  symbols + spelling(alphabet, text[size..], ends_in_word(symbols, in_word))
+pub Symbol is Ordered
+
+// The gap between words files first, then numbers, then the alphabet's own letters, and last any
+// letters that it lacks.
+const gap_tier = 0
+const number_tier = 1
+const letter_tier = 2
+const stray_tier = 3
+
+// The longest letter that the text begins with, so that "ch" is never read as "c" and "h".
+fn Alphabet.first_letter(self, text: Str) -> Letter? {
+  claim if result is some(found) { @letters.has(found) and text.starts_with(found.spelling) }
+  claim every letter in @letters {
+    if text.starts_with(letter.spelling) {
+      result is some(found) and found.spelling.size >= letter.spelling.size
+    }
+  }
+
+  var longest: Letter? = none
+  for letter in @letters {
+    if not text.starts_with(letter.spelling) { continue }
+    if longest is some(found) and found.spelling.size >= letter.spelling.size { continue }
+    longest = letter
+  }
+
+  longest
 }
 
-spec fn ends_in_word(symbols: [Symbol], otherwise: Bool) -> Bool {
-  last = symbols.last() else return otherwise
-  last.tier != gap_tier
+const digits = ascii_set("0123456789")
+const zero = ascii_set("0")
+
+// The text in lower case, with each number as an unbroken run of digits.
+fn Alphabet.fold(self, text: Str) -> Text {
+  folded = fold_case(text, @has_dotless_i)
+  if @reads_thousands and folded.find_in(digits) is not none {
+    without_thousands_marks(folded)
+  } else {
+    folded
+  }
 }
 
-// What the text begins with, and how many bytes that takes.
-spec fn beginning(alphabet: Alphabet, text: Str, in_word: Bool) -> ([Symbol], Int) {
+// Such a mark has one to three digits before it, and exactly three after.
+fn without_thousands_marks(text: Str) -> Text {
+  var kept = "", digits_before = 0
+  for (at, char) in unicode.char_indices(text) {
+    rest = text[at + "{char}".size..]
+    is_mark = 1 <= digits_before <= 3
+      and (char is ',' | '.' or unicode.category(char) is :space_separator)
+      and rest.bytes.skip(0, digits) == 3
+
+    if not is_mark { kept.push_char(char) }
+    digits_before = if char.is_digit() { digits_before + 1 } else { 0 }
+  }
+
+  kept
+}
+
+// Texts file in the order of their spellings, word by word. Case and punctuation don't count.
+pub fn Alphabet.spell(self, text: Str) -> List<Symbol> {
+  spec whole = spelling(self, @fold(text), false)
+  claim result == if ends_in_word(whole, true) { whole } else { whole[..whole.size - 1] }
+
+  folded = @fold(text)
+  var symbols = List<Symbol>(), rest: Str = folded
+  while not rest.is_empty() {
+    invariant symbols + spelling(self, rest, ends_in_word(symbols, false))
+      == spelling(self, folded, false)
+
+    rest = rest[@read_symbol(rest, edit symbols)..]
+  }
+
+  if symbols.last()?.tier == gap_tier { _ = symbols.pop() }
+  symbols
+}
+
+// Adds whatever the text begins with, and returns how many bytes that took.
+fn Alphabet.read_symbol(self, text: Str, edit symbols: List<Symbol>) -> Size {
   require not text.is_empty()
-  claim 0 < result.1 <= text.size
-  claim is_utf8(text[result.1..])
+  spec expected = beginning(self, text, ends_in_word(old symbols, false))
+  claim symbols == old symbols + expected.0 and result == expected.1
 
-  if alphabet.first_letter(text) is some(letter) {
-    return ([Symbol { tier: letter_tier, rank: letter.rank }], letter.spelling.size)
+  if @first_letter(text) is some(letter) {
+    symbols.push(Symbol { tier: letter_tier, rank: letter.rank })
+    return letter.spelling.size
   }
 
-  end = text.skip(0, digits)
+  end = text.bytes.skip(0, digits)
   if end > 0 {
-    number = text[text.skip(0, zero)..end]
-    return ([Symbol { tier: number_tier, rank: number.size, text: number }], end)
+    significant = text[text.bytes.skip(0, zero)..end]
+    symbols.push(Symbol { tier: number_tier, rank: significant.size, text: significant })
+    return end
   }
 
-  char = text.chars.first() else never
-  size = "{char}".size
+  char = text.chars.first() else panic("the text is empty")
   if unicode.is_letter(char) {
-    if alphabet.without_accent(char, text) is some(plain) { return (plain, size) }
-    return ([Symbol { tier: stray_tier, text: "{char}" }], size)
+    symbols.extend(@without_accent(char, text) else [Symbol { tier: stray_tier, text: "{char}" }])
+  } else if separates_words(char) and symbols.last() is some(last) and last.tier != gap_tier {
+    symbols.push(Symbol { tier: gap_tier })
   }
 
-  if separates_words(char) and in_word { ([Symbol { tier: gap_tier }], size) } else { ([], size) }
+  "{char}".size
 }
 
-// The text is these letters and nothing else.
-spec fn is_written_in(alphabet: Alphabet, text: Str, word: [Letter]) -> Bool {
-  decreases word.size
-
-  first = word.first() else return text.is_empty()
-  rest = text.strip_prefix(first.spelling) else return false
-  alphabet.first_letter(text) == first
-    and is_utf8(rest)
-    and is_written_in(alphabet, rest, word[1..])
+fn separates_words(char: Char) -> Bool {
+  char is '-' | '–' | '—' | '/' | ',' or unicode.trim("{char}").is_empty()
 }
 
-// Two words file as their letters were entered, going by the first that differ.
-pub proof fn words_file_by_rank(
-  alphabet: Alphabet,
-  one: Str,
-  other: Str,
-  ones: [Letter],
-  others: [Letter],
-) {
-  require is_written_in(alphabet, alphabet.fold(one), ones)
-  require is_written_in(alphabet, alphabet.fold(other), others)
-  claim (alphabet.spell(one) < alphabet.spell(other)) == (ranks(ones) < ranks(others))
+// An "é" that the alphabet doesn't list files as "e", and a "ß" as "ss".
+fn Alphabet.without_accent(self, char: Char, text: Str) -> List<Symbol>? {
+  spec parts = @stand_ins(char, text)
+  claim (result is not none) == every part in parts { @first_letter(part) is not none }
+  claim if result is some(found) {
+    found.size == parts.size and every at, part in parts {
+      @first_letter(part) is some(letter)
+        and found[at] == Symbol { tier: letter_tier, rank: letter.rank }
+    }
+  }
 
-  spelled_by_rank(alphabet, alphabet.fold(one), ones, false)
-  spelled_by_rank(alphabet, alphabet.fold(other), others, false)
-  compare_by_rank(ones, others)
+  var symbols = List<Symbol>()
+  for part in @stand_ins(char, text) {
+    letter = try @first_letter(part)
+    symbols.push(Symbol { tier: letter_tier, rank: letter.rank })
+  }
+
+  symbols
 }
 
-// The end of a word files first, then numbers, then the alphabet's letters, and then any others.
-// Of two numbers, the one with fewer digits is first.
-pub proof fn kinds_file_in_turn(number: Text, longer: Text, rank: Size, stray: Text) {
-  require number.size < longer.size
-  claim Symbol { tier: gap_tier }
-    < Symbol { tier: number_tier, rank: number.size, text: number }
-    < Symbol { tier: number_tier, rank: longer.size, text: longer }
-    < Symbol { tier: letter_tier, rank }
-    < Symbol { tier: stray_tier, text: stray }
+// A letter keeps as many of its accents as the alphabet allows, so "ấ" files as "â" if that's
+// listed. The text begins with the letter, and may have more of its accents after it.
+fn Alphabet.stand_ins(self, char: Char, text: Str) -> List<Text> {
+  (plain, accents) = (plain_letters(char), accents_in(unicode.first_graphemes(text, 1)))
+  if accents.size < 2 { return plain }
+  simpler = @letters.filter(letter => {
+    letter.spelling.chars.list() is [only]
+      and plain_letters(only) == plain
+      and accents_in(letter.spelling).all(accent => accents.has(accent))
+  })
+
+  nearest = simpler.max_by(letter => accents_in(letter.spelling).size) else return plain
+  [nearest.spelling]
 }
 
-spec fn ranks(word: [Letter]) -> [Size] { word.map(letter => letter.rank) }
-
-spec fn symbols_of(word: [Letter]) -> [Symbol] {
-  word.map(letter => Symbol { tier: letter_tier, rank: letter.rank })
+fn accents_in(text: Str) -> List<Char> {
+  unicode.nfd(text).chars.filter(part => not unicode.is_letter(part))
 }
 
-proof fn spelled_by_rank(alphabet: Alphabet, text: Str, word: [Letter], in_word: Bool) {
-  require is_written_in(alphabet, text, word)
-  decreases word.size
-  claim spelling(alphabet, text, in_word) == symbols_of(word)
-
-  if word.is_empty() { return }
-  size = beginning(alphabet, text, true).1
-  spelled_by_rank(alphabet, text[size..], word[1..], true)
+fn plain_letters(char: Char) -> List<Text> {
+  unicode.nfkd(unicode.fold_full("{char}")).chars.filter(unicode.is_letter).map(part => "{part}")
 }
 
-proof fn compare_by_rank(ones: [Letter], others: [Letter]) {
-  claim (symbols_of(ones) < symbols_of(others)) == (ranks(ones) < ranks(others))
-
-  if ones.size > 0 and others.size > 0 { compare_by_rank(ones[1..], others[1..]) }
+// The letters in a text that this alphabet has no place for.
+pub fn Alphabet.strays(self, text: Str) -> List<Text> {
+  @spell(text).filter(symbol => symbol.tier == stray_tier).map(symbol => symbol.text)
 }
