@@ -1,7 +1,7 @@
 // An alphabet as someone entered it, and the order that it gives to words.
 import unicode
 
-part capitals, printing, spelling, lemmas/spelling
+part printing, capitals, spelling, lemmas/spelling
 
 // A letter may be several characters long, as the Czech "ch" is. Letters that file as one, which
 // are entered as "a=ä", share a rank.
@@ -14,32 +14,29 @@ pub type Alphabet {
 }
   claim every letter in @letters { not letter.spelling.is_empty() }
 
-// The alphabet has each spelling in each of the groups, ranked by the group's position, and no
-// other.
-spec fn lists(letters: [Letter], groups: [Str]) -> Bool {
-  every letter: Letter { letters.has(letter) == is_listed(letter, groups) }
+// The alphabet has each piece's letter, at the piece's rank, and no other. If there's only one
+// piece, each of its characters is a letter.
+spec fn has_letters_of(alphabet: Alphabet, printed: Printed) -> Bool {
+  alphabet.has_dotless_i == printed.has_dotless_i and every letter: Letter {
+    alphabet.letters.has(letter) == (not letter.spelling.is_empty() and is_listed(letter, printed))
+  }
 }
 
-spec fn is_listed(letter: Letter, groups: [Str]) -> Bool {
-  letter.rank < groups.size
-    and not letter.spelling.is_empty()
-    and groups[letter.rank].parts('=').has(letter.spelling)
-}
+spec fn is_listed(letter: Letter, printed: Printed) -> Bool {
+  if printed.pieces is [only] {
+    each_one = characters(fold_case(only.text, printed.has_dotless_i))
+    return letter.rank < each_one.size and each_one[letter.rank] == letter.spelling
+  }
 
-spec fn has_letters_of(alphabet: Alphabet, entered: Str) -> Bool {
-  words = unicode.words(fold_case(entered, alphabet.has_dotless_i).replace(",", " "))
-  alphabet.has_dotless_i == (entered.contains("ı") or entered.contains("İ"))
-    and if words.size == 1 and not words[0].contains("=") {
-      lists(alphabet.letters, characters(words[0]))
-    } else {
-      lists(alphabet.letters, words)
-    }
+  any piece in printed.pieces {
+    piece.rank == letter.rank and fold_case(piece.text, printed.has_dotless_i) == letter.spelling
+  }
 }
 
 pub fn Alphabet.read(entered: Str) -> Alphabet {
-  claim has_letters_of(result, bare_letters(entered))
+  claim has_letters_of(result, Printed.read(entered))
 
-  Alphabet.read_literally(bare_letters(entered))
+  Alphabet.of(Printed.read(entered))
 }
 
 // What an earlier version of the page didn't understand. Saved moves may still go by its order.
@@ -50,56 +47,20 @@ pub table Misreading | subject: Str {
 }
 
 pub fn Alphabet.misread(entered: Str, misreading: Misreading) -> Alphabet {
-  text = if misreading is :marks { without_capitals(entered) } else { entered }
-  Alphabet { ..Alphabet.read_literally(text), reads_thousands: false }
+  split = Printed.split(entered)
+  printed = if misreading is :marks { split.without_capitals() } else { split }
+  Alphabet { ..Alphabet.of(printed), reads_thousands: false }
 }
 
-// Letters are separated by spaces or commas. Without any, each character is a letter.
-fn Alphabet.read_literally(entered: Str) -> Alphabet {
-  claim has_letters_of(result, entered)
+fn Alphabet.of(printed: Printed) -> Alphabet {
+  claim has_letters_of(result, printed)
 
-  has_dotless_i = is_turkic(entered)
-  text = fold_case(entered, has_dotless_i).replace(",", " ")
-  var groups = unicode.words(text)
-  if groups is [only] and not only.contains("=") { groups = characters(only) }
-  Alphabet { letters: ranked(groups), has_dotless_i }
-}
-
-fn is_turkic(entered: Str) -> Bool { entered.contains("ı") or entered.contains("İ") }
-
-fn characters(text: Str) -> List<Str> { unicode.graphemes(text).list() }
-
-fn ranked(groups: [Str]) -> List<Letter> {
-  claim lists(result, groups)
-  claim every letter in result { not letter.spelling.is_empty() }
-
-  var letters = List<Letter>()
-  for rank, group in groups {
-    spellings = group.split('=').list()
-    for at, spelling in spellings {
-      invariant every letter: Letter {
-        letters.has(letter)
-          == (is_listed(letter, groups[..rank])
-            or (letter.rank == rank
-              and not letter.spelling.is_empty()
-              and spellings[..at].has(letter.spelling)))
-      }
-
-      if not spelling.is_empty() { letters.push(Letter { spelling, rank }) }
-    }
+  pieces = spread_if_alone(folded(printed.pieces, printed.has_dotless_i))
+  letters = pieces.map(piece => Letter { spelling: piece.text, rank: piece.rank })
+  Alphabet {
+    letters: letters.filter(letter => not letter.spelling.is_empty()),
+    has_dotless_i: printed.has_dotless_i,
   }
-
-  letters
-}
-
-// Turkish pairs I with ı and İ with i, unlike every other language.
-fn fold_case(text: Str, has_dotless_i: Bool) -> Text {
-  composed = unicode.nfc(text)
-  if has_dotless_i {
-    return unicode.fold_simple(composed.replace("I", "ı").replace("İ", "i"))
-  }
-
-  unicode.fold_simple(composed)
 }
 
 // The spellings that share each rank, in order.

@@ -169,6 +169,6 @@ test "a letter that's really entered twice is found among pairs" {
 
 test "an alphabet that's all in one case has no capitals to take out" (text: Text) {
   entered = if each(true, false) { unicode.lower(text) } else { unicode.upper(text) }
-  with_commas = entered.chars.map(char => if separates_letters(char) { "," } else { "{char}" })
-  expect Alphabet.read(entered) == Alphabet.read_literally(with_commas.join("").replace("σς", "σ"))
+  bare = entered.chars.map(char => if separates_letters(char) { "," } else { "{char}" }).join("")
+  expect Alphabet.read(entered) == Alphabet.of(Printed.split(bare.replace("σς", "σ")))
 }

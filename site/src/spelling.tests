@@ -101,23 +101,23 @@ table Typed | text: Str  | place: Int {
   zhe       | "ж"        | 6
 }
 
-type Word = number(value: u8, zeros: Bool) | letters(first: Typed, rest: List<Typed>)
+type Term = number(value: u8, zeros: Bool) | letters(first: Typed, rest: List<Typed>)
 
-fn written(word: Word) -> Text {
+fn written(word: Term) -> Text {
   match word {
     :number(value, zeros) => if zeros { "00{value}" } else { "{value}" }
     :letters(first, rest) => "{first.text}{rest.map(letter => letter.text).join("")}"
   }
 }
 
-fn places(word: Word) -> List<Int> {
+fn places(word: Term) -> List<Int> {
   match word {
     :number(value, _) => [-1, Int(value)]
     :letters(first, rest) => [first.place] + rest.map(letter => letter.place)
   }
 }
 
-test "names file word by word" (shared: List<Word>, a: List<Word>, b: List<Word>) {
+test "names file word by word" (shared: List<Term>, a: List<Term>, b: List<Term>) {
   alphabet = Alphabet.read("Я, b=ä ch c e")
   (first, second) = (shared + a, shared + b)
   one = alphabet.spell(" {first.map(written).join(", ")}")
