@@ -99,6 +99,9 @@ pub fn Evening.wont_go_in(edit self, room: Width) {
   @enter(@replanned(corrected))
 }
 
+// Why Later did nothing. An outdated plan is refused whole, since it ends out of order.
+pub type Refusal = blocked(Obstacle) | outdated_plan
+
 // Makes the move that's showing the last of the evening, or fails with the reason why it can't be.
 pub fn Evening.put_off(edit self) {
   claim @record() == (old self).record()
@@ -119,24 +122,27 @@ pub fn Evening.put_off(edit self) {
     }
   }
 
-  claim if fails obstacle {
+  claim if fails refusal {
     (old self).walk() is some(before)
       and before.offers_later()
       and if before.is_outdated() {
-        obstacle is :outdated_plan
+        refusal is :outdated_plan
       } else {
-        postponing.blocks(obstacle, before.rest())
+        refusal is :blocked(obstacle) and postponing.blocks(obstacle, before.rest())
       }
   }
 
   walk = @walk() else return
   if not walk.offers_later() { return }
-  if walk.is_outdated() { fail Obstacle.outdated_plan }
-  reordered = postponing.first_move_last(walk.rest())
+  if walk.is_outdated() { fail Refusal.outdated_plan }
+  reordered = postponing.first_move_last(walk.rest()) catch obstacle {
+    fail Refusal.blocked(obstacle)
+  }
+
   spec wanted = reordered
   library = @record()
   start = library.bookcase() else panic("the books fit where they stand")
-  proof postponing.goes_by_places(reordered.start, start, reordered.moves)
+  proof route.goes_by_places(reordered.start, start, reordered.moves)
   prove outcome(start, reordered.moves) is some(end)
     and end.in_basket().is_empty()
     and in_order(library.filing(), as_read(end))
@@ -164,7 +170,7 @@ pub fn Evening.plan_anew(edit self) {
   if walk.is_stopping or walk.misreading != Misreading.marks { return }
   rest = sorting_route(@record(), none) else return
   proof route.branches_off(walk.route, walk.done, rest.moves)
-  proof postponing.goes_by_places(walk.now(), rest.start, rest.moves)
+  proof route.goes_by_places(walk.now(), rest.start, rest.moves)
   prove rest.start.places == walk.now().places
   moves = walk.route.moves[..walk.done] + rest.moves
   prove moves[..walk.done] == walk.route.moves[..walk.done]

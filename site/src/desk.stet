@@ -3,10 +3,9 @@ import storage
 import extra/undo
 import widgets/toasts
 import ./books { Width }
-import ./evening { Evening }
+import ./evening { Evening, Refusal }
 import ./example
 import ./library { Library }
-import ./postponing { Obstacle }
 import ./prospect { Prospect }
 
 // The library's earlier versions. They're forgotten whenever it changes by any other way than an
@@ -17,7 +16,7 @@ var history = undo.History<Library>.new(max_steps: 100)
 pub var outside_changes = 0
 
 // Why Later just did nothing. It's about the move that's showing, so any change clears it.
-pub var obstacle: Obstacle? = none
+pub var refusal: Refusal? = none
 
 // `:unsent` outlasts a browser that's killed, which would otherwise forget her last few moves.
 // Until something is saved there, the page goes by what its earlier versions left in `:local`.
@@ -56,12 +55,12 @@ task replace_outdated_moves {
 fn forget_edits() {
   @history.clear()
   @outside_changes += 1
-  @obstacle = none
+  @refusal = none
 }
 
 // A change is dropped if another tab got in first, since it was meant for what this one showed.
 fn change(make_change: fn(edit Evening)) -> ignorable Bool {
-  @obstacle = none
+  @refusal = none
   seen = copy @store.value
   var next = copy seen
   make_change(edit next)
@@ -124,7 +123,7 @@ pub fn press(button: Button) {
     :back => change(evening => evening.go_back())
     :pause => correct(evening => evening.pause())
     :resume => resume()
-    :later => correct(evening => evening.put_off() catch why { @obstacle = why })
+    :later => correct(evening => evening.put_off() catch why { @refusal = why })
   }
 
   settle()

@@ -104,26 +104,27 @@ fn Evening.saved_walk(self) -> Walk? {
 
   entered = try @library.bookcase()
   leg = @tidying else return stowing_walk(entered, try @emptying)
-  planned = try Route.of(entered, leg.moves)
-  end = planned.end().shelved()
-  var misreading: Misreading? = none
-  if not @library.filing().is_in_order(end) {
-    misreading =
-      try Misreading.all.first_where(it => Filing.earlier(@library.languages, it).is_in_order(end))
-  }
+  planned = try tidying_walk(@library, entered, leg)
+  routine = @emptying else return planned
+  Walk.along(try Route.of(planned.now(), routine.moves), routine.done, is_stopping: true)
+}
 
-  if leg.done > leg.moves.size { return none }
-  routine = @emptying
-    else return Walk { route: planned, done: leg.done, is_stopping: false, misreading }
-  route = try Route.of(planned.after(leg.done), routine.moves)
-  if routine.done > routine.moves.size { return none }
-  Walk { route, done: routine.done, is_stopping: true }
+fn tidying_walk(library: Library, start: Bookcase, leg: Leg) -> Walk? {
+  walk = try Walk.along(try Route.of(start, leg.moves), leg.done, is_stopping: false)
+  end = walk.route.end().shelved()
+  if library.filing().is_in_order(end) { return walk }
+  misreading =
+    try Misreading.all.first_where(it => Filing.earlier(library.languages, it).is_in_order(end))
+  Walk { ..walk, misreading }
 }
 
 fn stowing_walk(start: Bookcase, routine: Leg) -> Walk? {
-  route = try stowing.check(start, routine.moves)
-  if routine.done > routine.moves.size { return none }
-  Walk { route, done: routine.done, is_stopping: true }
+  Walk.along(try stowing.check(start, routine.moves), routine.done, is_stopping: true)
+}
+
+// It's none if more moves are said to be done than the route has.
+fn Walk.along(take route: Route, done: Size, is_stopping: Bool) -> Walk? {
+  if done <= route.moves.size { Walk { route, done, is_stopping } } else { none }
 }
 
 // What the guide shows. It's none before the start, and while she's paused.

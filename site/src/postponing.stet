@@ -2,12 +2,12 @@
 // places, and only their spots change, since one book is now standing somewhere else meanwhile.
 import ./bookcase { Bookcase, Move, Spot, others }
 import ./books { Book }
-import ./route { Route, is_touched, one_step, outcome, picks_up, reached }
+import ./route { Route, goes_by_places, is_touched, one_step, outcome, picks_up, reached }
 
 part lemmas/postponing
 
-// Why a move can't be the last. An outdated plan is refused whole, since it ends out of order.
-pub type Obstacle = moves_again | frees_room | outdated_plan
+// Why a move can't be the last.
+pub type Obstacle = moves_again | frees_room
 
 // The book that's put off is at `waiting`, where the route would have had it at `placed`.
 data Straggler { waiting: Spot, placed: Spot }
@@ -44,7 +44,6 @@ pub spec fn blocks(obstacle: Obstacle, route: Route) -> Bool {
       :frees_room => first.to != first.from
         and first.book is some(book)
         and reached(route, at + 1).places[first.from].room() < book.thickness
-      :outdated_plan => false
     }
   }
 }

@@ -159,6 +159,14 @@ pub proof fn branches_off(route: Route, done: Size, moves: [Move]) {
   if moves.size > 0 { branches_off(route, done, moves[..moves.size - 1]) }
 }
 
+// Entering the books afresh changes their catalog, and nothing that a move sees.
+pub proof fn goes_by_places(one: Bookcase, other: Bookcase, moves: [Move]) {
+  require one.places == other.places
+  claim outcome(one, moves)?.places == outcome(other, moves)?.places
+
+  if moves.size > 0 { goes_by_places(one, other, moves[..moves.size - 1]) }
+}
+
 // The move with this index takes this book from where it then stands.
 pub spec fn picks_up(route: Route, at: Int, book: Book) -> Bool {
   require 0 <= at < route.moves.size

@@ -32,8 +32,8 @@ pub view Snags(next: Directions?, offers_later: Bool) {
       }
     }
   </div>
-  if desk.obstacle is some(obstacle) and next is some(directions) {
-    <p class="alert warning" role="alert">{wording.cant_wait(obstacle, directions)}</p>
+  if desk.refusal is some(refusal) and next is some(directions) {
+    <p class="alert warning" role="alert">{wording.cant_wait(refusal, directions)}</p>
   }
   if @asking is some(snag) and next is some(directions) {
     <dialog.AlertDialog aria-labelledby="snag-title" on.close={@asking = none}>

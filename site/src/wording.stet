@@ -4,7 +4,7 @@ import ./bookcase { basket }
 import ./books { Book, Shelf }
 import ./directions { Directions, Gap }
 import ./entry { centimeters }
-import ./postponing { Obstacle }
+import ./evening { Refusal }
 
 // What a book files under: its author's surname, or its title if it has no author.
 pub fn heading(book: Book) -> Text {
@@ -65,10 +65,10 @@ pub fn put_in(directions: Directions) -> Text {
   "Put it on shelf {place}"
 }
 
-pub fn cant_wait(obstacle: Obstacle, directions: Directions) -> Text {
-  reason = match obstacle {
-    :moves_again => "this book has to move again"
-    :frees_room => "another book needs the room {at_place(directions.from.spot.place)}"
+pub fn cant_wait(refusal: Refusal, directions: Directions) -> Text {
+  reason = match refusal {
+    :blocked(:moves_again) => "this book has to move again"
+    :blocked(:frees_room) => "another book needs the room {at_place(directions.from.spot.place)}"
     :outdated_plan => "the plan is out of date"
   }
 

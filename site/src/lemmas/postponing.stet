@@ -120,14 +120,6 @@ proof fn catches_up(now: Bookcase, planned: Bookcase, straggler: Straggler) {
   claim now.allows(last) and now.after(last).places == planned.places
 }
 
-// A correction enters the books afresh, which changes their catalog and nothing that a move sees.
-pub proof fn goes_by_places(one: Bookcase, other: Bookcase, moves: [Move]) {
-  require one.places == other.places
-  claim outcome(one, moves)?.places == outcome(other, moves)?.places
-
-  if moves.size > 0 { goes_by_places(one, other, moves[..moves.size - 1]) }
-}
-
 pub proof fn starts_afresh(before: Route, after: Route, entered: Route) {
   require puts_first_last(before, after)
   require entered.start.places == after.start.places and entered.moves == after.moves
