@@ -7,11 +7,7 @@ part printing, capitals, spelling, lemmas/spelling
 // are entered as "a=ä", share a rank.
 pub data Letter { spelling: Text, rank: Size }
 
-pub type Alphabet {
-  pub readonly letters: List<Letter>,
-  has_dotless_i: Bool,
-  reads_thousands: Bool = true,
-}
+pub type Alphabet { pub readonly letters: List<Letter>, has_dotless_i: Bool }
   claim every letter in @letters { not letter.spelling.is_empty() }
 
 // The alphabet has each piece's letter, at the piece's rank, and no other. If there's only one
@@ -39,20 +35,7 @@ pub fn Alphabet.read(entered: Str) -> Alphabet {
   Alphabet.of(Printed.read(entered))
 }
 
-// What an earlier version of the page didn't understand. Saved moves may still go by its order.
-// The one that misread capitals misread the marks too.
-pub table Misreading | subject: Str {
-  marks              | "the marks in alphabets and numbers"
-  capitals           | "an alphabet's capitals"
-}
-
-pub fn Alphabet.misread(entered: Str, misreading: Misreading) -> Alphabet {
-  split = Printed.split(entered)
-  printed = if misreading is :marks { split.without_capitals() } else { split }
-  Alphabet { ..Alphabet.of(printed), reads_thousands: false }
-}
-
-fn Alphabet.of(printed: Printed) -> Alphabet {
+pub fn Alphabet.of(printed: Printed) -> Alphabet {
   claim has_letters_of(result, printed)
 
   pieces = spread_if_alone(folded(printed.pieces, printed.has_dotless_i))

@@ -3,16 +3,16 @@ part of alphabet
 
 // If more than half of the letters are a capital with its own small letter, each of those becomes
 // the small letter. Any other alphabet is left as it is, so that the Danish "Å=Aa" keeps its "aa".
-fn Printed.without_capitals(take self) -> Printed {
+pub fn Printed.without_capitals(take self) -> Printed {
   pieces = spread_if_alone(@pieces)
-  var kept = List<Piece>(), pairs = 0, others = 0, at = 0
+  var kept = List<Piece>(), pairs = 0, others = 0, at = 0, rank: Size = 0
   while pieces.get(at) is some(piece) {
     spaced = spaced_pair(pieces, at, @has_dotless_i)
     small: Str? = if spaced is none { joined_pair(piece.text, @has_dotless_i) } else { spaced }
     if small is not none { pairs += 1 } else if not piece.text.is_empty() { others += 1 }
 
-    // Each pair with a space in it had two ranks, and now has one.
-    rank = Size(piece.rank - (at - kept.size))
+    // The ranks are counted again, since a pair with a space in it had two, and now has one.
+    if at > 0 and piece.rank != pieces[at - 1].rank { rank += 1 }
     kept.push(Piece { text: small else piece.text, rank, follows_space: piece.follows_space })
     at += if spaced is none { 1 } else { 2 }
   }

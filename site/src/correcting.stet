@@ -59,7 +59,7 @@ pub fn Evening.resume(edit self) {
     return
   }
 
-  next = @replanned(@record())
+  next = @corrected_stage(@record())
   if next.tidying is not none or next.emptying is not none { @enter(next) }
 }
 
@@ -73,7 +73,7 @@ pub fn Evening.not_there(edit self, id: Int) {
   if @walk() is none { return }
   var corrected = @record()
   corrected.mark_out(id)
-  @enter(@replanned(corrected))
+  @enter(@corrected_stage(corrected))
 }
 
 // `room` is what's really left where the book was to go, so it's less than the book's thickness.
@@ -96,7 +96,7 @@ pub fn Evening.wont_go_in(edit self, room: Width) {
   place = told.to.spot.place
   var corrected = @record()
   corrected.set_width(place, Width(walk.now().places[place].load() + room))
-  @enter(@replanned(corrected))
+  @enter(@corrected_stage(corrected))
 }
 
 // Why Later did nothing. An outdated plan is refused whole, since it ends out of order.
@@ -151,36 +151,6 @@ pub fn Evening.put_off(edit self) {
   proof if @walk() is some(after) { postponing.starts_afresh(walk.rest(), wanted, after.route) }
 }
 
-// If her moves go by misread marks, the rest of them are replaced. It's no correction, since she
-// wouldn't want to undo it. If there's no plan for the right order, she keeps the moves she has.
-pub fn Evening.plan_anew(edit self) {
-  claim self == Evening { ..old self, tidying: @tidying }
-
-  // The books stand where they did, by the same moves, and now end in order.
-  claim self == old self
-    or ((old self).walk() is some(before)
-      and before.is_outdated()
-      and @walk() is some(after)
-      and not after.is_outdated()
-      and after.done == before.done
-      and after.route.moves[..after.done] == before.route.moves[..before.done]
-      and reached(after.route, after.done) == reached(before.route, before.done))
-
-  walk = @walk() else return
-  if walk.is_stopping or walk.misreading != Misreading.marks { return }
-  rest = sorting_route(@record(), none) else return
-  proof route.branches_off(walk.route, walk.done, rest.moves)
-  proof route.goes_by_places(walk.now(), rest.start, rest.moves)
-  prove rest.start.places == walk.now().places
-  moves = walk.route.moves[..walk.done] + rest.moves
-  prove moves[..walk.done] == walk.route.moves[..walk.done]
-  prove outcome(walk.route.start, moves) is some(end)
-    and end.in_basket().is_empty()
-    and in_order(@library.filing(), as_read(end))
-  @tidying = Leg { moves, done: walk.done }
-  prove is_sound(@stage())
-}
-
 // What she had before is kept whole, with the moves that she made, and she has made none since.
 spec fn corrects(before: Evening, after: Evening) -> Bool {
   after.earlier.last() == before.stage()
@@ -209,14 +179,14 @@ fn Evening.restore(edit self, take stage: Stage) {
 }
 
 // The rest of the evening for this library. If she had stopped early, she still has.
-fn Evening.replanned(self, library: Library) -> Stage {
+fn Evening.corrected_stage(self, library: Library) -> Stage {
   claim result.library == library and is_unstarted(result)
   claim (result.tidying is none and result.emptying is none) or is_sound(result)
   claim (result.emptying is not none) == (@emptying is not none and library.bookcase() is not none)
 
   var next = Stage { library, tidying: none, emptying: none }
   start = library.bookcase() else return next
-  sorting = sorting_route(library, @way_on())
+  sorting = sorting_route(library, way_on: @way_on())
   next.tidying = sorting.map(route => Leg { moves: route.moves })
   if @emptying is none { return next }
   routine = match sorting {
@@ -226,19 +196,6 @@ fn Evening.replanned(self, library: Library) -> Stage {
 
   next.emptying = Leg { moves: routine.moves }
   next
-}
-
-// The moves that put this library in order, if any are found.
-fn sorting_route(library: Library, way_on: Route?) -> Route? {
-  claim if result is some(route) {
-    library.bookcase() == route.start and thinning.ends_in_order(route, library.filing())
-  }
-
-  match Prospect.of(library, way_on: way_on) {
-    :ready(forecast) => forecast.plan.route
-    :in_order | :no_books => Route.of(try library.bookcase(), [])
-    else => none
-  }
 }
 
 // The rest of the routine that she had is kept if it still works, unless there's an easier one.

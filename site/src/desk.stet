@@ -8,8 +8,8 @@ import ./example
 import ./library { Library }
 import ./prospect { Prospect }
 
-// The library's earlier versions. They're forgotten whenever it changes by any other way than an
-// edit here, so that Undo can't wipe out an evening's work or another tab's.
+// The steps for Undo and Redo. They're forgotten whenever the library changes by any other way than
+// an edit here, so that Undo can't wipe out an evening's work or another tab's.
 var history = undo.History<Library>.new(max_steps: 100)
 
 // A dialog closes when this goes up, since what it was opened on may have gone.
@@ -19,11 +19,11 @@ pub var outside_changes = 0
 pub var refusal: Refusal? = none
 
 // `:unsent` outlasts a browser that's killed, which would otherwise forget her last few moves.
-// Until something is saved there, the page goes by what its earlier versions left in `:local`.
-live earlier_store = storage.slot("evening", Evening { library: example.library() })
+// Until something is saved there, the page goes by what its older versions left in `:local`.
+live older_store = storage.slot("evening", Evening { library: example.library() })
 
 live store =
-  storage.slot("evening", @earlier_store.value, area: :unsent, on.outside_change: forget_edits())
+  storage.slot("evening", @older_store.value, area: :unsent, on.outside_change: forget_edits())
 
 pub live walk = @store.value.walk()
 pub live library = if @walk is none { @store.value.record() } else { @store.value.library }
@@ -39,17 +39,16 @@ live way_on = if @is_paused { @store.value.way_on() } else { none }
 pub live prospect = Prospect.of(@library, way_on: @way_on)
 
 pub live is_unreadable =
-  @store.is_unreadable or (@store.found is none and @earlier_store.is_unreadable)
+  @store.is_unreadable or (@store.found is none and @older_store.is_unreadable)
 
 pub live can_undo = @history.can_undo()
 pub live can_redo = @history.can_redo()
 
-// An evening that an earlier version began may show up on loading, or after Carry on, Resume or
-// Undo correction.
-task replace_outdated_moves {
-  run while @walk is some(walking) and walking.misreading is some(:marks)
+// An outdated evening may show up on loading, or after Carry on, Resume or Undo correction.
+task mend_outdated_plan {
+  run while @walk is some(walking) and walking.needs_mending()
 
-  change(evening => evening.plan_anew())
+  change(evening => evening.mend_outdated_plan())
 }
 
 fn forget_edits() {
@@ -79,13 +78,13 @@ pub fn edit_library(make_change: fn(edit Library)) -> ignorable Bool {
 }
 
 pub fn undo_edit() {
-  var earlier = copy @library
-  if @history.undo(edit earlier) { keep(earlier) }
+  var undone = copy @library
+  if @history.undo(edit undone) { keep(undone) }
 }
 
 pub fn redo_edit() {
-  var later = copy @library
-  if @history.redo(edit later) { keep(later) }
+  var redone = copy @library
+  if @history.redo(edit redone) { keep(redone) }
 }
 
 fn keep(edited: Library) -> ignorable Bool {

@@ -1,18 +1,18 @@
 // Everything that's saved: the library as it was entered, and how far the volunteer has got.
 import json { Json }
-import ./alphabet { Misreading }
+import ./alphabet { Alphabet, Printed, Symbol }
 import ./bookcase { Bookcase, Move, Spot, as_read }
 import ./books { Book, Shelf, Width }
-import ./filing { Filing, Language, in_order }
+import ./filing { CallNumber, Filing, Language, in_order }
 import ./library { Library, lends, resizes }
 import ./postponing { Obstacle }
-import ./prospect { Prospect }
+import ./prospect { Prospect, sorting_route }
 import ./route { Plan, Route, empties_basket, is_touched, outcome, picks_up, reached }
 import ./stopping
 import ./stowing { stows }
 import ./thinning
 
-part archive, correcting, tally
+part archive, correcting, outdated, tally
 
 pub data Leg { moves: List<Move>, done: Size = 0 }
 
@@ -32,8 +32,7 @@ pub data Stage { library: Library, tidying: Leg?, emptying: Leg? }
 pub Leg is Json
 pub Evening is Json
 
-// The route that she's following, and where she is on it. One with a `misreading` was planned by
-// an earlier version of the page, and ends in an order that's now known to be wrong.
+// The route that she's following, and where she is on it. outdated.stet explains `misreading`.
 pub data Walk { route: Route, done: Size, is_stopping: Bool, misreading: Misreading? = none }
   where done <= route.moves.size
 
@@ -43,7 +42,7 @@ spec fn standing(evening: Evening) -> [Shelf] {
   reached(walk.route, walk.done).places
 }
 
-// The saved moves take the books as they were entered to filing order, as it is or as it was. Any
+// The saved moves take the books as they were entered to filing order, unless they're outdated. Any
 // routine for stopping begins where the moves that were made have left them. Both end with an empty
 // basket. With no plan, there's just a routine that shelves what fits.
 spec fn is_sound(stage: Stage) -> Bool {
@@ -56,9 +55,8 @@ spec fn is_sound(stage: Stage) -> Bool {
   end = outcome(start, leg.moves) else return false
   leg.done <= leg.moves.size
     and end.in_basket().is_empty()
-    and (in_order(stage.library.filing(), as_read(end)) or any misreading in Misreading.all {
-      in_order(Filing.earlier(stage.library.languages, misreading), as_read(end))
-    })
+    and (in_order(stage.library.filing(), as_read(end))
+      or is_misread_order(stage.library.languages, as_read(end)))
     and if stage.emptying is some(routine) {
       routine.done <= routine.moves.size
         and outcome(start, leg.moves[..leg.done]) is some(stop)
@@ -113,9 +111,7 @@ fn tidying_walk(library: Library, start: Bookcase, leg: Leg) -> Walk? {
   walk = try Walk.along(try Route.of(start, leg.moves), leg.done, is_stopping: false)
   end = walk.route.end().shelved()
   if library.filing().is_in_order(end) { return walk }
-  misreading =
-    try Misreading.all.first_where(it => Filing.earlier(library.languages, it).is_in_order(end))
-  Walk { ..walk, misreading }
+  Walk { ..walk, misreading: try Misreading.behind(library.languages, end) }
 }
 
 fn stowing_walk(start: Bookcase, routine: Leg) -> Walk? {
@@ -303,8 +299,6 @@ pub fn Walk.is_over(self) -> Bool {
 
   @done == @route.moves.size
 }
-
-pub fn Walk.is_outdated(self) -> Bool { @misreading is not none }
 
 pub fn Walk.offers_later(self) -> Bool { not @is_stopping and @done + 1 < @route.moves.size }
 

@@ -1,6 +1,6 @@
 // The order that the books belong in.
 import json { Json }
-import ./alphabet { Alphabet, Misreading, Symbol }
+import ./alphabet { Alphabet, Symbol }
 import ./books { Book }
 
 pub data Language { key id: Int, name: Text, alphabet: Text }
@@ -12,6 +12,15 @@ pub Language is Json
 pub data CallNumber { section: Int, author: List<Symbol>, title: List<Symbol> }
 
 pub CallNumber is Ordered
+
+// A book with no author files under its title.
+pub fn CallNumber.of(
+  section: Int,
+  take author: List<Symbol>,
+  take title: List<Symbol>,
+) -> CallNumber {
+  CallNumber { section, author: if author.is_empty() { title } else { author }, title }
+}
 
 // The languages, with their alphabets read once.
 pub data Filing { sections: List<(Int, Alphabet)> }
@@ -26,13 +35,8 @@ pub fn Filing.of(languages: [Language]) -> Filing {
   Filing { sections: languages.map(language => (language.id, Alphabet.read(language.alphabet))) }
 }
 
-// How an earlier version of the page filed books.
-pub fn Filing.earlier(languages: [Language], misreading: Misreading) -> Filing {
-  Filing { sections: languages.map(it => (it.id, Alphabet.misread(it.alphabet, misreading))) }
-}
-
-// A book with no author files under its title. The page never lets a book's language go missing,
-// but a book from damaged storage would file last.
+// The page never lets a book's language go missing, but a book from damaged storage would file
+// last.
 pub fn Filing.call_number(self, book: Book) -> CallNumber {
   claim result.section
     == (@sections.find_where(section => section.0 == book.language) else @sections.size)
@@ -42,9 +46,7 @@ pub fn Filing.call_number(self, book: Book) -> CallNumber {
 
   section = @sections.find_where(((id, _)) => id == book.language) else @sections.size
   alphabet = @sections.get(section)?.1 else Alphabet.read("")
-  title = alphabet.spell(book.title)
-  author = alphabet.spell(book.author)
-  CallNumber { section, author: if author.is_empty() { title } else { author }, title }
+  CallNumber.of(section, alphabet.spell(book.author), alphabet.spell(book.title))
 }
 
 spec fn heading(alphabet: Alphabet, book: Book) -> [Symbol] {

@@ -1,8 +1,5 @@
 // Evenings that older versions of the page saved.
-import json
 import test_tabs { css, open_blank_tab, wait }
-import ./books { Book, Shelf }
-import ./evening { Evening, Leg }
 import ./helpers { move }
 import ./pages {
   drawn, drawn_in, finish, open_saved, save_text, saved_shelves, saved_text, start_swap, tap,
@@ -11,7 +8,7 @@ import ./pages {
 
 with test_tabs
 
-test "an evening that an earlier version of the page saved is carried on" {
+test "an evening that an older version of the page saved is carried on" {
   first = start_swap()
   tap(first, "Done")
   tab = open_blank_tab(browser: "upgraded")

@@ -2,7 +2,7 @@
 // its letters. It's split into pieces once, and every later step works on those.
 part of alphabet
 
-data Printed { pieces: List<Piece>, has_dotless_i: Bool }
+pub type Printed { pieces: List<Piece>, has_dotless_i: Bool }
 
 // What stands between two commas, spaces or equals signs, which may be nothing. Pieces that are
 // joined by "=" share a rank. `follows_space` says that only a space parts it from the one before.
@@ -28,7 +28,7 @@ spec fn is_part_of(letter: Letter, words: [Str]) -> Bool {
   letter.rank < words.size and words[letter.rank].parts('=').has(letter.spelling)
 }
 
-fn Printed.split(text: Str) -> Printed {
+pub fn Printed.split(text: Str) -> Printed {
   claim lists(result.pieces, words_of(unicode.nfc(text)).map(word => word.text))
   claim result.has_dotless_i == (text.contains("ı") or text.contains("İ"))
 

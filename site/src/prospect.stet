@@ -107,6 +107,19 @@ pub fn Prospect.of(library: Library, way_on: Route? = none) -> Prospect {
 // The measurements add up, and yet there's no plan to put the books in order.
 pub fn Prospect.is_stuck(self) -> Bool { self is :too_little_shelf | :too_many_orders | :jammed(_) }
 
+// The moves that put this library in order, if any are found.
+pub fn sorting_route(library: Library, way_on: Route? = none) -> Route? {
+  claim if result is some(route) {
+    library.bookcase() == route.start and ends_in_order(route, library.filing())
+  }
+
+  match Prospect.of(library, way_on: way_on) {
+    :ready(forecast) => forecast.plan.route
+    :in_order | :no_books => Route.of(try library.bookcase(), [])
+    else => none
+  }
+}
+
 fn overfilled_places(library: Library) -> List<Size> {
   var numbers = List<Size>()
   for number, place in library.places() {

@@ -36,14 +36,12 @@ fn Alphabet.first_letter(self, text: Str) -> Letter? {
 const digits = ascii_set("0123456789")
 const zero = ascii_set("0")
 
-// The text in lower case, with each number as an unbroken run of digits.
+pub fn Alphabet.in_small_letters(self, text: Str) -> Text { fold_case(text, @has_dotless_i) }
+
+// The text in small letters, with each number as an unbroken run of digits.
 fn Alphabet.fold(self, text: Str) -> Text {
-  folded = fold_case(text, @has_dotless_i)
-  if @reads_thousands and folded.find_in(digits) is not none {
-    without_thousands_marks(folded)
-  } else {
-    folded
-  }
+  small = @in_small_letters(text)
+  if small.find_in(digits) is none { small } else { without_thousands_marks(small) }
 }
 
 // Such a mark has one to three digits before it, and exactly three after.
@@ -67,11 +65,18 @@ pub fn Alphabet.spell(self, text: Str) -> List<Symbol> {
   spec whole = spelling(self, @fold(text), false)
   claim result == if ends_in_word(whole, true) { whole } else { whole[..whole.size - 1] }
 
-  folded = @fold(text)
-  var symbols = List<Symbol>(), rest: Str = folded
+  @spell_as_written(@fold(text))
+}
+
+// This takes the text as it stands, so a mark between two digits parts two numbers.
+pub fn Alphabet.spell_as_written(self, text: Str) -> List<Symbol> {
+  spec whole = spelling(self, text, false)
+  claim result == if ends_in_word(whole, true) { whole } else { whole[..whole.size - 1] }
+
+  var symbols = List<Symbol>(), rest: Str = text
   while not rest.is_empty() {
     invariant symbols + spelling(self, rest, ends_in_word(symbols, false))
-      == spelling(self, folded, false)
+      == spelling(self, text, false)
 
     rest = rest[@read_symbol(rest, edit symbols)..]
   }
