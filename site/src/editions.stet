@@ -2,11 +2,11 @@
 part of layout
 
 // Copies may stand in any order, but finding the best is a packing problem. So these two simple
-// ones are tried first.
+// ones are tried first, and reordering.stet has the rest.
 type CopyOrder = thinner_first | as_they_stand
 
 // `tidy` has all its copies thinner first, or all in the order that they have in `books`.
-pub spec fn is_tried(filing: Filing, books: [Book], tidy: [Book]) -> Bool {
+pub spec fn has_simple_order(filing: Filing, books: [Book], tidy: [Book]) -> Bool {
   has_copies(:thinner_first, filing, books, tidy) or has_copies(:as_they_stand, filing, books, tidy)
 }
 
@@ -27,6 +27,10 @@ spec fn turn(order: CopyOrder, books: [Book], book: Book) -> Int {
 // A place in the final order. Copies of one thickness are an edition, and any of them can fill it.
 data Slot { edition: Size, thickness: Size }
 
+fn Slot.of(book: Book, edition_of: Map<Int, Size>) -> Slot {
+  Slot { edition: edition_of[book.id], thickness: Size(book.thickness) }
+}
+
 // Each of the books can serve as the slot at its position.
 spec fn fills(books: [Book], slots: [Slot], edition_of: Map<Int, Size>) -> Bool {
   books.size == slots.size and every at, book in books {
@@ -34,12 +38,14 @@ spec fn fills(books: [Book], slots: [Slot], edition_of: Map<Int, Size>) -> Bool 
   }
 }
 
-// Returns the slots for each order of the copies, unless the two come to the same thing, and each
-// book's edition by its id.
-fn final_orders(books: [Book], filing: Filing) -> (List<List<Slot>>, Map<Int, Size>) {
+// Returns the slots for each simple order, unless the two come to the same thing, and each book's
+// edition by its id.
+fn simple_orders(books: [Book], filing: Filing) -> (List<List<Slot>>, Map<Int, Size>) {
   proved require have_own_ids(books)
   claim every tidy: List<Book> {
-    if is_permutation(tidy, books) and in_order(filing, tidy) and is_tried(filing, books, tidy) {
+    if is_permutation(tidy, books)
+        and in_order(filing, tidy)
+        and has_simple_order(filing, books, tidy) {
       any slots in result.0 { fills(tidy, slots, result.1) }
     }
   }
@@ -100,8 +106,7 @@ fn final_order(
     }
 
     place = (filing.call_number(book), if order is :thinner_first { book.thickness } else { at })
-    slot = Slot { edition: edition_of[book.id], thickness: Size(book.thickness) }
-    labels.push(Label { place, slot })
+    labels.push(Label { place, slot: Slot.of(book, edition_of) })
   }
 
   spec unsorted = labels

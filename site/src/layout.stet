@@ -44,10 +44,11 @@ pub spec fn in_common(shelves: [Shelf], tidy: [Shelf]) -> Int {
 }
 
 // Up to `count` layouts for each simple order of the copies in which the books fit the shelves.
-pub fn best_layouts(bookcase: Bookcase, filing: Filing, count: Size) -> List<Candidate> {
+pub fn simple_layouts(bookcase: Bookcase, filing: Filing, count: Size) -> List<Candidate> {
   require count > 0
   claim every tidy: Bookcase {
-    if is_tidied(bookcase, filing, tidy) and is_tried(filing, in_line(bookcase), as_read(tidy)) {
+    if is_tidied(bookcase, filing, tidy)
+        and has_simple_order(filing, in_line(bookcase), as_read(tidy)) {
       any candidate in result {
         in_common(bookcase.places[1..], tidy.places[1..]) <= candidate.most
       }
@@ -55,9 +56,10 @@ pub fn best_layouts(bookcase: Bookcase, filing: Filing, count: Size) -> List<Can
   }
 
   proof all_are_in_line(bookcase)
-  (orders, edition_of) = final_orders(bookcase.lined_up(), filing)
+  (orders, edition_of) = simple_orders(bookcase.lined_up(), filing)
   prove every tidy: Bookcase {
-    if is_tidied(bookcase, filing, tidy) and is_tried(filing, in_line(bookcase), as_read(tidy)) {
+    if is_tidied(bookcase, filing, tidy)
+        and has_simple_order(filing, in_line(bookcase), as_read(tidy)) {
       any slots in orders { fills(as_read(tidy), slots, edition_of) }
     }
   } by {

@@ -3,7 +3,7 @@ import ./helpers { SmallBook, a_to_z, bookcase_of, small_bookcase }
 
 // The best layout shelf by shelf, with the books that stay in capitals.
 fn best(shelves: [(Width, Str)]) -> Text? {
-  candidates = best_layouts(bookcase_of(0, shelves), a_to_z(), 1)
+  candidates = simple_layouts(bookcase_of(0, shelves), a_to_z(), 1)
   layout = (try candidates.max_by(candidate => candidate.most)).layouts[0]
   var rows: List<Text> = List.filled(shelves.size, "")
   for berth in layout.berths {
@@ -72,7 +72,7 @@ test "the layouts are the best of all that fit" (books: List<SmallBook>, spare: 
     if not best_three.is_empty() { expected.push(best_three) }
   }
 
-  found = best_layouts(bookcase, a_to_z(), 3)
+  found = simple_layouts(bookcase, a_to_z(), 3)
   expect found.map(candidate => candidate.most) == expected.map(counts => counts[0])
   expect found.map(candidate => candidate.layouts.map(layout => Int(layout.staying()))) == expected
   for layout in found.flat_map(candidate => candidate.layouts) {

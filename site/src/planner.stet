@@ -5,7 +5,7 @@ import ./books { Shelf, Width, max_thickness }
 import ./filing { Filing, filed_as }
 import ./floor { Floor, Transfer }
 import ./layout {
-  Layout, Candidate, best_layouts, in_common, is_tidied, is_tried, reordered_layouts,
+  Candidate, Layout, has_simple_order, in_common, is_tidied, reordered_layouts, simple_layouts,
 }
 import ./placing { Placer }
 import ./route { Plan, Route, is_touched, left_alone, reached, untouched_books_stay }
@@ -38,7 +38,7 @@ pub spec fn staying(plan: Plan) -> Int { left_alone(plan.route, as_read(plan.rou
 // The plan ends with all the copies thinner first, or all in the order in which they began.
 pub spec fn orders_copies_simply(plan: Plan) -> Bool {
   end = reached(plan.route, plan.route.moves.size)
-  is_tried(plan.filing, in_line(plan.route.start), as_read(end))
+  has_simple_order(plan.filing, in_line(plan.route.start), as_read(end))
 }
 
 // Where copies don't differ in thickness, that's true of every plan. So the claims here then cover
@@ -65,6 +65,7 @@ pub spec fn is_within(extra: Int, plan: Plan) -> Bool {
   }
 }
 
+// The two simple orders of the copies are tried first, and the others only if neither gives a plan.
 pub fn plan(bookcase: Bookcase, filing: Filing) -> Outcome {
   claim if result is :ready(found, extra) {
     found.route.start == bookcase and found.filing == filing and is_within(extra, found)
@@ -76,25 +77,35 @@ pub fn plan(bookcase: Bookcase, filing: Filing) -> Outcome {
   }
 
   proof every_plan_is_weighed(bookcase, filing)
-  var candidates = best_layouts(bookcase, filing, layouts_to_try)
-  var best = best_plan(bookcase, filing, candidates)
-  if best is none {
-    others: List<Candidate> = match reordered_layouts(bookcase, filing, layouts_to_try) {
-      :found(found) => found.filter(other => not candidates.has(other))
-      :none_fits => return :too_little_shelf
-      :too_many_orders if candidates.is_empty() => return :too_many_orders
-      :too_many_orders => []
-    }
-
-    best = best_plan(bookcase, filing, others)
-
-    // A larger basket would get her a plan for a simple order, if one fits.
-    if candidates.is_empty() { candidates = others }
+  simple = simple_layouts(bookcase, filing, layouts_to_try)
+  if best_plan(bookcase, filing, simple) is some((found, untouched)) {
+    return :ready(found, max(most_staying(simple) - untouched, 0))
   }
 
-  (found, untouched) = best else return :jammed(enough_basket(bookcase, candidates[0].layouts[0]))
-  most = candidates.map(candidate => candidate.most).max() else panic("some order fits")
-  :ready(found, max(most - untouched, 0))
+  others = match reordered_layouts(bookcase, filing, layouts_to_try) {
+    :found(candidates) => candidates.filter(candidate => not simple.has(candidate))
+    :none_fits => return :too_little_shelf
+    :too_many_orders => {
+      return if simple.is_empty() { :too_many_orders } else { jam(bookcase, simple) }
+    }
+  }
+
+  // `extra` and the suggested basket both say what a larger basket would do. With one, she'd get a
+  // plan for a simple order if any fits, and the others would never be tried.
+  with_larger_basket = if simple.is_empty() { others } else { simple }
+  (found, untouched) =
+    best_plan(bookcase, filing, others) else return jam(bookcase, with_larger_basket)
+  :ready(found, max(most_staying(with_larger_basket) - untouched, 0))
+}
+
+// The most books that any of these layouts lets stay.
+fn most_staying(candidates: [Candidate]) -> Int {
+  candidates.map(candidate => candidate.most).max() else 0
+}
+
+// The books fit in these orders, but no way was found to get them there.
+fn jam(bookcase: Bookcase, candidates: [Candidate]) -> Outcome {
+  :jammed(enough_basket(bookcase, candidates[0].layouts[0]))
 }
 
 // The better of a plan that she already has and a new one, with its `extra`.
@@ -110,10 +121,10 @@ pub fn improve(known: Plan) -> (Plan, Int) {
   most = match plan(start, known.filing) {
     :ready(fresh, extra) if fresh.route.is_easier_than(known.route) => return (fresh, extra)
     :ready(fresh, extra) => fresh.route.untouched().size + extra
-    else => best_layouts(start, known.filing, 1).map(candidate => candidate.most).max() else 0
+    else => most_staying(simple_layouts(start, known.filing, 1))
   }
 
-  // With its copies in an order that isn't tried, the known plan may beat every layout.
+  // The known plan may have its copies in any order, so it can do even better than that.
   (known, max(most - known.route.untouched().size, 0))
 }
 

@@ -249,7 +249,7 @@ fn check_advice(bookcase: Bookcase) {
       spared = roomy.route.untouched().size - found.route.untouched().size
 
       // If only a tight basket made it look past the simple orders, it may have found a better one.
-      simple = best_plan(bookcase, a_to_z(), best_layouts(bookcase, a_to_z(), layouts_to_try))
+      simple = best_plan(bookcase, a_to_z(), simple_layouts(bookcase, a_to_z(), layouts_to_try))
       expect extra == if simple is none { max(spared, 0) } else { spared }
     }
     :jammed(enough) => {
@@ -355,6 +355,13 @@ test "twelve copies that all differ are searched, and with thirteen it gives up"
   set_time_limit(120s)
   expect planned(many_copies(12)).route.moves.size == 2
   expect plan(many_copies(13), a_to_z()) is :too_many_orders
+}
+
+test "if a simple order of too many copies fits but jams, she's told of a basket that would do" {
+  copies = List.filled_by(13, at => "e{at + 1}").join(" ")
+  bookcase = bookcase_of(5, [(40, "a20 c20"), (40, "b20 d20"), (91, copies)])
+  expect plan(bookcase, a_to_z()) is :jammed(some(_))
+  check_advice(bookcase)
 }
 
 test "any number of copies get a plan if a simple order fits" {

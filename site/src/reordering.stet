@@ -16,7 +16,7 @@ pub fn reordered_layouts(bookcase: Bookcase, filing: Filing, count: Size) -> Reo
   proof all_are_in_line(bookcase)
   (books, shelves) = (bookcase.lined_up(), bookcase.shelves())
   titles = by_title(books, filing)
-  if titles.any(copies => are_too_many(thicknesses(copies))) { return :too_many_orders }
+  if titles.any(copies => are_too_many(sorted_thicknesses(copies))) { return :too_many_orders }
   (packers, reach) = pack_titles(titles, shelves)
   prove every tidy: Bookcase {
     if is_tidied(bookcase, filing, tidy) { reach.is_within(shelves) }
@@ -30,8 +30,7 @@ pub fn reordered_layouts(bookcase: Bookcase, filing: Filing, count: Size) -> Reo
   edition_of = number_editions(books, filing)
   affordable = books_to_lay_out.ceil_div(books.size + 1)
   :found(orders_that_fit(titles, packers, bookcase.in_basket(), affordable).map(order => {
-    slots =
-      order.map(book => Slot { edition: edition_of[book.id], thickness: Size(book.thickness) })
+    slots = order.map(book => Slot.of(book, edition_of))
     share_out(shelves, bookcase.in_basket(), slots, edition_of, count) else panic("the order fits")
   }))
 }
@@ -89,7 +88,9 @@ fn sorted_numbers(copies_of: Map<CallNumber, List<Book>>) -> List<CallNumber> {
   numbers
 }
 
-fn thicknesses(copies: [Book]) -> List<Thickness> { copies.map(book => book.thickness).sorted() }
+fn sorted_thicknesses(copies: [Book]) -> List<Thickness> {
+  copies.map(book => book.thickness).sorted()
+}
 
 // Each title begins as early as those before it allow. This also returns how far they all reach.
 fn pack_titles(titles: [List<Book>], shelves: [Shelf]) -> (List<Packer>, Reach) {
@@ -101,8 +102,8 @@ fn pack_titles(titles: [List<Book>], shelves: [Shelf]) -> (List<Packer>, Reach) 
     invariant take_at_least(titles[..at], shelves, reach)
 
     var packer = Packer(shelves, reach)
-    reach = packer.least_reach(thicknesses(copies))
-    proof one_more_title(titles[..at + 1], shelves, packer.start, thicknesses(copies), reach)
+    reach = packer.least_reach(sorted_thicknesses(copies))
+    proof one_more_title(titles[..at + 1], shelves, packer.start, sorted_thicknesses(copies), reach)
     packers.push(packer)
   }
 
@@ -154,7 +155,7 @@ fn Ending.one_longer(self, in_basket: [Book]) -> List<Ending> {
 }
 
 fn Ending.fits(self, edit packer: Packer) -> Bool {
-  var reach = packer.least_reach(thicknesses(@waiting))
+  var reach = packer.least_reach(sorted_thicknesses(@waiting))
   for book in @books { reach = reach.after(packer.shelves, book.thickness) }
   reach.is_within(packer.shelves)
 }
