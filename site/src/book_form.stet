@@ -2,6 +2,7 @@
 import widgets/dialog
 import widgets/toasts
 import ./books { Book }
+import ./clicks
 import ./desk
 import ./entry { centimeters, read_thickness, tidy }
 import ./wording { full_name }
@@ -105,7 +106,7 @@ view BookForm(about: Subject) {
       }
       <button type="button" on.click={close()}>"Close"</button>
       // The second half of a double click would find the form cleared, and complain.
-      <button class="primary" on.click={if event.click_count > 1 { event.prevent_default() }}>
+      <button class="primary" on.click={if not clicks.is_first(event) { event.prevent_default() }}>
         if about is :new_in(_) { "Add book" } else { "Save" }
       </button>
     </footer>

@@ -3,6 +3,7 @@ import storage
 import extra/undo
 import widgets/toasts
 import ./books { Width }
+import ./clicks
 import ./evening { Evening, Refusal }
 import ./example
 import ./library { Library }
@@ -102,11 +103,12 @@ fn say_it_was_dropped() {
 
 pub type Button = start | done | back | stop | pause | resume | later
 
-// Nobody moves a book in a third of a second, so a double tap counts once and doesn't skip a move.
+// These buttons and their keys share one wait, so that no slip skips a move. Nobody moves a book in
+// that time.
 action settle() {
   restart if running
 
-  await sleep(350ms)
+  await clicks.settle()
 }
 
 pub fn press(button: Button) {

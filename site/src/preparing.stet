@@ -5,6 +5,7 @@ import widgets/tabs
 import ./alphabets { Alphabets }
 import ./arranging { Arranging }
 import ./book_form { BookDialog }
+import ./clicks
 import ./desk
 import ./example
 import ./shelves { Shelves }
@@ -15,9 +16,6 @@ table Tab   | label: Str {
   shelves   | "Shelves"
   alphabets | "Alphabets"
 }
-
-// A double click takes one step. Any further quick clicks each take another.
-fn ends_double_click(event: PointerEvent) -> Bool { event.click_count == 2 }
 
 pub view Preparing() {
   var tab = Tab.tonight
@@ -51,7 +49,7 @@ pub view Preparing() {
         aria-label="Undo"
         title="Undo"
         disabled={not desk.can_undo}
-        on.click={if not ends_double_click(event) { desk.undo_edit() }}
+        on.click={if clicks.is_step(event) { desk.undo_edit() }}
       >
         <Icon name={icons.undo_2}/>
       </button>
@@ -60,7 +58,7 @@ pub view Preparing() {
         aria-label="Redo"
         title="Redo"
         disabled={not desk.can_redo}
-        on.click={if not ends_double_click(event) { desk.redo_edit() }}
+        on.click={if clicks.is_step(event) { desk.redo_edit() }}
       >
         <Icon name={icons.redo_2}/>
       </button>

@@ -7,6 +7,7 @@ import widgets/toasts
 import ./book_form
 import ./bookcase { basket }
 import ./books { Book, Shelf, Width }
+import ./clicks
 import ./desk
 import ./entry { centimeters }
 import ./example
@@ -49,7 +50,12 @@ pub view Shelves() {
   <button on.click={desk.edit_library(library => library.add_shelf())}>"Add a shelf"</button>
 }
 
+// The next row slides under her finger, so a second click would change that one.
 view Out() {
+  fn hand_back(id: Int) { desk.edit_library(library => library.hand_back(id)) }
+
+  fn remove(id: Int) { desk.edit_library(library => library.remove_book(id)) }
+
   <section class="shelf out">
     <div class="heading"><h3>"Out"</h3></div>
     <ul aria-label="Out" tabindex="-1">
@@ -59,14 +65,14 @@ view Out() {
           <button
             class="small"
             aria-label="Handed back {book.title}"
-            on.click={change_once(event.click_count, library => library.hand_back(book.id))}
+            on.click={if clicks.is_first(event) { hand_back(book.id) }}
           >
             "Handed back"
           </button>
           <button
             class="ghost icon small"
             aria-label="Remove {book.title}"
-            on.click={change_once(event.click_count, library => library.remove_book(book.id))}
+            on.click={if clicks.is_first(event) { remove(book.id) }}
           >
             <Icon name={icons.trash}/>
           </button>
@@ -74,11 +80,6 @@ view Out() {
       }
     </ul>
   </section>
-}
-
-// The next row slides under her finger, so the second half of a double tap would change that one.
-fn change_once(clicks: Int, make_change: fn(edit Library)) {
-  if clicks <= 1 { desk.edit_library(make_change) }
 }
 
 view AddButton(place: Size) {
@@ -164,12 +165,12 @@ view Room(shelf: Shelf) {
 }
 
 view ShelfHeading(at: Size, shelf: Shelf) {
-  // The wait is for a hand that slips, which turns a double click into two single ones.
-  action remove(clicks: Int) {
+  // The next shelf gets this very button, so even two separate clicks would remove that one too.
+  action remove(click: PointerEvent) {
     skip if running
 
-    change_once(clicks, library => _ = library.shelves.remove(at))
-    await sleep(350ms)
+    if clicks.is_first(click) { desk.edit_library(library => _ = library.shelves.remove(at)) }
+    await clicks.settle()
   }
 
   <div class="heading">
@@ -181,11 +182,7 @@ view ShelfHeading(at: Size, shelf: Shelf) {
     />
     <Room shelf={shelf}/>
     if shelf.books.is_empty() {
-      <button
-        class="ghost icon"
-        aria-label="Remove shelf {at + 1}"
-        on.click={remove(event.click_count)}
-      >
+      <button class="ghost icon" aria-label="Remove shelf {at + 1}" on.click={remove(event)}>
         <Icon name={icons.trash}/>
       </button>
     }

@@ -316,6 +316,7 @@ test "two quick clicks remove one shelf, even if the browser doesn't take them f
 }
 
 // A test's browser can't number a click as the third in a row, so this one comes as a new click.
+// clicks.tests has the rule for a real third one.
 test "a triple click on Undo takes two steps" {
   tab = open_shelves("30:")
   for _ in 0..4 { tap(tab, "Add a shelf") }

@@ -2,6 +2,7 @@
 import icons { Icon }
 import widgets/dialog
 import ./bookcase { basket }
+import ./clicks
 import ./desk
 import ./directions { Directions }
 import ./entry { centimeters }
@@ -46,9 +47,7 @@ pub view Snags(next: Directions?, offers_later: Bool) {
 }
 
 view NotThere(directions: Directions, on.close) {
-  // The second half of a double tap on "Not there" isn't an answer.
-  fn pick(id: Int, clicks: Int) {
-    if clicks > 1 { return }
+  fn pick(id: Int) {
     desk.not_there(id)
     on.close()
   }
@@ -57,10 +56,11 @@ view NotThere(directions: Directions, on.close) {
     <h2 id="snag-title">"Which book isn't there?"</h2>
     <p class="muted">"It will be marked as out. If you've picked a book up, put it back first."</p>
     for book in directions.named() {
+      // The second half of a double tap on "Not there" isn't an answer.
       <button
         type="button"
         class="choice language-{hue_of(book.language)}"
-        on.click={pick(book.id, event.click_count)}
+        on.click={if clicks.is_first(event) { pick(book.id) }}
       >
         {wording.told_apart(book, directions)}
       </button>
