@@ -147,11 +147,7 @@ action load_example() {
 view BasketHeading(contents: Shelf) {
   <div class="heading">
     <h3>"Basket"</h3>
-    <WidthField
-      label="Basket width"
-      width={contents.width}
-      on.change={desk.edit_library(library => library.basket = value)}
-    />
+    <WidthField label="Basket width" place={basket} width={contents.width}/>
     if contents.books.is_empty() {
       <small>"of books, side by side"</small>
     } else {
@@ -175,11 +171,7 @@ view ShelfHeading(at: Size, shelf: Shelf) {
 
   <div class="heading">
     <h3>"Shelf {at + 1}"</h3>
-    <WidthField
-      label="Width of shelf {at + 1}"
-      width={shelf.width}
-      on.change={desk.edit_library(library => library.shelves[at].width = value)}
-    />
+    <WidthField label="Width of shelf {at + 1}" place={at + 1} width={shelf.width}/>
     <Room shelf={shelf}/>
     if shelf.books.is_empty() {
       <button class="ghost icon" aria-label="Remove shelf {at + 1}" on.click={remove(event)}>
@@ -190,10 +182,10 @@ view ShelfHeading(at: Size, shelf: Shelf) {
 }
 
 // A width that can't be read is turned down, and the field goes back to what it was.
-view WidthField(label: Str, width: Width, on.change: Width) {
+view WidthField(label: Str, place: Size, width: Width) {
   fn enter(text: Str) {
     match entry.read_width(text) {
-      some(entered) => on.change(entered)
+      some(entered) => desk.edit_library(library => library.set_width(place, entered))
       none => toasts.show(entry.width_rule, kind: :error)
     }
   }
