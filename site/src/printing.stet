@@ -54,9 +54,15 @@ pub fn Printed.split(text: Str) -> Printed {
 data Word { text: Str, follows_space: Bool }
 
 fn words_of(text: Str) -> List<Word> {
+  claim result.map(word => word.text) == text.parts(',').flat_map(phrase => unicode.words(phrase))
+
   var words = List<Word>()
-  for phrase in text.split(',') {
-    for at, word in unicode.words(phrase) { words.push(Word { text: word, follows_space: at > 0 }) }
+  phrases = text.split(',').list()
+  for done, phrase in phrases {
+    invariant words.map(word => word.text) == phrases[..done].flat_map(it => unicode.words(it))
+
+    found = unicode.words(phrase)
+    words.append(List.filled_by(found.size, at => Word { text: found[at], follows_space: at > 0 }))
   }
 
   words
